@@ -1,0 +1,20 @@
+# Notes
+
+## Open questions about the spec
+- **Which edit wins while two overlap?** The spec only says what happens once a temporary one ends.
+  We let the one that started later win, so that an edit takes effect on the date that it was booked
+  for. A price rise in the middle of a sale therefore cuts the sale short. The other reading would
+  keep the sale on top until its end. Both give the raised price afterward.
+- **When is a precondition tested?** We test it once, at the booking's start, after the edits that
+  end at that moment and before any that start at it. It needn't stay true afterward.
+- **May a booking that's in force be ended?** We read "retroactively" as being about the past, so
+  its end may be moved while both the old end and the new one are in the future. It can't be
+  canceled.
+
+## Rules that must always hold
+1. My record is valid now and at every moment to come, whatever has been booked or canceled.
+2. No booking comes into force with a precondition unmet.
+3. When my temporary edit ends, the field has the value that it would have had without that edit.
+4. Nothing changes what the record is now, or was at any earlier time.
+5. A refusal changes nothing, and I'm only refused for a real reason.
+6. What I previewed is what happens, and advancing the clock tells me of each change once, in order.
