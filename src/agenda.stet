@@ -1,0 +1,62 @@
+// The list of bookings, and the rules that can be decided without projecting the record.
+
+part of bookahead
+
+// The bookings are in order of their start. At any moment, a field has its value from the last
+// booking in the list that's in force and sets it, or else from the initial record.
+type Agenda<Field: Key + Copy + Owned, Value: Equal + Copy + Owned> {
+  initial: Map<Field, Value>,
+  bookings: List<Booking<Field, Value>>,
+}
+
+// Whether this booking belongs after the other in an agenda. Of two that start together, the
+// shorter goes on top, since it would never be seen under the longer.
+fn Booking.goes_over(self, other: Booking<Field, Value>) -> Bool {
+  if @start != other.start { return @start > other.start }
+  end = @end else return false
+  other_end = other.end else return true
+  end < other_end
+}
+
+fn Agenda.position(self, name: Str) -> Int? {
+  @bookings.find_where(booking => booking.name == name)
+}
+
+fn Agenda.add(edit self, booking: Booking<Field, Value>, now: Moment) fails Refusal<Field> {
+  if booking.start <= now { fail :retroactive(booking.name) }
+  @require_well_formed(booking)
+  @require_no_clash(booking)
+
+  position = @bookings.find_where(other => other.goes_over(booking)) else @bookings.size
+  @bookings.insert(position, booking)
+}
+
+fn Agenda.require_well_formed(self, booking: Booking<Field, Value>) fails Refusal<Field> {
+  if @position(booking.name) is not none { fail :name_taken(booking.name) }
+  if booking.end is some(end) and end <= booking.start { fail :ends_too_soon(booking.name) }
+  for field, _ in booking.sets {
+    if not @initial.has(field) { fail :unknown_field(booking.name, field) }
+  }
+}
+
+// If two bookings set a field over just the same span, one of them would silently be lost.
+fn Agenda.require_no_clash(self, booking: Booking<Field, Value>) fails Refusal<Field> {
+  for other in @bookings {
+    if other.start != booking.start or other.end != booking.end { continue }
+    for field, _ in booking.sets {
+      if other.sets.has(field) { fail :clash(booking.name, other.name, field) }
+    }
+  }
+}
+
+// The bookings that have started by this time are the first so many in the list.
+fn Agenda.count_started(self, time: Moment) -> Size {
+  @bookings.partition_point(booking => booking.start <= time)
+}
+
+fn Agenda.overlay_at(self, time: Moment) -> Overlay<Field, Value> {
+  var overlay = Overlay<Field, Value> { record: @initial }
+  for booking in @bookings[..@count_started(time)] { overlay.apply(booking.sets, booking.end) }
+  overlay.expire(time)
+  overlay
+}

@@ -1,0 +1,22 @@
+// The record that the tests book their changes on.
+import bookahead { Booking, Schedule }
+
+pub type Field = price | cost | stock
+pub type Shop = Schedule<Field, Int>
+pub type Edit = Booking<Field, Int>
+
+pub fn day(n: Int) -> Moment { Moment.epoch() + 24h * n }
+
+pub fn record(price: Int = 100, cost: Int = 50, stock: Int = 10) -> Map<Field, Int> {
+  Map.of_pairs([(Field.price, price), (Field.cost, cost), (Field.stock, stock)])
+}
+
+pub fn new_shop() -> Shop { Shop.new(record(), day(0)) }
+
+// Sets one field from the day `start`, and until the day `end` if there is one.
+pub fn set(name: Str, field: Field, value: Int, start: Int, end: Int? = none) -> Edit {
+  Edit { name, start: day(start), end: end.map(day), sets: Map.of_pairs([(field, value)]) }
+}
+
+// The price on each of the days 0 to 6.
+pub fn prices(shop: Shop) -> List<Int> { List.filled_by(7, n => shop.preview(day(n))[:price]) }
