@@ -2,7 +2,7 @@
 
 pub module
 
-part src/agenda, src/overlay
+part src/agenda, src/boundaries, src/overlay
 
 pub type Schedule<Field: Key + Copy + Owned, Value: Equal + Copy + Owned> {
   agenda: Agenda<Field, Value>,
@@ -18,6 +18,23 @@ pub data Booking<Field: Key + Copy + Owned, Value: Equal + Copy + Owned> {
   sets: Map<Field, Value>,
 }
 
+// A moment at which bookings start or end. All that happens at it happens at once.
+pub data Boundary<Field: Key + Copy + Owned, Value: Equal + Copy + Owned> {
+  at: Moment,
+  started: List<Text>,
+  ended: List<Text>,
+  changes: List<Change<Field, Value>>,  // Only the fields whose values differ afterward.
+  record: Map<Field, Value>,            // The record from this moment until the next boundary.
+}
+
+// A field's change of value, and the booking whose start or end caused it.
+pub data Change<Field: Key + Copy + Owned, Value: Equal + Copy + Owned> {
+  field: Field,
+  from: Value,
+  to: Value,
+  booking: Text,
+}
+
 // Why a call was refused. A call that's refused changes nothing.
 pub type Refusal<Field: Key + Copy + Owned> =
   | name_taken(booking: Text)
@@ -25,6 +42,9 @@ pub type Refusal<Field: Key + Copy + Owned> =
   | ends_too_soon(booking: Text)
   | clash(booking: Text, other: Text, field: Field)
   | retroactive(booking: Text)
+
+// The clock was asked to go back, which would let the past be booked over.
+pub data ClockWentBack { now: Moment, to: Moment }
 
 // Starts a schedule with no bookings. The record keeps the fields that it's given here.
 pub fn Schedule.new(take record: Map<Field, Value>, now: Moment) -> Schedule<Field, Value> {
@@ -34,6 +54,19 @@ pub fn Schedule.new(take record: Map<Field, Value>, now: Moment) -> Schedule<Fie
 // Returns the record as it was or will be at any moment. Until the first booking starts, that's the
 // record that the schedule began with.
 pub fn Schedule.preview(self, at: Moment) -> Map<Field, Value> { @agenda.overlay_at(at).record }
+
+pub fn Schedule.current(self) -> Map<Field, Value> { @preview(@now) }
+
+// Projects the record through every boundary that's still to come, in order.
+pub fn Schedule.upcoming(self) -> List<Boundary<Field, Value>> { @agenda.boundaries(@now, none) }
+
+// Moves the clock on, and returns the boundaries that it passed, in order, including one at `to`.
+pub fn Schedule.advance(edit self, to: Moment) -> List<Boundary<Field, Value>> fails ClockWentBack {
+  if to < @now { fail ClockWentBack { now: @now, to } }
+  passed = @agenda.boundaries(@now, to)
+  @now = to
+  passed
+}
 
 // Lists the bookings by their start, including those that have started or ended.
 pub fn Schedule.bookings(self) -> [Booking<Field, Value>] { @agenda.bookings }

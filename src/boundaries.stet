@@ -1,0 +1,82 @@
+// Finds the moments at which bookings start or end, and says what changes at each.
+
+part of bookahead
+
+// The moments after `since` at which a booking starts or ends, in order and each once.
+fn Agenda.moments_after(self, since: Moment) -> List<Moment> {
+  var moments = List<Moment>()
+  for booking in @bookings {
+    if booking.start > since { moments.push(booking.start) }
+    if booking.end is some(end) and end > since { moments.push(end) }
+  }
+
+  moments.sort()
+  moments.dedup()
+  moments
+}
+
+// For each moment after `since`, the positions of the bookings that end at it.
+fn Agenda.endings_after(self, since: Moment) -> Map<Moment, List<Size>> {
+  var endings = Map<Moment, List<Size>>()
+  for position, booking in @bookings {
+    if booking.end is some(end) and end > since { endings.get_or_insert(end, []).push(position) }
+  }
+
+  endings
+}
+
+// The boundaries after `since`, up to and including `until` if it's given.
+fn Agenda.boundaries(self, since: Moment, until: Moment?) -> List<Boundary<Field, Value>> {
+  endings = @endings_after(since)
+  var boundaries = List<Boundary<Field, Value>>()
+  var overlay = @overlay_at(since), next = @count_started(since)
+  for at in @moments_after(since) {
+    if until is some(last) and at > last { break }
+    previous = copy overlay.record
+    due_end = @count_started(at)
+    overlay.expire(at)
+    for booking in @bookings[next..due_end] { overlay.apply(booking.sets, booking.end) }
+
+    started = List.filled_by(due_end - next, offset => next + offset)
+    ended = endings.get(at) else []
+    boundaries.push(Boundary {
+      at,
+      started: @names(started),
+      ended: @names(ended),
+      changes: @changes(previous, overlay.record, ended + started),
+      record: overlay.record,
+    })
+
+    next = due_end
+  }
+
+  boundaries
+}
+
+fn Agenda.names(self, positions: [Int]) -> List<Text> {
+  positions.map(position => @bookings[position].name)
+}
+
+// Compares the record on the two sides of a boundary. `causes` has the positions of the bookings
+// that ended there and then of those that started, so the last one to set a field is the one whose
+// value has just appeared or gone.
+fn Agenda.changes(
+  self,
+  previous: Map<Field, Value>,
+  record: Map<Field, Value>,
+  causes: [Int],
+) -> List<Change<Field, Value>> {
+  var cause_of = Map<Field, Int>()
+  for position in causes {
+    for field, _ in @bookings[position].sets { cause_of[field] = position }
+  }
+
+  var changes = List<Change<Field, Value>>()
+  for field, to in record {
+    if cause_of.get(field) is some(cause) and previous[field] != to {
+      changes.push(Change { field, from: previous[field], to, booking: @bookings[cause].name })
+    }
+  }
+
+  changes
+}
