@@ -2,10 +2,11 @@
 
 pub module
 
-part src/agenda, src/boundaries, src/overlay
+part src/agenda, src/boundaries, src/conflicts, src/overlay
 
 pub type Schedule<Field: Key + Copy + Owned, Value: Equal + Copy + Owned> {
   agenda: Agenda<Field, Value>,
+  check: fn(Map<Field, Value>) -> List<Text>,
   // The schedule's own clock. Whatever starts or ends at this moment has already done so.
   pub readonly now: Moment,
 }
@@ -35,6 +36,13 @@ pub data Change<Field: Key + Copy + Owned, Value: Equal + Copy + Owned> {
   booking: Text,
 }
 
+// Something that would go wrong at a moment, and the bookings that it spoils.
+pub data Conflict { at: Moment, reason: Reason, bookings: List<Text> }
+
+// The record would gain this problem, in the check's own words. The bookings that it spoils are
+// those whose start or end would bring the problem on.
+pub type Reason = invalid(problem: Text)
+
 // Why a call was refused. A call that's refused changes nothing.
 pub type Refusal<Field: Key + Copy + Owned> =
   | name_taken(booking: Text)
@@ -42,13 +50,21 @@ pub type Refusal<Field: Key + Copy + Owned> =
   | ends_too_soon(booking: Text)
   | clash(booking: Text, other: Text, field: Field)
   | retroactive(booking: Text)
+  | conflicts(List<Conflict>)
 
 // The clock was asked to go back, which would let the past be booked over.
 pub data ClockWentBack { now: Moment, to: Moment }
 
-// Starts a schedule with no bookings. The record keeps the fields that it's given here.
-pub fn Schedule.new(take record: Map<Field, Value>, now: Moment) -> Schedule<Field, Value> {
-  Schedule { agenda: Agenda { initial: record, bookings: [] }, now }
+// Starts a schedule with no bookings. The record keeps the fields that it's given here. `check`
+// lists what's wrong with a record, and returns an empty list for a valid one.
+pub fn Schedule.new(
+  take record: Map<Field, Value>,
+  now: Moment,
+  take check: fn(Map<Field, Value>) -> List<Text>,
+) -> Schedule<Field, Value> fails Refusal<Field> {
+  agenda = Agenda<Field, Value> { initial: record, bookings: [] }
+  agenda.require_no_conflicts(now, check)
+  Schedule { agenda, check, now }
 }
 
 // Returns the record as it was or will be at any moment. Until the first booking starts, that's the
@@ -71,6 +87,10 @@ pub fn Schedule.advance(edit self, to: Moment) -> List<Boundary<Field, Value>> f
 // Lists the bookings by their start, including those that have started or ended.
 pub fn Schedule.bookings(self) -> [Booking<Field, Value>] { @agenda.bookings }
 
+// Adds a booking, unless the record would then be invalid at some boundary.
 pub fn Schedule.book(edit self, booking: Booking<Field, Value>) fails Refusal<Field> {
-  @agenda.add(booking, @now)
+  var draft = copy @agenda
+  draft.add(booking, @now)
+  draft.require_no_conflicts(@now, @check)
+  @agenda = draft
 }

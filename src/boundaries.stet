@@ -16,8 +16,8 @@ fn Agenda.moments_after(self, since: Moment) -> List<Moment> {
 }
 
 // For each moment after `since`, the positions of the bookings that end at it.
-fn Agenda.endings_after(self, since: Moment) -> Map<Moment, List<Size>> {
-  var endings = Map<Moment, List<Size>>()
+fn Agenda.endings_after(self, since: Moment) -> Map<Moment, List<Int>> {
+  var endings = Map<Moment, List<Int>>()
   for position, booking in @bookings {
     if booking.end is some(end) and end > since { endings.get_or_insert(end, []).push(position) }
   }
@@ -37,7 +37,7 @@ fn Agenda.boundaries(self, since: Moment, until: Moment?) -> List<Boundary<Field
     overlay.expire(at)
     for booking in @bookings[next..due_end] { overlay.apply(booking.sets, booking.end) }
 
-    started = List.filled_by(due_end - next, offset => next + offset)
+    started = positions_between(next, due_end)
     ended = endings.get(at) else []
     boundaries.push(Boundary {
       at,
@@ -51,6 +51,10 @@ fn Agenda.boundaries(self, since: Moment, until: Moment?) -> List<Boundary<Field
   }
 
   boundaries
+}
+
+fn positions_between(first: Size, end: Size) -> List<Int> {
+  List.filled_by(end - first, offset => first + offset)
 }
 
 fn Agenda.names(self, positions: [Int]) -> List<Text> {

@@ -63,8 +63,10 @@ test "a booking that makes no sense is refused" {
   expect shop.bookings() == [set("sale", :price, 80, 2, 4)]
 }
 
+fn accept_any(_record: Map<Text, Int>) -> List<Text> { [] }
+
 test "a misspelled field is refused" {
-  var settings = Schedule<Text, Int>.new(Map.of_pairs([("limit", 1)]), day(0))
+  var settings = Schedule<Text, Int>.new(Map.of_pairs([("limit", 1)]), day(0), accept_any)
   typo = Booking<Text, Int> { name: "raise", start: day(1), sets: Map.of_pairs([("limt", 2)]) }
   expect settings.book(typo) fails :unknown_field("raise", "limt")
 }

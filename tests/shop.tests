@@ -11,7 +11,14 @@ pub fn record(price: Int = 100, cost: Int = 50, stock: Int = 10) -> Map<Field, I
   Map.of_pairs([(Field.price, price), (Field.cost, cost), (Field.stock, stock)])
 }
 
-pub fn new_shop() -> Shop { Shop.new(record(), day(0)) }
+pub fn problems(record: Map<Field, Int>) -> List<Text> {
+  var found = List<Text>()
+  if record[:price] < record[:cost] { found.push("sold at a loss") }
+  if record[:stock] < 0 { found.push("oversold") }
+  found
+}
+
+pub fn new_shop() -> Shop { Shop.new(record(), day(0), problems) }
 
 // Sets one field from the day `start`, and until the day `end` if there is one.
 pub fn set(name: Str, field: Field, value: Int, start: Int, end: Int? = none) -> Edit {

@@ -1,0 +1,67 @@
+import bookahead { Conflict }
+import ./shop { Edit, Field, Shop, day, new_shop, problems, record, set }
+
+fn loss(on: Int, bookings: List<Text>) -> Conflict {
+  Conflict { at: day(on), reason: :invalid("sold at a loss"), bookings }
+}
+
+// Tries a booking that has to be refused, and returns why.
+fn conflicts_of(shop: Shop, booking: Edit) -> List<Conflict> {
+  var tried = copy shop
+  tried.book(booking) catch :conflicts(conflicts) {
+    expect tried.bookings() == shop.bookings()
+    return conflicts
+  }
+
+  panic("the booking was accepted")
+}
+
+test "a schedule can't begin with an invalid record" {
+  expect Shop.new(record(price: 1), day(0), problems) fails :conflicts([Conflict { .. }])
+}
+
+test "a booking that's fine at first is refused if it spoils a later one" {
+  var shop = new_shop()
+  shop.book(set("sale", :price, 60, 5, 6))
+  expect conflicts_of(shop, set("new supplier", :cost, 70, 1)) == [loss(5, ["sale"])]
+  shop.book(set("stopgap supplier", :cost, 70, 1, 5))
+}
+
+test "the record has to be valid when a temporary edit ends" {
+  var shop = new_shop()
+  shop.book(set("rebate", :cost, 20, 1, 4))
+  expect conflicts_of(shop, set("sale", :price, 30, 2, 5)) == [loss(4, ["rebate"])]
+}
+
+test "edits at the same moment are checked together" {
+  var shop = new_shop()
+  shop.book(set("rebate", :cost, 20, 1, 4))
+  shop.book(set("sale", :price, 30, 1, 4))
+  sets = Map.of_pairs([(Field.cost, 200), (Field.price, 300)])
+  shop.book(Edit { name: "luxury", start: day(4), sets })
+  expect shop.preview(day(4)) == record(price: 300, cost: 200)
+}
+
+test "every spoiled booking is named, and no bystander" {
+  var shop = new_shop()
+  shop.book(set("spring sale", :price, 60, 2, 4))
+  shop.book(set("delivery", :stock, 20, 2))
+  shop.book(set("stocktake", :stock, 19, 3))
+  shop.book(set("autumn sale", :price, 65, 5, 6))
+  expect conflicts_of(shop, set("new supplier", :cost, 70, 1))
+    == [loss(2, ["spring sale"]), loss(5, ["autumn sale"])]
+}
+
+test "one problem doesn't hide another" {
+  var shop = new_shop()
+  shop.book(set("sale", :price, 60, 2))
+  sets = Map.of_pairs([(Field.cost, 70), (Field.stock, -1)])
+  oversold = Conflict { at: day(1), reason: :invalid("oversold"), bookings: ["mistake"] }
+  expect conflicts_of(shop, Edit { name: "mistake", start: day(1), sets })
+    == [oversold, loss(2, ["sale"])]
+}
+
+test "a booking is named once, even if any of its edits would cause the problem" {
+  sets = Map.of_pairs([(Field.cost, 200), (Field.price, 10)])
+  expect conflicts_of(new_shop(), Edit { name: "swap", start: day(1), sets }) == [loss(1, ["swap"])]
+}
