@@ -2,21 +2,24 @@
 
 pub module
 
-part src/agenda, src/boundaries, src/conflicts, src/overlay
+part src/agenda, src/boundaries, src/conflicts, src/overlay, src/precondition
 
-pub type Schedule<Field: Key + Copy + Owned, Value: Equal + Copy + Owned> {
-  agenda: Agenda<Field, Value>,
+pub type Schedule<Field: Key + Copy + Owned, Value: Equal + Copy + Owned, Custom: Predicate<Field, Value> + Copy + Owned = NoCustom> {
+  agenda: Agenda<Field, Value, Custom>,
   check: fn(Map<Field, Value>) -> List<Text>,
   // The schedule's own clock. Whatever starts or ends at this moment has already done so.
   pub readonly now: Moment,
 }
 
 // Sets some fields together, from `start` until just before `end`, or for good if there's no end.
-pub data Booking<Field: Key + Copy + Owned, Value: Equal + Copy + Owned> {
+pub data Booking<Field: Key + Copy + Owned, Value: Equal + Copy + Owned, Custom: Predicate<Field, Value> + Copy + Owned = NoCustom> {
   name: Text,  // No two of a schedule's bookings have the same name.
   start: Moment,
   end: Moment? = none,
   sets: Map<Field, Value>,
+  // These are tested on the record at `start`, after the edits that end then and before any that
+  // start then.
+  only_if: List<Precondition<Field, Value, Custom>> = [],
 }
 
 // A moment at which bookings start or end. All that happens at it happens at once.
@@ -37,20 +40,27 @@ pub data Change<Field: Key + Copy + Owned, Value: Equal + Copy + Owned> {
 }
 
 // Something that would go wrong at a moment, and the bookings that it spoils.
-pub data Conflict { at: Moment, reason: Reason, bookings: List<Text> }
+pub data Conflict<Field: Key + Copy + Owned, Value: Equal + Copy + Owned, Custom: Predicate<Field, Value> + Copy + Owned = NoCustom> {
+  at: Moment,
+  reason: Reason<Field, Value, Custom>,
+  bookings: List<Text>,
+}
 
-// The record would gain this problem, in the check's own words. The bookings that it spoils are
-// those whose start or end would bring the problem on.
-pub type Reason = invalid(problem: Text)
+pub type Reason<Field: Key + Copy + Owned, Value: Equal + Copy + Owned, Custom: Predicate<Field, Value> + Copy + Owned = NoCustom> =
+  // The booking's precondition wouldn't hold at its start.
+  | unmet(Precondition<Field, Value, Custom>)
+  // The record would gain this problem, in the check's own words. The bookings that it spoils are
+  // those whose start or end would bring the problem on.
+  | invalid(problem: Text)
 
 // Why a call was refused. A call that's refused changes nothing.
-pub type Refusal<Field: Key + Copy + Owned> =
+pub type Refusal<Field: Key + Copy + Owned, Value: Equal + Copy + Owned, Custom: Predicate<Field, Value> + Copy + Owned = NoCustom> =
   | name_taken(booking: Text)
   | unknown_field(booking: Text, field: Field)
   | ends_too_soon(booking: Text)
   | clash(booking: Text, other: Text, field: Field)
   | retroactive(booking: Text)
-  | conflicts(List<Conflict>)
+  | conflicts(List<Conflict<Field, Value, Custom>>)
 
 // The clock was asked to go back, which would let the past be booked over.
 pub data ClockWentBack { now: Moment, to: Moment }
@@ -61,8 +71,8 @@ pub fn Schedule.new(
   take record: Map<Field, Value>,
   now: Moment,
   take check: fn(Map<Field, Value>) -> List<Text>,
-) -> Schedule<Field, Value> fails Refusal<Field> {
-  agenda = Agenda<Field, Value> { initial: record, bookings: [] }
+) -> Schedule<Field, Value, Custom> fails Refusal<Field, Value, Custom> {
+  agenda = Agenda<Field, Value, Custom> { initial: record, bookings: [] }
   agenda.require_no_conflicts(now, check)
   Schedule { agenda, check, now }
 }
@@ -85,10 +95,11 @@ pub fn Schedule.advance(edit self, to: Moment) -> List<Boundary<Field, Value>> f
 }
 
 // Lists the bookings by their start, including those that have started or ended.
-pub fn Schedule.bookings(self) -> [Booking<Field, Value>] { @agenda.bookings }
+pub fn Schedule.bookings(self) -> [Booking<Field, Value, Custom>] { @agenda.bookings }
 
-// Adds a booking, unless the record would then be invalid at some boundary.
-pub fn Schedule.book(edit self, booking: Booking<Field, Value>) fails Refusal<Field> {
+// Adds a booking, unless that would leave a precondition unmet or the record invalid at any time.
+pub fn Schedule.book(edit self, booking: Booking<Field, Value, Custom>)
+    fails Refusal<Field, Value, Custom> {
   var draft = copy @agenda
   draft.add(booking, @now)
   draft.require_no_conflicts(@now, @check)

@@ -4,14 +4,14 @@ part of bookahead
 
 // The bookings are in order of their start. At any moment, a field has its value from the last
 // booking in the list that's in force and sets it, or else from the initial record.
-type Agenda<Field: Key + Copy + Owned, Value: Equal + Copy + Owned> {
+type Agenda<Field: Key + Copy + Owned, Value: Equal + Copy + Owned, Custom: Predicate<Field, Value> + Copy + Owned> {
   initial: Map<Field, Value>,
-  bookings: List<Booking<Field, Value>>,
+  bookings: List<Booking<Field, Value, Custom>>,
 }
 
 // Whether this booking belongs after the other in an agenda. Of two that start together, the
 // shorter goes on top, since it would never be seen under the longer.
-fn Booking.goes_over(self, other: Booking<Field, Value>) -> Bool {
+fn Booking.goes_over(self, other: Booking<Field, Value, Custom>) -> Bool {
   if @start != other.start { return @start > other.start }
   end = @end else return false
   other_end = other.end else return true
@@ -22,7 +22,8 @@ fn Agenda.position(self, name: Str) -> Int? {
   @bookings.find_where(booking => booking.name == name)
 }
 
-fn Agenda.add(edit self, booking: Booking<Field, Value>, now: Moment) fails Refusal<Field> {
+fn Agenda.add(edit self, booking: Booking<Field, Value, Custom>, now: Moment)
+    fails Refusal<Field, Value, Custom> {
   if booking.start <= now { fail :retroactive(booking.name) }
   @require_well_formed(booking)
   @require_no_clash(booking)
@@ -31,7 +32,8 @@ fn Agenda.add(edit self, booking: Booking<Field, Value>, now: Moment) fails Refu
   @bookings.insert(position, booking)
 }
 
-fn Agenda.require_well_formed(self, booking: Booking<Field, Value>) fails Refusal<Field> {
+fn Agenda.require_well_formed(self, booking: Booking<Field, Value, Custom>)
+    fails Refusal<Field, Value, Custom> {
   if @position(booking.name) is not none { fail :name_taken(booking.name) }
   if booking.end is some(end) and end <= booking.start { fail :ends_too_soon(booking.name) }
   for field, _ in booking.sets {
@@ -40,7 +42,8 @@ fn Agenda.require_well_formed(self, booking: Booking<Field, Value>) fails Refusa
 }
 
 // If two bookings set a field over just the same span, one of them would silently be lost.
-fn Agenda.require_no_clash(self, booking: Booking<Field, Value>) fails Refusal<Field> {
+fn Agenda.require_no_clash(self, booking: Booking<Field, Value, Custom>)
+    fails Refusal<Field, Value, Custom> {
   for other in @bookings {
     if other.start != booking.start or other.end != booking.end { continue }
     for field, _ in booking.sets {

@@ -3,34 +3,55 @@
 part of bookahead
 
 fn Agenda.require_no_conflicts(self, now: Moment, check: fn(Map<Field, Value>) -> List<Text>)
-    fails Refusal<Field> {
+    fails Refusal<Field, Value, Custom> {
   conflicts = @conflicts(now, check)
   if not conflicts.is_empty() { fail :conflicts(conflicts) }
 }
 
+// A booking whose precondition fails is left out from there on, so that the bookings that rely on
+// it are reported too.
+//
 // A problem is reported where it begins, and not again at each boundary that it lasts through,
 // since the bookings there have nothing to do with it.
 fn Agenda.conflicts(
   self,
   now: Moment,
   check: fn(Map<Field, Value>) -> List<Text>,
-) -> List<Conflict> {
+) -> List<Conflict<Field, Value, Custom>> {
   endings = @endings_after(now)
   var overlay = @overlay_at(now), next = @count_started(now)
   var problems = check(overlay.record)
-  var conflicts =
-    problems.map(problem => Conflict { at: now, reason: :invalid(problem), bookings: [] })
+  var conflicts = List<Conflict<Field, Value, Custom>>()
+  for problem in problems {
+    conflicts.push(Conflict { at: now, reason: :invalid(problem), bookings: [] })
+  }
+
+  var dropped = Set<Int>()
   for at in @moments_after(now) {
     previous = copy overlay.record
     due_end = @count_started(at)
     overlay.expire(at)
-    for booking in @bookings[next..due_end] { overlay.apply(booking.sets, booking.end) }
+
+    // Bookings that start together don't see each other's edits, so their order can't matter.
+    for position in next..due_end {
+      booking = @bookings[position]
+      for condition in booking.only_if {
+        if condition.holds(overlay.record) { continue }
+        conflicts.push(Conflict { at, reason: :unmet(condition), bookings: [booking.name] })
+        dropped.add(position)
+      }
+    }
+
+    for position in next..due_end {
+      booking = @bookings[position]
+      if not dropped.has(position) { overlay.apply(booking.sets, booking.end) }
+    }
 
     earlier_problems = replace(edit problems, check(overlay.record))
     for problem in problems {
       if earlier_problems.has(problem) { continue }
       causes = (endings.get(at) else []) + positions_between(next, due_end)
-      changes = @changes(previous, overlay.record, causes)
+      changes = @changes(previous, overlay.record, causes.filter(cause => not dropped.has(cause)))
       bookings = culprits(problem, overlay.record, changes, check)
       conflicts.push(Conflict { at, reason: :invalid(problem), bookings })
     }

@@ -4,6 +4,7 @@ import bookahead { Booking, Schedule }
 pub type Field = price | cost | stock
 pub type Shop = Schedule<Field, Int>
 pub type Edit = Booking<Field, Int>
+pub type Conflict = bookahead.Conflict<Field, Int>
 
 pub fn day(n: Int) -> Moment { Moment.epoch() + 24h * n }
 
@@ -27,3 +28,27 @@ pub fn set(name: Str, field: Field, value: Int, start: Int, end: Int? = none) ->
 
 // The price on each of the days 0 to 6.
 pub fn prices(shop: Shop) -> List<Int> { List.filled_by(7, n => shop.preview(day(n))[:price]) }
+
+pub fn loss(on: Int, bookings: List<Text>) -> Conflict {
+  Conflict { at: day(on), reason: :invalid("sold at a loss"), bookings }
+}
+
+// Tries a booking that has to be refused, and returns why.
+pub fn conflicts_of(shop: Shop, booking: Edit) -> List<Conflict> {
+  var tried = copy shop
+  tried.book(booking) catch :conflicts(conflicts) {
+    expect tried.bookings() == shop.bookings()
+    return conflicts
+  }
+
+  panic("the booking was accepted")
+}
+
+// A booking that can only start if the price is as given.
+pub fn if_price(price: Int, booking: Edit) -> Edit {
+  Edit { ..booking, only_if: [:equals(:price, price)] }
+}
+
+pub fn price_unmet(on: Int, price: Int, booking: Str) -> Conflict {
+  Conflict { at: day(on), reason: :unmet(:equals(:price, price)), bookings: [booking] }
+}

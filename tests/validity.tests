@@ -1,19 +1,5 @@
-import bookahead { Conflict }
-import ./shop { Edit, Field, Shop, day, new_shop, problems, record, set }
-
-fn loss(on: Int, bookings: List<Text>) -> Conflict {
-  Conflict { at: day(on), reason: :invalid("sold at a loss"), bookings }
-}
-
-// Tries a booking that has to be refused, and returns why.
-fn conflicts_of(shop: Shop, booking: Edit) -> List<Conflict> {
-  var tried = copy shop
-  tried.book(booking) catch :conflicts(conflicts) {
-    expect tried.bookings() == shop.bookings()
-    return conflicts
-  }
-
-  panic("the booking was accepted")
+import ./shop {
+  Conflict, Edit, Field, Shop, conflicts_of, day, loss, new_shop, problems, record, set,
 }
 
 test "a schedule can't begin with an invalid record" {
