@@ -22,6 +22,12 @@ pub data Booking<Field: Key + Copy + Owned, Value: Equal + Copy + Owned, Custom:
   only_if: List<Precondition<Field, Value, Custom>> = [],
 }
 
+// One change to a schedule's bookings.
+pub type Amendment<Field: Key + Copy + Owned, Value: Equal + Copy + Owned, Custom: Predicate<Field, Value> + Copy + Owned = NoCustom> =
+  | book(Booking<Field, Value, Custom>)
+  | cancel(name: Text)
+  | move_end(name: Text, end: Moment?)
+
 // A moment at which bookings start or end. All that happens at it happens at once.
 pub data Boundary<Field: Key + Copy + Owned, Value: Equal + Copy + Owned> {
   at: Moment,
@@ -56,6 +62,7 @@ pub type Reason<Field: Key + Copy + Owned, Value: Equal + Copy + Owned, Custom: 
 // Why a call was refused. A call that's refused changes nothing.
 pub type Refusal<Field: Key + Copy + Owned, Value: Equal + Copy + Owned, Custom: Predicate<Field, Value> + Copy + Owned = NoCustom> =
   | name_taken(booking: Text)
+  | unknown_booking(booking: Text)
   | unknown_field(booking: Text, field: Field)
   | ends_too_soon(booking: Text)
   | clash(booking: Text, other: Text, field: Field)
@@ -97,11 +104,43 @@ pub fn Schedule.advance(edit self, to: Moment) -> List<Boundary<Field, Value>> f
 // Lists the bookings by their start, including those that have started or ended.
 pub fn Schedule.bookings(self) -> [Booking<Field, Value, Custom>] { @agenda.bookings }
 
-// Adds a booking, unless that would leave a precondition unmet or the record invalid at any time.
-pub fn Schedule.book(edit self, booking: Booking<Field, Value, Custom>)
+pub fn Schedule.book(edit self, take booking: Booking<Field, Value, Custom>)
     fails Refusal<Field, Value, Custom> {
-  var draft = copy @agenda
-  draft.add(booking, @now)
+  @amend([:book(booking)])
+}
+
+// Removes a booking that hasn't started.
+pub fn Schedule.cancel(edit self, name: Str) fails Refusal<Field, Value, Custom> {
+  @amend([:cancel(name)])
+}
+
+// Gives a booking another end, or none. It may be in force, but both ends have to be in the future.
+pub fn Schedule.move_end(edit self, name: Str, end: Moment?) fails Refusal<Field, Value, Custom> {
+  @amend([:move_end(name, end)])
+}
+
+// Makes all of these amendments in order, or none of them. They're refused if they would leave a
+// precondition unmet or the record invalid at any time. Only their combined effect is judged, so
+// this can replace a booking that others rely on.
+pub fn Schedule.amend(edit self, amendments: [Amendment<Field, Value, Custom>])
+    fails Refusal<Field, Value, Custom> {
+  draft = @agenda.amended(amendments, @now)
   draft.require_no_conflicts(@now, @check)
   @agenda = draft
+}
+
+// Lists what would go wrong after these amendments, earliest first, without making them. The list
+// is empty just when `amend` would accept them. Any other refusal of `amend`'s is a failure here
+// too.
+pub fn Schedule.conflicts(
+  self,
+  amendments: [Amendment<Field, Value, Custom>],
+) -> List<Conflict<Field, Value, Custom>> fails Refusal<Field, Value, Custom> {
+  @agenda.amended(amendments, @now).conflicts(@now, @check)
+}
+
+// Names each booking in those conflicts once. A new booking may be among them.
+pub fn Schedule.would_spoil(self, amendments: [Amendment<Field, Value, Custom>]) -> List<Text>
+    fails Refusal<Field, Value, Custom> {
+  Set.of(@conflicts(amendments).flat_map(conflict => conflict.bookings)).keys()
 }

@@ -22,6 +22,23 @@ fn Agenda.position(self, name: Str) -> Int? {
   @bookings.find_where(booking => booking.name == name)
 }
 
+fn Agenda.amended(
+  self,
+  amendments: [Amendment<Field, Value, Custom>],
+  now: Moment,
+) -> Agenda<Field, Value, Custom> fails Refusal<Field, Value, Custom> {
+  var draft = copy self
+  for amendment in amendments {
+    match amendment {
+      :book(booking) => draft.add(booking, now)
+      :cancel(name) => _ = draft.remove(name, now)
+      :move_end(name, end) => draft.move_end(name, end, now)
+    }
+  }
+
+  draft
+}
+
 fn Agenda.add(edit self, booking: Booking<Field, Value, Custom>, now: Moment)
     fails Refusal<Field, Value, Custom> {
   if booking.start <= now { fail :retroactive(booking.name) }
@@ -31,6 +48,29 @@ fn Agenda.add(edit self, booking: Booking<Field, Value, Custom>, now: Moment)
   position = @bookings.find_where(other => other.goes_over(booking)) else @bookings.size
   @bookings.insert(position, booking)
 }
+
+fn Agenda.remove(edit self, name: Str, now: Moment) -> Booking<Field, Value, Custom>
+    fails Refusal<Field, Value, Custom> {
+  position = @position(name) else fail :unknown_booking(name)
+  if @bookings[position].start <= now { fail :retroactive(name) }
+  @bookings.remove(position)
+}
+
+fn Agenda.move_end(edit self, name: Str, end: Moment?, now: Moment)
+    fails Refusal<Field, Value, Custom> {
+  position = @position(name) else fail :unknown_booking(name)
+  if @bookings[position].start > now {
+    booking = @remove(name, now)
+    return @add(Booking { ..booking, end }, now)
+  }
+
+  // A booking that has started keeps its place, even if that's no longer the place for its length.
+  // Moving it past one that started with it would change the past.
+  if has_passed(@bookings[position].end, now) or has_passed(end, now) { fail :retroactive(name) }
+  @bookings[position].end = end
+}
+
+fn has_passed(end: Moment?, now: Moment) -> Bool { end is some(at) and at <= now }
 
 fn Agenda.require_well_formed(self, booking: Booking<Field, Value, Custom>)
     fails Refusal<Field, Value, Custom> {

@@ -38,6 +38,7 @@ pub fn conflicts_of(shop: Shop, booking: Edit) -> List<Conflict> {
   var tried = copy shop
   tried.book(booking) catch :conflicts(conflicts) {
     expect tried.bookings() == shop.bookings()
+    expect shop.conflicts([:book(booking)]) == conflicts
     return conflicts
   }
 
