@@ -1,0 +1,235 @@
+// Runs generated calls on a schedule and on a slow model, which looks at every day in turn and
+// shares no code with the package.
+import bookahead { Amendment }
+import random
+import ./shop { Edit, Field, Shop, day, new_shop, problems, record }
+
+// There are few days, names and values, so that bookings often meet.
+const last_day = 8
+
+type Day = Int where 0 <= it <= last_day
+type Name = a | b | c | d | e | f
+
+table Level | price: Int | cost: Int | stock: Int {
+  usual     | 100        | 50        | 10
+  low       | 60         | 20        | 0
+  high      | 120        | 70        | 20
+}
+
+data Plan { name: Name, start: Day, end: Day?, price: Level?, cost: Level?, if_price: Level? }
+type Request = book(Plan) | cancel(Name) | move_end(Name, Day?)
+type Verdict = accepted | malformed | conflicting
+
+// `length` is the one that the booking had when it started, which settles ties for good.
+data Entry { plan: Plan, length: Int }
+data Model { entries: List<Entry> = [], today: Int = 0 }
+
+fn Plan.value(self, field: Field) -> Int? {
+  match field {
+    :price => @price?.price
+    :cost => @cost?.cost
+    :stock => none
+  }
+}
+
+fn Plan.entry(self) -> Entry { Entry { plan: self, length: (@end else 99) - @start } }
+
+// The record on a day, from the bookings that start no later than `started_by`.
+fn Model.record_on(self, on: Int, started_by: Int) -> Map<Field, Int> {
+  var values = record()
+  for field in Field.all {
+    winner = @entries
+      .filter(entry => entry.plan.start <= started_by and on < (entry.plan.end else 99))
+      .filter(entry => entry.plan.value(field) is not none)
+      .max_by(entry => (entry.plan.start, -entry.length))
+
+    if winner?.plan.value(field) is some(value) { values[field] = value }
+  }
+
+  values
+}
+
+fn Model.first_bad_day(self) -> Int? {
+  for on in @today + 1..=last_day {
+    if not problems(@record_on(on, on)).is_empty() { return on }
+    for Entry { plan, .. } in @entries {
+      if plan.start != on { continue }
+      if plan.if_price is some(level) and @record_on(on, on - 1)[:price] != level.price {
+        return on
+      }
+    }
+  }
+
+  none
+}
+
+// Returns false if the request is malformed or retroactive.
+fn Model.apply(edit self, request: Request) -> Bool {
+  match request {
+    :book(plan) => {
+      if plan.start <= @today or (plan.end else 99) <= plan.start { return false }
+      for Entry { plan: other, .. } in @entries {
+        overlaps = Field.all.any(f => plan.value(f) is not none and other.value(f) is not none)
+        if other.name == plan.name { return false }
+        if (other.start, other.end) == (plan.start, plan.end) and overlaps { return false }
+      }
+
+      @entries.push(plan.entry())
+    }
+    :cancel(name) => {
+      at = @entries.find_where(entry => entry.plan.name == name) else return false
+      if @entries.remove(at).plan.start <= @today { return false }
+    }
+    :move_end(name, end) => {
+      at = @entries.find_where(entry => entry.plan.name == name) else return false
+      plan = copy @entries[at].plan
+      if plan.start > @today {
+        return @apply(:cancel(name)) and @apply(:book(Plan { ..plan, end }))
+      }
+
+      if min(plan.end else 99, end else 99) <= @today { return false }
+      @entries[at].plan.end = end
+    }
+  }
+
+  true
+}
+
+fn Request.amendment(self) -> Amendment<Field, Int> {
+  match self {
+    :book(plan) => {
+      var booking = Edit {
+        name: plan.name.name,
+        start: day(plan.start),
+        end: plan.end.map(day),
+        sets: Map(),
+      }
+
+      for field in Field.all {
+        if plan.value(field) is some(value) { booking.sets[field] = value }
+      }
+
+      if plan.if_price is some(level) { booking.only_if.push(:equals(:price, level.price)) }
+      :book(booking)
+    }
+    :cancel(name) => :cancel(name.name)
+    :move_end(name, end) => :move_end(name.name, end.map(day))
+  }
+}
+
+fn verdict_of(edit shop: Shop, amendments: [Amendment<Field, Int>]) -> Verdict {
+  shop.amend(amendments) catch refusal {
+    return if refusal is :conflicts(_) { :conflicting } else { :malformed }
+  }
+
+  :accepted
+}
+
+fn amend_both(edit shop: Shop, edit model: Model, requests: [Request]) -> Verdict {
+  amendments = requests.map(request => request.amendment())
+  var draft = copy model
+  is_well_formed = requests.all(request => draft.apply(request))
+  verdict = verdict_of(edit shop, amendments)
+  if not is_well_formed {
+    expect verdict == :malformed
+  } else if draft.first_bad_day() is some(on) {
+    expect verdict == :conflicting
+    conflicts = shop.conflicts(amendments)
+    expect conflicts[0].at == day(on)
+    expect conflicts.all(conflict => not conflict.bookings.is_empty())
+  } else {
+    expect verdict == :accepted
+    for on in 0..=model.today { expect draft.record_on(on, on) == model.record_on(on, on) }
+    model = draft
+  }
+
+  for on in 0..=last_day { expect shop.preview(day(on)) == model.record_on(on, on) }
+  verdict
+}
+
+fn advance_both(edit shop: Shop, edit model: Model, to: Int) {
+  planned = shop.upcoming()
+  passed = shop.advance(day(to))
+  expect planned == passed + shop.upcoming()
+
+  var count = 0
+  for on in model.today + 1..=to {
+    plans = model.entries.map(entry => entry.plan)
+    started = plans.filter(plan => plan.start == on).map(plan => "{plan.name}")
+    ended = plans.filter(plan => plan.end == on).map(plan => "{plan.name}")
+    if started.is_empty() and ended.is_empty() { continue }
+    boundary = passed[count]
+    count += 1
+    expect boundary.at == day(on) and boundary.record == model.record_on(on, on)
+    expect boundary.started.sorted() == started.sorted()
+      and boundary.ended.sorted() == ended.sorted()
+
+    // The changes lead from the day before, and each names the booking whose value came or went.
+    var replayed = model.record_on(on - 1, on - 1)
+    for change in boundary.changes {
+      expect replayed[change.field] == change.from and change.from != change.to
+      replayed[change.field] = change.to
+      cause =
+        plans.first_where(plan => plan.name.name == change.booking) else panic("no such booking")
+      expect (cause.start == on and cause.value(change.field) == change.to)
+        or (cause.end == on and cause.value(change.field) == change.from)
+    }
+
+    expect replayed == boundary.record
+  }
+
+  expect passed.size == count
+  model.today = to
+}
+
+type Step = amend(Request) | amend_two(Request, Request) | wait_a_day
+
+test "a schedule agrees with the model on generated calls" (steps: List<Step>) {
+  var shop = new_shop(), model = Model {}
+  for step in steps {
+    match step {
+      :amend(request) => _ = amend_both(edit shop, edit model, [request])
+      :amend_two(first, second) => _ = amend_both(edit shop, edit model, [first, second])
+      :wait_a_day => advance_both(edit shop, edit model, min(model.today + 1, last_day))
+    }
+  }
+
+  advance_both(edit shop, edit model, last_day)
+}
+
+fn random_level(edit rng: random.Rng, one_in: Int) -> Level? {
+  if rng.below(one_in) == 0 { Level.all[rng.below(3)] } else { none }
+}
+
+fn random_request(edit rng: random.Rng) -> Request {
+  name = Name.all[rng.below(Name.all.size)]
+  start = 1 + rng.below(last_day - 1)
+  end = Day.of(start + 1 + rng.below(5))
+  match rng.below(5) {
+    0 => :cancel(name)
+    1 => :move_end(name, end)
+    else => {
+      price = random_level(edit rng, 1 + rng.below(2))
+      cost = random_level(edit rng, 2)
+      :book(Plan { name, start, end, price, cost, if_price: random_level(edit rng, 3) })
+    }
+  }
+}
+
+// Most generated bookings are malformed, so these runs draw ones that tend to fill the schedule.
+test "a busy schedule agrees with the model" {
+  var verdicts = Map<Verdict, Int>()
+  for seed in 0..100 {
+    var rng = random.new(u64(seed)), shop = new_shop(), model = Model {}
+    for today in 1..=last_day {
+      for _ in 0..24 / today {
+        requests = List.filled_by(1 + rng.below(5) / 4, _ => random_request(edit rng))
+        verdicts.increment(amend_both(edit shop, edit model, requests))
+      }
+
+      advance_both(edit shop, edit model, today)
+    }
+  }
+
+  expect Verdict.all.all(verdict => verdicts[verdict] > 300)
+}
