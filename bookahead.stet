@@ -2,7 +2,7 @@
 
 pub module
 
-part src/agenda, src/boundaries, src/conflicts, src/overlay, src/precondition
+part src/agenda, src/boundaries, src/conflicts, src/overlay, src/precondition, src/snapshot
 
 pub type Schedule<Field: Key + Copy + Owned, Value: Equal + Copy + Owned, Custom: Predicate<Field, Value> + Copy + Owned = NoCustom> {
   agenda: Agenda<Field, Value, Custom>,

@@ -1,0 +1,56 @@
+import bookahead { Snapshot }
+import json
+import ./shop { Edit, Field, Shop, day, if_price, loss, new_shop, prices, problems, set }
+
+fn through_json(shop: Shop) -> Shop {
+  Shop.restore(json.decode<Snapshot<Field, Int>>(json.encode(shop.snapshot())), problems)
+}
+
+test "a restored schedule carries on where it left off" {
+  var shop = new_shop()
+  shop.book(set("sale", :price, 80, 1, 3))
+  shop.book(if_price(100, set("rise", :price, 120, 4)))
+  _ = shop.advance(day(2))
+
+  var restored = through_json(shop)
+  expect restored.snapshot() == shop.snapshot()
+  expect restored.cancel("sale") fails :retroactive("sale")
+  expect restored.advance(day(9)) == shop.advance(day(9))
+}
+
+test "edits that started together keep their order after an end was moved" {
+  var shop = new_shop()
+  shop.book(set("sale", :price, 80, 1, 4))
+  shop.book(set("flash", :price, 60, 1, 3))
+  _ = shop.advance(day(2))
+  shop.move_end("flash", day(each(4, 5)))
+  expect prices(through_json(shop)) == prices(shop)
+}
+
+test "every time is saved exactly" (start: Moment) {
+  if start <= day(0) { return }
+  var shop = new_shop()
+  shop.book(Edit { ..set("rise", :price, 120, 1), start })
+  expect through_json(shop).bookings()[0].start == start
+}
+
+fn needs_margin(record: Map<Field, Int>) -> List<Text> {
+  if record[:price] < 2 * record[:cost] { ["sold at a loss"] } else { [] }
+}
+
+test "a snapshot that fails a stricter check is refused" {
+  var shop = new_shop()
+  shop.book(set("sale", :price, 80, 1, 3))
+  expect Shop.restore(shop.snapshot(), needs_margin) fails :conflicts([_])
+  _ = shop.advance(day(3))
+  expect Shop.restore(shop.snapshot(), needs_margin) succeeds
+}
+
+test "a damaged snapshot is refused" {
+  var snapshot = new_shop().snapshot()
+  snapshot.now = day(each(0, 5))
+  snapshot.bookings = [set("sale", :price, 80, 1, 3), set("sale", :price, 70, 2, 3)]
+  expect Shop.restore(snapshot, problems) fails :name_taken("sale")
+  snapshot.initial.swap_remove(:price)
+  expect Shop.restore(snapshot, problems) fails :unknown_field("sale", :price)
+}
