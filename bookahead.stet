@@ -2,7 +2,13 @@
 
 pub module
 
-part src/agenda, src/boundaries, src/conflicts, src/overlay, src/precondition, src/snapshot
+part src/agenda
+part src/boundaries
+part src/conflicts
+part src/messages
+part src/overlay
+part src/precondition
+part src/snapshot
 
 pub type Schedule<Field: Key + Copy + Owned, Value: Equal + Copy + Owned, Custom: Predicate<Field, Value> + Copy + Owned = NoCustom> {
   agenda: Agenda<Field, Value, Custom>,

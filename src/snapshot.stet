@@ -13,6 +13,7 @@ pub data Snapshot<Field: Key + Copy + Owned, Value: Equal + Copy + Owned, Custom
 }
 
 pub Snapshot<Field: Json + Key + Copy + Owned, Value: Json + Equal + Copy + Owned, Custom: Json + Predicate<Field, Value> + Copy + Owned> is Json
+pub Precondition<Field: Json + Key + Copy + Owned, Value: Json + Equal + Copy + Owned, Custom: Json + Predicate<Field, Value> + Copy + Owned> is Json
 pub NoCustom is Json
 
 pub fn Schedule.snapshot(self) -> Snapshot<Field, Value, Custom> {

@@ -1,0 +1,53 @@
+import bookahead { Amendment, Booking, Schedule }
+import ./shop { Edit, Field, Shop, day, if_price, new_shop, problems, record, set }
+
+fn refusal_of(amendment: Amendment<Field, Int>) -> Text {
+  var shop = new_shop()
+  shop.book(if_price(100, set("sale", :price, 60, 2, 4)))
+  shop.amend([amendment]) catch refusal { return "{refusal}" }
+  "accepted"
+}
+
+test refusal_of {
+  :cancel("rise")                      => `there's no booking called "rise"`
+  :book(set("sale", :stock, 1, 1))     => `there's already a booking called "sale"`
+  :move_end("sale", day(2))            => `"sale" has to end after it starts`
+  :book(set("twin", :price, 70, 2, 4)) => `"twin" sets price for the same span as "sale"`
+  :book(set("late", :price, 70, 0))    => `that change to "late" would rewrite the past or the present`
+}
+
+expect refusal_of(:book(set("rise", :price, 120, 1)))
+  == `"sale" would be spoiled at 1970-01-03T00:00:00.000Z: it needs price = 100`
+
+expect refusal_of(:book(set("new supplier", :cost, 70, 1)))
+  == `"sale" would be spoiled at 1970-01-03T00:00:00.000Z: sold at a loss`
+
+test "a record that's invalid from the start blames no booking" {
+  _ = Shop.new(record(price: 1, stock: -1), day(0), problems) catch refusal {
+    invalid = "the record is invalid at 1970-01-01T00:00:00.000Z"
+    expect "{refusal}" == "{invalid}: sold at a loss; {invalid}: oversold"
+    return
+  }
+
+  panic("the record was accepted")
+}
+
+test "a conflict at any time can be shown" (start: Moment) {
+  new_shop().book(Edit { ..set("giveaway", :price, 0, 1), start }) catch refusal {
+    expect "{refusal}".contains("giveaway")
+  }
+}
+
+fn accept_any(_record: Map<Text, Text?>) -> List<Text> { [] }
+
+test "values needn't be of a type that can be shown" {
+  var rota = Schedule<Text, Text?>.new(Map.of_pairs([("on call", some("Ann"))]), day(0), accept_any)
+  rota.book(Booking {
+    name: "holiday",
+    start: day(1),
+    end: day(2),
+    sets: Map.of_pairs([("on call", none)]),
+  })
+
+  expect rota.preview(day(1))["on call"] is none and rota.preview(day(2))["on call"] == "Ann"
+}
