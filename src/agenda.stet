@@ -7,15 +7,7 @@ part of bookahead
 type Agenda<Field: Key + Copy + Owned, Value: Equal + Copy + Owned, Custom: Predicate<Field, Value> + Copy + Owned> {
   initial: Map<Field, Value>,
   bookings: List<Booking<Field, Value, Custom>>,
-}
-
-// Whether this booking belongs after the other in an agenda. Of two that start together, the
-// shorter goes on top, since it would never be seen under the longer.
-fn Booking.goes_over(self, other: Booking<Field, Value, Custom>) -> Bool {
-  if @start != other.start { return @start > other.start }
-  end = @end else return false
-  other_end = other.end else return true
-  end < other_end
+  names: Set<Text> = Set(),  // Those of the bookings, so that adding one needs no search.
 }
 
 fn Agenda.position(self, name: Str) -> Int? {
@@ -43,9 +35,17 @@ fn Agenda.add(edit self, booking: Booking<Field, Value, Custom>, now: Moment)
     fails Refusal<Field, Value, Custom> {
   if booking.start <= now { fail :retroactive(booking.name) }
   @require_well_formed(booking)
-  @require_no_clash(booking)
 
-  position = @bookings.find_where(other => other.goes_over(booking)) else @bookings.size
+  // Of two that start together, the shorter goes on top, since it would never be seen otherwise.
+  first = @count_started_before(booking.start)
+  rivals = @bookings[first..@count_started(booking.start)]
+  for rival in rivals { booking.require_no_clash(rival) }
+  offset = rivals.find_where(rival => ends_sooner(rival.end, booking.end)) else rivals.size
+  @insert(first + offset, booking)
+}
+
+fn Agenda.insert(edit self, position: Size, booking: Booking<Field, Value, Custom>) {
+  @names.add(booking.name)
   @bookings.insert(position, booking)
 }
 
@@ -53,6 +53,7 @@ fn Agenda.remove(edit self, name: Str, now: Moment) -> Booking<Field, Value, Cus
     fails Refusal<Field, Value, Custom> {
   position = @position(name) else fail :unknown_booking(name)
   if @bookings[position].start <= now { fail :retroactive(name) }
+  @names.swap_remove(name)
   @bookings.remove(position)
 }
 
@@ -70,11 +71,15 @@ fn Agenda.move_end(edit self, name: Str, end: Moment?, now: Moment)
   @bookings[position].end = end
 }
 
+fn ends_sooner(end: Moment?, other: Moment?) -> Bool {
+  end is some(at) and not has_passed(other, at)
+}
+
 fn has_passed(end: Moment?, now: Moment) -> Bool { end is some(at) and at <= now }
 
 fn Agenda.require_well_formed(self, booking: Booking<Field, Value, Custom>)
     fails Refusal<Field, Value, Custom> {
-  if @position(booking.name) is not none { fail :name_taken(booking.name) }
+  if @names.has(booking.name) { fail :name_taken(booking.name) }
   if booking.end is some(end) and end <= booking.start { fail :ends_too_soon(booking.name) }
   for field, _ in booking.sets {
     if not @initial.has(field) { fail :unknown_field(booking.name, field) }
@@ -82,19 +87,21 @@ fn Agenda.require_well_formed(self, booking: Booking<Field, Value, Custom>)
 }
 
 // If two bookings set a field over just the same span, one of them would silently be lost.
-fn Agenda.require_no_clash(self, booking: Booking<Field, Value, Custom>)
+fn Booking.require_no_clash(self, other: Booking<Field, Value, Custom>)
     fails Refusal<Field, Value, Custom> {
-  for other in @bookings {
-    if other.start != booking.start or other.end != booking.end { continue }
-    for field, _ in booking.sets {
-      if other.sets.has(field) { fail :clash(booking.name, other.name, field) }
-    }
+  if other.start != @start or other.end != @end { return }
+  for field, _ in @sets {
+    if other.sets.has(field) { fail :clash(@name, other.name, field) }
   }
 }
 
 // The bookings that have started by this time are the first so many in the list.
 fn Agenda.count_started(self, time: Moment) -> Size {
   @bookings.partition_point(booking => booking.start <= time)
+}
+
+fn Agenda.count_started_before(self, time: Moment) -> Size {
+  @bookings.partition_point(booking => booking.start < time)
 }
 
 fn Agenda.overlay_at(self, time: Moment) -> Overlay<Field, Value> {

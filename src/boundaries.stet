@@ -41,8 +41,8 @@ fn Agenda.boundaries(self, since: Moment, until: Moment?) -> List<Boundary<Field
     ended = endings.get(at) else []
     boundaries.push(Boundary {
       at,
-      started: @names(started),
-      ended: @names(ended),
+      started: @names_at(started),
+      ended: @names_at(ended),
       changes: @changes(previous, overlay.record, ended + started),
       record: overlay.record,
     })
@@ -57,7 +57,7 @@ fn positions_between(first: Size, end: Size) -> List<Int> {
   List.filled_by(end - first, offset => first + offset)
 }
 
-fn Agenda.names(self, positions: [Int]) -> List<Text> {
+fn Agenda.names_at(self, positions: [Int]) -> List<Text> {
   positions.map(position => @bookings[position].name)
 }
 

@@ -44,5 +44,5 @@ pub fn Schedule.restore(
 fn Agenda.add_started(edit self, booking: Booking<Field, Value, Custom>)
     fails Refusal<Field, Value, Custom> {
   @require_well_formed(booking)
-  @bookings.insert(@count_started(booking.start), booking)
+  @insert(@count_started(booking.start), booking)
 }
