@@ -5,6 +5,8 @@ pub module
 part src/agenda
 part src/boundaries
 part src/conflicts
+part src/lemmas
+part src/meaning
 part src/messages
 part src/overlay
 part src/precondition
@@ -92,7 +94,11 @@ pub fn Schedule.new(
 
 // Returns the record as it was or will be at any moment. Until the first booking starts, that's the
 // record that the schedule began with.
-pub fn Schedule.preview(self, at: Moment) -> Map<Field, Value> { @agenda.overlay_at(at).record }
+pub fn Schedule.preview(self, at: Moment) -> Map<Field, Value> {
+  claim @agenda.is_record_at(result, at)
+
+  @agenda.overlay_at(at).record
+}
 
 pub fn Schedule.current(self) -> Map<Field, Value> { @preview(@now) }
 

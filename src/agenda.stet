@@ -9,6 +9,14 @@ type Agenda<Field: Key + Copy + Owned, Value: Equal + Copy + Owned, Custom: Pred
   bookings: List<Booking<Field, Value, Custom>>,
   names: Set<Text> = Set(),  // Those of the bookings, so that adding one needs no search.
 }
+  claim every j in 0..@bookings.size {
+    every i in 0..j { @bookings[i].start <= @bookings[j].start }
+  }
+  claim every booking in @bookings { booking.is_well_formed(@initial) }
+
+spec fn Booking.is_well_formed(self, initial: Map<Field, Value>) -> Bool {
+  (if @end is some(end) { @start < end }) and every field, _ in @sets { initial.has(field) }
+}
 
 fn Agenda.position(self, name: Str) -> Int? {
   @bookings.find_where(booking => booking.name == name)
@@ -45,6 +53,11 @@ fn Agenda.add(edit self, booking: Booking<Field, Value, Custom>, now: Moment)
 }
 
 fn Agenda.insert(edit self, position: Size, booking: Booking<Field, Value, Custom>) {
+  proved require position <= @bookings.size and booking.is_well_formed(@initial)
+  proved require every i, other in @bookings {
+    if i < position { other.start <= booking.start } else { other.start >= booking.start }
+  }
+
   @names.add(booking.name)
   @bookings.insert(position, booking)
 }
@@ -79,6 +92,8 @@ fn has_passed(end: Moment?, now: Moment) -> Bool { end is some(at) and at <= now
 
 fn Agenda.require_well_formed(self, booking: Booking<Field, Value, Custom>)
     fails Refusal<Field, Value, Custom> {
+  claim if succeeds { booking.is_well_formed(@initial) }
+
   if @names.has(booking.name) { fail :name_taken(booking.name) }
   if booking.end is some(end) and end <= booking.start { fail :ends_too_soon(booking.name) }
   for field, _ in booking.sets {
@@ -97,16 +112,45 @@ fn Booking.require_no_clash(self, other: Booking<Field, Value, Custom>)
 
 // The bookings that have started by this time are the first so many in the list.
 fn Agenda.count_started(self, time: Moment) -> Size {
+  claim @splits_at(result, time)
+
   @bookings.partition_point(booking => booking.start <= time)
 }
 
 fn Agenda.count_started_before(self, time: Moment) -> Size {
+  claim result <= @bookings.size
+  claim every i, booking in @bookings { (i < result) == (booking.start < time) }
+
   @bookings.partition_point(booking => booking.start < time)
 }
 
 fn Agenda.overlay_at(self, time: Moment) -> Overlay<Field, Value> {
+  claim @is_overlay_of(result, @count_started(time), time)
+  claim @shows(result.record, @count_started(time), time)
+  claim @is_record_at(result.record, time) by { @started_are_first(@count_started(time), time) }
+
   var overlay = Overlay<Field, Value> { record: @initial }
-  for booking in @bookings[..@count_started(time)] { overlay.apply(booking.sets, booking.end) }
+  for position in 0..@count_started(time) {
+    invariant @is_overlay_of(overlay, position, time)
+
+    @lay(edit overlay, position)
+  }
+
   overlay.expire(time)
   overlay
+}
+
+// Lays the booking at this position over the ones before it.
+fn Agenda.lay(self, edit overlay: Overlay<Field, Value>, position: Size) {
+  proved require position < @bookings.size and overlay.record.keys() == @initial.keys()
+  claim overlay.record.keys() == @initial.keys()
+  claim every time: Moment {
+    if @is_overlay_of(old overlay, position, time) { @is_overlay_of(overlay, position + 1, time) }
+  }
+
+  claim if @shows(old overlay.record, position, @bookings[position].start) {
+    @shows(overlay.record, position + 1, @bookings[position].start)
+  }
+
+  overlay.apply(@bookings[position].sets, @bookings[position].end)
 }

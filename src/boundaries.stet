@@ -35,7 +35,7 @@ fn Agenda.boundaries(self, since: Moment, until: Moment?) -> List<Boundary<Field
     previous = copy overlay.record
     due_end = @count_started(at)
     overlay.expire(at)
-    for booking in @bookings[next..due_end] { overlay.apply(booking.sets, booking.end) }
+    for position in next..due_end { @lay(edit overlay, position) }
 
     started = positions_between(next, due_end)
     ended = endings.get(at) else []

@@ -43,8 +43,7 @@ fn Agenda.conflicts(
     }
 
     for position in next..due_end {
-      booking = @bookings[position]
-      if not dropped.has(position) { overlay.apply(booking.sets, booking.end) }
+      if not dropped.has(position) { @lay(edit overlay, position) }
     }
 
     earlier_problems = replace(edit problems, check(overlay.record))

@@ -10,13 +10,87 @@ type Overlay<Field: Key + Copy + Owned, Value: Equal + Copy + Owned> {
   record: Map<Field, Value>,
   reverts: Map<Field, List<Revert<Value>>> = Map(),
 }
+  claim every field, _ in @reverts { @record.has(field) }
+
+// What a value becomes once the reverts that are due by this time have been made.
+spec fn reverted<Value: Equal + Copy + Owned>(
+  value: Value,
+  stack: [Revert<Value>],
+  time: Moment,
+) -> Value {
+  top = stack.last() else return value
+  if top.at <= time { reverted(top.value, stack[..stack.size - 1], time) } else { value }
+}
+
+// The value that a field will have at this time if no more edits are applied.
+spec fn Overlay.outlook(self, field: Field, time: Moment) -> Value? {
+  value = try @record.get(field)
+  stack = @reverts.get(field) else return value
+  reverted(value, stack, time)
+}
 
 // Lays a booking's edits over those that are already there.
 fn Overlay.apply(edit self, sets: Map<Field, Value>, end: Moment?) {
-  for field, value in sets { @set(field, value, end) }
+  proved require every field, _ in sets { @record.has(field) }
+  claim @record.keys() == (old @record).keys()
+  claim every field: Field {
+    identical(@record.get(field), sets.get(field) else (old @record).get(field))
+  }
+
+  claim every field: Field {
+    every time: Moment {
+      identical(
+        @outlook(field, time),
+        if sets.has(field) and not has_passed(end, time) {
+          sets.get(field)
+        } else {
+          (old self).outlook(field, time)
+        },
+      )
+    }
+  }
+
+  for field, value in sets {
+    invariant every other: Field {
+      every time: Moment {
+        identical(
+          @outlook(other, time),
+          if sets.has(other) and not _rest.has(other) and not has_passed(end, time) {
+            sets.get(other)
+          } else {
+            (old self).outlook(other, time)
+          },
+        )
+      }
+    }
+
+    @set(field, value, end)
+  }
 }
 
 fn Overlay.set(edit self, field: Field, value: Value, end: Moment?) {
+  proved require @record.has(field)
+  claim @record.keys() == (old @record).keys()
+  claim every other: Field {
+    identical(
+      @record.get(other),
+      if other == field { some(value) } else { (old @record).get(other) },
+    )
+  }
+
+  claim every other: Field {
+    every time: Moment {
+      identical(
+        @outlook(other, time),
+        if other == field and not has_passed(end, time) {
+          some(value)
+        } else {
+          (old self).outlook(other, time)
+        },
+      )
+    }
+  }
+
   if end is some(at) {
     @reverts.get_or_insert(field, []).push(Revert { at, value: @record[field] })
   } else {
@@ -29,10 +103,51 @@ fn Overlay.set(edit self, field: Field, value: Value, end: Moment?) {
 
 // Takes off the edits that have ended by this time.
 fn Overlay.expire(edit self, time: Moment) {
-  for field, edit stack in @reverts {
-    while stack.last() is some(top) and top.at <= time {
-      @record[field] = top.value
-      _ = stack.pop()
+  claim @record.keys() == (old @record).keys()
+  claim every field: Field {
+    identical(@record.get(field), (old self).outlook(field, time))
+  }
+
+  claim every field: Field {
+    every later: Moment {
+      if later >= time {
+        identical(@outlook(field, later), (old self).outlook(field, later))
+      }
     }
+  }
+
+  for field, edit stack in @reverts {
+    invariant every other: Field {
+      identical(
+        @record.get(other),
+        if _rest.has(other) { (old @record).get(other) } else { (old self).outlook(other, time) },
+      )
+    }
+
+    revert(edit @record[field], edit stack, time)
+  }
+}
+
+fn revert<Value: Equal + Copy + Owned>(
+  edit value: Value,
+  edit stack: List<Revert<Value>>,
+  time: Moment,
+) {
+  claim identical(value, reverted(old value, old stack, time))
+  claim every later: Moment {
+    if later >= time {
+      identical(reverted(value, stack, later), reverted(old value, old stack, later))
+    }
+  }
+
+  while stack.last() is some(top) and top.at <= time {
+    invariant every later: Moment {
+      if later >= time {
+        identical(reverted(value, stack, later), reverted(old value, old stack, later))
+      }
+    }
+
+    value = copy top.value
+    _ = stack.pop()
   }
 }
