@@ -18,6 +18,14 @@ pub type Schedule<Field: Key + Copy + Owned, Value: Equal + Copy + Owned, Custom
   // The schedule's own clock. Whatever starts or ends at this moment has already done so.
   pub readonly now: Moment,
 }
+  // No call changes what the record is or was, and the clock never goes back.
+  claim every method {
+    @now >= old @now and @agenda.has_same_past(old @agenda, old @now)
+  }
+  // A call that's refused changes nothing.
+  claim every method {
+    if fails { identical(self, old self) }
+  }
 
 // Sets some fields together, from `start` until just before `end`, or for good if there's no end.
 pub data Booking<Field: Key + Copy + Owned, Value: Equal + Copy + Owned, Custom: Predicate<Field, Value> + Copy + Owned = NoCustom> {
@@ -138,6 +146,7 @@ pub fn Schedule.amend(edit self, amendments: [Amendment<Field, Value, Custom>])
     fails Refusal<Field, Value, Custom> {
   draft = @agenda.amended(amendments, @now)
   draft.require_no_conflicts(@now, @check)
+  proof draft.past_is_kept(@agenda, @now)
   @agenda = draft
 }
 

@@ -14,3 +14,9 @@ pub AnyTest is Predicate<Text, Int> {
 pub type Sample = Schedule<Text, Int, AnyTest>
 
 pub fn preview(schedule: Sample, at: Moment) -> Record { schedule.preview(at) }
+
+pub fn amend(edit schedule: Sample, amendments: [Amendment<Text, Int, AnyTest>]) {
+  schedule.amend(amendments)
+}
+
+pub fn advance(edit schedule: Sample, to: Moment) { _ = schedule.advance(to) }

@@ -27,8 +27,12 @@ fn Agenda.amended(
   amendments: [Amendment<Field, Value, Custom>],
   now: Moment,
 ) -> Agenda<Field, Value, Custom> fails Refusal<Field, Value, Custom> {
+  claim if succeeds { result.keeps_started(self, now) }
+
   var draft = copy self
   for amendment in amendments {
+    invariant draft.keeps_started(self, now)
+
     match amendment {
       :book(booking) => draft.add(booking, now)
       :cancel(name) => _ = draft.remove(name, now)
@@ -41,6 +45,8 @@ fn Agenda.amended(
 
 fn Agenda.add(edit self, booking: Booking<Field, Value, Custom>, now: Moment)
     fails Refusal<Field, Value, Custom> {
+  claim if succeeds { @keeps_started(old self, now) }
+
   if booking.start <= now { fail :retroactive(booking.name) }
   @require_well_formed(booking)
 
@@ -64,6 +70,8 @@ fn Agenda.insert(edit self, position: Size, booking: Booking<Field, Value, Custo
 
 fn Agenda.remove(edit self, name: Str, now: Moment) -> Booking<Field, Value, Custom>
     fails Refusal<Field, Value, Custom> {
+  claim if succeeds { @keeps_started(old self, now) }
+
   position = @position(name) else fail :unknown_booking(name)
   if @bookings[position].start <= now { fail :retroactive(name) }
   @names.swap_remove(name)
@@ -72,6 +80,8 @@ fn Agenda.remove(edit self, name: Str, now: Moment) -> Booking<Field, Value, Cus
 
 fn Agenda.move_end(edit self, name: Str, end: Moment?, now: Moment)
     fails Refusal<Field, Value, Custom> {
+  claim if succeeds { @keeps_started(old self, now) }
+
   position = @position(name) else fail :unknown_booking(name)
   if @bookings[position].start > now {
     booking = @remove(name, now)

@@ -32,3 +32,44 @@ spec fn Agenda.is_record_at(self, record: Map<Field, Value>, time: Moment) -> Bo
   record.keys() == @initial.keys()
     and every field: Field { identical(record.get(field), @value_at(field, time)) }
 }
+
+// Once a booking has ended, every field has just the value that it would have had without it.
+pub proof fn Agenda.ended_booking_leaves_no_trace(
+  self,
+  position: Size,
+  field: Field,
+  time: Moment,
+) {
+  require position < @bookings.size and @bookings[position].end is some(end) and end <= time
+  claim identical(
+    @value_at(field, time),
+    layered(
+      @initial,
+      @bookings.without(position).filter(booking => booking.start <= time),
+      field,
+      time,
+    ),
+  )
+
+  earlier = @bookings[..position].filter(booking => booking.start <= time)
+  later = @bookings[position + 1..].filter(booking => booking.start <= time)
+  filter_join(@bookings[..position], @bookings[position + 1..], booking => booking.start <= time)
+  prove identical(@bookings.without(position), @bookings[..position] + @bookings[position + 1..])
+  if @bookings[position].start <= time {
+    prove identical(@started_by(time), earlier + [@bookings[position]] + later)
+    skips_uncovering(@initial, earlier, @bookings[position], later, field, time)
+  } else {
+    prove identical(@started_by(time), earlier + later)
+  }
+}
+
+// The two agendas give the same record at every moment up to and including `now`.
+spec fn Agenda.has_same_past(self, other: Agenda<Field, Value, Custom>, now: Moment) -> Bool {
+  identical(@initial, other.initial) and every field: Field {
+    every time: Moment {
+      if time <= now {
+        identical(@value_at(field, time), other.value_at(field, time))
+      }
+    }
+  }
+}
