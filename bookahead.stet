@@ -18,6 +18,10 @@ pub type Schedule<Field: Key + Copy + Owned, Value: Equal + Copy + Owned, Custom
   // The schedule's own clock. Whatever starts or ends at this moment has already done so.
   pub readonly now: Moment,
 }
+  // The record is valid from now on, and no booking will start with a precondition unmet.
+  claim every method {
+    if (old self).is_sound() { @is_sound() }
+  }
   // No call changes what the record is or was, and the clock never goes back.
   claim every method {
     @now >= old @now and @agenda.has_same_past(old @agenda, old @now)
@@ -95,6 +99,8 @@ pub fn Schedule.new(
   now: Moment,
   take check: fn(Map<Field, Value>) -> List<Text>,
 ) -> Schedule<Field, Value, Custom> fails Refusal<Field, Value, Custom> {
+  claim if succeeds { result.is_sound() }
+
   agenda = Agenda<Field, Value, Custom> { initial: record, bookings: [] }
   agenda.require_no_conflicts(now, check)
   Schedule { agenda, check, now }

@@ -1,10 +1,9 @@
-// Generic code is only proved for the types that the package gives it, so this file gives it some.
-// Users can't import it.
-import ./bookahead { Amendment, Predicate, Schedule, Snapshot }
+// Generic code is only proved for the types that the package gives it, so this file makes each call
+// with a check and a custom precondition that could be any functions at all. Users can't import it.
+import ./bookahead { Amendment, Booking, Predicate, Schedule, Snapshot }
 
 pub type Record = Map<Text, Int>
 
-// Like a schedule's check, this stands for any function at all.
 pub data AnyTest { test: fn(Record) -> Bool }
 
 pub AnyTest is Predicate<Text, Int> {
@@ -13,10 +12,34 @@ pub AnyTest is Predicate<Text, Int> {
 
 pub type Sample = Schedule<Text, Int, AnyTest>
 
-pub fn preview(schedule: Sample, at: Moment) -> Record { schedule.preview(at) }
-
-pub fn amend(edit schedule: Sample, amendments: [Amendment<Text, Int, AnyTest>]) {
-  schedule.amend(amendments)
+pub fn start(record: Record, now: Moment, take check: fn(Record) -> List<Text>) -> Sample {
+  Sample.new(record, now, check)
 }
 
-pub fn advance(edit schedule: Sample, to: Moment) { _ = schedule.advance(to) }
+pub fn restore(
+  snapshot: Snapshot<Text, Int, AnyTest>,
+  take check: fn(Record) -> List<Text>,
+) -> Sample {
+  Sample.restore(snapshot, check)
+}
+
+pub type Call =
+  | preview(Moment)
+  | upcoming
+  | advance(Moment)
+  | book(Booking<Text, Int, AnyTest>)
+  | cancel(Text)
+  | move_end(Text, Moment?)
+  | amend(List<Amendment<Text, Int, AnyTest>>)
+
+pub fn make_call(edit schedule: Sample, call: Call) {
+  match call {
+    :preview(at) => _ = schedule.preview(at)
+    :upcoming => _ = schedule.upcoming()
+    :advance(to) => _ = schedule.advance(to)
+    :book(booking) => schedule.book(booking)
+    :cancel(name) => schedule.cancel(name)
+    :move_end(name, end) => schedule.move_end(name, end)
+    :amend(amendments) => schedule.amend(amendments)
+  }
+}

@@ -164,3 +164,37 @@ fn Agenda.lay(self, edit overlay: Overlay<Field, Value>, position: Size) {
 
   overlay.apply(@bookings[position].sets, @bookings[position].end)
 }
+
+// Lays the bookings in a range of positions, which all start at one moment, apart from any dropped.
+fn Agenda.start(
+  self,
+  edit overlay: Overlay<Field, Value>,
+  first: Size,
+  end: Size,
+  dropped: Set<Text>,
+) {
+  proved require first <= end <= @bookings.size and overlay.record.keys() == @initial.keys()
+  claim overlay.record.keys() == @initial.keys()
+  claim every at: Moment {
+    if dropped.is_empty()
+        and (every i in first..end { @bookings[i].start == at })
+        and @is_overlay_of(old overlay, first, at)
+        and @shows(old overlay.record, first, at) {
+      @is_overlay_of(overlay, end, at) and @shows(overlay.record, end, at)
+    }
+  }
+
+  for position in first..end {
+    invariant overlay.record.keys() == @initial.keys()
+    invariant every at: Moment {
+      if dropped.is_empty()
+          and (every i in first..end { @bookings[i].start == at })
+          and @is_overlay_of(old overlay, first, at)
+          and @shows(old overlay.record, first, at) {
+        @is_overlay_of(overlay, position, at) and @shows(overlay.record, position, at)
+      }
+    }
+
+    if not dropped.has(@bookings[position].name) { @lay(edit overlay, position) }
+  }
+}

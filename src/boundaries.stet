@@ -4,14 +4,27 @@ part of bookahead
 
 // The moments after `since` at which a booking starts or ends, in order and each once.
 fn Agenda.moments_after(self, since: Moment) -> List<Moment> {
+  claim every i, at in result { since <= moment_before(since, result, i) < at }
+  claim every i in 0..=result.size { @is_quiet(moment_before(since, result, i), result.get(i)) }
+
   var moments = List<Moment>()
-  for booking in @bookings {
+  for position, booking in @bookings {
+    invariant every moment in moments { moment > since }
+    invariant every i in 0..position { @bookings[i].is_listed(moments, since) }
+
     if booking.start > since { moments.push(booking.start) }
     if booking.end is some(end) and end > since { moments.push(end) }
   }
 
   moments.sort()
   moments.dedup()
+  prove every booking in @bookings { booking.is_listed(moments, since) }
+  prove every i in 0..=moments.size {
+    @is_quiet(moment_before(since, moments, i), moments.get(i))
+  } by {
+    @gap_is_quiet(moments, since, i)
+  }
+
   moments
 }
 

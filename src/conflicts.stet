@@ -4,6 +4,8 @@ part of bookahead
 
 fn Agenda.require_no_conflicts(self, now: Moment, check: fn(Map<Field, Value>) -> List<Text>)
     fails Refusal<Field, Value, Custom> {
+  claim if succeeds { @is_sound(now, check) } else { @is_spoiled(now, check) }
+
   conflicts = @conflicts(now, check)
   if not conflicts.is_empty() { fail :conflicts(conflicts) }
 }
@@ -18,44 +20,110 @@ fn Agenda.conflicts(
   now: Moment,
   check: fn(Map<Field, Value>) -> List<Text>,
 ) -> List<Conflict<Field, Value, Custom>> {
+  claim if result.is_empty() { @is_sound(now, check) } else { @is_spoiled(now, check) }
+
   endings = @endings_after(now)
+  moments = @moments_after(now)
   var overlay = @overlay_at(now), next = @count_started(now)
-  var problems = check(overlay.record)
-  var conflicts = List<Conflict<Field, Value, Custom>>()
-  for problem in problems {
-    conflicts.push(Conflict { at: now, reason: :invalid(problem), bookings: [] })
-  }
+  var problems = check(overlay.record), dropped = Set<Text>()
+  var conflicts = problems.map(problem => Conflict<Field, Value, Custom> {
+    at: now,
+    reason: :invalid(problem),
+    bookings: [],
+  })
 
-  var dropped = Set<Int>()
-  for at in @moments_after(now) {
-    previous = copy overlay.record
-    due_end = @count_started(at)
-    overlay.expire(at)
+  proof @check_decides(overlay.record, now, now, check)
+  for index, at in moments {
+    spec reached = moment_before(now, moments, index)
 
-    // Bookings that start together don't see each other's edits, so their order can't matter.
-    for position in next..due_end {
-      booking = @bookings[position]
-      for condition in booking.only_if {
-        if condition.holds(overlay.record) { continue }
-        conflicts.push(Conflict { at, reason: :unmet(condition), bookings: [booking.name] })
-        dropped.add(position)
-      }
+    invariant @splits_at(next, reached) and overlay.record.keys() == @initial.keys()
+    invariant if conflicts.is_empty() {
+      @is_sound_through(now, reached, check)
+    } else {
+      @is_spoiled(now, check)
     }
 
-    for position in next..due_end {
-      if not dropped.has(position) { @lay(edit overlay, position) }
+    invariant if conflicts.is_empty() {
+      problems.is_empty() and dropped.is_empty() and @is_overlay_of(overlay, next, reached)
+    }
+
+    proof if conflicts.is_empty() { @soundness_goes_by_boundaries(now, reached, at, check) }
+    spec was_sound = conflicts.is_empty()
+    previous = copy overlay.record
+    due_end = @count_started(at)
+    prove next <= due_end and every i, booking in @bookings {
+      (booking.start == at) == (next <= i < due_end) and (booking.start < at) == (i < next)
+    }
+
+    overlay.expire(at)
+    prove if was_sound {
+      @is_overlay_of(overlay, next, at) and @shows(overlay.record, next, at)
+    }
+
+    // Bookings that start together don't see each other's edits, so their order can't matter.
+    unmet = @unmet(next, due_end, overlay.record, edit dropped)
+    proof if was_sound { @tests_decide(overlay.record, next, due_end, at, now, check) }
+    conflicts.extend(unmet)
+    @start(edit overlay, next, due_end, dropped)
+    proof if conflicts.is_empty() {
+      @started_are_first(due_end, at)
+      @check_decides(overlay.record, at, now, check)
     }
 
     earlier_problems = replace(edit problems, check(overlay.record))
-    for problem in problems {
-      if earlier_problems.has(problem) { continue }
-      causes = (endings.get(at) else []) + positions_between(next, due_end)
-      changes = @changes(previous, overlay.record, causes.filter(cause => not dropped.has(cause)))
-      bookings = culprits(problem, overlay.record, changes, check)
-      conflicts.push(Conflict { at, reason: :invalid(problem), bookings })
+    new_problems = problems.filter(problem => not earlier_problems.has(problem))
+    prove if conflicts.is_empty() { new_problems.is_empty() == problems.is_empty() }
+    if not new_problems.is_empty() {
+      var causes = (endings.get(at) else []) + positions_between(next, due_end)
+      causes.retain(cause => not dropped.has(@bookings[cause].name))
+      changes = @changes(previous, overlay.record, causes)
+      conflicts.extend(new_problems.map(problem => Conflict<Field, Value, Custom> {
+        at,
+        reason: :invalid(problem),
+        bookings: culprits(problem, overlay.record, changes, check),
+      }))
     }
 
     next = due_end
+  }
+
+  proof if conflicts.is_empty() {
+    @soundness_goes_by_boundaries(now, moment_before(now, moments, moments.size), none, check)
+  }
+
+  conflicts
+}
+
+// Tests the preconditions of the bookings in a range of positions, and drops each that fails one.
+fn Agenda.unmet(
+  self,
+  first: Size,
+  end: Size,
+  record: Map<Field, Value>,
+  edit dropped: Set<Text>,
+) -> List<Conflict<Field, Value, Custom>> {
+  proved require first <= end <= @bookings.size
+  claim result.is_empty() == every i in first..end { @bookings[i].is_met_by(record) }
+
+  claim if result.is_empty() { identical(dropped, old dropped) }
+
+  var conflicts = List<Conflict<Field, Value, Custom>>()
+  for position in first..end {
+    invariant conflicts.is_empty() == every i in first..position { @bookings[i].is_met_by(record) }
+
+    invariant if conflicts.is_empty() { identical(dropped, old dropped) }
+
+    booking = @bookings[position]
+    for precondition in booking.only_if {
+      if precondition.holds(record) { continue }
+      conflicts.push(Conflict {
+        at: booking.start,
+        reason: :unmet(precondition),
+        bookings: [booking.name],
+      })
+
+      dropped.add(booking.name)
+    }
   }
 
   conflicts

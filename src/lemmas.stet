@@ -125,3 +125,188 @@ proof fn Agenda.past_is_kept(self, other: Agenda<Field, Value, Custom>, now: Mom
     @value_is_kept(other, now, field, time)
   }
 }
+
+proof fn Agenda.check_decides(
+  self,
+  record: Map<Field, Value>,
+  time: Moment,
+  now: Moment,
+  check: fn(Map<Field, Value>) -> List<Text>,
+) {
+  require @is_record_at(record, time) and time >= now
+  claim if check(record).is_empty() {
+    @check_says(true, time, check)
+  } else {
+    @is_spoiled(now, check)
+  }
+
+  unfold @check_says(check(record).is_empty(), time, check)
+  prove @check_says(check(record).is_empty(), time, check)
+  unfold @is_spoiled(now, check)
+}
+
+proof fn Agenda.preconditions_have_said(
+  self,
+  record: Map<Field, Value>,
+  booking: Booking<Field, Value, Custom>,
+) {
+  require @is_record_before_starts(record, booking.start)
+  claim @preconditions_say(booking.is_met_by(record), booking)
+
+  unfold @preconditions_say(booking.is_met_by(record), booking)
+}
+
+spec fn is_between(time: Moment, since: Moment, until: Moment?) -> Bool {
+  since < time and (if until is some(limit) { time < limit })
+}
+
+// Nothing starts or ends strictly between these two moments.
+spec fn Agenda.is_quiet(self, since: Moment, until: Moment?) -> Bool {
+  every booking in @bookings {
+    not is_between(booking.start, since, until)
+      and not (booking.end is some(end) and is_between(end, since, until))
+  }
+}
+
+proof fn layered_is_steady<Field: Key + Copy + Owned, Value: Equal + Copy + Owned, Custom: Predicate<Field, Value> + Copy + Owned>(
+  initial: Map<Field, Value>,
+  started: [Booking<Field, Value, Custom>],
+  field: Field,
+  since: Moment,
+  time: Moment,
+) {
+  require every booking in started { booking.covers(field, since) == booking.covers(field, time) }
+  claim identical(layered(initial, started, field, since), layered(initial, started, field, time))
+
+  if started.size > 0 {
+    layered_is_steady(initial, started[..started.size - 1], field, since, time)
+  }
+}
+
+proof fn Agenda.value_is_steady(self, field: Field, since: Moment, time: Moment, until: Moment?) {
+  require @is_quiet(since, until) and is_between(time, since, until)
+  claim identical(@value_at(field, since), @value_at(field, time))
+
+  count = @bookings.find_where(booking => booking.start > since) else @bookings.size
+  @started_are_first(count, since)
+  @started_are_first(count, time)
+  layered_is_steady(@initial, @bookings[..count], field, since, time)
+}
+
+proof fn Agenda.validity_is_steady(
+  self,
+  since: Moment,
+  time: Moment,
+  until: Moment?,
+  check: fn(Map<Field, Value>) -> List<Text>,
+) {
+  require @is_quiet(since, until) and is_between(time, since, until)
+  require @check_says(true, since, check)
+  claim @check_says(true, time, check)
+
+  unfold @check_says(true, time, check)
+  unfold @check_says(true, since, check)
+  prove every field: Field { identical(@value_at(field, since), @value_at(field, time)) } by {
+    @value_is_steady(field, since, time, until)
+  }
+}
+
+spec fn Agenda.is_sound_through(
+  self,
+  now: Moment,
+  reached: Moment,
+  check: fn(Map<Field, Value>) -> List<Text>,
+) -> Bool {
+  (every time: Moment {
+    if now <= time <= reached { @check_says(true, time, check) }
+  })
+    and every booking in @bookings {
+      if now < booking.start <= reached { @preconditions_say(true, booking) }
+    }
+}
+
+proof fn Agenda.soundness_goes_by_boundaries(
+  self,
+  now: Moment,
+  reached: Moment,
+  next: Moment?,
+  check: fn(Map<Field, Value>) -> List<Text>,
+) {
+  require now <= reached and @is_quiet(reached, next) and @is_sound_through(now, reached, check)
+  claim if next is some(at) {
+    if @check_says(true, at, check) and @may_all_start(at) { @is_sound_through(now, at, check) }
+  } else {
+    @is_sound(now, check)
+  }
+
+  prove every time: Moment {
+    if is_between(time, reached, next) { @check_says(true, time, check) }
+  } by {
+    @validity_is_steady(reached, time, next, check)
+  }
+}
+
+spec fn Agenda.may_all_start(self, at: Moment) -> Bool {
+  every booking in @bookings {
+    if booking.start == at { @preconditions_say(true, booking) }
+  }
+}
+
+// The moment that a walk through these has reached after `count` of them.
+spec fn moment_before(since: Moment, moments: [Moment], count: Int) -> Moment {
+  moments.get(count - 1) else since
+}
+
+proof fn Agenda.tests_decide(
+  self,
+  record: Map<Field, Value>,
+  first: Size,
+  end: Size,
+  at: Moment,
+  now: Moment,
+  check: fn(Map<Field, Value>) -> List<Text>,
+) {
+  require now < at and @shows(record, first, at) and first <= end <= @bookings.size
+  require every i, booking in @bookings {
+    (booking.start == at) == (first <= i < end) and (booking.start < at) == (i < first)
+  }
+
+  claim if every i in first..end { @bookings[i].is_met_by(record) } {
+    @may_all_start(at)
+  } else {
+    @is_spoiled(now, check)
+  }
+
+  filter_all(@bookings[..first], booking => booking.start < at)
+  filter_none(@bookings[first..], booking => booking.start < at)
+  filter_join(@bookings[..first], @bookings[first..], booking => booking.start < at)
+  prove identical(@bookings.filter(booking => booking.start < at), @bookings[..first])
+  prove @is_record_before_starts(record, at)
+  prove every i in first..end {
+    @preconditions_say(@bookings[i].is_met_by(record), @bookings[i])
+  } by {
+    @preconditions_have_said(record, @bookings[i])
+  }
+
+  unfold @is_spoiled(now, check)
+}
+
+// Whichever of the booking's start and end come after `since` are among the moments.
+spec fn Booking.is_listed(self, moments: [Moment], since: Moment) -> Bool {
+  (@start <= since or moments.has(@start))
+    and (if @end is some(end) { end <= since or moments.has(end) })
+}
+
+proof fn Agenda.gap_is_quiet(self, moments: [Moment], since: Moment, gap: Int) {
+  require 0 <= gap <= moments.size and every moment in moments { moment > since }
+  require every j in 0..moments.size {
+    every i in 0..j { moments[i] < moments[j] }
+  }
+
+  require every booking in @bookings { booking.is_listed(moments, since) }
+  claim @is_quiet(moment_before(since, moments, gap), moments.get(gap))
+
+  prove every moment in moments {
+    not is_between(moment, moment_before(since, moments, gap), moments.get(gap))
+  }
+}

@@ -73,3 +73,59 @@ spec fn Agenda.has_same_past(self, other: Agenda<Field, Value, Custom>, now: Mom
     }
   }
 }
+
+// The check, given the record at this time, accepts it or rejects it as `is_valid` says.
+spec fn Agenda.check_says(
+  self,
+  is_valid: Bool,
+  time: Moment,
+  check: fn(Map<Field, Value>) -> List<Text>,
+) -> Bool {
+  opaque
+  any record: Map<Field, Value> {
+    @is_record_at(record, time) and check(record).is_empty() == is_valid
+  }
+}
+
+// The record at this time, if the bookings that start just then are left out.
+spec fn Agenda.is_record_before_starts(self, record: Map<Field, Value>, time: Moment) -> Bool {
+  started = @bookings.filter(booking => booking.start < time)
+  record.keys() == @initial.keys() and every field: Field {
+    identical(record.get(field), layered(@initial, started, field, time))
+  }
+}
+
+spec fn Agenda.preconditions_say(
+  self,
+  may_start: Bool,
+  booking: Booking<Field, Value, Custom>,
+) -> Bool {
+  opaque
+  any record: Map<Field, Value> {
+    @is_record_before_starts(record, booking.start) and booking.is_met_by(record) == may_start
+  }
+}
+
+spec fn Booking.is_met_by(self, record: Map<Field, Value>) -> Bool {
+  every precondition in @only_if { precondition.holds(record) }
+}
+
+// The record is valid now and at every later moment, whether or not it's a boundary, and the
+// preconditions of every booking that's yet to start will hold when it does.
+spec fn Agenda.is_sound(self, now: Moment, check: fn(Map<Field, Value>) -> List<Text>) -> Bool {
+  (every time: Moment {
+    if time >= now { @check_says(true, time, check) }
+  })
+    and every booking in @bookings {
+      if booking.start > now { @preconditions_say(true, booking) }
+    }
+}
+
+pub spec fn Schedule.is_sound(self) -> Bool { @agenda.is_sound(@now, @check) }
+
+// There's a real reason to refuse this agenda.
+spec fn Agenda.is_spoiled(self, now: Moment, check: fn(Map<Field, Value>) -> List<Text>) -> Bool {
+  opaque
+  (any time: Moment { time >= now and @check_says(false, time, check) })
+    or any booking in @bookings { booking.start > now and @preconditions_say(false, booking) }
+}

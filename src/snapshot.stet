@@ -26,6 +26,8 @@ pub fn Schedule.restore(
   snapshot: Snapshot<Field, Value, Custom>,
   take check: fn(Map<Field, Value>) -> List<Text>,
 ) -> Schedule<Field, Value, Custom> fails Refusal<Field, Value, Custom> {
+  claim if succeeds { result.is_sound() }
+
   var agenda = Agenda<Field, Value, Custom> { initial: snapshot.initial, bookings: [] }
   for booking in snapshot.bookings {
     if booking.start > snapshot.now {
