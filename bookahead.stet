@@ -114,13 +114,25 @@ pub fn Schedule.preview(self, at: Moment) -> Map<Field, Value> {
   @agenda.overlay_at(at).record
 }
 
-pub fn Schedule.current(self) -> Map<Field, Value> { @preview(@now) }
+pub fn Schedule.current(self) -> Map<Field, Value> {
+  claim @agenda.is_record_at(result, @now)
+
+  @preview(@now)
+}
 
 // Projects the record through every boundary that's still to come, in order.
-pub fn Schedule.upcoming(self) -> List<Boundary<Field, Value>> { @agenda.boundaries(@now, none) }
+pub fn Schedule.upcoming(self) -> List<Boundary<Field, Value>> {
+  claim @agenda.are_boundaries(result, @now, none)
+
+  @agenda.boundaries(@now, none)
+}
 
 // Moves the clock on, and returns the boundaries that it passed, in order, including one at `to`.
 pub fn Schedule.advance(edit self, to: Moment) -> List<Boundary<Field, Value>> fails ClockWentBack {
+  claim fails == (to < old @now)
+  claim identical(@agenda, old @agenda)
+  claim if succeeds { @now == to and @agenda.are_boundaries(result, old @now, to) }
+
   if to < @now { fail ClockWentBack { now: @now, to } }
   passed = @agenda.boundaries(@now, to)
   @now = to

@@ -25,6 +25,7 @@ pub fn restore(
 
 pub type Call =
   | preview(Moment)
+  | current
   | upcoming
   | advance(Moment)
   | book(Booking<Text, Int, AnyTest>)
@@ -35,6 +36,7 @@ pub type Call =
 pub fn make_call(edit schedule: Sample, call: Call) {
   match call {
     :preview(at) => _ = schedule.preview(at)
+    :current => _ = schedule.current()
     :upcoming => _ = schedule.upcoming()
     :advance(to) => _ = schedule.advance(to)
     :book(booking) => schedule.book(booking)

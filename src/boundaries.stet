@@ -6,10 +6,20 @@ part of bookahead
 fn Agenda.moments_after(self, since: Moment) -> List<Moment> {
   claim every i, at in result { since <= moment_before(since, result, i) < at }
   claim every i in 0..=result.size { @is_quiet(moment_before(since, result, i), result.get(i)) }
+  claim every time: Moment {
+    result.has(time) == (time > since and @bookings.any(booking => booking.starts_or_ends_at(time)))
+  }
+
+  claim every j in 0..result.size {
+    every i in 0..j { result[i] < result[j] }
+  }
 
   var moments = List<Moment>()
   for position, booking in @bookings {
-    invariant every moment in moments { moment > since }
+    invariant every moment in moments {
+      moment > since and @bookings.any(other => other.starts_or_ends_at(moment))
+    }
+
     invariant every i in 0..position { @bookings[i].is_listed(moments, since) }
 
     if booking.start > since { moments.push(booking.start) }
@@ -40,15 +50,33 @@ fn Agenda.endings_after(self, since: Moment) -> Map<Moment, List<Int>> {
 
 // The boundaries after `since`, up to and including `until` if it's given.
 fn Agenda.boundaries(self, since: Moment, until: Moment?) -> List<Boundary<Field, Value>> {
+  claim @are_boundaries(result, since, until)
+
   endings = @endings_after(since)
+  moments = @moments_after(since)
   var boundaries = List<Boundary<Field, Value>>()
   var overlay = @overlay_at(since), next = @count_started(since)
-  for at in @moments_after(since) {
+  for index, at in moments {
+    spec reached = moment_before(since, moments, index)
+
+    invariant @splits_at(next, reached) and @is_overlay_of(overlay, next, reached)
+    invariant boundaries.size == index
+    invariant every i, boundary in boundaries {
+      boundary.at == moments[i] and @is_record_at(boundary.record, boundary.at)
+    }
+
+    invariant if until is some(last) {
+      every i in 0..index { moments[i] <= last }
+    }
+
     if until is some(last) and at > last { break }
     previous = copy overlay.record
     due_end = @count_started(at)
     overlay.expire(at)
-    for position in next..due_end { @lay(edit overlay, position) }
+    prove next <= due_end and every i in next..due_end { @bookings[i].start == at }
+    prove @is_overlay_of(overlay, next, at) and @shows(overlay.record, next, at)
+    @start(edit overlay, next, due_end, Set())
+    prove @is_record_at(overlay.record, at) by { @started_are_first(due_end, at) }
 
     started = positions_between(next, due_end)
     ended = endings.get(at) else []
@@ -63,6 +91,7 @@ fn Agenda.boundaries(self, since: Moment, until: Moment?) -> List<Boundary<Field
     next = due_end
   }
 
+  proof @prefix_is_boundaries(boundaries, moments, since, until)
   boundaries
 }
 

@@ -310,3 +310,38 @@ proof fn Agenda.gap_is_quiet(self, moments: [Moment], since: Moment, gap: Int) {
     not is_between(moment, moment_before(since, moments, gap), moments.get(gap))
   }
 }
+
+proof fn Agenda.prefix_is_boundaries(
+  self,
+  boundaries: [Boundary<Field, Value>],
+  moments: [Moment],
+  since: Moment,
+  until: Moment?,
+) {
+  require every time: Moment {
+    moments.has(time)
+      == (time > since and @bookings.any(booking => booking.starts_or_ends_at(time)))
+  }
+
+  require every j in 0..moments.size {
+    every i in 0..j { moments[i] < moments[j] }
+  }
+
+  require boundaries.size <= moments.size
+  require every i, boundary in boundaries {
+    boundary.at == moments[i] and @is_record_at(boundary.record, boundary.at)
+  }
+
+  require every i, at in moments {
+    (i < boundaries.size) == (if until is some(last) { at <= last })
+  }
+
+  claim @are_boundaries(boundaries, since, until)
+
+  prove every time: Moment {
+    boundaries.any(boundary => boundary.at == time)
+      == (moments.has(time) and (if until is some(last) { time <= last }))
+  } by {
+    if moments.find(time) is some(i) and i < boundaries.size { prove boundaries[i].at == time }
+  }
+}

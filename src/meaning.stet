@@ -129,3 +129,23 @@ spec fn Agenda.is_spoiled(self, now: Moment, check: fn(Map<Field, Value>) -> Lis
   (any time: Moment { time >= now and @check_says(false, time, check) })
     or any booking in @bookings { booking.start > now and @preconditions_say(false, booking) }
 }
+
+spec fn Booking.starts_or_ends_at(self, time: Moment) -> Bool { @start == time or @end == time }
+
+// There's one boundary for each moment after `since`, and up to `until`, at which a booking starts
+// or ends. They're in order, and each has the record that a preview of its moment shows.
+spec fn Agenda.are_boundaries(
+  self,
+  boundaries: [Boundary<Field, Value>],
+  since: Moment,
+  until: Moment?,
+) -> Bool {
+  (every i in 1..boundaries.size { boundaries[i - 1].at < boundaries[i].at })
+    and (every boundary in boundaries { @is_record_at(boundary.record, boundary.at) })
+    and every time: Moment {
+      boundaries.any(boundary => boundary.at == time)
+        == (time > since
+          and (if until is some(last) { time <= last })
+          and @bookings.any(booking => booking.starts_or_ends_at(time)))
+    }
+}
