@@ -31,8 +31,6 @@ fn Agenda.amended(
 
   var draft = copy self
   for amendment in amendments {
-    invariant draft.keeps_started(self, now)
-
     match amendment {
       :book(booking) => draft.add(booking, now)
       :cancel(name) => _ = draft.remove(name, now)
@@ -140,11 +138,7 @@ fn Agenda.overlay_at(self, time: Moment) -> Overlay<Field, Value> {
   claim @is_record_at(result.record, time) by { @started_are_first(@count_started(time), time) }
 
   var overlay = Overlay<Field, Value> { record: @initial }
-  for position in 0..@count_started(time) {
-    invariant @is_overlay_of(overlay, position, time)
-
-    @lay(edit overlay, position)
-  }
+  for position in 0..@count_started(time) { @lay(edit overlay, position) }
 
   overlay.expire(time)
   overlay
@@ -185,16 +179,6 @@ fn Agenda.start(
   }
 
   for position in first..end {
-    invariant overlay.record.keys() == @initial.keys()
-    invariant every at: Moment {
-      if dropped.is_empty()
-          and (every i in first..end { @bookings[i].start == at })
-          and @is_overlay_of(old overlay, first, at)
-          and @shows(old overlay.record, first, at) {
-        @is_overlay_of(overlay, position, at) and @shows(overlay.record, position, at)
-      }
-    }
-
     if not dropped.has(@bookings[position].name) { @lay(edit overlay, position) }
   }
 }

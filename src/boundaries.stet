@@ -61,9 +61,6 @@ fn Agenda.boundaries(self, since: Moment, until: Moment?) -> List<Boundary<Field
 
     invariant @splits_at(next, reached) and @is_overlay_of(overlay, next, reached)
     invariant boundaries.size == index
-    invariant every i, boundary in boundaries {
-      boundary.at == moments[i] and @is_record_at(boundary.record, boundary.at)
-    }
 
     invariant if until is some(last) {
       every i in 0..index { moments[i] <= last }

@@ -109,10 +109,6 @@ fn Agenda.unmet(
 
   var conflicts = List<Conflict<Field, Value, Custom>>()
   for position in first..end {
-    invariant conflicts.is_empty() == every i in first..position { @bookings[i].is_met_by(record) }
-
-    invariant if conflicts.is_empty() { identical(dropped, old dropped) }
-
     booking = @bookings[position]
     for precondition in booking.only_if {
       if precondition.holds(record) { continue }

@@ -35,9 +35,7 @@ proof fn Agenda.started_are_first(self, count: Int, time: Moment) {
   require @splits_at(count, time)
   claim identical(@started_by(time), @bookings[..count])
 
-  filter_all(@bookings[..count], booking => booking.start <= time)
   filter_none(@bookings[count..], booking => booking.start <= time)
-  filter_join(@bookings[..count], @bookings[count..], booking => booking.start <= time)
 }
 
 proof fn skips_uncovering<Field: Key + Copy + Owned, Value: Equal + Copy + Owned, Custom: Predicate<Field, Value> + Copy + Owned>(
@@ -139,21 +137,6 @@ proof fn Agenda.check_decides(
   } else {
     @is_spoiled(now, check)
   }
-
-  unfold @check_says(check(record).is_empty(), time, check)
-  prove @check_says(check(record).is_empty(), time, check)
-  unfold @is_spoiled(now, check)
-}
-
-proof fn Agenda.preconditions_have_said(
-  self,
-  record: Map<Field, Value>,
-  booking: Booking<Field, Value, Custom>,
-) {
-  require @is_record_before_starts(record, booking.start)
-  claim @preconditions_say(booking.is_met_by(record), booking)
-
-  unfold @preconditions_say(booking.is_met_by(record), booking)
 }
 
 spec fn is_between(time: Moment, since: Moment, until: Moment?) -> Bool {
@@ -204,8 +187,6 @@ proof fn Agenda.validity_is_steady(
   require @check_says(true, since, check)
   claim @check_says(true, time, check)
 
-  unfold @check_says(true, time, check)
-  unfold @check_says(true, since, check)
   prove every field: Field { identical(@value_at(field, since), @value_at(field, time)) } by {
     @value_is_steady(field, since, time, until)
   }
@@ -280,15 +261,7 @@ proof fn Agenda.tests_decide(
   filter_all(@bookings[..first], booking => booking.start < at)
   filter_none(@bookings[first..], booking => booking.start < at)
   filter_join(@bookings[..first], @bookings[first..], booking => booking.start < at)
-  prove identical(@bookings.filter(booking => booking.start < at), @bookings[..first])
   prove @is_record_before_starts(record, at)
-  prove every i in first..end {
-    @preconditions_say(@bookings[i].is_met_by(record), @bookings[i])
-  } by {
-    @preconditions_have_said(record, @bookings[i])
-  }
-
-  unfold @is_spoiled(now, check)
 }
 
 // Whichever of the booking's start and end come after `since` are among the moments.
@@ -305,10 +278,6 @@ proof fn Agenda.gap_is_quiet(self, moments: [Moment], since: Moment, gap: Int) {
 
   require every booking in @bookings { booking.is_listed(moments, since) }
   claim @is_quiet(moment_before(since, moments, gap), moments.get(gap))
-
-  prove every moment in moments {
-    not is_between(moment, moment_before(since, moments, gap), moments.get(gap))
-  }
 }
 
 proof fn Agenda.prefix_is_boundaries(
@@ -337,11 +306,4 @@ proof fn Agenda.prefix_is_boundaries(
   }
 
   claim @are_boundaries(boundaries, since, until)
-
-  prove every time: Moment {
-    boundaries.any(boundary => boundary.at == time)
-      == (moments.has(time) and (if until is some(last) { time <= last }))
-  } by {
-    if moments.find(time) is some(i) and i < boundaries.size { prove boundaries[i].at == time }
-  }
 }

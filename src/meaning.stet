@@ -53,13 +53,8 @@ pub proof fn Agenda.ended_booking_leaves_no_trace(
 
   earlier = @bookings[..position].filter(booking => booking.start <= time)
   later = @bookings[position + 1..].filter(booking => booking.start <= time)
-  filter_join(@bookings[..position], @bookings[position + 1..], booking => booking.start <= time)
-  prove identical(@bookings.without(position), @bookings[..position] + @bookings[position + 1..])
   if @bookings[position].start <= time {
-    prove identical(@started_by(time), earlier + [@bookings[position]] + later)
     skips_uncovering(@initial, earlier, @bookings[position], later, field, time)
-  } else {
-    prove identical(@started_by(time), earlier + later)
   }
 }
 

@@ -141,12 +141,6 @@ fn revert<Value: Equal + Copy + Owned>(
   }
 
   while stack.last() is some(top) and top.at <= time {
-    invariant every later: Moment {
-      if later >= time {
-        identical(reverted(value, stack, later), reverted(old value, old stack, later))
-      }
-    }
-
     value = copy top.value
     _ = stack.pop()
   }
