@@ -162,6 +162,11 @@ pub fn Schedule.move_end(edit self, name: Str, end: Moment?) fails Refusal<Field
 // this can replace a booking that others rely on.
 pub fn Schedule.amend(edit self, amendments: [Amendment<Field, Value, Custom>])
     fails Refusal<Field, Value, Custom> {
+  // Well-formed amendments are made, unless there's a real reason to refuse them.
+  claim if (old @agenda).amended(amendments, @now) returns asked {
+    if succeeds { identical(@agenda, asked) } else { asked.is_spoiled(@now, @check) }
+  }
+
   draft = @agenda.amended(amendments, @now)
   draft.require_no_conflicts(@now, @check)
   proof draft.past_is_kept(@agenda, @now)
@@ -175,6 +180,15 @@ pub fn Schedule.conflicts(
   self,
   amendments: [Amendment<Field, Value, Custom>],
 ) -> List<Conflict<Field, Value, Custom>> fails Refusal<Field, Value, Custom> {
+  claim if @agenda.amended(amendments, @now) returns asked {
+    succeeds
+      and (if result.is_empty() {
+        asked.is_sound(@now, @check)
+      } else {
+        asked.is_spoiled(@now, @check)
+      })
+  }
+
   @agenda.amended(amendments, @now).conflicts(@now, @check)
 }
 

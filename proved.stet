@@ -32,6 +32,7 @@ pub type Call =
   | cancel(Text)
   | move_end(Text, Moment?)
   | amend(List<Amendment<Text, Int, AnyTest>>)
+  | conflicts(List<Amendment<Text, Int, AnyTest>>)
 
 pub fn make_call(edit schedule: Sample, call: Call) {
   match call {
@@ -43,5 +44,6 @@ pub fn make_call(edit schedule: Sample, call: Call) {
     :cancel(name) => schedule.cancel(name)
     :move_end(name, end) => schedule.move_end(name, end)
     :amend(amendments) => schedule.amend(amendments)
+    :conflicts(amendments) => _ = schedule.conflicts(amendments)
   }
 }
