@@ -3,6 +3,7 @@
 pub module
 
 part src/agenda
+part src/blame
 part src/boundaries
 part src/conflicts
 part src/lemmas
@@ -75,7 +76,7 @@ pub data Conflict<Field: Key + Copy + Owned, Value: Equal + Copy + Owned, Custom
 pub type Reason<Field: Key + Copy + Owned, Value: Equal + Copy + Owned, Custom: Predicate<Field, Value> + Copy + Owned = NoCustom> =
   // The booking's precondition wouldn't hold at its start.
   | unmet(Precondition<Field, Value, Custom>)
-  // The record would gain this problem, in the check's own words. The bookings that it spoils are
+  // The record would have this problem, in the check's own words. The bookings that it spoils are
   // those whose start or end would bring the problem on.
   | invalid(problem: Text)
 

@@ -12,9 +12,6 @@ fn Agenda.require_no_conflicts(self, now: Moment, check: fn(Map<Field, Value>) -
 
 // A booking whose precondition fails is left out from there on, so that the bookings that rely on
 // it are reported too.
-//
-// A problem is reported where it begins, and not again at each boundary that it lasts through,
-// since the bookings there have nothing to do with it.
 fn Agenda.conflicts(
   self,
   now: Moment,
@@ -25,14 +22,16 @@ fn Agenda.conflicts(
   endings = @endings_after(now)
   moments = @moments_after(now)
   var overlay = @overlay_at(now), next = @count_started(now)
-  var problems = check(overlay.record), dropped = Set<Text>()
-  var conflicts = problems.map(problem => Conflict<Field, Value, Custom> {
+  proof @check_decides(overlay.record, now, now, check)
+  var conflicts = check(overlay.record).map(problem => Conflict<Field, Value, Custom> {
     at: now,
     reason: :invalid(problem),
     bookings: [],
   })
 
-  proof @check_decides(overlay.record, now, now, check)
+  if not conflicts.is_empty() { return conflicts }
+
+  var dropped = Set<Text>(), blame = Blame<Field, Value> {}
   for index, at in moments {
     spec reached = moment_before(now, moments, index)
 
@@ -44,7 +43,7 @@ fn Agenda.conflicts(
     }
 
     invariant if conflicts.is_empty() {
-      problems.is_empty() and dropped.is_empty() and @is_overlay_of(overlay, next, reached)
+      blame.lasting.is_empty() and dropped.is_empty() and @is_overlay_of(overlay, next, reached)
     }
 
     proof if conflicts.is_empty() { @soundness_goes_by_boundaries(now, reached, at, check) }
@@ -70,18 +69,20 @@ fn Agenda.conflicts(
       @check_decides(overlay.record, at, now, check)
     }
 
-    earlier_problems = replace(edit problems, check(overlay.record))
-    new_problems = problems.filter(problem => not earlier_problems.has(problem))
-    prove if conflicts.is_empty() { new_problems.is_empty() == problems.is_empty() }
-    if not new_problems.is_empty() {
+    problems = check(overlay.record)
+    blame.forget_all_but(problems)
+    if not problems.is_empty() {
       var causes = (endings.get(at) else []) + positions_between(next, due_end)
       causes.retain(cause => not dropped.has(@bookings[cause].name))
       changes = @changes(previous, overlay.record, causes)
-      conflicts.extend(new_problems.map(problem => Conflict<Field, Value, Custom> {
-        at,
-        reason: :invalid(problem),
-        bookings: culprits(problem, overlay.record, changes, check),
-      }))
+      spec earlier = conflicts.size
+      for count, problem in problems {
+        invariant conflicts.size >= earlier
+        invariant if conflicts.is_empty() { count == 0 and blame.lasting.is_empty() }
+
+        bookings = blame.assign(problem, overlay.record, changes, check) else continue
+        conflicts.push(Conflict { at, reason: :invalid(problem), bookings })
+      }
     }
 
     next = due_end
@@ -123,22 +124,4 @@ fn Agenda.unmet(
   }
 
   conflicts
-}
-
-// Unrelated bookings often share a date, so a change is only blamed if the problem goes away
-// without it. If no single change is needed for the problem, they're all blamed.
-fn culprits<Field: Key + Copy + Owned, Value: Equal + Copy + Owned>(
-  problem: Text,
-  record: Map<Field, Value>,
-  changes: [Change<Field, Value>],
-  check: fn(Map<Field, Value>) -> List<Text>,
-) -> List<Text> {
-  needed = changes.filter(change => {
-    var without = copy record
-    without[change.field] = change.from
-    not check(without).has(problem)
-  })
-
-  blamed = if needed.is_empty() { changes } else { needed[..] }
-  Set.of(blamed.map(change => change.booking)).keys()
 }

@@ -137,6 +137,14 @@ fn amend_both(edit shop: Shop, edit model: Model, requests: [Request]) -> Verdic
     conflicts = shop.conflicts(amendments)
     expect conflicts[0].at == day(on)
     expect conflicts.all(conflict => not conflict.bookings.is_empty())
+    for conflict in conflicts {
+      for name in conflict.bookings {
+        expect draft.entries.any(
+          Entry { plan, .. } => plan.name.name == name
+            and (day(plan.start) == conflict.at or plan.end.map(day) == conflict.at)
+        )
+      }
+    }
   } else {
     expect verdict == :accepted
     for on in 0..=model.today { expect draft.record_on(on, on) == model.record_on(on, on) }

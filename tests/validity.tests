@@ -38,6 +38,14 @@ test "every spoiled booking is named, and no bystander" {
     == [loss(2, ["spring sale"]), loss(5, ["autumn sale"])]
 }
 
+test "a booking is named even if the one before it has the same problem" {
+  var shop = new_shop()
+  shop.book(set("sale", :price, 60, 2, 4))
+  shop.book(set("clearance", :price, 55, 4, 6))
+  expect conflicts_of(shop, set("new supplier", :cost, 70, 1))
+    == [loss(2, ["sale"]), loss(4, ["clearance"])]
+}
+
 test "one problem doesn't hide another" {
   var shop = new_shop()
   shop.book(set("sale", :price, 60, 2))
