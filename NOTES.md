@@ -18,3 +18,16 @@
 4. Nothing changes what the record is now, or was at any earlier time.
 5. A refusal changes nothing, and I'm only refused for a real reason.
 6. What I previewed is what happens, and advancing the clock tells me of each change once, in order.
+
+## Other rules that a user would notice
+- A booking's name stays taken after it has ended, and is only freed by canceling it.
+- A booking may set no fields. It then only guards its preconditions, and still makes boundaries.
+- A booking that's in force keeps its rank among those that started with it when its end is moved.
+- A permanent booking that's in force may be given an end, which reverts it from then on.
+- A preview of a time before the schedule began shows the record that it began with.
+- In a list of conflicts, a booking whose precondition fails is taken not to happen, so those that
+  rely on it are listed too. One that only makes the record invalid is taken to happen.
+- A problem is blamed on the bookings whose start or end brings it on, and while it lasts, on any
+  that would have caused it alone. To tell which, the check is also called on records that differ by
+  one field from a projected one. Problems are told apart by their text.
+- Restoring a snapshot checks the present and the future again, and trusts the past.
