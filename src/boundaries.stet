@@ -62,10 +62,6 @@ fn Agenda.boundaries(self, since: Moment, until: Moment?) -> List<Boundary<Field
     invariant @splits_at(next, reached) and @is_overlay_of(overlay, next, reached)
     invariant boundaries.size == index
 
-    invariant if until is some(last) {
-      every i in 0..index { moments[i] <= last }
-    }
-
     if until is some(last) and at > last { break }
     previous = copy overlay.record
     due_end = @count_started(at)

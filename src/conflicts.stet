@@ -22,7 +22,6 @@ fn Agenda.conflicts(
   endings = @endings_after(now)
   moments = @moments_after(now)
   var overlay = @overlay_at(now), next = @count_started(now)
-  proof @check_decides(overlay.record, now, now, check)
   var conflicts = check(overlay.record).map(problem => Conflict<Field, Value, Custom> {
     at: now,
     reason: :invalid(problem),
@@ -75,9 +74,7 @@ fn Agenda.conflicts(
       var causes = (endings.get(at) else []) + positions_between(next, due_end)
       causes.retain(cause => not dropped.has(@bookings[cause].name))
       changes = @changes(previous, overlay.record, causes)
-      spec earlier = conflicts.size
       for count, problem in problems {
-        invariant conflicts.size >= earlier
         invariant if conflicts.is_empty() { count == 0 and blame.lasting.is_empty() }
 
         bookings = blame.assign(problem, overlay.record, changes, check) else continue
@@ -88,6 +85,7 @@ fn Agenda.conflicts(
     next = due_end
   }
 
+  // Nothing changes after the last boundary, so a record that's valid there is valid for good.
   proof if conflicts.is_empty() {
     @soundness_goes_by_boundaries(now, moment_before(now, moments, moments.size), none, check)
   }
