@@ -1,4 +1,4 @@
-import ./shop { Shop, day, if_price, loss, new_shop, price_unmet, prices, set }
+import ./shop { Edit, Shop, day, if_price, loss, new_shop, price_unmet, prices, set }
 
 fn shop_with_two_rises() -> Shop {
   var shop = new_shop()
@@ -27,6 +27,21 @@ test "a booking that others rely on can't be canceled without them" {
   expect shop.cancel("first rise") fails :conflicts(_)
   shop.amend([:cancel("first rise"), :cancel("second rise"), :cancel("new supplier")])
   expect shop.bookings().is_empty()
+}
+
+test "a booking that would be spoiled twice over is named once" {
+  var shop = new_shop()
+  shop.book(set("rebate", :cost, 20, 1, 6))
+  shop.book(Edit {
+    ..set("sale", :price, 30, 2, 3),
+    only_if: [:equals(:cost, 20), :differs(:cost, 50)],
+  })
+
+  shop.book(set("clearance", :price, 25, 4, 5))
+  expect shop.conflicts([:cancel("rebate")]).map(conflict => conflict.bookings)
+    == [["sale"], ["sale"], ["clearance"]]
+
+  expect shop.would_spoil([:cancel("rebate")]) == ["sale", "clearance"]
 }
 
 test "a booking that others rely on can be replaced in one step" {

@@ -18,6 +18,26 @@ test "a restored schedule carries on where it left off" {
   expect restored.advance(day(9)) == shop.advance(day(9))
 }
 
+test "a restored schedule has the same past, and the names in it stay taken" {
+  var shop = new_shop()
+  shop.book(set("sale", :price, 80, 1, 3))
+  _ = shop.advance(day(each(3, 4)))
+
+  var restored = through_json(shop)
+  expect prices(restored) == [100, 80, 80, 100, 100, 100, 100]
+  expect restored.book(set("sale", :price, 70, 5)) fails :name_taken("sale")
+}
+
+test "a snapshot can be taken at the very moment that a booking starts or ends" {
+  var shop = new_shop()
+  shop.book(if_price(100, set("sale", :price, 80, 1, 3)))
+  _ = shop.advance(day(each(1, 3)) + 1us * each(-1, 0, 1))
+
+  restored = through_json(shop)
+  expect restored.now == shop.now and restored.bookings() == shop.bookings()
+  expect restored.current() == shop.current() and restored.upcoming() == shop.upcoming()
+}
+
 test "edits that started together keep their order after an end was moved" {
   var shop = new_shop()
   shop.book(set("sale", :price, 80, 1, 4))

@@ -1,5 +1,6 @@
 import ./shop {
-  Conflict, Edit, Field, Shop, conflicts_of, day, loss, new_shop, problems, record, set,
+  Conflict, Edit, Field, Shop, conflicts_of, day, if_price, loss, new_shop, price_unmet, problems,
+  record, set,
 }
 
 test "a schedule can't begin with an invalid record" {
@@ -58,4 +59,38 @@ test "one problem doesn't hide another" {
 test "a booking is named once, even if any of its edits would cause the problem" {
   sets = Map.of_pairs([(Field.cost, 200), (Field.price, 10)])
   expect conflicts_of(new_shop(), Edit { name: "swap", start: day(1), sets }) == [loss(1, ["swap"])]
+}
+
+test "bookings that only bring a problem on together are all named" {
+  var shop = new_shop()
+  shop.book(set("sale", :price, 60, 2, 4))
+  shop.book(set("delivery", :stock, 20, 2))
+  expect conflicts_of(shop, set("new supplier", :cost, 70, 2))
+    == [loss(2, ["sale", "new supplier"])]
+}
+
+test "a problem that goes and comes back is blamed afresh" {
+  var shop = new_shop()
+  shop.book(set("peak", :price, 120, 2, 4))
+
+  // The price of 100 that comes back on day 4 was harmless before day 1.
+  expect conflicts_of(shop, set("new supplier", :cost, 110, 1))
+    == [loss(1, ["new supplier"]), loss(4, ["peak"])]
+}
+
+test "a booking that can't start isn't blamed for what happens at its start" {
+  var shop = new_shop()
+  shop.book(set("giveaway", :price, 50, 2))
+  shop.book(if_price(100, set("sale", :price, 80, 2, 4)))
+  sets = Map.of_pairs([(Field.price, 110), (Field.cost, 60)])
+  expect conflicts_of(shop, Edit { name: "inflation", start: day(1), sets })
+    == [price_unmet(2, 100, "sale"), loss(2, ["giveaway"])]
+}
+
+test "a booking that can't start isn't blamed for what happens at its end" {
+  var shop = new_shop()
+  shop.book(if_price(100, set("sale", :price, 80, 2, 4)))
+  peak = set("peak", :price, 120, 1, 4)
+  expect shop.conflicts([:book(peak), :book(set("new supplier", :cost, 110, 3))])
+    == [price_unmet(2, 100, "sale"), loss(4, ["peak"])]
 }
