@@ -1,8 +1,21 @@
 // Runs generated calls on a schedule and on a slow model, which looks at every day in turn and
 // shares no code with the package.
-import bookahead { Amendment }
+import bookahead { Amendment, Booking, Precondition, Predicate, Schedule, Snapshot }
+import json { Json }
 import random
-import ./shop { Edit, Field, Shop, day, new_shop, problems, record }
+import ./shop { Field, day, problems, record }
+
+data Margin { at_least: Int }
+
+Margin is Json
+
+Margin is Predicate<Field, Int> {
+  fn holds(self, record: Map<Field, Int>) -> Bool { record[:price] - record[:cost] >= @at_least }
+}
+
+type Shop = Schedule<Field, Int, Margin>
+
+fn new_shop() -> Shop { Shop.new(record(), day(0), problems) }
 
 // There are few days, names and values, so that bookings often meet.
 const last_day = 8
@@ -12,11 +25,24 @@ type Name = a | b | c | d | e | f
 
 table Level | price: Int | cost: Int | stock: Int {
   usual     | 100        | 50        | 10
-  low       | 60         | 20        | 0
+  low       | 60         | 20        | -1
   high      | 120        | 70        | 20
+  luxury    | 150        | 110       | 0
 }
 
-data Plan { name: Name, start: Day, end: Day?, price: Level?, cost: Level?, if_price: Level? }
+type Condition = equals(Field, Level) | differs(Field, Level) | margin_of(Level)
+type Conditions = List<Condition> where it.size <= 3
+
+data Plan {
+  name: Name,
+  start: Day,
+  end: Day?,
+  price: Level?,
+  cost: Level?,
+  stock: Level?,
+  only_if: Conditions,
+}
+
 type Request = book(Plan) | cancel(Name) | move_end(Name, Day?)
 type Verdict = accepted | malformed | conflicting
 
@@ -24,11 +50,27 @@ type Verdict = accepted | malformed | conflicting
 data Entry { plan: Plan, length: Int }
 data Model { entries: List<Entry> = [], today: Int = 0 }
 
+fn Level.value(self, field: Field) -> Int {
+  match field {
+    :price => @price
+    :cost => @cost
+    :stock => @stock
+  }
+}
+
+fn Condition.is_met(self, values: Map<Field, Int>) -> Bool {
+  match self {
+    :equals(field, level) => values[field] == level.value(field)
+    :differs(field, level) => values[field] != level.value(field)
+    :margin_of(level) => values[:price] + level.cost >= values[:cost] + level.price
+  }
+}
+
 fn Plan.value(self, field: Field) -> Int? {
   match field {
     :price => @price?.price
     :cost => @cost?.cost
-    :stock => none
+    :stock => @stock?.stock
   }
 }
 
@@ -54,9 +96,7 @@ fn Model.first_bad_day(self) -> Int? {
     if not problems(@record_on(on, on)).is_empty() { return on }
     for Entry { plan, .. } in @entries {
       if plan.start != on { continue }
-      if plan.if_price is some(level) and @record_on(on, on - 1)[:price] != level.price {
-        return on
-      }
+      if not plan.only_if.all(condition => condition.is_met(@record_on(on, on - 1))) { return on }
     }
   }
 
@@ -95,29 +135,33 @@ fn Model.apply(edit self, request: Request) -> Bool {
   true
 }
 
-fn Request.amendment(self) -> Amendment<Field, Int> {
+fn Condition.precondition(self) -> Precondition<Field, Int, Margin> {
   match self {
-    :book(plan) => {
-      var booking = Edit {
-        name: plan.name.name,
-        start: day(plan.start),
-        end: plan.end.map(day),
-        sets: Map(),
-      }
+    :equals(field, level) => :equals(field, level.value(field))
+    :differs(field, level) => :differs(field, level.value(field))
+    :margin_of(level) => :custom(Margin { at_least: level.price - level.cost })
+  }
+}
 
-      for field in Field.all {
-        if plan.value(field) is some(value) { booking.sets[field] = value }
-      }
+fn Plan.booking(self) -> Booking<Field, Int, Margin> {
+  Booking {
+    name: @name.name,
+    start: day(@start),
+    end: @end.map(day),
+    sets: Map.of_pairs(Field.all.filter_map(field => @value(field).map(value => (field, value)))),
+    only_if: @only_if.map(condition => condition.precondition()),
+  }
+}
 
-      if plan.if_price is some(level) { booking.only_if.push(:equals(:price, level.price)) }
-      :book(booking)
-    }
+fn Request.amendment(self) -> Amendment<Field, Int, Margin> {
+  match self {
+    :book(plan) => :book(plan.booking())
     :cancel(name) => :cancel(name.name)
     :move_end(name, end) => :move_end(name.name, end.map(day))
   }
 }
 
-fn verdict_of(edit shop: Shop, amendments: [Amendment<Field, Int>]) -> Verdict {
+fn verdict_of(edit shop: Shop, amendments: [Amendment<Field, Int, Margin>]) -> Verdict {
   shop.amend(amendments) catch refusal {
     return if refusal is :conflicts(_) { :conflicting } else { :malformed }
   }
@@ -190,7 +234,15 @@ fn advance_both(edit shop: Shop, edit model: Model, to: Int) {
   model.today = to
 }
 
-type Step = amend(Request) | amend_two(Request, Request) | wait_a_day
+// The model is never saved, so the calls that follow show whatever this loses.
+fn save_and_restore(edit shop: Shop) {
+  saved = json.encode(shop.snapshot())
+  restored = Shop.restore(json.decode<Snapshot<Field, Int, Margin>>(saved), problems)
+  expect restored.now == shop.now and restored.bookings() == shop.bookings()
+  shop = restored
+}
+
+type Step = amend(Request) | amend_two(Request, Request) | wait_a_day | restart
 
 test "a schedule agrees with the model on generated calls" (steps: List<Step>) {
   var shop = new_shop(), model = Model {}
@@ -199,6 +251,7 @@ test "a schedule agrees with the model on generated calls" (steps: List<Step>) {
       :amend(request) => _ = amend_both(edit shop, edit model, [request])
       :amend_two(first, second) => _ = amend_both(edit shop, edit model, [first, second])
       :wait_a_day => advance_both(edit shop, edit model, min(model.today + 1, last_day))
+      :restart => save_and_restore(edit shop)
     }
   }
 
@@ -206,7 +259,16 @@ test "a schedule agrees with the model on generated calls" (steps: List<Step>) {
 }
 
 fn random_level(edit rng: random.Rng, one_in: Int) -> Level? {
-  if rng.below(one_in) == 0 { Level.all[rng.below(3)] } else { none }
+  if rng.below(one_in) == 0 { Level.all[rng.below(Level.all.size)] } else { none }
+}
+
+fn random_condition(edit rng: random.Rng) -> Condition {
+  field = Field.all[rng.below(Field.all.size)]
+  match rng.below(3) {
+    0 => :equals(field, random_level(edit rng, 2) else :usual)
+    1 => :differs(field, random_level(edit rng, 2) else :high)
+    else => :margin_of(random_level(edit rng, 2) else :low)
+  }
 }
 
 fn random_request(edit rng: random.Rng) -> Request {
@@ -219,7 +281,9 @@ fn random_request(edit rng: random.Rng) -> Request {
     else => {
       price = random_level(edit rng, 1 + rng.below(2))
       cost = random_level(edit rng, 2)
-      :book(Plan { name, start, end, price, cost, if_price: random_level(edit rng, 3) })
+      stock = random_level(edit rng, 4)
+      only_if = List.filled_by(max(rng.below(6) - 2, 0), _ => random_condition(edit rng))
+      :book(Plan { name, start, end, price, cost, stock, only_if })
     }
   }
 }
@@ -236,6 +300,7 @@ test "a busy schedule agrees with the model" {
       }
 
       advance_both(edit shop, edit model, today)
+      if rng.below(2) == 0 { save_and_restore(edit shop) }
     }
   }
 
