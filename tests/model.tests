@@ -1,6 +1,8 @@
 // Runs generated calls on a schedule and on a slow model, which looks at every day in turn and
 // shares no code with the package.
-import bookahead { Amendment, Booking, Precondition, Predicate, Schedule, Snapshot }
+import bookahead {
+  Amendment, Booking, Conflict, Precondition, Predicate, Refusal, Schedule, Snapshot,
+}
 import json { Json }
 import random
 import ./shop { Field, day, problems, record }
@@ -76,19 +78,86 @@ fn Plan.value(self, field: Field) -> Int? {
 
 fn Plan.entry(self) -> Entry { Entry { plan: self, length: (@end else 99) - @start } }
 
-// The record on a day, from the bookings that start no later than `started_by`.
+// The booking that gives a field its value on a day, of those that start no later than
+// `started_by`.
+fn Model.winner(self, field: Field, on: Int, started_by: Int) -> Plan? {
+  rivals = @entries
+    .filter(entry => entry.plan.start <= started_by and on < (entry.plan.end else 99))
+    .filter(entry => entry.plan.value(field) is not none)
+
+  rivals.max_by(entry => (entry.plan.start, -entry.length))?.plan
+}
+
 fn Model.record_on(self, on: Int, started_by: Int) -> Map<Field, Int> {
   var values = record()
   for field in Field.all {
-    winner = @entries
-      .filter(entry => entry.plan.start <= started_by and on < (entry.plan.end else 99))
-      .filter(entry => entry.plan.value(field) is not none)
-      .max_by(entry => (entry.plan.start, -entry.length))
-
-    if winner?.plan.value(field) is some(value) { values[field] = value }
+    if @winner(field, on, started_by)?.value(field) is some(value) { values[field] = value }
   }
 
   values
+}
+
+fn Model.plans(self) -> List<Plan> {
+  @entries.sorted_by(entry => (entry.plan.start, -entry.length)).map(entry => entry.plan)
+}
+
+// The booking whose start or end changes a field on a day.
+fn Model.cause(self, field: Field, on: Int) -> Text {
+  if @winner(field, on, on) is some(plan) and plan.start == on { return plan.name.name }
+  ended = @winner(field, on - 1, on - 1) else panic("the field doesn't change")
+  "{ended.name}"
+}
+
+fn would_have(problem: Text, take values: Map<Field, Int>, field: Field, value: Int) -> Bool {
+  values[field] = value
+  problems(values).has(problem)
+}
+
+// The bookings that NOTES.md blames for a problem that the record has on a day.
+fn Model.culprits(self, problem: Text, on: Int) -> List<Text> {
+  var clear_day = on - 1
+  while problems(@record_on(clear_day, clear_day)).has(problem) { clear_day -= 1 }
+
+  (before, after) = (@record_on(on - 1, on - 1), @record_on(on, on))
+  var fields = Field.all.filter(field => before[field] != after[field])
+  if clear_day < on - 1 {
+    fields.retain(
+      field => would_have(problem, @record_on(clear_day, clear_day), field, after[field])
+    )
+  } else {
+    needed = fields.filter(field => not would_have(problem, after, field, before[field]))
+    if not needed.is_empty() { fields = needed }
+  }
+
+  var names = List<Text>()
+  for field in fields { names.push_unique(@cause(field, on)) }
+  names
+}
+
+fn Model.conflicts(self) -> List<Conflict<Field, Int, Margin>> {
+  var found = List<Conflict<Field, Int, Margin>>(), happening = copy self
+  for on in @today + 1..=last_day {
+    before = happening.record_on(on, on - 1)
+    for plan in @plans().filter(plan => plan.start == on) {
+      for unmet in plan.only_if.filter(condition => not condition.is_met(before)) {
+        found.push(Conflict {
+          at: day(on),
+          reason: :unmet(unmet.precondition()),
+          bookings: [plan.name.name],
+        })
+
+        happening.entries.retain(entry => entry.plan.name != plan.name)
+      }
+    }
+
+    for problem in problems(happening.record_on(on, on)) {
+      bookings = happening.culprits(problem, on)
+      if bookings.is_empty() { continue }
+      found.push(Conflict { at: day(on), reason: :invalid(problem), bookings })
+    }
+  }
+
+  found
 }
 
 fn Model.first_bad_day(self) -> Int? {
@@ -103,36 +172,44 @@ fn Model.first_bad_day(self) -> Int? {
   none
 }
 
-// Returns false if the request is malformed or retroactive.
-fn Model.apply(edit self, request: Request) -> Bool {
+// Returns the refusal if the request is malformed or retroactive.
+fn Model.apply(edit self, request: Request) -> Refusal<Field, Int, Margin>? {
   match request {
     :book(plan) => {
-      if plan.start <= @today or (plan.end else 99) <= plan.start { return false }
+      name = plan.name.name
+      if plan.start <= @today { return :retroactive(name) }
+      if @entries.any(entry => entry.plan.name == plan.name) { return :name_taken(name) }
+      if (plan.end else 99) <= plan.start { return :ends_too_soon(name) }
       for Entry { plan: other, .. } in @entries {
-        overlaps = Field.all.any(f => plan.value(f) is not none and other.value(f) is not none)
-        if other.name == plan.name { return false }
-        if (other.start, other.end) == (plan.start, plan.end) and overlaps { return false }
+        common = Field.all.filter(f => plan.value(f) is not none and other.value(f) is not none)
+        if (other.start, other.end) == (plan.start, plan.end) and not common.is_empty() {
+          return :clash(name, other.name.name, common[0])
+        }
       }
 
       @entries.push(plan.entry())
     }
     :cancel(name) => {
-      at = @entries.find_where(entry => entry.plan.name == name) else return false
-      if @entries.remove(at).plan.start <= @today { return false }
+      at = @position(name) else return :unknown_booking(name.name)
+      if @entries.remove(at).plan.start <= @today { return :retroactive(name.name) }
     }
     :move_end(name, end) => {
-      at = @entries.find_where(entry => entry.plan.name == name) else return false
+      at = @position(name) else return :unknown_booking(name.name)
       plan = copy @entries[at].plan
       if plan.start > @today {
-        return @apply(:cancel(name)) and @apply(:book(Plan { ..plan, end }))
+        return @apply(:cancel(name)) else @apply(:book(Plan { ..plan, end }))
       }
 
-      if min(plan.end else 99, end else 99) <= @today { return false }
+      if min(plan.end else 99, end else 99) <= @today { return :retroactive(name.name) }
       @entries[at].plan.end = end
     }
   }
 
-  true
+  none
+}
+
+fn Model.position(self, name: Name) -> Int? {
+  @entries.find_where(entry => entry.plan.name == name)
 }
 
 fn Condition.precondition(self) -> Precondition<Field, Int, Margin> {
@@ -161,34 +238,68 @@ fn Request.amendment(self) -> Amendment<Field, Int, Margin> {
   }
 }
 
-fn verdict_of(edit shop: Shop, amendments: [Amendment<Field, Int, Margin>]) -> Verdict {
-  shop.amend(amendments) catch refusal {
-    return if refusal is :conflicts(_) { :conflicting } else { :malformed }
+// A lone amendment is also made by its own call, which has to do just the same.
+fn refusal_of(
+  edit shop: Shop,
+  amendments: [Amendment<Field, Int, Margin>],
+) -> Refusal<Field, Int, Margin>? {
+  var twin = copy shop
+  var refusal: Refusal<Field, Int, Margin>? = none
+  shop.amend(amendments) catch reason { refusal = reason }
+  if amendments is [amendment] {
+    expect lone_refusal_of(edit twin, amendment) == refusal
+    expect twin.snapshot() == shop.snapshot()
   }
 
-  :accepted
+  refusal
+}
+
+fn lone_refusal_of(
+  edit shop: Shop,
+  amendment: Amendment<Field, Int, Margin>,
+) -> Refusal<Field, Int, Margin>? {
+  match amendment {
+    :book(booking) => shop.book(booking) catch refusal { return refusal }
+    :cancel(name) => shop.cancel(name) catch refusal { return refusal }
+    :move_end(name, end) => shop.move_end(name, end) catch refusal { return refusal }
+  }
+
+  none
 }
 
 fn amend_both(edit shop: Shop, edit model: Model, requests: [Request]) -> Verdict {
   amendments = requests.map(request => request.amendment())
   var draft = copy model
-  is_well_formed = requests.all(request => draft.apply(request))
-  verdict = verdict_of(edit shop, amendments)
-  if not is_well_formed {
-    expect verdict == :malformed
+  faults = requests.filter_map(request => draft.apply(request))
+  refusal = refusal_of(edit shop, amendments)
+  verdict: Verdict = match refusal {
+    none => :accepted
+    some(:conflicts(_)) => :conflicting
+    else => :malformed
+  }
+
+  if faults.first() is some(fault) {
+    expect refusal == fault
+    expect shop.conflicts(amendments) fails fault
+    expect shop.would_spoil(amendments) fails fault
   } else if draft.first_bad_day() is some(on) {
-    expect verdict == :conflicting
     conflicts = shop.conflicts(amendments)
+    expect conflicts == draft.conflicts()
+    expect refusal == :conflicts(conflicts)
     expect conflicts[0].at == day(on)
     expect conflicts.all(conflict => not conflict.bookings.is_empty())
+    var spoiled = List<Text>()
     for conflict in conflicts {
       for name in conflict.bookings {
+        spoiled.push_unique(name)
         expect draft.entries.any(
           Entry { plan, .. } => plan.name.name == name
             and (day(plan.start) == conflict.at or plan.end.map(day) == conflict.at)
         )
       }
     }
+
+    expect shop.would_spoil(amendments) == spoiled
   } else {
     expect verdict == :accepted
     for on in 0..=model.today { expect draft.record_on(on, on) == model.record_on(on, on) }
@@ -196,6 +307,7 @@ fn amend_both(edit shop: Shop, edit model: Model, requests: [Request]) -> Verdic
   }
 
   for on in 0..=last_day { expect shop.preview(day(on)) == model.record_on(on, on) }
+  expect shop.bookings() == model.plans().map(plan => plan.booking())
   verdict
 }
 
@@ -206,21 +318,21 @@ fn advance_both(edit shop: Shop, edit model: Model, to: Int) {
 
   var count = 0
   for on in model.today + 1..=to {
-    plans = model.entries.map(entry => entry.plan)
+    plans = model.plans()
     started = plans.filter(plan => plan.start == on).map(plan => "{plan.name}")
     ended = plans.filter(plan => plan.end == on).map(plan => "{plan.name}")
     if started.is_empty() and ended.is_empty() { continue }
     boundary = passed[count]
     count += 1
     expect boundary.at == day(on) and boundary.record == model.record_on(on, on)
-    expect boundary.started.sorted() == started.sorted()
-      and boundary.ended.sorted() == ended.sorted()
+    expect boundary.started == started and boundary.ended == ended
 
     // The changes lead from the day before, and each names the booking whose value came or went.
     var replayed = model.record_on(on - 1, on - 1)
     for change in boundary.changes {
       expect replayed[change.field] == change.from and change.from != change.to
       replayed[change.field] = change.to
+      expect change.booking == model.cause(change.field, on)
       cause =
         plans.first_where(plan => plan.name.name == change.booking) else panic("no such booking")
       expect (cause.start == on and cause.value(change.field) == change.to)
