@@ -3,6 +3,7 @@
 pub module
 
 part src/agenda
+part src/asked
 part src/blame
 part src/boundaries
 part src/conflicts
@@ -145,16 +146,28 @@ pub fn Schedule.bookings(self) -> [Booking<Field, Value, Custom>] { @agenda.book
 
 pub fn Schedule.book(edit self, take booking: Booking<Field, Value, Custom>)
     fails Refusal<Field, Value, Custom> {
+  spec asked = (old self).plan().booked(old booking)
+
+  claim if succeeds { identical(some(@plan()), asked) } else { @may_refuse(asked) }
+
   @amend([:book(booking)])
 }
 
 // Removes a booking that hasn't started.
 pub fn Schedule.cancel(edit self, name: Str) fails Refusal<Field, Value, Custom> {
+  spec asked = (old self).plan().canceled(name)
+
+  claim if succeeds { identical(some(@plan()), asked) } else { @may_refuse(asked) }
+
   @amend([:cancel(name)])
 }
 
 // Gives a booking another end, or none. It may be in force, but both ends have to be in the future.
 pub fn Schedule.move_end(edit self, name: Str, end: Moment?) fails Refusal<Field, Value, Custom> {
+  spec asked = (old self).plan().with_end(name, end)
+
+  claim if succeeds { identical(some(@plan()), asked) } else { @may_refuse(asked) }
+
   @amend([:move_end(name, end)])
 }
 
@@ -163,10 +176,9 @@ pub fn Schedule.move_end(edit self, name: Str, end: Moment?) fails Refusal<Field
 // this can replace a booking that others rely on.
 pub fn Schedule.amend(edit self, amendments: [Amendment<Field, Value, Custom>])
     fails Refusal<Field, Value, Custom> {
-  // Well-formed amendments are made, unless there's a real reason to refuse them.
-  claim if (old @agenda).amended(amendments, @now) returns asked {
-    if succeeds { identical(@agenda, asked) } else { asked.is_spoiled(@now, @check) }
-  }
+  spec asked = (old self).plan().after(amendments)
+
+  claim if succeeds { identical(some(@plan()), asked) } else { @may_refuse(asked) }
 
   draft = @agenda.amended(amendments, @now)
   draft.require_no_conflicts(@now, @check)
@@ -181,13 +193,9 @@ pub fn Schedule.conflicts(
   self,
   amendments: [Amendment<Field, Value, Custom>],
 ) -> List<Conflict<Field, Value, Custom>> fails Refusal<Field, Value, Custom> {
-  claim if @agenda.amended(amendments, @now) returns asked {
-    succeeds
-      and (if result.is_empty() {
-        asked.is_sound(@now, @check)
-      } else {
-        asked.is_spoiled(@now, @check)
-      })
+  claim fails == (@plan().after(amendments) is none)
+  claim if succeeds and @plan().after(amendments) is some(asked) {
+    if result.is_empty() { asked.is_sound(@check) } else { asked.is_spoiled(@check) }
   }
 
   @agenda.amended(amendments, @now).conflicts(@now, @check)

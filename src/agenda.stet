@@ -13,6 +13,12 @@ type Agenda<Field: Key + Copy + Owned, Value: Equal + Copy + Owned, Custom: Pred
     every i in 0..j { @bookings[i].start <= @bookings[j].start }
   }
   claim every booking in @bookings { booking.is_well_formed(@initial) }
+  claim every j in 0..@bookings.size {
+    every i in 0..j { @bookings[i].name != @bookings[j].name }
+  }
+  claim every name: Text {
+    @names.has(name) == any booking in @bookings { booking.name == name }
+  }
 
 spec fn Booking.is_well_formed(self, initial: Map<Field, Value>) -> Bool {
   (if @end is some(end) { @start < end }) and every field, _ in @sets { initial.has(field) }
@@ -28,9 +34,15 @@ fn Agenda.amended(
   now: Moment,
 ) -> Agenda<Field, Value, Custom> fails Refusal<Field, Value, Custom> {
   claim if succeeds { result.keeps_started(self, now) }
+  claim identical(
+    @plan(now).after(amendments),
+    if succeeds { some(result.plan(now)) } else { none },
+  )
 
   var draft = copy self
-  for amendment in amendments {
+  for done, amendment in amendments {
+    invariant identical(draft.plan(now).after(amendments[done..]), @plan(now).after(amendments))
+
     match amendment {
       :book(booking) => draft.add(booking, now)
       :cancel(name) => _ = draft.remove(name, now)
@@ -44,16 +56,34 @@ fn Agenda.amended(
 fn Agenda.add(edit self, booking: Booking<Field, Value, Custom>, now: Moment)
     fails Refusal<Field, Value, Custom> {
   claim if succeeds { @keeps_started(old self, now) }
+  claim identical(
+    (old self).plan(now).booked(booking),
+    if succeeds { some(@plan(now)) } else { none },
+  )
 
   if booking.start <= now { fail :retroactive(booking.name) }
   @require_well_formed(booking)
+  @insert(@place_for(booking), booking)
+}
 
-  // Of two that start together, the shorter goes on top, since it would never be seen otherwise.
+// Of two that start together, the shorter goes on top, since it would never be seen otherwise.
+fn Agenda.place_for(self, booking: Booking<Field, Value, Custom>) -> Size
+    fails Refusal<Field, Value, Custom> {
+  claim fails == any other in @bookings { booking.clashes_with(other) }
+  claim if succeeds {
+    result <= @bookings.size
+      and (every i in 0..result { not @bookings[i].outranks(booking) })
+      and (if result < @bookings.size { @bookings[result].outranks(booking) })
+  }
+
   first = @count_started_before(booking.start)
-  rivals = @bookings[first..@count_started(booking.start)]
-  for rival in rivals { booking.require_no_clash(rival) }
-  offset = rivals.find_where(rival => ends_sooner(rival.end, booking.end)) else rivals.size
-  @insert(first + offset, booking)
+  end = @count_started(booking.start)
+  for position in first..end { booking.require_no_clash(@bookings[position]) }
+  for position in first..end {
+    if ends_sooner(@bookings[position].end, booking.end) { return position }
+  }
+
+  end
 }
 
 fn Agenda.insert(edit self, position: Size, booking: Booking<Field, Value, Custom>) {
@@ -62,6 +92,10 @@ fn Agenda.insert(edit self, position: Size, booking: Booking<Field, Value, Custo
     if i < position { other.start <= booking.start } else { other.start >= booking.start }
   }
 
+  proved require not @names.has(booking.name)
+  claim identical(@initial, old @initial)
+  claim identical(@bookings, (old @bookings)[..position] + [booking] + (old @bookings)[position..])
+
   @names.add(booking.name)
   @bookings.insert(position, booking)
 }
@@ -69,6 +103,10 @@ fn Agenda.insert(edit self, position: Size, booking: Booking<Field, Value, Custo
 fn Agenda.remove(edit self, name: Str, now: Moment) -> Booking<Field, Value, Custom>
     fails Refusal<Field, Value, Custom> {
   claim if succeeds { @keeps_started(old self, now) }
+  claim identical(
+    (old self).plan(now).canceled(name),
+    if succeeds { some(@plan(now)) } else { none },
+  )
 
   position = @position(name) else fail :unknown_booking(name)
   if @bookings[position].start <= now { fail :retroactive(name) }
@@ -79,6 +117,10 @@ fn Agenda.remove(edit self, name: Str, now: Moment) -> Booking<Field, Value, Cus
 fn Agenda.move_end(edit self, name: Str, end: Moment?, now: Moment)
     fails Refusal<Field, Value, Custom> {
   claim if succeeds { @keeps_started(old self, now) }
+  claim identical(
+    (old self).plan(now).with_end(name, end),
+    if succeeds { some(@plan(now)) } else { none },
+  )
 
   position = @position(name) else fail :unknown_booking(name)
   if @bookings[position].start > now {
@@ -100,7 +142,7 @@ fn has_passed(end: Moment?, now: Moment) -> Bool { end is some(at) and at <= now
 
 fn Agenda.require_well_formed(self, booking: Booking<Field, Value, Custom>)
     fails Refusal<Field, Value, Custom> {
-  claim if succeeds { booking.is_well_formed(@initial) }
+  claim succeeds == (booking.is_well_formed(@initial) and not @names.has(booking.name))
 
   if @names.has(booking.name) { fail :name_taken(booking.name) }
   if booking.end is some(end) and end <= booking.start { fail :ends_too_soon(booking.name) }
@@ -112,6 +154,8 @@ fn Agenda.require_well_formed(self, booking: Booking<Field, Value, Custom>)
 // If two bookings set a field over just the same span, one of them would silently be lost.
 fn Booking.require_no_clash(self, other: Booking<Field, Value, Custom>)
     fails Refusal<Field, Value, Custom> {
+  claim fails == @clashes_with(other)
+
   if other.start != @start or other.end != @end { return }
   for field, _ in @sets {
     if other.sets.has(field) { fail :clash(@name, other.name, field) }

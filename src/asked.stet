@@ -1,0 +1,88 @@
+// Which amendments are well formed, and what each asks for. Like src/meaning.stet, this is only for
+// the claims, and calls nothing of the code that makes them.
+
+part of bookahead
+
+// All that a user can see of a schedule, apart from its check.
+spec data Plan<Field: Key + Copy + Owned, Value: Equal + Copy + Owned, Custom: Predicate<Field, Value> + Copy + Owned> {
+  initial: Map<Field, Value>,
+  now: Moment,
+  bookings: List<Booking<Field, Value, Custom>>,
+}
+
+spec fn Agenda.plan(self, now: Moment) -> Plan<Field, Value, Custom> {
+  Plan { initial: @initial, now, bookings: @bookings }
+}
+
+spec fn Schedule.plan(self) -> Plan<Field, Value, Custom> { @agenda.plan(@now) }
+
+// Where the two overlap, this one wins: it starts later, or starts with the other and is shorter.
+spec fn Booking.outranks(self, other: Booking<Field, Value, Custom>) -> Bool {
+  @start > other.start or (@start == other.start and @end is some(end) and other.outlasts(end))
+}
+
+spec fn Booking.outlasts(self, time: Moment) -> Bool {
+  if @end is some(end) { end > time } else { true }
+}
+
+spec fn Booking.clashes_with(self, other: Booking<Field, Value, Custom>) -> Bool {
+  @start == other.start and @end == other.end and any field, _ in @sets { other.sets.has(field) }
+}
+
+// This and the three below return the plan that's asked for, or none if the request is malformed.
+spec fn Plan.booked(self, booking: Booking<Field, Value, Custom>) -> Plan<Field, Value, Custom>? {
+  if booking.start <= @now or not booking.is_well_formed(@initial) { return none }
+  if any other in @bookings { other.name == booking.name } { return none }
+  if any other in @bookings { booking.clashes_with(other) } { return none }
+
+  place = @bookings.find_where(other => other.outranks(booking)) else @bookings.size
+  Plan { ..self, bookings: @bookings[..place] + [booking] + @bookings[place..] }
+}
+
+spec fn Plan.canceled(self, name: Str) -> Plan<Field, Value, Custom>? {
+  place = try @bookings.find_where(booking => booking.name == name)
+  if @bookings[place].start <= @now { return none }
+  Plan { ..self, bookings: @bookings.without(place) }
+}
+
+spec fn Plan.with_end(self, name: Str, end: Moment?) -> Plan<Field, Value, Custom>? {
+  place = try @bookings.find_where(booking => booking.name == name)
+  moved = Booking { ..@bookings[place], end }
+  if moved.start > @now { return (try @canceled(name)).booked(moved) }
+  if not (@bookings[place].outlasts(@now) and moved.outlasts(@now)) { return none }
+  Plan { ..self, bookings: @bookings.with_item_at(place, moved) }
+}
+
+spec fn Plan.after(
+  self,
+  amendments: [Amendment<Field, Value, Custom>],
+) -> Plan<Field, Value, Custom>? {
+  decreases amendments.size
+
+  first = amendments.first() else return self
+  next = match first {
+    :book(booking) => @booked(booking)
+    :cancel(name) => @canceled(name)
+    :move_end(name, end) => @with_end(name, end)
+  }
+
+  (try next).after(amendments[1..])
+}
+
+spec fn Plan.is_sound(self, check: fn(Map<Field, Value>) -> List<Text>) -> Bool {
+  any agenda: Agenda<Field, Value, Custom> {
+    identical(agenda.plan(@now), self) and agenda.is_sound(@now, check)
+  }
+}
+
+spec fn Plan.is_spoiled(self, check: fn(Map<Field, Value>) -> List<Text>) -> Bool {
+  any agenda: Agenda<Field, Value, Custom> {
+    identical(agenda.plan(@now), self) and agenda.is_spoiled(@now, check)
+  }
+}
+
+// The request is malformed, or the check or a precondition really would fail after it.
+spec fn Schedule.may_refuse(self, asked: Plan<Field, Value, Custom>?) -> Bool {
+  plan = asked else return true
+  plan.is_spoiled(@check)
+}
