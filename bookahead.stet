@@ -28,6 +28,8 @@ pub type Schedule<Field: Key + Copy + Owned, Value: Equal + Copy + Owned, Custom
   claim every method {
     @now >= old @now and @agenda.has_same_past(old @agenda, old @now)
   }
+  // The check is always the one that the schedule was given.
+  claim every method { identical(@check, old @check) }
   // A call that's refused changes nothing.
   claim every method {
     if fails { identical(self, old self) }
@@ -101,8 +103,13 @@ pub fn Schedule.new(
   now: Moment,
   take check: fn(Map<Field, Value>) -> List<Text>,
 ) -> Schedule<Field, Value, Custom> fails Refusal<Field, Value, Custom> {
-  claim if succeeds { result.is_sound() }
+  claim succeeds == (old check)(old record).is_empty()
+  claim if succeeds { result.is_sound() and identical(result.check, old check) }
+  claim if succeeds {
+    identical(result.plan(), Plan<Field, Value, Custom> { initial: old record, now, bookings: [] })
+  }
 
+  proof maps_go_by_entries()
   agenda = Agenda<Field, Value, Custom> { initial: record, bookings: [] }
   agenda.require_no_conflicts(now, check)
   Schedule { agenda, check, now }
@@ -142,7 +149,11 @@ pub fn Schedule.advance(edit self, to: Moment) -> List<Boundary<Field, Value>> f
 }
 
 // Lists the bookings by their start, including those that have started or ended.
-pub fn Schedule.bookings(self) -> [Booking<Field, Value, Custom>] { @agenda.bookings }
+pub fn Schedule.bookings(self) -> [Booking<Field, Value, Custom>] {
+  claim identical(result, @plan().bookings[..])
+
+  @agenda.bookings
+}
 
 pub fn Schedule.book(edit self, take booking: Booking<Field, Value, Custom>)
     fails Refusal<Field, Value, Custom> {
@@ -204,5 +215,13 @@ pub fn Schedule.conflicts(
 // Names each booking in those conflicts once. A new booking may be among them.
 pub fn Schedule.would_spoil(self, amendments: [Amendment<Field, Value, Custom>]) -> List<Text>
     fails Refusal<Field, Value, Custom> {
+  claim fails == (@plan().after(amendments) is none)
+  claim if succeeds { result.all_distinct(name => name) }
+  claim if succeeds and @conflicts(amendments) returns conflicts {
+    every name: Text {
+      result.has(name) == conflicts.any(conflict => conflict.bookings.has(name))
+    }
+  }
+
   Set.of(@conflicts(amendments).flat_map(conflict => conflict.bookings)).keys()
 }

@@ -33,6 +33,8 @@ pub type Call =
   | move_end(Text, Moment?)
   | amend(List<Amendment<Text, Int, AnyTest>>)
   | conflicts(List<Amendment<Text, Int, AnyTest>>)
+  | would_spoil(List<Amendment<Text, Int, AnyTest>>)
+  | bookings
 
 pub fn make_call(edit schedule: Sample, call: Call) {
   match call {
@@ -45,5 +47,7 @@ pub fn make_call(edit schedule: Sample, call: Call) {
     :move_end(name, end) => schedule.move_end(name, end)
     :amend(amendments) => schedule.amend(amendments)
     :conflicts(amendments) => _ = schedule.conflicts(amendments)
+    :would_spoil(amendments) => _ = schedule.would_spoil(amendments)
+    :bookings => _ = schedule.bookings()
   }
 }

@@ -22,6 +22,12 @@ pub NoCustom is Predicate {
 }
 
 pub fn Precondition.holds(self, record: Map<Field, Value>) -> Bool {
+  claim result == match self {
+    :equals(field, value) => record.get(field) == some(value)
+    :differs(field, value) => record.has(field) and record.get(field) != some(value)
+    :custom(predicate) => predicate.holds(record)
+  }
+
   match self {
     :equals(field, value) => record.get(field) is some(found) and found == value
     :differs(field, value) => record.get(field) is some(found) and found != value
