@@ -20,6 +20,8 @@ pub type Schedule<Field: Key + Copy + Owned, Value: Equal + Copy + Owned, Custom
   // The schedule's own clock. Whatever starts or ends at this moment has already done so.
   pub readonly now: Moment,
 }
+  // Of two bookings that will start together, the shorter goes on top, and they don't clash.
+  claim @agenda.plan(@now).is_ranked()
   // The record is valid from now on, and no booking will start with a precondition unmet.
   claim every method {
     if (old self).is_sound() { @is_sound() }
@@ -103,13 +105,11 @@ pub fn Schedule.new(
   now: Moment,
   take check: fn(Map<Field, Value>) -> List<Text>,
 ) -> Schedule<Field, Value, Custom> fails Refusal<Field, Value, Custom> {
-  claim succeeds == (old check)(old record).is_empty()
-  claim if succeeds { result.is_sound() and identical(result.check, old check) }
-  claim if succeeds {
-    identical(result.plan(), Plan<Field, Value, Custom> { initial: old record, now, bookings: [] })
-  }
+  spec empty = Plan<Field, Value, Custom> { initial: old record, now, bookings: [] }
 
-  proof maps_go_by_entries()
+  claim if succeeds { result.is_sound() and identical(result.check, old check) }
+  claim if succeeds { identical(result.plan(), empty) } else { empty.is_spoiled(old check) }
+
   agenda = Agenda<Field, Value, Custom> { initial: record, bookings: [] }
   agenda.require_no_conflicts(now, check)
   Schedule { agenda, check, now }

@@ -13,6 +13,9 @@ pub AnyTest is Predicate<Text, Int> {
 pub type Sample = Schedule<Text, Int, AnyTest>
 
 pub fn start(record: Record, now: Moment, take check: fn(Record) -> List<Text>) -> Sample {
+  claim succeeds == (old check)(record).is_empty()
+
+  proof maps_go_by_entries()
   Sample.new(record, now, check)
 }
 
@@ -21,6 +24,15 @@ pub fn restore(
   take check: fn(Record) -> List<Text>,
 ) -> Sample {
   Sample.restore(snapshot, check)
+}
+
+// A snapshot gives the same schedule back, with its own check or any other that it passes.
+pub fn restart(schedule: Sample, take check: fn(Record) -> List<Text>) -> Sample {
+  claim if schedule.is_sound_by(old check) { succeeds }
+  claim if succeeds { identical(result.snapshot(), schedule.snapshot()) }
+
+  proof if schedule.is_sound_by(check) { schedule.sound_is_not_spoiled(check) }
+  Sample.restore(schedule.snapshot(), check)
 }
 
 pub type Call =
@@ -35,6 +47,7 @@ pub type Call =
   | conflicts(List<Amendment<Text, Int, AnyTest>>)
   | would_spoil(List<Amendment<Text, Int, AnyTest>>)
   | bookings
+  | snapshot
 
 pub fn make_call(edit schedule: Sample, call: Call) {
   match call {
@@ -49,5 +62,6 @@ pub fn make_call(edit schedule: Sample, call: Call) {
     :conflicts(amendments) => _ = schedule.conflicts(amendments)
     :would_spoil(amendments) => _ = schedule.would_spoil(amendments)
     :bookings => _ = schedule.bookings()
+    :snapshot => _ = schedule.snapshot()
   }
 }

@@ -34,6 +34,7 @@ fn Agenda.amended(
   now: Moment,
 ) -> Agenda<Field, Value, Custom> fails Refusal<Field, Value, Custom> {
   claim if succeeds { result.keeps_started(self, now) }
+  claim if succeeds and @plan(now).is_ranked() { result.plan(now).is_ranked() }
   claim identical(
     @plan(now).after(amendments),
     if succeeds { some(result.plan(now)) } else { none },
@@ -56,6 +57,7 @@ fn Agenda.amended(
 fn Agenda.add(edit self, booking: Booking<Field, Value, Custom>, now: Moment)
     fails Refusal<Field, Value, Custom> {
   claim if succeeds { @keeps_started(old self, now) }
+  claim if succeeds and (old self).plan(now).is_ranked() { @plan(now).is_ranked() }
   claim identical(
     (old self).plan(now).booked(booking),
     if succeeds { some(@plan(now)) } else { none },
@@ -103,6 +105,7 @@ fn Agenda.insert(edit self, position: Size, booking: Booking<Field, Value, Custo
 fn Agenda.remove(edit self, name: Str, now: Moment) -> Booking<Field, Value, Custom>
     fails Refusal<Field, Value, Custom> {
   claim if succeeds { @keeps_started(old self, now) }
+  claim if succeeds and (old self).plan(now).is_ranked() { @plan(now).is_ranked() }
   claim identical(
     (old self).plan(now).canceled(name),
     if succeeds { some(@plan(now)) } else { none },
@@ -117,6 +120,7 @@ fn Agenda.remove(edit self, name: Str, now: Moment) -> Booking<Field, Value, Cus
 fn Agenda.move_end(edit self, name: Str, end: Moment?, now: Moment)
     fails Refusal<Field, Value, Custom> {
   claim if succeeds { @keeps_started(old self, now) }
+  claim if succeeds and (old self).plan(now).is_ranked() { @plan(now).is_ranked() }
   claim identical(
     (old self).plan(now).with_end(name, end),
     if succeeds { some(@plan(now)) } else { none },

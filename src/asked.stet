@@ -16,6 +16,10 @@ spec fn Agenda.plan(self, now: Moment) -> Plan<Field, Value, Custom> {
 
 spec fn Schedule.plan(self) -> Plan<Field, Value, Custom> { @agenda.plan(@now) }
 
+spec fn Snapshot.plan(self) -> Plan<Field, Value, Custom> {
+  Plan { initial: @initial, now: @now, bookings: @bookings }
+}
+
 // Where the two overlap, this one wins: it starts later, or starts with the other and is shorter.
 spec fn Booking.outranks(self, other: Booking<Field, Value, Custom>) -> Bool {
   @start > other.start or (@start == other.start and @end is some(end) and other.outlasts(end))
@@ -27,6 +31,28 @@ spec fn Booking.outlasts(self, time: Moment) -> Bool {
 
 spec fn Booking.clashes_with(self, other: Booking<Field, Value, Custom>) -> Bool {
   @start == other.start and @end == other.end and any field, _ in @sets { other.sets.has(field) }
+}
+
+// The bookings that are yet to start are in order of rank, and no two of them clash.
+spec fn Plan.is_ranked(self) -> Bool {
+  every j in 0..@bookings.size {
+    every i in 0..j {
+      if @bookings[i].start > @now {
+        not @bookings[i].outranks(@bookings[j]) and not @bookings[j].clashes_with(@bookings[i])
+      }
+    }
+  }
+}
+
+// A schedule could have this plan, if its check and the preconditions allowed.
+spec fn Plan.is_intact(self) -> Bool {
+  @is_ranked()
+    and (every booking in @bookings { booking.is_well_formed(@initial) })
+    and every j in 0..@bookings.size {
+      every i in 0..j {
+        @bookings[i].start <= @bookings[j].start and @bookings[i].name != @bookings[j].name
+      }
+    }
 }
 
 // This and the three below return the plan that's asked for, or none if the request is malformed.

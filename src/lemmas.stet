@@ -307,3 +307,66 @@ proof fn Agenda.prefix_is_boundaries(
 
   claim @are_boundaries(boundaries, since, until)
 }
+
+// Booking an intact plan's future bookings again, in order, puts each back where it was.
+proof fn Plan.next_goes_last(self, so_far: Plan<Field, Value, Custom>, done: Int) {
+  require @is_intact() and 0 <= done < @bookings.size and @bookings[done].start > @now
+  require identical(so_far, Plan { ..self, bookings: @bookings[..done] })
+  claim identical(
+    so_far.booked(@bookings[done]),
+    some(Plan { ..self, bookings: @bookings[..done + 1] }),
+  )
+}
+
+pub proof fn Schedule.sound_is_not_spoiled(self, check: fn(Map<Field, Value>) -> List<Text>) {
+  require @is_sound_by(check)
+  claim not @plan().is_spoiled(check)
+
+  prove every other: Agenda<Field, Value, Custom> {
+    if identical(other.plan(@now), @plan()) { not other.is_spoiled(@now, check) }
+  } by {
+    @agenda.sound_is_not_spoiled(other, @now, check)
+  }
+}
+
+proof fn Agenda.sound_is_not_spoiled(
+  self,
+  other: Agenda<Field, Value, Custom>,
+  now: Moment,
+  check: fn(Map<Field, Value>) -> List<Text>,
+) {
+  require @is_sound(now, check) and identical(other.plan(now), @plan(now))
+  claim not other.is_spoiled(now, check)
+
+  maps_go_by_entries()
+  prove every a: Map<Field, Value> {
+    every b: Map<Field, Value> {
+      if a.keys() == b.keys() and every field: Field { identical(a.get(field), b.get(field)) } {
+        identical(a, b)
+      }
+    }
+  } by {
+    records_go_by_fields(a, b)
+  }
+
+  prove every time: Moment {
+    not (@check_says(true, time, check) and other.check_says(false, time, check))
+  }
+
+  prove every booking in @bookings {
+    not (@preconditions_say(true, booking) and other.preconditions_say(false, booking))
+  }
+}
+
+proof fn records_go_by_fields<Field: Key + Copy + Owned, Value: Equal + Copy + Owned>(
+  a: Map<Field, Value>,
+  b: Map<Field, Value>,
+) {
+  require a.keys() == b.keys() and every field: Field { identical(a.get(field), b.get(field)) }
+  claim identical(a, b)
+
+  maps_go_by_entries()
+  prove every i, field in a.keys() {
+    identical(a.get(field), b.get(field)) and identical(a.entry_list()[i], b.entry_list()[i])
+  }
+}

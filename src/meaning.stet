@@ -116,7 +116,11 @@ spec fn Agenda.is_sound(self, now: Moment, check: fn(Map<Field, Value>) -> List<
     }
 }
 
-pub spec fn Schedule.is_sound(self) -> Bool { @agenda.is_sound(@now, @check) }
+pub spec fn Schedule.is_sound(self) -> Bool { @is_sound_by(@check) }
+
+pub spec fn Schedule.is_sound_by(self, check: fn(Map<Field, Value>) -> List<Text>) -> Bool {
+  @agenda.is_sound(@now, check)
+}
 
 // There's a real reason to refuse this agenda.
 spec fn Agenda.is_spoiled(self, now: Moment, check: fn(Map<Field, Value>) -> List<Text>) -> Bool {

@@ -17,6 +17,8 @@ pub Precondition<Field: Json + Key + Copy + Owned, Value: Json + Equal + Copy + 
 pub NoCustom is Json
 
 pub fn Schedule.snapshot(self) -> Snapshot<Field, Value, Custom> {
+  claim identical(result.plan(), @plan()) and result.plan().is_intact()
+
   Snapshot { initial: @agenda.initial, now: @now, bookings: @agenda.bookings }
 }
 
@@ -26,25 +28,54 @@ pub fn Schedule.restore(
   snapshot: Snapshot<Field, Value, Custom>,
   take check: fn(Map<Field, Value>) -> List<Text>,
 ) -> Schedule<Field, Value, Custom> fails Refusal<Field, Value, Custom> {
-  claim if succeeds { result.is_sound() }
+  spec saved = snapshot.plan()
 
-  var agenda = Agenda<Field, Value, Custom> { initial: snapshot.initial, bookings: [] }
-  for booking in snapshot.bookings {
-    if booking.start > snapshot.now {
-      agenda.add(booking, snapshot.now)
-    } else {
-      agenda.add_started(booking)
-    }
+  claim if succeeds { result.is_sound() and identical(result.check, old check) }
+  claim if saved.is_intact() {
+    if succeeds { identical(result.plan(), saved) } else { saved.is_spoiled(old check) }
   }
 
+  agenda = snapshot.agenda()
   agenda.require_no_conflicts(snapshot.now, check)
   Schedule { agenda, check, now: snapshot.now }
+}
+
+fn Snapshot.agenda(self) -> Agenda<Field, Value, Custom> fails Refusal<Field, Value, Custom> {
+  claim if succeeds { result.plan(@now).is_ranked() }
+  claim if @plan().is_intact() { succeeds and identical(result.plan(@now), @plan()) }
+
+  var agenda = Agenda<Field, Value, Custom> { initial: @initial, bookings: [] }
+  for done, booking in @bookings {
+    invariant identical(agenda.initial, @initial)
+    invariant if @plan().is_intact() { identical(agenda.bookings[..], @bookings[..done]) }
+
+    proof if @plan().is_intact() and booking.start > @now {
+      @plan().next_goes_last(agenda.plan(@now), done)
+    }
+
+    if booking.start > @now { agenda.add(booking, @now) } else { agenda.add_started(booking) }
+  }
+
+  agenda
 }
 
 // Its end may have been moved since it started, so its length says nothing about its place, and
 // another booking may have just the same span.
 fn Agenda.add_started(edit self, booking: Booking<Field, Value, Custom>)
     fails Refusal<Field, Value, Custom> {
+  claim identical(@initial, old @initial)
+  claim every now: Moment {
+    if succeeds and booking.start <= now and (old self).plan(now).is_ranked() {
+      @plan(now).is_ranked()
+    }
+  }
+
+  claim if booking.is_well_formed(@initial) and every other in old @bookings {
+    other.start <= booking.start and other.name != booking.name
+  } {
+    succeeds and identical(@bookings, old @bookings + [booking])
+  }
+
   @require_well_formed(booking)
   @insert(@count_started(booking.start), booking)
 }

@@ -74,3 +74,16 @@ test "a damaged snapshot is refused" {
   snapshot.initial.swap_remove(:price)
   expect Shop.restore(snapshot, problems) fails :unknown_field("sale", :price)
 }
+
+test "a snapshot whose bookings are out of order is put back in order" {
+  var shop = new_shop()
+  shop.book(set("sale", :price, 80, 1, 3))
+  shop.book(set("rise", :price, 120, 2))
+  shop.book(set("clearance", :price, 70, 4, 6))
+  shop.book(set("flash", :price, 60, 4, 5))
+  _ = shop.advance(day(each(0..4)))
+
+  var snapshot = shop.snapshot()
+  snapshot.bookings.reverse()
+  expect Shop.restore(snapshot, problems).snapshot() == shop.snapshot()
+}
