@@ -131,7 +131,7 @@ pub fn Schedule.current(self) -> Map<Field, Value> {
 
 // Projects the record through every boundary that's still to come, in order.
 pub fn Schedule.upcoming(self) -> List<Boundary<Field, Value>> {
-  claim @agenda.are_boundaries(result, @now, none)
+  claim @agenda.are_boundaries(result, @now, none) and @agenda.are_reports(result, @now)
 
   @agenda.boundaries(@now, none)
 }
@@ -141,6 +141,7 @@ pub fn Schedule.advance(edit self, to: Moment) -> List<Boundary<Field, Value>> f
   claim fails == (to < old @now)
   claim identical(@agenda, old @agenda)
   claim if succeeds { @now == to and @agenda.are_boundaries(result, old @now, to) }
+  claim if succeeds { @agenda.are_reports(result, old @now) }
 
   if to < @now { fail ClockWentBack { now: @now, to } }
   passed = @agenda.boundaries(@now, to)

@@ -40,8 +40,16 @@ fn Agenda.moments_after(self, since: Moment) -> List<Moment> {
 
 // For each moment after `since`, the positions of the bookings that end at it.
 fn Agenda.endings_after(self, since: Moment) -> Map<Moment, List<Int>> {
+  claim every at: Moment {
+    if at > since { @are_endings(result.get(at) else [], @bookings.size, at) }
+  }
+
   var endings = Map<Moment, List<Int>>()
   for position, booking in @bookings {
+    invariant every at: Moment {
+      if at > since { @are_endings(endings.get(at) else [], position, at) }
+    }
+
     if booking.end is some(end) and end > since { endings.get_or_insert(end, []).push(position) }
   }
 
@@ -51,6 +59,7 @@ fn Agenda.endings_after(self, since: Moment) -> Map<Moment, List<Int>> {
 // The boundaries after `since`, up to and including `until` if it's given.
 fn Agenda.boundaries(self, since: Moment, until: Moment?) -> List<Boundary<Field, Value>> {
   claim @are_boundaries(result, since, until)
+  claim @are_reports(result, since)
 
   endings = @endings_after(since)
   moments = @moments_after(since)
@@ -61,6 +70,10 @@ fn Agenda.boundaries(self, since: Moment, until: Moment?) -> List<Boundary<Field
 
     invariant @splits_at(next, reached) and @is_overlay_of(overlay, next, reached)
     invariant boundaries.size == index
+    invariant @is_record_at(overlay.record, reached)
+    invariant every i, boundary in boundaries {
+      boundary.at == moments[i] and @is_report(boundary, moment_before(since, moments, i))
+    }
 
     if until is some(last) and at > last { break }
     previous = copy overlay.record
@@ -73,14 +86,10 @@ fn Agenda.boundaries(self, since: Moment, until: Moment?) -> List<Boundary<Field
 
     started = positions_between(next, due_end)
     ended = endings.get(at) else []
-    boundaries.push(Boundary {
-      at,
-      started: @names_at(started),
-      ended: @names_at(ended),
-      changes: @changes(previous, overlay.record, ended + started),
-      record: overlay.record,
-    })
-
+    prove @are_starts(started, at)
+    prove @are_endings(ended, @bookings.size, at)
+    prove reached < at and @is_quiet(reached, at) and @is_record_at(previous, reached)
+    boundaries.push(@boundary(at, started, ended, previous, overlay.record))
     next = due_end
   }
 
@@ -88,11 +97,54 @@ fn Agenda.boundaries(self, since: Moment, until: Moment?) -> List<Boundary<Field
   boundaries
 }
 
+// Describes the boundary at which the bookings at these positions start and end.
+fn Agenda.boundary(
+  self,
+  at: Moment,
+  started: [Int],
+  ended: [Int],
+  previous: Map<Field, Value>,
+  record: Map<Field, Value>,
+) -> Boundary<Field, Value> {
+  proved require @are_starts(started, at) and @are_endings(ended, @bookings.size, at)
+  claim result.at == at and identical(result.record, record)
+  claim every since: Moment {
+    if since < at
+        and @is_quiet(since, at)
+        and @is_record_at(previous, since)
+        and @is_record_at(record, at) {
+      @is_report(result, since)
+    }
+  } by {
+    @changes_are_complete(result.changes, previous, record, started, ended, since, at)
+  }
+
+  Boundary {
+    at,
+    started: @names_at(started),
+    ended: @names_at(ended),
+    changes: @changes(previous, record, ended + started),
+    record,
+  }
+}
+
 fn positions_between(first: Size, end: Size) -> List<Int> {
+  claim is_ascending(result)
+  claim every position: Int { result.has(position) == (first <= position < end) } by {
+    prove if first <= position < end { result[position - first] == position }
+  }
+
   List.filled_by(end - first, offset => first + offset)
 }
 
 fn Agenda.names_at(self, positions: [Int]) -> List<Text> {
+  proved require is_ascending(positions)
+    and every position in positions { 0 <= position < @bookings.size }
+  claim result.all_distinct(name => name)
+  claim every name: Text {
+    result.has(name) == any position in positions { @bookings[position].name == name }
+  }
+
   positions.map(position => @bookings[position].name)
 }
 
@@ -105,17 +157,44 @@ fn Agenda.changes(
   record: Map<Field, Value>,
   causes: [Int],
 ) -> List<Change<Field, Value>> {
-  var cause_of = Map<Field, Int>()
-  for position in causes {
-    for field, _ in @bookings[position].sets { cause_of[field] = position }
-  }
+  claim @are_caused(result, previous, record, causes)
 
+  cause_of = @last_setters(causes)
   var changes = List<Change<Field, Value>>()
   for field, to in record {
+    invariant changes.all_distinct(change => change.field)
+    invariant every change in changes {
+      not _rest.has(change.field) and @is_caused(change, previous, record, causes)
+    }
+
+    invariant every other: Field {
+      if record.has(other)
+          and not _rest.has(other)
+          and cause_of.has(other)
+          and previous.get(other) != record.get(other) {
+        changes.any(change => change.field == other)
+      }
+    }
+
     if cause_of.get(field) is some(cause) and previous[field] != to {
       changes.push(Change { field, from: previous[field], to, booking: @bookings[cause].name })
     }
   }
 
   changes
+}
+
+// For each field that the bookings at these positions set, the last of them to set it.
+fn Agenda.last_setters(self, positions: [Int]) -> Map<Field, Int> {
+  claim every field, position in result { positions.has(position) and @sets_at(position, field) }
+  claim every field: Field {
+    if any position in positions { @sets_at(position, field) } { result.has(field) }
+  }
+
+  var setters = Map<Field, Int>()
+  for position in positions {
+    for field, _ in @bookings[position].sets { setters[field] = position }
+  }
+
+  setters
 }

@@ -370,3 +370,126 @@ proof fn records_go_by_fields<Field: Key + Copy + Owned, Value: Equal + Copy + O
     identical(a.get(field), b.get(field)) and identical(a.entry_list()[i], b.entry_list()[i])
   }
 }
+
+spec fn is_ascending(positions: [Int]) -> Bool {
+  every j in 0..positions.size {
+    every i in 0..j { positions[i] < positions[j] }
+  }
+}
+
+// These are the positions of the bookings that start at this moment.
+spec fn Agenda.are_starts(self, positions: [Int], at: Moment) -> Bool {
+  is_ascending(positions)
+    and (every i in positions { 0 <= i < @bookings.size and @bookings[i].start == at })
+    and every i, booking in @bookings {
+      if booking.start == at { positions.has(i) }
+    }
+}
+
+// Of the first `count` bookings, these are the positions of those that end at this moment.
+spec fn Agenda.are_endings(self, positions: [Int], count: Int, at: Moment) -> Bool {
+  is_ascending(positions)
+    and (every i in positions { 0 <= i < count <= @bookings.size and @bookings[i].end == at })
+    and every i, booking in @bookings {
+      if i < count and booking.end == at { positions.has(i) }
+    }
+}
+
+spec fn Agenda.sets_at(self, position: Int, field: Field) -> Bool {
+  0 <= position < @bookings.size and @bookings[position].sets.has(field)
+}
+
+spec fn Agenda.is_caused(
+  self,
+  change: Change<Field, Value>,
+  previous: Map<Field, Value>,
+  record: Map<Field, Value>,
+  causes: [Int],
+) -> Bool {
+  change.from != change.to
+    and identical(previous.get(change.field), some(change.from))
+    and identical(record.get(change.field), some(change.to))
+    and any cause in causes {
+      @sets_at(cause, change.field) and @bookings[cause].name == change.booking
+    }
+}
+
+// These are the differences between two records, in the fields that the causes set.
+spec fn Agenda.are_caused(
+  self,
+  changes: [Change<Field, Value>],
+  previous: Map<Field, Value>,
+  record: Map<Field, Value>,
+  causes: [Int],
+) -> Bool {
+  changes.all_distinct(change => change.field)
+    and (every change in changes { @is_caused(change, previous, record, causes) })
+    and every field: Field {
+      if record.has(field)
+          and previous.get(field) != record.get(field)
+          and any cause in causes { @sets_at(cause, field) } {
+        changes.any(change => change.field == field)
+      }
+    }
+}
+
+proof fn Agenda.changes_are_complete(
+  self,
+  changes: [Change<Field, Value>],
+  previous: Map<Field, Value>,
+  record: Map<Field, Value>,
+  started: [Int],
+  ended: [Int],
+  since: Moment,
+  at: Moment,
+) {
+  require @are_starts(started, at) and @are_endings(ended, @bookings.size, at)
+  require since < at and @is_quiet(since, at)
+  require @is_record_at(previous, since) and @is_record_at(record, at)
+  require @are_caused(changes, previous, record, ended + started)
+  claim @are_changes(changes, since, at)
+
+  prove every i, booking in @bookings {
+    if booking.starts_or_ends_at(at) { (ended + started).has(i) }
+  }
+
+  prove every field: Field {
+    if @value_at(field, since) != @value_at(field, at) {
+      changes.any(change => change.field == field)
+    }
+  } by {
+    @change_has_cause(field, since, at)
+    prove previous.has(field) == record.has(field)
+    if @bookings.find_where(booking => booking.sets.has(field) and booking.starts_or_ends_at(at))
+        is some(cause) {
+      prove @sets_at(cause, field) and (ended + started).has(cause)
+    }
+  }
+}
+
+// A field only changes at a boundary if a booking that sets it starts or ends there.
+proof fn Agenda.change_has_cause(self, field: Field, since: Moment, at: Moment) {
+  require since < at and @is_quiet(since, at)
+  claim identical(@value_at(field, since), @value_at(field, at))
+    or any booking in @bookings { booking.sets.has(field) and booking.starts_or_ends_at(at) }
+
+  if not @bookings.any(booking => booking.sets.has(field) and booking.starts_or_ends_at(at)) {
+    first = @bookings.find_where(booking => booking.start > since) else @bookings.size
+    end = @bookings.find_where(booking => booking.start > at) else @bookings.size
+    @started_are_first(first, since)
+    @started_are_first(end, at)
+    layered_is_steady(@initial, @bookings[..first], field, since, at)
+    @skips_others(first, end, field, at)
+  }
+}
+
+proof fn Agenda.skips_others(self, first: Int, end: Int, field: Field, time: Moment) {
+  require 0 <= first <= end <= @bookings.size
+  require every i in first..end { not @bookings[i].sets.has(field) }
+  claim identical(
+    layered(@initial, @bookings[..end], field, time),
+    layered(@initial, @bookings[..first], field, time),
+  )
+
+  if first < end { @skips_others(first, end - 1, field, time) }
+}

@@ -148,3 +148,51 @@ spec fn Agenda.are_boundaries(
           and @bookings.any(booking => booking.starts_or_ends_at(time)))
     }
 }
+
+// Each boundary says just what has happened since the one before it, or for the first, since
+// `since`.
+spec fn Agenda.are_reports(self, boundaries: [Boundary<Field, Value>], since: Moment) -> Bool {
+  every i, boundary in boundaries {
+    @is_report(boundary, if i == 0 { since } else { boundaries[i - 1].at })
+  }
+}
+
+spec fn Agenda.is_report(self, boundary: Boundary<Field, Value>, since: Moment) -> Bool {
+  opaque
+  at = boundary.at
+  boundary.started.all_distinct(name => name)
+    and boundary.ended.all_distinct(name => name)
+    and (every name: Text {
+      boundary.started.has(name)
+        == any booking in @bookings { booking.name == name and booking.start == at }
+    })
+    and (every name: Text {
+      boundary.ended.has(name)
+        == any booking in @bookings { booking.name == name and booking.end == at }
+    })
+    and @are_changes(boundary.changes, since, at)
+}
+
+// There's one change for each field whose value differs between the two moments. It has both
+// values, and names a booking that sets the field and starts or ends at the second.
+spec fn Agenda.are_changes(
+  self,
+  changes: [Change<Field, Value>],
+  since: Moment,
+  at: Moment,
+) -> Bool {
+  changes.all_distinct(change => change.field)
+    and (every field: Field {
+      changes.any(change => change.field == field)
+        == (@value_at(field, since) != @value_at(field, at))
+    })
+    and every change in changes {
+      identical(@value_at(change.field, since), some(change.from))
+        and identical(@value_at(change.field, at), some(change.to))
+        and any booking in @bookings {
+          booking.name == change.booking
+            and booking.sets.has(change.field)
+            and booking.starts_or_ends_at(at)
+        }
+    }
+}
