@@ -15,12 +15,10 @@ fn Agenda.moments_after(self, since: Moment) -> List<Moment> {
   }
 
   var moments = List<Moment>()
-  for position, booking in @bookings {
+  for booking in @bookings {
     invariant every moment in moments {
       moment > since and @bookings.any(other => other.starts_or_ends_at(moment))
     }
-
-    invariant every i in 0..position { @bookings[i].is_listed(moments, since) }
 
     if booking.start > since { moments.push(booking.start) }
     if booking.end is some(end) and end > since { moments.push(end) }
@@ -70,7 +68,8 @@ fn Agenda.boundaries(self, since: Moment, until: Moment?) -> List<Boundary<Field
 
     invariant @splits_at(next, reached) and @is_overlay_of(overlay, next, reached)
     invariant boundaries.size == index
-    invariant @is_record_at(overlay.record, reached)
+
+    // Each boundary so far reports what has happened since the moment before it.
     invariant every i, boundary in boundaries {
       boundary.at == moments[i] and @is_report(boundary, moment_before(since, moments, i))
     }
@@ -87,7 +86,6 @@ fn Agenda.boundaries(self, since: Moment, until: Moment?) -> List<Boundary<Field
     started = positions_between(next, due_end)
     ended = endings.get(at) else []
     prove @are_starts(started, at)
-    prove @are_endings(ended, @bookings.size, at)
     prove reached < at and @is_quiet(reached, at) and @is_record_at(previous, reached)
     boundaries.push(@boundary(at, started, ended, previous, overlay.record))
     next = due_end
@@ -130,9 +128,7 @@ fn Agenda.boundary(
 
 fn positions_between(first: Size, end: Size) -> List<Int> {
   claim is_ascending(result)
-  claim every position: Int { result.has(position) == (first <= position < end) } by {
-    prove if first <= position < end { result[position - first] == position }
-  }
+  claim every position: Int { result.has(position) == (first <= position < end) }
 
   List.filled_by(end - first, offset => first + offset)
 }

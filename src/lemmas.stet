@@ -259,8 +259,6 @@ proof fn Agenda.tests_decide(
   }
 
   filter_all(@bookings[..first], booking => booking.start < at)
-  filter_none(@bookings[first..], booking => booking.start < at)
-  filter_join(@bookings[..first], @bookings[first..], booking => booking.start < at)
   prove @is_record_before_starts(record, at)
 }
 
@@ -308,16 +306,7 @@ proof fn Agenda.prefix_is_boundaries(
   claim @are_boundaries(boundaries, since, until)
 }
 
-// Booking an intact plan's future bookings again, in order, puts each back where it was.
-proof fn Plan.next_goes_last(self, so_far: Plan<Field, Value, Custom>, done: Int) {
-  require @is_intact() and 0 <= done < @bookings.size and @bookings[done].start > @now
-  require identical(so_far, Plan { ..self, bookings: @bookings[..done] })
-  claim identical(
-    so_far.booked(@bookings[done]),
-    some(Plan { ..self, bookings: @bookings[..done + 1] }),
-  )
-}
-
+// The terms for "has to be accepted" and "may be refused" never both hold.
 pub proof fn Schedule.sound_is_not_spoiled(self, check: fn(Map<Field, Value>) -> List<Text>) {
   require @is_sound_by(check)
   claim not @plan().is_spoiled(check)
@@ -345,29 +334,10 @@ proof fn Agenda.sound_is_not_spoiled(
         identical(a, b)
       }
     }
-  } by {
-    records_go_by_fields(a, b)
-  }
-
-  prove every time: Moment {
-    not (@check_says(true, time, check) and other.check_says(false, time, check))
   }
 
   prove every booking in @bookings {
     not (@preconditions_say(true, booking) and other.preconditions_say(false, booking))
-  }
-}
-
-proof fn records_go_by_fields<Field: Key + Copy + Owned, Value: Equal + Copy + Owned>(
-  a: Map<Field, Value>,
-  b: Map<Field, Value>,
-) {
-  require a.keys() == b.keys() and every field: Field { identical(a.get(field), b.get(field)) }
-  claim identical(a, b)
-
-  maps_go_by_entries()
-  prove every i, field in a.keys() {
-    identical(a.get(field), b.get(field)) and identical(a.entry_list()[i], b.entry_list()[i])
   }
 }
 
@@ -460,10 +430,6 @@ proof fn Agenda.changes_are_complete(
   } by {
     @change_has_cause(field, since, at)
     prove previous.has(field) == record.has(field)
-    if @bookings.find_where(booking => booking.sets.has(field) and booking.starts_or_ends_at(at))
-        is some(cause) {
-      prove @sets_at(cause, field) and (ended + started).has(cause)
-    }
   }
 }
 

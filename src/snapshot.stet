@@ -46,12 +46,7 @@ fn Snapshot.agenda(self) -> Agenda<Field, Value, Custom> fails Refusal<Field, Va
 
   var agenda = Agenda<Field, Value, Custom> { initial: @initial, bookings: [] }
   for done, booking in @bookings {
-    invariant identical(agenda.initial, @initial)
     invariant if @plan().is_intact() { identical(agenda.bookings[..], @bookings[..done]) }
-
-    proof if @plan().is_intact() and booking.start > @now {
-      @plan().next_goes_last(agenda.plan(@now), done)
-    }
 
     if booking.start > @now { agenda.add(booking, @now) } else { agenda.add_started(booking) }
   }
