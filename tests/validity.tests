@@ -94,3 +94,18 @@ test "a booking that can't start isn't blamed for what happens at its end" {
   expect shop.conflicts([:book(peak), :book(set("new supplier", :cost, 110, 3))])
     == [price_unmet(2, 100, "sale"), loss(4, ["peak"])]
 }
+
+test "bookings that would each bring a problem on are all named" {
+  sale = set("sale", :price, 10, 1)
+  expect new_shop().conflicts([:book(sale), :book(set("new supplier", :cost, 200, 1))])
+    == [loss(1, ["sale", "new supplier"])]
+}
+
+test "a bystander isn't named beside a booking that keeps a problem going" {
+  var shop = new_shop()
+  shop.book(set("sale", :price, 60, 2, 4))
+  shop.book(set("clearance", :price, 55, 4, 6))
+  shop.book(set("delivery", :stock, 20, 4))
+  expect conflicts_of(shop, set("new supplier", :cost, 70, 1))
+    == [loss(2, ["sale"]), loss(4, ["clearance"])]
+}
