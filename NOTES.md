@@ -29,5 +29,9 @@
   rely on it are listed too. One that only makes the record invalid is taken to happen.
 - A problem is blamed on the bookings whose start or end brings it on, and while it lasts, on any
   that would have caused it alone. To tell which, the check is also called on records that differ by
-  one field from a projected one. Problems are told apart by their text.
-- Restoring a snapshot checks the present and the future again, and trusts the past.
+  one field from a projected one. Problems are told apart by their text, and one that goes and comes
+  back is a new one.
+- Restoring a snapshot checks the present and the future again, and trusts the past. Bookings that
+  are out of order in it are put in order of start.
+- A booking with several faults is refused for the first of these: it's retroactive, its name is
+  taken, it ends too soon, it sets an unknown field, it clashes.

@@ -93,25 +93,53 @@ call `advance(Clock.now())` before each amendment, since the schedule only knows
 
 - The record passes your check now and at every later moment, and each booking's preconditions hold
   when it starts, after any series of calls.
-- Well-formed amendments are refused, or said to have conflicts, only if the check or a precondition
-  really would fail.
+- `book`, `cancel`, `move_end` and `amend` make just the change that you asked for. They refuse it
+  just when it's malformed, or when the check or a precondition really would fail. Malformed means a
+  name that's taken or unknown, an unknown field, an end that isn't after its start, a clash, or a
+  change to the past or the present.
+- `conflicts` and `would_spoil` fail just when the amendments are malformed. Otherwise the list of
+  conflicts is empty just when the check and the preconditions would hold, and `would_spoil` has each
+  name in that list once.
+- `new` accepts just the records that pass your check. `:equals` and `:differs` compare as they say,
+  and neither holds of a missing field.
 - A preview gives each field its value from the last booking in `bookings()` that's in force and
-  sets it, and that list is in order of start. A booking that has ended has no effect on any field.
+  sets it. That list is in order of start, and no name is in it twice. Of two bookings that are yet
+  to start together, the shorter is later in it. A booking that has ended has no effect on any field.
 - No call changes the record at `now` or at any earlier time, and the clock never goes back.
 - A call that fails leaves the schedule as it was.
 - `upcoming` and `advance` list each boundary in their span once and in order, with the record that a
-  preview of it shows.
+  preview of it shows, and the names of just the bookings that start and end then. It has one change
+  for each field whose value differs, with both values, and the name of a booking that sets the field
+  and starts or ends then.
+- Restoring a snapshot gives the same clock, initial record and bookings, past ones too. With the
+  same check, it's never refused. Whatever `restore` accepts, even from a damaged snapshot, passes
+  the check that it was given from then on.
 
-The proofs are checked for records of Text fields and Int values, with any check and any custom
-precondition that return. Their terms are defined in src/meaning.stet.
+### Where the proofs stop
+
+- They're checked for records of Text fields and Int values, with any check and any custom
+  precondition. The one about a booking that has ended is checked for Stet's sample types.
+- They cover the calls that return. That no call panics is only tested, and some indexes are checked
+  at run time.
+- They say whether a call is refused, and not what the refusal or a conflict says.
+- That `new` and `restore` accept what they should assumes that a check can't tell apart two Maps
+  with the same entries in the same order.
+
+Their terms are defined in src/meaning.stet and src/asked.stet. The only code that those call is
+`Precondition.holds`, which has its own claim.
 
 ## What's only tested
 
-Generated calls are compared with a day-by-day model. That covers whether an amendment adds, removes
-or changes the booking that you meant, which amendments count as malformed, the order of bookings
-that start together, `:equals`, and the names and changes in each boundary. Examples cover
-`:differs`, just which bookings a conflict blames, the messages, and that a snapshot restores the
-same schedule.
+Generated calls are compared with a day-by-day model. They have every kind of precondition, up to
+three on a booking, and restarts through JSON. That covers:
+
+- which refusal a malformed amendment gets, apart from an unknown field, which has an example
+- each conflict's time and reason, whom it blames, and that none is left out
+- which booking a change names when several could be, and the order of a boundary's names
+- that a snapshot survives being written as JSON
+
+Examples cover the messages, the order of a boundary's changes, the rarer cases of blame, and which
+damaged snapshots are refused.
 
 ## Speed
 
