@@ -20,10 +20,6 @@ type Agenda<Field: Key + Copy + Owned, Value: Equal + Copy + Owned, Custom: Pred
     @names.has(name) == any booking in @bookings { booking.name == name }
   }
 
-spec fn Booking.is_well_formed(self, initial: Map<Field, Value>) -> Bool {
-  (if @end is some(end) { @start < end }) and every field, _ in @sets { initial.has(field) }
-}
-
 fn Agenda.position(self, name: Str) -> Int? {
   @bookings.find_where(booking => booking.name == name)
 }

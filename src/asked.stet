@@ -20,6 +20,10 @@ spec fn Snapshot.plan(self) -> Plan<Field, Value, Custom> {
   Plan { initial: @initial, now: @now, bookings: @bookings }
 }
 
+spec fn Booking.is_well_formed(self, initial: Map<Field, Value>) -> Bool {
+  (if @end is some(end) { @start < end }) and every field, _ in @sets { initial.has(field) }
+}
+
 // Where the two overlap, this one wins: it starts later, or starts with the other and is shorter.
 spec fn Booking.outranks(self, other: Booking<Field, Value, Custom>) -> Bool {
   @start > other.start or (@start == other.start and @end is some(end) and other.outlasts(end))
