@@ -109,3 +109,11 @@ test "a bystander isn't named beside a booking that keeps a problem going" {
   expect conflicts_of(shop, set("new supplier", :cost, 70, 1))
     == [loss(2, ["sale"]), loss(4, ["clearance"])]
 }
+
+fn problems_twice(record: Map<Field, Int>) -> List<Text> { problems(record) + problems(record) }
+
+test "a problem that the check lists twice is one conflict" {
+  shop = Shop.new(record(), day(0), problems_twice)
+  expect shop.conflicts([:book(set("giveaway", :price, 0, 1))]) == [loss(1, ["giveaway"])]
+  expect Shop.new(record(price: 0), day(0), problems_twice) fails :conflicts([_])
+}
