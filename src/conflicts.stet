@@ -22,7 +22,7 @@ fn Agenda.conflicts(
   endings = @endings_after(now)
   moments = @moments_after(now)
   var overlay = @overlay_at(now), next = @count_started(now)
-  var conflicts = check(overlay.record).map(problem => Conflict<Field, Value, Custom> {
+  var conflicts = distinct(check(overlay.record)).map(problem => Conflict<Field, Value, Custom> {
     at: now,
     reason: :invalid(problem),
     bookings: [],
@@ -74,7 +74,7 @@ fn Agenda.conflicts(
       var causes = (endings.get(at) else []) + positions_between(next, due_end)
       causes.retain(cause => not dropped.has(@bookings[cause].name))
       changes = @changes(previous, overlay.record, causes)
-      for count, problem in problems {
+      for count, problem in distinct(problems) {
         invariant if conflicts.is_empty() { count == 0 and blame.lasting.is_empty() }
 
         bookings = blame.assign(problem, overlay.record, changes, check) else continue
@@ -91,6 +91,12 @@ fn Agenda.conflicts(
   }
 
   conflicts
+}
+
+fn distinct(problems: [Text]) -> List<Text> {
+  claim result.is_empty() == problems.is_empty()
+
+  Set.of(problems).keys()
 }
 
 // Tests the preconditions of the bookings in a range of positions, and drops each that fails one.
