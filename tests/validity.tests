@@ -117,3 +117,42 @@ test "a problem that the check lists twice is one conflict" {
   expect shop.conflicts([:book(set("giveaway", :price, 0, 1))]) == [loss(1, ["giveaway"])]
   expect Shop.new(record(price: 0), day(0), problems_twice) fails :conflicts([_])
 }
+
+test "a booking is named even if it sets the value that was there already" {
+  var shop = new_shop()
+  shop.book(set("first week", :price, 60, 2, 4))
+  shop.book(set("second week", :price, 60, 4, 6))
+  expect conflicts_of(shop, set("new supplier", :cost, 70, 1))
+    == [loss(2, ["first week"]), loss(4, ["second week"])]
+
+  expect conflicts_of(shop, set("new supplier", :cost, 70, 4))
+    == [loss(4, ["second week", "new supplier"])]
+}
+
+test "a booking is named if the problem would have ended without it" {
+  var shop = new_shop()
+  shop.book(set("sale", :price, 60, 1, 4))
+  shop.book(set("clearance", :price, 55, 4, 6))
+  expect conflicts_of(shop, set("new supplier", :cost, 70, 2))
+    == [loss(2, ["new supplier"]), loss(4, ["clearance"])]
+}
+
+test "a booking is named if its edits together would cause a problem that's already there" {
+  var shop = new_shop()
+  shop.book(set("sale", :price, 60, 2))
+  sets = Map.of_pairs([(Field.price, 80), (Field.cost, 90)])
+  cheap_line = Edit { name: "cheap line", start: day(4), sets }
+  expect shop.conflicts([:book(set("new supplier", :cost, 70, 1)), :book(cheap_line)])
+    == [loss(2, ["sale"]), loss(4, ["cheap line"])]
+}
+
+test "a bystander isn't named when no single edit is needed for the problem" {
+  var shop = new_shop()
+  shop.book(set("delivery", :stock, 20, 1))
+  sets = Map.of_pairs([(Field.cost, 200), (Field.price, 10)])
+  expect conflicts_of(shop, Edit { name: "swap", start: day(1), sets }) == [loss(1, ["swap"])]
+
+  sale = set("sale", :price, 10, 1)
+  expect shop.conflicts([:book(sale), :book(set("new supplier", :cost, 200, 1))])
+    == [loss(1, ["sale", "new supplier"])]
+}
