@@ -1,0 +1,131 @@
+// Judges whom the conflicts name by what a user needs of them, and not by how they're chosen. The
+// records that it compares come from previews of schedules that accept anything.
+import bookahead { Amendment, Booking, Conflict, Schedule }
+import random
+import ./shop { day }
+
+// Each person's field is the number of shifts that they work.
+type Field = ann | bo | cy | di | needed | budget | menu
+type Rota = Schedule<Field, Int>
+type Edit = Booking<Field, Int>
+
+const people: List<Field> = [:ann, :bo, :cy, :di]
+const last_day = 6
+
+fn usual(needed: Int = 3) -> Map<Field, Int> {
+  Map.of_pairs(people.map(person => (person, 1)) + [(:needed, needed), (:budget, 6), (:menu, 0)])
+}
+
+fn problems(rota: Map<Field, Int>) -> List<Text> {
+  shifts = people.sum(person => rota[person])
+  var found = List<Text>()
+  if shifts < rota[:needed] { found.push("understaffed") }
+  if shifts > rota[:budget] { found.push("over budget") }
+  if rota[:ann] + rota[:bo] == 0 { found.push("no keyholder") }
+  found
+}
+
+fn depends_on(problem: Str, field: Field) -> Bool {
+  match problem {
+    "understaffed" => people.has(field) or field == :needed
+    "over budget" => people.has(field) or field == :budget
+    else => field is :ann | :bo
+  }
+}
+
+fn accept_any(_rota: Map<Field, Int>) -> List<Text> { [] }
+
+fn problems_on(unchecked: Rota, on: Int) -> List<Text> { problems(unchecked.preview(day(on))) }
+
+fn booked(bookings: [Edit]) -> List<Amendment<Field, Int>> {
+  bookings.map(booking => Amendment<Field, Int>.book(booking))
+}
+
+fn random_rota(edit rng: random.Rng) -> Rota {
+  var unchecked = Rota.new(usual(), day(0), accept_any)
+  for number in 0..2 + rng.below(10) {
+    start = 1 + rng.below(3)
+    var sets = Map<Field, Int>()
+    for _ in 0..=rng.below(5) / 2 {
+      field = Field.all[rng.below(Field.all.size)]
+      sets[field] = if people.has(field) { rng.below(4) * 2 / 3 } else { 2 + rng.below(4) }
+    }
+
+    end = if rng.below(3) == 0 { none } else { some(day(start + 1 + rng.below(3))) }
+    unchecked.book(Edit { name: "{number}", start: day(start), end, sets }) catch :clash(_, _, _) {}
+  }
+
+  unchecked
+}
+
+fn conflicts_in(unchecked: Rota) -> List<Conflict<Field, Int>> {
+  Rota.new(usual(), day(0), problems).conflicts(booked(unchecked.bookings()))
+}
+
+fn named(conflicts: [Conflict<Field, Int>], on: Int, problem: Text) -> List<Text> {
+  conflicts
+    .filter(conflict => conflict.at == day(on) and conflict.reason == :invalid(problem))
+    .flat_map(conflict => conflict.bookings)
+}
+
+test "a booking is named if it starts with a problem that wouldn't be there without it" (
+  seed: u64,
+) {
+  var rng = random.new(seed)
+  for _ in 0..20 {
+    unchecked = random_rota(edit rng)
+    conflicts = conflicts_in(unchecked)
+    for on in 1..=last_day {
+      for booking in unchecked.bookings().filter(booking => booking.start == day(on)) {
+        var without = copy unchecked
+        without.cancel(booking.name)
+        for problem in problems_on(unchecked, on) {
+          expect problems_on(without, on).has(problem)
+            or named(conflicts, on, problem).has(booking.name)
+        }
+      }
+    }
+  }
+}
+
+test "each new problem is blamed on someone, and never on a bystander" (seed: u64) {
+  var rng = random.new(seed)
+  for _ in 0..20 {
+    unchecked = random_rota(edit rng)
+    conflicts = conflicts_in(unchecked)
+    for on in 1..=last_day {
+      for problem in problems_on(unchecked, on) {
+        names = named(conflicts, on, problem)
+        expect problems_on(unchecked, on - 1).has(problem) or not names.is_empty()
+        for booking in unchecked.bookings().filter(booking => names.has(booking.name)) {
+          expect booking.start == day(on) or booking.end == day(on)
+          expect booking.sets.any((field, _) => depends_on(problem, field))
+        }
+      }
+    }
+  }
+}
+
+fn from_day_one(field: Field, value: Int) -> Edit {
+  Edit { name: field.name, start: day(1), sets: Map.of_pairs([(field, value)]) }
+}
+
+test "holidays that start together are all named, however many of them it takes" {
+  holidays = people.last_items(each(1..=3)).map(person => from_day_one(person, 0))
+  var culprits = copy holidays
+  needed = each(1..=4)
+  raised = each(needed..=4)
+  if raised > needed { culprits.push(from_day_one(:needed, raised)) }
+  if 4 - holidays.size >= raised { return }
+
+  rota = Rota.new(usual(needed), day(0), problems)
+  conflicts = rota.conflicts(booked(culprits + [from_day_one(:menu, 1)]))
+  names = named(conflicts, 1, "understaffed")
+  expect holidays.all(holiday => names.has(holiday.name)) and not names.has("menu")
+}
+
+test "a swap of shifts isn't named beside the booking that leaves the rota short" {
+  swap = Edit { name: "swap", start: day(1), sets: Map.of_pairs([(Field.cy, 0), (Field.di, 2)]) }
+  rota = Rota.new(usual(4), day(0), problems)
+  expect rota.would_spoil(booked([swap, from_day_one(:ann, 0)])) == ["ann"]
+}
