@@ -27,10 +27,12 @@
 - A preview of a time before the schedule began shows the record that it began with.
 - In a list of conflicts, a booking whose precondition fails is taken not to happen, so those that
   rely on it are listed too. One that only makes the record invalid is taken to happen.
-- A problem is blamed on the bookings whose start or end brings it on, and while it lasts, on any
-  that would have caused it alone. To tell which, the check is also called on records that differ by
-  one field from a projected one. Problems are told apart by their text, and one that goes and comes
-  back is a new one.
+- A problem is blamed on a booking that starts or ends at that moment, if it wouldn't be there without
+  that, or if the booking would have caused it alone on the last record that was free of it. A new
+  problem is also blamed on those that only bring it on together. A booking's edits are judged
+  together, including any that sets the value that's already there. To tell who's to blame, the check
+  is also called on mixes of the projected records.
+- Problems are told apart by their text, and one that goes and comes back is a new one.
 - Restoring a snapshot checks the present and the future again, and trusts the past. Bookings that
   are out of order in it are put in order of start.
 - A booking with several faults is refused for the first of these: it's retroactive, its name is

@@ -62,6 +62,7 @@ fn Agenda.conflicts(
     unmet = @unmet(next, due_end, overlay.record, edit dropped)
     proof if was_sound { @tests_decide(overlay.record, next, due_end, at, now, check) }
     conflicts.extend(unmet)
+    before_starts = copy overlay.record
     @start(edit overlay, next, due_end, dropped)
     proof if conflicts.is_empty() {
       @started_are_first(due_end, at)
@@ -73,11 +74,11 @@ fn Agenda.conflicts(
     if not problems.is_empty() {
       var causes = (endings.get(at) else []) + positions_between(next, due_end)
       causes.retain(cause => not dropped.has(@bookings[cause].name))
-      changes = @changes(previous, overlay.record, causes)
+      turn = @turn(at, causes, previous, before_starts, overlay.record)
       for count, problem in distinct(problems) {
         invariant if conflicts.is_empty() { count == 0 and blame.lasting.is_empty() }
 
-        bookings = blame.assign(problem, overlay.record, changes, check) else continue
+        bookings = blame.assign(problem, turn, check) else continue
         conflicts.push(Conflict { at, reason: :invalid(problem), bookings })
       }
     }

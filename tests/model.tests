@@ -101,36 +101,44 @@ fn Model.plans(self) -> List<Plan> {
   @entries.sorted_by(entry => (entry.plan.start, -entry.length)).map(entry => entry.plan)
 }
 
-// The booking whose start or end changes a field on a day.
+// The booking whose start decides a field on a day, or else whose end changes it.
 fn Model.cause(self, field: Field, on: Int) -> Text {
   if @winner(field, on, on) is some(plan) and plan.start == on { return plan.name.name }
   ended = @winner(field, on - 1, on - 1) else panic("the field doesn't change")
   "{ended.name}"
 }
 
-fn would_have(problem: Text, take values: Map<Field, Int>, field: Field, value: Int) -> Bool {
-  values[field] = value
+fn would_have(
+  problem: Text,
+  take values: Map<Field, Int>,
+  fields: [Field],
+  source: Map<Field, Int>,
+) -> Bool {
+  for field in fields { values[field] = source[field] }
   problems(values).has(problem)
 }
 
-// The bookings that NOTES.md blames for a problem that the record has on a day.
+// The bookings that NOTES.md blames for a problem that the record has on a day. No problem here
+// depends on three fields, so none has the joint causes that tests/blame.tests tries.
 fn Model.culprits(self, problem: Text, on: Int) -> List<Text> {
   var clear_day = on - 1
   while problems(@record_on(clear_day, clear_day)).has(problem) { clear_day -= 1 }
 
   (before, after) = (@record_on(on - 1, on - 1), @record_on(on, on))
-  var fields = Field.all.filter(field => before[field] != after[field])
-  if clear_day < on - 1 {
-    fields.retain(
-      field => would_have(problem, @record_on(clear_day, clear_day), field, after[field])
-    )
-  } else {
-    needed = fields.filter(field => not would_have(problem, after, field, before[field]))
-    if not needed.is_empty() { fields = needed }
-  }
+  edited =
+    Field.all.filter(field => before[field] != after[field] or @winner(field, on, on)?.start == on)
 
   var names = List<Text>()
-  for field in fields { names.push_unique(@cause(field, on)) }
+  for name, fields in edited.group_by(field => @cause(field, on)) {
+    var without = copy self
+    without.entries.retain(entry => entry.plan.name.name != name or entry.plan.start != on)
+    if not problems(without.record_on(on, on)).has(problem)
+        or not would_have(problem, after, fields, before)
+        or would_have(problem, @record_on(clear_day, clear_day), fields, after) {
+      names.push(name)
+    }
+  }
+
   names
 }
 
