@@ -1,0 +1,46 @@
+// A refusal has to come promptly even if it has a problem for each of a thousand items.
+import bookahead { Amendment, Booking, Schedule }
+
+const item_count = 1000
+
+// It takes well under a second. Asking the check about each pair of a problem and a booking takes
+// over twenty.
+const time_limit = 5s
+
+// Field 0 is the lowest price that's allowed, and the others are the items' prices.
+fn problems(prices: Map<Int, Int>) -> List<Text> {
+  lowest = prices[0]
+  prices.filter_map((item, price) => if price < lowest {
+    some("{item} is too cheap")
+  } else {
+    none
+  })
+}
+
+fn week(n: Int) -> Moment { Moment.epoch() + 24h * 7 * n }
+
+fn sale(name: Text, start: Moment, items: [Int]) -> Amendment<Int, Int> {
+  :book(Booking { name, start, sets: Map.of(items, item => (item, 50)) })
+}
+
+// Puts every item on sale, by bookings of one size over some weeks, and then spoils them all.
+fn spoil_sales(items_per_sale: Int, week_count: Int, raised_in: Int) {
+  prices =
+    Map.of_pairs(List.filled_by(item_count + 1, item => (item, if item == 0 { 0 } else { 90 })))
+  var shop = Schedule<Int, Int>.new(prices, week(0), problems)
+  sale_count = item_count / items_per_sale
+  shop.amend(List.filled_by(sale_count, n => {
+    items = List.filled_by(items_per_sale, offset => 1 + n * items_per_sale + offset)
+    sale("sale {n}", week(2 + n * week_count / sale_count), items)
+  }))
+
+  raise = Booking<Int, Int> { name: "raise", start: week(raised_in), sets: Map.of_pairs([(0, 60)]) }
+  began = Clock.monotonic()
+  spoiled = shop.would_spoil([:book(raise)])
+  took = Clock.monotonic() - began
+  report = "{sale_count} sales in {week_count} weeks: {spoiled.size} bookings named in {took}"
+  Console.print(report)
+  if spoiled.count(name => name != "raise") != sale_count or took > time_limit { panic("{report}") }
+}
+
+fn main() { spoil_sales(items_per_sale: 1, week_count: 1, raised_in: 1) }
