@@ -4,7 +4,7 @@ import bookahead { Amendment, Booking, Schedule }
 const item_count = 1000
 
 // It takes well under a second. Asking the check about each pair of a problem and a booking takes
-// over twenty.
+// over a minute.
 const time_limit = 5s
 
 // Field 0 is the lowest price that's allowed, and the others are the items' prices.
@@ -43,4 +43,12 @@ fn spoil_sales(items_per_sale: Int, week_count: Int, raised_in: Int) {
   if spoiled.count(name => name != "raise") != sale_count or took > time_limit { panic("{report}") }
 }
 
-fn main() { spoil_sales(items_per_sale: 1, week_count: 1, raised_in: 1) }
+// The problems come all at once or over some weeks, from one booking or many, and the raise comes
+// before the sales or with the first of them.
+fn main() {
+  for items_per_sale in [1, 10, item_count] {
+    for week_count in [1, 12] {
+      for raised_in in [1, 2] { spoil_sales(items_per_sale, week_count, raised_in) }
+    }
+  }
+}
