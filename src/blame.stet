@@ -13,9 +13,14 @@ type Turn<Field: Key + Copy + Owned, Value: Equal + Copy + Owned> {
   otherwise: Map<Field, Value>,
 }
 
-// The problems that the record has, each with the last record that was free of it.
+// The problems that the record has, grouped by the turn that brought them on.
 type Blame<Field: Key + Copy + Owned, Value: Equal + Copy + Owned> {
-  lasting: Map<Text, Map<Field, Value>> = Map(),
+  onsets: List<Onset<Field, Value>> = [],
+}
+
+type Onset<Field: Key + Copy + Owned, Value: Equal + Copy + Owned> {
+  problems: Set<Text>,
+  clear: Map<Field, Value>,  // The last record that was free of them.
 }
 
 // `causes` has the positions of the bookings that end at this moment and then of those that start.
@@ -47,42 +52,99 @@ fn Agenda.turn(
   Turn { previous, record, edits, otherwise }
 }
 
-// Returns the bookings to blame for a problem that the record has after this turn, or none if it
-// had the problem already and they have nothing to do with it.
+// Returns each problem that the record has after this turn, with the bookings to blame for it. One
+// that it had already is left out if they have nothing to do with it.
+//
+// A long record can have a problem for each field, so each answer of the check is used for all the
+// problems that it bears on.
 fn Blame.assign(
   edit self,
-  problem: Text,
+  problems: [Text],
   turn: Turn<Field, Value>,
   check: fn(Map<Field, Value>) -> List<Text>,
-) -> List<Text>? {
-  claim if (old @lasting).is_empty() { result is not none }
+) -> List<(Text, List<Text>)> {
+  claim if (old @onsets).is_empty() and not problems.is_empty() { not result.is_empty() }
 
-  is_new = not @lasting.has(problem)
-  clear = @lasting.get_or_insert(problem, turn.previous)
-  var needed = Set<Text>(), enough = Set<Text>()
-  for booking, _ in turn.edits {
-    if not check(turn.undone([booking], turn.record)).has(problem)
-        or not check(turn.left_out(booking)).has(problem) {
-      needed.add(booking)
+  fresh = @note_onset(problems, turn.previous)
+  needed = turn.needed_for(problems, check)
+  enough = @enough_for(turn, check)
+  var verdicts = List<(Text, List<Text>)>()
+  for problem in problems {
+    necessary = needed.get(problem) else []
+    var blamed = Set.of(necessary + (enough.get(problem) else []))
+    if fresh.has(problem) {
+      others = turn.edits.keys().filter(booking => not blamed.has(booking))
+      blamed.extend(turn.accomplices(problem, necessary, others, check))
+    } else if blamed.is_empty() {
+      continue
     }
 
-    // A problem that's already there, or that another booking brings on, can hide this.
-    if check(turn.made([booking], clear)).has(problem) { enough.add(booking) }
+    verdicts.push((problem, turn.edits.keys().filter(booking => blamed.has(booking))))
   }
 
-  var blamed = needed.union(enough)
-  if is_new {
-    others = turn.edits.keys().filter(booking => not blamed.has(booking))
-    blamed.extend(turn.accomplices(problem, needed.keys(), others, check))
-  } else if blamed.is_empty() {
-    return none
+  verdicts
+}
+
+// Records the problems that are new, and returns them.
+fn Blame.note_onset(edit self, problems: [Text], previous: Map<Field, Value>) -> Set<Text> {
+  claim if (old @onsets).is_empty() {
+    every problem in problems { result.has(problem) }
   }
 
-  turn.edits.keys().filter(booking => blamed.has(booking))
+  var fresh = Set.of(problems)
+  for onset in @onsets {
+    for problem in onset.problems { fresh.swap_remove(problem) }
+  }
+
+  if not fresh.is_empty() { @onsets.push(Onset { problems: fresh, clear: previous }) }
+  fresh
 }
 
 fn Blame.forget_all_but(edit self, problems: [Text]) {
-  @lasting.retain((problem, _) => problems.has(problem))
+  claim if (old @onsets).is_empty() { @onsets.is_empty() }
+
+  kept = Set.of(problems)
+  for edit onset in @onsets { onset.problems.retain(problem => kept.has(problem)) }
+  @onsets.retain(onset => not onset.problems.is_empty())
+}
+
+// For each problem, the bookings without which the record wouldn't have it.
+fn Turn.needed_for(
+  self,
+  problems: [Text],
+  check: fn(Map<Field, Value>) -> List<Text>,
+) -> Map<Text, List<Text>> {
+  var needed = Map<Text, List<Text>>()
+  for booking, _ in @edits {
+    if_undone = Set.of(check(@undone([booking], @record)))
+    if_left_out = Set.of(check(@left_out(booking)))
+    for problem in problems {
+      if not if_undone.has(problem) or not if_left_out.has(problem) {
+        needed.get_or_insert(problem, []).push(booking)
+      }
+    }
+  }
+
+  needed
+}
+
+// For each problem, the bookings that would cause it alone. That's hidden in the record itself if
+// the problem was there already, or another booking brings it on too.
+fn Blame.enough_for(
+  self,
+  turn: Turn<Field, Value>,
+  check: fn(Map<Field, Value>) -> List<Text>,
+) -> Map<Text, List<Text>> {
+  var enough = Map<Text, List<Text>>()
+  for onset in @onsets {
+    for booking, _ in turn.edits {
+      for problem in check(turn.made([booking], onset.clear)) {
+        if onset.problems.has(problem) { enough.get_or_insert(problem, []).push(booking) }
+      }
+    }
+  }
+
+  enough
 }
 
 // If any two of three holidays leave a rota short, none is needed for that and none is enough. So
@@ -95,6 +157,7 @@ fn Turn.accomplices(
   others: [Text],
   check: fn(Map<Field, Value>) -> List<Text>,
 ) -> List<Text> {
+  if others.is_empty() { return [] }
   var under = @made(needed, @previous)
   if check(under).has(problem) or not check(@made(others, under)).has(problem) { return [] }
 

@@ -42,7 +42,7 @@ fn Agenda.conflicts(
     }
 
     invariant if conflicts.is_empty() {
-      blame.lasting.is_empty() and dropped.is_empty() and @is_overlay_of(overlay, next, reached)
+      blame.onsets.is_empty() and dropped.is_empty() and @is_overlay_of(overlay, next, reached)
     }
 
     proof if conflicts.is_empty() { @soundness_goes_by_boundaries(now, reached, at, check) }
@@ -75,10 +75,7 @@ fn Agenda.conflicts(
       var causes = (endings.get(at) else []) + positions_between(next, due_end)
       causes.retain(cause => not dropped.has(@bookings[cause].name))
       turn = @turn(at, causes, previous, before_starts, overlay.record)
-      for count, problem in distinct(problems) {
-        invariant if conflicts.is_empty() { count == 0 and blame.lasting.is_empty() }
-
-        bookings = blame.assign(problem, turn, check) else continue
+      for (problem, bookings) in blame.assign(distinct(problems), turn, check) {
         conflicts.push(Conflict { at, reason: :invalid(problem), bookings })
       }
     }
