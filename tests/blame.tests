@@ -119,9 +119,10 @@ test "holidays that start together are all named, however many of them it takes"
   if 4 - holidays.size >= raised { return }
 
   rota = Rota.new(usual(needed), day(0), problems)
-  conflicts = rota.conflicts(booked(culprits + [from_day_one(:menu, 1)]))
+  conflicts = rota.conflicts(booked(culprits + [from_day_one(:ann, 1), from_day_one(:menu, 1)]))
   names = named(conflicts, 1, "understaffed")
-  expect holidays.all(holiday => names.has(holiday.name)) and not names.has("menu")
+  expect holidays.all(holiday => names.has(holiday.name))
+  expect not names.has("ann") and not names.has("menu")
 }
 
 test "a swap of shifts isn't named beside the booking that leaves the rota short" {

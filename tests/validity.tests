@@ -156,3 +156,11 @@ test "a bystander isn't named when no single edit is needed for the problem" {
   expect shop.conflicts([:book(sale), :book(set("new supplier", :cost, 200, 1))])
     == [loss(1, ["sale", "new supplier"])]
 }
+
+test "a booking that takes over from a better one is named, though it's better than none" {
+  var shop = new_shop()
+  shop.book(set("peak", :price, 120, 1, 3))
+  shop.book(set("rise", :price, 105, 3))
+  expect conflicts_of(shop, set("new supplier", :cost, 110, 3))
+    == [loss(3, ["rise", "new supplier"])]
+}
