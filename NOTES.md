@@ -10,6 +10,14 @@
 - **May a booking that's in force be ended?** We read "retroactively" as being about the past, so
   its end may be moved while both the old end and the new one are in the future. It can't be
   canceled.
+- **Which bookings does a problem "spoil"?** We name those whose start or end causes it. If a peak
+  price ends and uncovers a long sale that's now below cost, that's the peak and not the sale. And if
+  a new supplier puts a running sale below cost, a deeper clearance inside that sale isn't named. The
+  other reading names every booking in force whose values the problem depends on, which would nearly
+  always include the new booking.
+- **Should a clash in the middle of an `amend` be forgiven?** We refuse it, so two bookings that start
+  together on one field can only swap their ends if one is canceled and booked again. The other
+  reading looks for clashes in the outcome alone.
 
 ## Rules that must always hold
 1. My record is valid now and at every moment to come, whatever has been booked or canceled.

@@ -61,7 +61,7 @@ demo/main.stet is a longer example, which `stet run demo/main.stet` builds and r
 | `book(booking)` | Adds a booking, which has to start after the schedule's `now`. |
 | `cancel(name)` | Removes a booking that hasn't started. |
 | `move_end(name, end)` | Cuts a booking short, extends it or makes it permanent, even if it's in force. |
-| `amend(amendments)` | Makes several of those changes, or none, and judges only the outcome. |
+| `amend(amendments)` | Makes several of those changes, or none. Each has to be well formed in its turn, but the check and the preconditions only judge the outcome. |
 | `conflicts(amendments)` | Says when and why they would go wrong, and changes nothing. |
 | `would_spoil(amendments)` | Names the bookings in those conflicts. |
 | `preview(at)`, `current()` | Returns the record at any moment, past or future, or at `now`. |
@@ -88,6 +88,13 @@ call `advance(Clock.now())` before each amendment, since the schedule only knows
   tests/preconditions.tests has one.
 - For fields of different types, make the value a variant. For a field that may be empty, make it
   optional.
+
+## Which bookings a conflict names
+
+A conflict names the booking whose precondition fails, or those whose start or end at that moment
+causes the problem. That may be the new booking itself. It doesn't name one that's merely in force
+then, so a dearer supplier who starts in the middle of a sale is named, and the sale isn't. Dealing
+with the named bookings can uncover others.
 
 ## What's proved
 
@@ -138,6 +145,10 @@ three on a booking, and restarts through JSON. That covers:
 - which booking a change names when several could be, and the order of a boundary's names
 - that a snapshot survives being written as JSON
 
+Drawn staff rotas test that a booking is named if it starts with a problem that wouldn't be there
+without it, that each new problem is blamed on someone, and that a booking with no bearing on a
+problem never is.
+
 Examples cover the messages, the order of a boundary's changes, the rarer cases of blame, and which
 damaged snapshots are refused.
 
@@ -146,3 +157,13 @@ damaged snapshots are refused.
 Every amendment goes through all the bookings, and past ones are kept so that the past can be
 previewed. With ten fields, one takes about 0.6 ms among 1,000 bookings and 60 ms among 100,000. So
 to load many, pass them to one `amend`, in order of start. bench/main.stet times each call.
+
+Some things take more than their share as they grow:
+
+- Bookings that start at the very same moment are compared in pairs. Loading or restoring 10,000 of
+  them takes 0.5 s, and 40,000 take 11 s. Canceling as many in one `amend` takes half as long.
+- The record is copied and checked at each boundary, and `upcoming` and `advance` return every copy.
+- To say whom a refusal spoils, the check is run a few times for each booking that starts or ends
+  while the record is invalid, and once more for each moment at which a problem that's still there
+  began. With 1,000 fields that each get a lasting problem, that's 0.3 s if they begin on a dozen
+  dates, and 10 s if each has its own. Problems that take several bookings together cost more.

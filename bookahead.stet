@@ -184,8 +184,9 @@ pub fn Schedule.move_end(edit self, name: Str, end: Moment?) fails Refusal<Field
 }
 
 // Makes all of these amendments in order, or none of them. They're refused if they would leave a
-// precondition unmet or the record invalid at any time. Only their combined effect is judged, so
-// this can replace a booking that others rely on.
+// precondition unmet or the record invalid at any time. That's only judged of their combined
+// effect, so this can replace a booking that others rely on. But each has to be well formed in its
+// turn, so cancel a booking before another takes its name or its span.
 pub fn Schedule.amend(edit self, amendments: [Amendment<Field, Value, Custom>])
     fails Refusal<Field, Value, Custom> {
   spec asked = (old self).plan().after(amendments)

@@ -95,3 +95,17 @@ test "extending one of two edits that started together doesn't swap them in the 
   shop.move_end("flash", day(5))
   expect prices(shop) == [100, 60, 60, 60, 60, 100, 100]
 }
+
+test "each amendment has to be well formed in its turn, even if the outcome would be" {
+  var shop = new_shop()
+  shop.book(set("sale", :price, 80, 1, 4))
+  shop.book(set("flash", :price, 60, 1, 3))
+  expect shop.amend([:move_end("sale", day(3)), :move_end("flash", day(4))]) fails :clash(
+    "sale",
+    "flash",
+    :price,
+  )
+
+  shop.amend([:cancel("flash"), :move_end("sale", day(3)), :book(set("flash", :price, 60, 1, 4))])
+  expect prices(shop) == [100, 80, 80, 60, 100, 100, 100]
+}

@@ -164,3 +164,18 @@ test "a booking that takes over from a better one is named, though it's better t
   expect conflicts_of(shop, set("new supplier", :cost, 110, 3))
     == [loss(3, ["rise", "new supplier"])]
 }
+
+// NOTES.md asks the owner about these two.
+test "a booking that's only in force when a problem comes on isn't named" {
+  var shop = new_shop()
+  shop.book(set("long sale", :price, 60, 1, 6))
+  shop.book(set("peak", :price, 120, 1, 3))
+  expect conflicts_of(shop, set("new supplier", :cost, 70, 1)) == [loss(3, ["peak"])]
+}
+
+test "a booking that only deepens a problem isn't named" {
+  var shop = new_shop()
+  shop.book(set("long sale", :price, 60, 1, 6))
+  shop.book(set("clearance", :price, 55, 4, 5))
+  expect conflicts_of(shop, set("new supplier", :cost, 70, 2)) == [loss(2, ["new supplier"])]
+}
