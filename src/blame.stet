@@ -9,7 +9,8 @@ type Turn<Field: Key + Copy + Owned, Value: Equal + Copy + Owned> {
   record: Map<Field, Value>,
   // By name, the fields that a booking's start decides or its end changes. No field is there twice.
   edits: Map<Text, List<Field>>,
-  // The value that each of those fields would have without that start or end.
+  // The value that each of those fields would have without that start or end. It isn't the previous
+  // one if the booking takes over from another.
   otherwise: Map<Field, Value>,
 }
 
@@ -116,12 +117,9 @@ fn Turn.needed_for(
 ) -> Map<Text, List<Text>> {
   var needed = Map<Text, List<Text>>()
   for booking, _ in @edits {
-    if_undone = Set.of(check(@undone([booking], @record)))
-    if_left_out = Set.of(check(@left_out(booking)))
+    remaining = Set.of(check(@mixed(@record, @otherwise, [booking])))
     for problem in problems {
-      if not if_undone.has(problem) or not if_left_out.has(problem) {
-        needed.get_or_insert(problem, []).push(booking)
-      }
+      if not remaining.has(problem) { needed.get_or_insert(problem, []).push(booking) }
     }
   }
 
@@ -184,12 +182,7 @@ fn Turn.undone(self, bookings: [Text], base: Map<Field, Value>) -> Map<Field, Va
   @mixed(base, @previous, bookings)
 }
 
-// The record after the turn, had this booking not started or ended. That isn't the same as undoing
-// it if it takes over from one that ends.
-fn Turn.left_out(self, booking: Text) -> Map<Field, Value> {
-  @mixed(@record, @otherwise, [booking])
-}
-
+// A record with these bookings' fields taken from another.
 fn Turn.mixed(
   self,
   take base: Map<Field, Value>,

@@ -119,7 +119,7 @@ fn would_have(
 }
 
 // The bookings that NOTES.md blames for a problem that the record has on a day. No problem here
-// depends on three fields, so none has the joint causes that tests/blame.tests tries.
+// depends on three fields, so a booking is a joint cause just if undoing it clears a new problem.
 fn Model.culprits(self, problem: Text, on: Int) -> List<Text> {
   var clear_day = on - 1
   while problems(@record_on(clear_day, clear_day)).has(problem) { clear_day -= 1 }
@@ -132,8 +132,9 @@ fn Model.culprits(self, problem: Text, on: Int) -> List<Text> {
   for name, fields in edited.group_by(field => @cause(field, on)) {
     var without = copy self
     without.entries.retain(entry => entry.plan.name.name != name or entry.plan.start != on)
+    starts = without.entries.size < @entries.size
     if not problems(without.record_on(on, on)).has(problem)
-        or not would_have(problem, after, fields, before)
+        or ((clear_day == on - 1 or not starts) and not would_have(problem, after, fields, before))
         or would_have(problem, @record_on(clear_day, clear_day), fields, after) {
       names.push(name)
     }
