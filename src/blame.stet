@@ -117,7 +117,7 @@ fn Turn.needed_for(
 ) -> Map<Text, List<Text>> {
   var needed = Map<Text, List<Text>>()
   for booking, _ in @edits {
-    remaining = Set.of(check(@mixed(@record, @otherwise, [booking])))
+    remaining = Set.of(check(@mixed(copy @record, @otherwise, [booking])))
     for problem in problems {
       if not remaining.has(problem) { needed.get_or_insert(problem, []).push(booking) }
     }
