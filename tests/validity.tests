@@ -165,6 +165,22 @@ test "a booking that takes over from a better one is named, though it's better t
     == [loss(3, ["rise", "new supplier"])]
 }
 
+test "a booking is named even if a shorter one starts on top of it" {
+  var shop = new_shop()
+  shop.book(set("long sale", :price, 60, 2, 6))
+  shop.book(set("opening offer", :price, 55, 2, 3))
+  expect shop.would_spoil([:book(set("new supplier", :cost, 70, 1))])
+    == ["opening offer", "long sale"]
+}
+
+test "a booking is named even if it ends under another that ends with it" {
+  var shop = new_shop()
+  shop.book(set("rebate", :cost, 20, 1, 6))
+  shop.book(set("extra rebate", :cost, 15, 2, 4))
+  shop.book(set("sale", :price, 30, 2, 5))
+  expect shop.conflicts([:move_end("rebate", day(4))]) == [loss(4, ["extra rebate", "rebate"])]
+}
+
 // NOTES.md asks the owner about these two.
 test "a booking that's only in force when a problem comes on isn't named" {
   var shop = new_shop()
