@@ -88,6 +88,48 @@ test "a booking is named if it starts with a problem that wouldn't be there with
   }
 }
 
+test "a booking is named if it ends with a problem that wouldn't be there if it went on" (
+  seed: u64,
+) {
+  var rng = random.new(seed)
+  for _ in 0..20 {
+    unchecked = random_rota(edit rng)
+    conflicts = conflicts_in(unchecked)
+    for on in 1..=last_day {
+      for booking in unchecked.bookings().filter(booking => booking.end == day(on)) {
+        // It has to be in force, or a longer span would change its rank.
+        var extended = copy unchecked
+        _ = extended.advance(booking.start)
+        extended.move_end(booking.name, none)
+        for problem in problems_on(unchecked, on) {
+          expect problems_on(extended, on).has(problem)
+            or named(conflicts, on, problem).has(booking.name)
+        }
+      }
+    }
+  }
+}
+
+test "a booking is named if it starts with a problem that it would have caused alone" (seed: u64) {
+  var rng = random.new(seed)
+  for _ in 0..20 {
+    unchecked = random_rota(edit rng)
+    conflicts = conflicts_in(unchecked)
+    for on in 1..=last_day {
+      for problem in problems_on(unchecked, on) {
+        var clear_day = on - 1
+        while problems_on(unchecked, clear_day).has(problem) { clear_day -= 1 }
+        for booking in unchecked.bookings().filter(booking => booking.start == day(on)) {
+          var alone = Rota.new(unchecked.preview(day(clear_day)), day(0), accept_any)
+          alone.book(booking)
+          expect not problems_on(alone, on).has(problem)
+            or named(conflicts, on, problem).has(booking.name)
+        }
+      }
+    }
+  }
+}
+
 test "each new problem is blamed on someone, and never on a bystander" (seed: u64) {
   var rng = random.new(seed)
   for _ in 0..20 {
