@@ -38,8 +38,9 @@
 - A problem is blamed on a booking that starts or ends at that moment, if it wouldn't be there without
   that, or if the booking would have caused it alone on the last record that was free of it. A new
   problem is also blamed on those that only bring it on together. A booking's edits are judged
-  together, including any that sets the value that's already there. To tell who's to blame, the check
-  is also called on mixes of the projected records.
+  together, including any that sets the value that's already there or that a shorter booking covers.
+  An end is judged by the values that it uncovers. To tell who's to blame, the check is also called
+  on mixes of the projected records.
 - Problems are told apart by their text, and one that goes and comes back is a new one.
 - Restoring a snapshot checks the present and the future again, and trusts the past. Bookings that
   are out of order in it are put in order of start.

@@ -145,9 +145,9 @@ three on a booking, and restarts through JSON. That covers:
 - which booking a change names when several could be, and the order of a boundary's names
 - that a snapshot survives being written as JSON
 
-Drawn staff rotas test that a booking is named if it starts with a problem that wouldn't be there
-without it, that each new problem is blamed on someone, and that a booking with no bearing on a
-problem never is.
+Drawn staff rotas test that a booking is named if a problem wouldn't be there without its start or
+its end, or if it starts with one that it would have caused alone. They also test that each new
+problem is blamed on someone, and that a booking with no bearing on a problem never is.
 
 Examples cover the messages, the order of a boundary's changes, the rarer cases of blame, and which
 damaged snapshots are refused.

@@ -7,11 +7,19 @@ part of bookahead
 type Turn<Field: Key + Copy + Owned, Value: Equal + Copy + Owned> {
   previous: Map<Field, Value>,
   record: Map<Field, Value>,
-  // By name, the fields that a booking's start decides or its end changes. No field is there twice.
-  edits: Map<Text, List<Field>>,
-  // The value that each of those fields would have without that start or end. It isn't the previous
-  // one if the booking takes over from another.
-  otherwise: Map<Field, Value>,
+  effects: Map<Text, Effect<Field, Value>>,  // By the booking's name.
+}
+
+// What one booking's start or end does. If another covers it, it may show in no field and still
+// matter.
+type Effect<Field: Key + Copy + Owned, Value: Equal + Copy + Owned> {
+  // The fields that its start decides or its end changes. No two effects share one.
+  shows_in: List<Field> = [],
+  // All that its start sets, or the values that its end uncovers.
+  edits: Map<Field, Value> = Map(),
+  // What the record would have without it. That isn't the previous value if it takes over from
+  // another booking.
+  otherwise: Map<Field, Value> = Map(),
 }
 
 // The problems that the record has, grouped by the turn that brought them on.
@@ -29,6 +37,7 @@ fn Agenda.turn(
   self,
   at: Moment,
   causes: [Int],
+  dropped: Set<Text>,
   previous: Map<Field, Value>,
   take before_starts: Map<Field, Value>,
   record: Map<Field, Value>,
@@ -42,15 +51,58 @@ fn Agenda.turn(
   }
 
   cause_of = @last_setters(causes)
-  var edits = Map<Text, List<Field>>()
+  var effects = Map<Text, Effect<Field, Value>>()
   for field, value in record {
     booking = @bookings[cause_of.get(field) else continue]
-    if booking.start == at or previous[field] != value {
-      edits.get_or_insert(booking.name, []).push(field)
+    if booking.start != at and previous[field] == value { continue }
+    edit effect = effects.get_or_insert(booking.name, Effect {})
+    effect.shows_in.push(field)
+    effect.edits[field] = value
+    effect.otherwise[field] = otherwise[field]
+  }
+
+  lingering = @lingering(at, causes, cause_of, dropped)
+  for cause in causes {
+    booking = @bookings[cause]
+    if booking.start == at {
+      effects.get_or_insert(booking.name, Effect {}).edits = booking.sets
+    } else if lingering.get(cause) is some(values) {
+      effects.get_or_insert(booking.name, Effect {}).otherwise = values
     }
   }
 
-  Turn { previous, record, edits, otherwise }
+  Turn { previous, record, effects }
+}
+
+// By position, the values that a booking that ends at this moment would show if it went on. That's
+// only in doubt if it ends under another that ends too, so this looks no further back than those.
+fn Agenda.lingering(
+  self,
+  at: Moment,
+  causes: [Int],
+  cause_of: Map<Field, Int>,
+  dropped: Set<Text>,
+) -> Map<Int, Map<Field, Value>> {
+  var lingering = Map<Int, Map<Field, Value>>(), covered = Set<Field>()
+  first = causes.first_where(
+    cause => @bookings[cause].sets.any(
+      (field, _) => cause_of[field] != cause and @bookings[cause_of[field]].end == at
+    )
+  ) else return lingering
+
+  for position in reverse first..@count_started(at) {
+    booking = @bookings[position]
+    if dropped.has(booking.name) { continue }
+    for field, value in booking.sets {
+      if not has_passed(booking.end, at) {
+        covered.add(field)
+      } else if booking.end == at and not covered.has(field) {
+        lingering.get_or_insert(position, Map())[field] = value
+      }
+    }
+  }
+
+  lingering
 }
 
 // Returns each problem that the record has after this turn, with the bookings to blame for it. One
@@ -74,13 +126,13 @@ fn Blame.assign(
     necessary = needed.get(problem) else []
     var blamed = Set.of(necessary + (enough.get(problem) else []))
     if fresh.has(problem) {
-      others = turn.edits.keys().filter(booking => not blamed.has(booking))
+      others = turn.effects.keys().filter(booking => not blamed.has(booking))
       blamed.extend(turn.accomplices(problem, necessary, others, check))
     } else if blamed.is_empty() {
       continue
     }
 
-    verdicts.push((problem, turn.edits.keys().filter(booking => blamed.has(booking))))
+    verdicts.push((problem, turn.effects.keys().filter(booking => blamed.has(booking))))
   }
 
   verdicts
@@ -116,8 +168,8 @@ fn Turn.needed_for(
   check: fn(Map<Field, Value>) -> List<Text>,
 ) -> Map<Text, List<Text>> {
   var needed = Map<Text, List<Text>>()
-  for booking, _ in @edits {
-    remaining = Set.of(check(@mixed(copy @record, @otherwise, [booking])))
+  for booking, effect in @effects {
+    remaining = Set.of(check(patched(copy @record, effect.otherwise)))
     for problem in problems {
       if not remaining.has(problem) { needed.get_or_insert(problem, []).push(booking) }
     }
@@ -135,8 +187,8 @@ fn Blame.enough_for(
 ) -> Map<Text, List<Text>> {
   var enough = Map<Text, List<Text>>()
   for onset in @onsets {
-    for booking, _ in turn.edits {
-      for problem in check(turn.made([booking], onset.clear)) {
+    for booking, effect in turn.effects {
+      for problem in check(patched(copy onset.clear, effect.edits)) {
         if onset.problems.has(problem) { enough.get_or_insert(problem, []).push(booking) }
       }
     }
@@ -172,7 +224,15 @@ fn Turn.accomplices(
   panic("the record has the problem once all of the others' edits are made")
 }
 
-// A record with these bookings' edits made on it.
+fn patched<Field: Key + Copy + Owned, Value: Equal + Copy + Owned>(
+  take record: Map<Field, Value>,
+  values: Map<Field, Value>,
+) -> Map<Field, Value> {
+  for field, value in values { record[field] = value }
+  record
+}
+
+// A record with these bookings' fields as they are after the turn.
 fn Turn.made(self, bookings: [Text], base: Map<Field, Value>) -> Map<Field, Value> {
   @mixed(base, @record, bookings)
 }
@@ -190,7 +250,7 @@ fn Turn.mixed(
   bookings: [Text],
 ) -> Map<Field, Value> {
   for booking in bookings {
-    for field in @edits[booking] { base[field] = source[field] }
+    for field in @effects[booking].shows_in { base[field] = source[field] }
   }
 
   base

@@ -74,7 +74,7 @@ fn Agenda.conflicts(
     if not problems.is_empty() {
       var causes = (endings.get(at) else []) + positions_between(next, due_end)
       causes.retain(cause => not dropped.has(@bookings[cause].name))
-      turn = @turn(at, causes, previous, before_starts, overlay.record)
+      turn = @turn(at, causes, dropped, previous, before_starts, overlay.record)
       for (problem, bookings) in blame.assign(distinct(problems), turn, check) {
         conflicts.push(Conflict { at, reason: :invalid(problem), bookings })
       }

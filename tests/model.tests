@@ -118,6 +118,19 @@ fn would_have(
   problems(values).has(problem)
 }
 
+// The record on a day, if a booking that starts or ends then didn't.
+fn Model.record_without(self, plan: Plan, on: Int) -> Map<Field, Int> {
+  var without = copy self
+  at = @position(plan.name) else panic("no such booking")
+  if plan.start == on {
+    _ = without.entries.remove(at)
+  } else {
+    without.entries[at].plan.end = none
+  }
+
+  without.record_on(on, on)
+}
+
 // The bookings that NOTES.md blames for a problem that the record has on a day. No problem here
 // depends on three fields, so a booking is a joint cause just if undoing it clears a new problem.
 fn Model.culprits(self, problem: Text, on: Int) -> List<Text> {
@@ -129,18 +142,19 @@ fn Model.culprits(self, problem: Text, on: Int) -> List<Text> {
     Field.all.filter(field => before[field] != after[field] or @winner(field, on, on)?.start == on)
 
   var names = List<Text>()
-  for name, fields in edited.group_by(field => @cause(field, on)) {
-    var without = copy self
-    without.entries.retain(entry => entry.plan.name.name != name or entry.plan.start != on)
-    starts = without.entries.size < @entries.size
-    if not problems(without.record_on(on, on)).has(problem)
-        or ((clear_day == on - 1 or not starts) and not would_have(problem, after, fields, before))
-        or would_have(problem, @record_on(clear_day, clear_day), fields, after) {
-      names.push(name)
+  for plan in @plans().filter(plan => plan.end == on) + @plans().filter(plan => plan.start == on) {
+    fields = edited.filter(field => @cause(field, on) == plan.name.name)
+    sets = plan.booking().sets
+    (own, source) = if plan.start == on { (sets.keys(), sets) } else { (fields, after) }
+    if not problems(@record_without(plan, on)).has(problem)
+        or (clear_day == on - 1 and not would_have(problem, after, fields, before))
+        or would_have(problem, @record_on(clear_day, clear_day), own, source) {
+      names.push(plan.name.name)
     }
   }
 
-  names
+  // Those that show in the record come first, in the order of its fields.
+  names.sorted_by(name => edited.find_where(field => @cause(field, on) == name) else edited.size)
 }
 
 fn Model.conflicts(self) -> List<Conflict<Field, Int, Margin>> {
@@ -426,4 +440,33 @@ test "a busy schedule agrees with the model" {
   }
 
   expect Verdict.all.all(verdict => verdicts[verdict] > 300)
+}
+
+// A booking that's likely to start or end with others on the same field.
+fn crowded_plan(edit rng: random.Rng, name: Name) -> Plan {
+  start = 1 + rng.below(4)
+  Plan {
+    name,
+    start,
+    end: if rng.below(6) == 0 { none } else { Day.of(max(start + 1, 3 + min(rng.below(4), 1))) },
+    price: random_level(edit rng, 3),
+    cost: random_level(edit rng, 1),
+    stock: none,
+    only_if: if rng.below(5) == 0 { [random_condition(edit rng)] } else { [] },
+  }
+}
+
+test "the model blames the same bookings when they cover each other at a boundary" {
+  var rng = random.new(0), refused = 0
+  for _ in 0..3000 {
+    var shop = new_shop(), model = Model {}, draft = Model {}, requests = List<Request>()
+    for name in Name.all {
+      request = Request.book(crowded_plan(edit rng, name))
+      if draft.apply(request) is none { requests.push(request) }
+    }
+
+    if amend_both(edit shop, edit model, requests) == :conflicting { refused += 1 }
+  }
+
+  expect refused > 1500
 }
