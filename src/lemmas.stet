@@ -419,17 +419,12 @@ proof fn Agenda.changes_are_complete(
   require @are_caused(changes, previous, record, ended + started)
   claim @are_changes(changes, since, at)
 
-  prove every i, booking in @bookings {
-    if booking.starts_or_ends_at(at) { (ended + started).has(i) }
-  }
-
   prove every field: Field {
     if @value_at(field, since) != @value_at(field, at) {
       changes.any(change => change.field == field)
     }
   } by {
     @change_has_cause(field, since, at)
-    prove previous.has(field) == record.has(field)
   }
 }
 
