@@ -18,6 +18,10 @@
 - **Should a clash in the middle of an `amend` be forgiven?** We refuse it, so two bookings that start
   together on one field can only swap their ends if one is canceled and booked again. The other
   reading looks for clashes in the outcome alone.
+- **Should a huge refusal be complete, or quick?** We list every conflict and everyone to blame. With
+  thousands of separate problems that can take minutes, since twice as many take eight times as long
+  (README.md has timings). The other choice is to stop after the first few conflicts, and leave the
+  user to meet the rest later. Either way the same amendments are accepted.
 
 ## Rules that must always hold
 1. My record is valid now and at every moment to come, whatever has been booked or canceled.

@@ -72,6 +72,8 @@ demo/main.stet is a longer example, which `stet run demo/main.stet` builds and r
 
 A call that's refused fails with a `Refusal`, or for `advance` a `ClockWentBack`. In a real program,
 call `advance(Clock.now())` before each amendment, since the schedule only knows of its own clock.
+Read a saved snapshot with `json.decode_strict`. Plain `decode` skips a misspelled `end`, which makes
+a temporary edit permanent.
 
 ## How bookings combine
 
@@ -80,8 +82,9 @@ call `advance(Clock.now())` before each amendment, since the schedule only knows
 - A field has its value from the booking in force that started last. So when a temporary edit ends,
   the field has the value that it would have had without it, and an edit that starts in the middle of
   a temporary one takes over at once.
-- Of two that start together, the shorter goes first. Two that set one field for the very same span
-  are refused.
+- Of two that start together, the shorter wins while it lasts. Two that set one field for the very
+  same span are refused. Once they've started, moving an end is no clash, and doesn't change which
+  one wins.
 - Preconditions are tested once, at the start, after the edits that end then and before any that
   start then. Besides `:equals` and `:differs`, there's `:custom(x)`, for a type of yours that
   `is Predicate<Field, Value>`. Name that type third, as in `Schedule<Field, Int, StockOf>`.
@@ -166,4 +169,9 @@ Some things take more than their share as they grow:
 - To say whom a refusal spoils, the check is run a few times for each booking that starts or ends
   while the record is invalid, and once more for each moment at which a problem that's still there
   began. With 1,000 fields that each get a lasting problem, that's 0.3 s if they begin on a dozen
-  dates, and 10 s if each has its own. Problems that take several bookings together cost more.
+  dates, and 10 s if each has its own. With 2,000 it's over a minute.
+- A problem that takes several bookings together, none of which is needed for it, has the check run
+  for each booking at its boundary. If three of each team of four go on holiday at once, and any two
+  leave it short, the refusal takes 3 s for 1,000 people and 20 s for 2,000.
+- Two bookings that end together on one field of an invalid record are compared with all that
+  started since. If 40,000 overlap and end in pairs, the refusal takes 4 s.

@@ -75,6 +75,14 @@ test "a damaged snapshot is refused" {
   expect Shop.restore(snapshot, problems) fails :unknown_field("sale", :price)
 }
 
+test "a strict reading accepts a saved snapshot, and refuses a misspelled end" {
+  var shop = new_shop()
+  shop.book(if_price(100, set("sale", :price, 80, 1, 3)))
+  saved = json.encode(shop.snapshot())
+  expect json.decode_strict<Snapshot<Field, Int>>(saved) == shop.snapshot()
+  expect json.decode_strict<Snapshot<Field, Int>>(saved.replace(`"end"`, `"ends"`)) fails _
+}
+
 test "a snapshot whose bookings are out of order is put back in order" {
   var shop = new_shop()
   shop.book(set("sale", :price, 80, 1, 3))
