@@ -181,12 +181,11 @@ test "a booking is named even if it ends under another that ends with it" {
   expect shop.conflicts([:move_end("rebate", day(4))]) == [loss(4, ["extra rebate", "rebate"])]
 }
 
-// NOTES.md asks the owner about these two.
-test "a booking that's only in force when a problem comes on isn't named" {
+test "a booking that's in force when a problem comes on is named, even if it started covered" {
   var shop = new_shop()
   shop.book(set("long sale", :price, 60, 1, 6))
   shop.book(set("peak", :price, 120, 1, 3))
-  expect conflicts_of(shop, set("new supplier", :cost, 70, 1)) == [loss(3, ["peak"])]
+  expect conflicts_of(shop, set("new supplier", :cost, 70, 1)) == [loss(3, ["peak", "long sale"])]
 }
 
 test "a booking that only deepens a problem isn't named" {

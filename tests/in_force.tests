@@ -1,0 +1,143 @@
+// Which of the bookings that are already in force a conflict names, when its problem comes on.
+import bookahead { Amendment, Booking, Schedule }
+import ./shop { Conflict, Edit, Field, Shop, day, loss, new_shop, problems, record, set }
+
+fn shop_with(bookings: [Edit]) -> Shop {
+  var shop = new_shop()
+  shop.amend(bookings.map(booking => Amendment<Field, Int>.book(booking)))
+  shop
+}
+
+// Every way of asking has to give this one conflict.
+fn expect_loss(shop: Shop, amendments: [Amendment<Field, Int>], on: Int, names: List<Text>) {
+  expect shop.conflicts(amendments) == [loss(on, names)]
+  expect shop.would_spoil(amendments) == names
+  expect refusal_of(shop, amendments) == [loss(on, names)]
+}
+
+fn refusal_of(take shop: Shop, amendments: [Amendment<Field, Int>]) -> List<Conflict> {
+  match amendments {
+    [:book(booking)] => shop.book(booking)
+    [:cancel(name)] => shop.cancel(name)
+    [:move_end(name, end)] => shop.move_end(name, end)
+    else => shop.amend(amendments)
+  } catch :conflicts(conflicts) {
+    return conflicts
+  }
+
+  []
+}
+
+fn sale() -> Edit { set("sale", :price, 60, 10, 20) }
+
+fn roaster(start: Int) -> Edit { set("roaster", :cost, 70, start) }
+
+test "a sale that a dearer supplier spoils midway is named, and no bystander" {
+  var shop = shop_with([sale(), set("delivery", :stock, 20, 12)])
+  _ = shop.advance(day(each(0, 10, 12)))
+  expect_loss(shop, [:book(roaster(15))], 15, ["roaster", "sale"])
+}
+
+test "a new booking isn't named for being in force" {
+  expect_loss(shop_with([sale()]), [:book(roaster(5))], 10, ["sale"])
+}
+
+test "a sale is named if a cancellation spoils it midway" {
+  shop = shop_with([
+    set("contract", :cost, 30, 5, 15),
+    set("renewal", :cost, 30, 15, 25),
+    set("sale", :price, 40, 10, 20),
+  ])
+
+  expect_loss(shop, [:cancel("renewal")], 15, ["contract", "sale"])
+}
+
+test "a sale is named if a moved end spoils it midway" {
+  shop = shop_with([set("rebate", :cost, 30, 5, 30), set("sale", :price, 40, 10, 20)])
+  expect_loss(shop, [:move_end("rebate", day(15))], 15, ["rebate", "sale"])
+}
+
+test "a sale is named if it's below cost when it's uncovered" {
+  shop = shop_with([set("sale", :price, 60, 10, 30), set("peak", :price, 120, 12, 20)])
+  expect_loss(shop, [:book(roaster(15))], 20, ["peak", "sale"])
+}
+
+test "a permanent booking is named, and one whose end is being moved isn't" {
+  shop = shop_with([sale(), roaster(25)])
+  expect_loss(shop, [:move_end("sale", day(30))], 25, ["roaster"])
+  expect_loss(shop, [:book(set("summer", :price, 65, 40, 50))], 40, ["summer", "roaster"])
+}
+
+test "a sale isn't named if the loss would be there without it" {
+  expect_loss(shop_with([sale()]), [:book(set("roaster", :cost, 110, 15))], 15, ["roaster"])
+}
+
+fn staffing_problems(posts: Map<Text, Int>) -> List<Text> {
+  if posts.count((_, staffed) => staffed == 1) < 2 { ["understaffed"] } else { [] }
+}
+
+fn leave(post: Text, start: Int, end: Int) -> Booking<Text, Int> {
+  Booking {
+    name: "leave {post}",
+    start: day(start),
+    end: day(end),
+    sets: Map.of_pairs([(post, 0)]),
+  }
+}
+
+test "those in force are named last, in the order of the bookings" {
+  posts: Map<Text, Int> = Map.of_pairs([("a", 1), ("b", 1), ("c", 1), ("d", 1)])
+  var rota = Schedule<Text, Int>.new(posts, day(0), staffing_problems)
+  (first, second) = each(("a", "b"), ("b", "a"))
+  rota.book(leave(second, 12, 22))
+  rota.book(leave(first, 10, 20))
+  expect rota.conflicts([:book(leave("c", 15, 18))]) == [
+    bookahead.Conflict<Text, Int> {
+      at: day(15),
+      reason: :invalid("understaffed"),
+      bookings: ["leave c", "leave {first}", "leave {second}"],
+    },
+  ]
+}
+
+test "without a booking, its field has the value from the one under it that's still in force" {
+  cut = set("cut", :price, 60, 10, each(some(20), none))
+  lasting = shop_with([set("old price", :price, 65, 5), cut])
+  expect_loss(lasting, [:book(roaster(15))], 15, ["roaster"])
+
+  ended = shop_with([set("old price", :price, 65, 5, 15), cut])
+  expect_loss(ended, [:book(roaster(15))], 15, ["roaster", "cut"])
+}
+
+test "a booking's edits are taken away together" {
+  mistake = Edit { name: "mistake", start: day(10), sets: record(price: 40, cost: 110) }
+  cover = Edit { name: "cover", start: day(10), end: day(15), sets: record() }
+  expect restoring(0, [mistake, cover]) == [loss(15, ["cover", "mistake"])]
+}
+
+test "a booking that can't start isn't named for being in force, and hides no other" {
+  start = each(8, 12)
+  offer = Edit { ..set("offer", :price, 55, start, 18), only_if: [:equals(:stock, 10)] }
+  unmet = Conflict { at: day(start), reason: :unmet(:equals(:stock, 10)), bookings: ["offer"] }
+  shop = shop_with([sale(), offer])
+  expect shop.conflicts([:book(set("delivery", :stock, 20, 5)), :book(roaster(15))])
+    == [unmet, loss(15, ["roaster", "sale"])]
+}
+
+test "a booking that the call books again or gives an end isn't named for being in force" {
+  shop = shop_with([sale()])
+  expect_loss(shop, [:cancel("sale"), :book(sale()), :book(roaster(15))], 15, ["roaster"])
+  expect_loss(shop, [:book(roaster(15)), :move_end("sale", day(each(18, 20)))], 15, ["roaster"])
+}
+
+fn restoring(now: Int, bookings: List<Edit>) -> List<Conflict> {
+  snapshot = bookahead.Snapshot<Field, Int> { initial: record(), now: day(now), bookings }
+  _ = Shop.restore(snapshot, problems) catch :conflicts(conflicts) { return conflicts }
+  []
+}
+
+test "restoring names any booking in force, but nobody if the record is invalid already" {
+  expect restoring(each(0, 12), [sale(), roaster(15)]) == [loss(15, ["roaster", "sale"])]
+  expect restoring(each(0, 7), [roaster(5), sale()]) == [loss(10, ["sale", "roaster"])]
+  expect restoring(15, [sale(), roaster(15)]) == [loss(15, [])]
+}
