@@ -148,6 +148,103 @@ test "each new problem is blamed on someone, and never on a bystander" (seed: u6
   }
 }
 
+// A valid rota, some amendments to it, and the rota that they'd give if anything were accepted.
+data Trial { rota: Rota, amendments: List<Amendment<Field, Int>>, unchecked: Rota }
+
+fn random_trial(edit rng: random.Rng) -> Trial {
+  var rota = Rota.new(usual(), day(0), problems), wanted = List<Amendment<Field, Int>>()
+  for booking in random_rota(edit rng).bookings() {
+    rota.book(booking) catch :conflicts(_) { wanted.push(:book(booking)) }
+  }
+
+  for booking in rota.bookings() {
+    match rng.below(8) {
+      0 => wanted.push(:cancel(booking.name))
+      1 => wanted.push(:move_end(booking.name, day(2 + rng.below(5))))
+      else => {}
+    }
+  }
+
+  _ = rota.advance(day(rng.below(2)))
+  var unchecked = Rota.restore(rota.snapshot(), accept_any)
+  var amendments = List<Amendment<Field, Int>>()
+  for amendment in wanted {
+    unchecked.amend([amendment]) catch _ { continue }
+    amendments.push(amendment)
+  }
+
+  Trial { rota, amendments, unchecked }
+}
+
+// The bookings that have started before this day, and that a problem that comes on then needs.
+fn needed_in_force(unchecked: Rota, on: Int, problem: Text) -> List<Text> {
+  if problems_on(unchecked, on - 1).has(problem) { return [] }
+  var names = List<Text>()
+  for position, booking in unchecked.bookings() {
+    if booking.start >= day(on) { continue }
+
+    // Unlike a cancellation, this can take out a booking that has started.
+    var without = unchecked.snapshot()
+    _ = without.bookings.remove(position)
+    if not problems_on(Rota.restore(without, accept_any), on).has(problem) {
+      names.push(booking.name)
+    }
+  }
+
+  names
+}
+
+// After those that start or end at it, each conflict has to name just the bookings in force that
+// its problem needs, apart from the caller's own. Returns how many those were.
+fn expect_in_force_named(conflicts: [Conflict<Field, Int>], unchecked: Rota, own: [Text]) -> Int {
+  var count = 0
+  for on in 1..=last_day {
+    if day(on) <= unchecked.now { continue }
+    turning = unchecked.bookings()
+      .filter(booking => booking.start == day(on) or booking.end == day(on))
+      .map(booking => booking.name)
+
+    for problem in problems_on(unchecked, on) {
+      names = named(conflicts, on, problem)
+      needed = needed_in_force(unchecked, on, problem).filter(name => not own.has(name))
+      expect names == names.filter(name => turning.has(name)) + needed
+      expect Set.of(names).size == names.size
+      for booking in unchecked.bookings().filter(booking => names.has(booking.name)) {
+        expect booking.sets.any((field, _) => depends_on(problem, field))
+      }
+
+      count += needed.size
+    }
+  }
+
+  count
+}
+
+test "a new problem names each other booking in force that it needs, and no bystander" (seed: u64) {
+  var rng = random.new(seed), count = 0
+  while count < 10 {
+    Trial { rota, amendments, unchecked } = random_trial(edit rng)
+    own = amendments.map(amendment => match amendment {
+      :book(booking) => booking.name
+      :cancel(name) | :move_end(name, _) => name
+    })
+
+    count += expect_in_force_named(rota.conflicts(amendments), unchecked, own)
+  }
+}
+
+test "a refused snapshot names each booking in force that a new problem needs" (seed: u64) {
+  var rng = random.new(seed), count = 0
+  while count < 10 {
+    var unchecked = random_rota(edit rng)
+    _ = unchecked.advance(day(rng.below(3)))
+    if not problems(unchecked.current()).is_empty() { continue }
+    _ = Rota.restore(unchecked.snapshot(), problems) catch :conflicts(conflicts) {
+      count += expect_in_force_named(conflicts, unchecked, [])
+    }
+  }
+}
+
 fn from_day_one(field: Field, value: Int) -> Edit {
   Edit { name: field.name, start: day(1), sets: Map.of_pairs([(field, value)]) }
 }

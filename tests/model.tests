@@ -118,15 +118,11 @@ fn would_have(
   problems(values).has(problem)
 }
 
-// The record on a day, if a booking that starts or ends then didn't.
+// The record on a day, if a booking that ends then went on, or any other had never been made.
 fn Model.record_without(self, plan: Plan, on: Int) -> Map<Field, Int> {
   var without = copy self
   at = @position(plan.name) else panic("no such booking")
-  if plan.start == on {
-    _ = without.entries.remove(at)
-  } else {
-    without.entries[at].plan.end = none
-  }
+  if plan.end == on { without.entries[at].plan.end = none } else { _ = without.entries.remove(at) }
 
   without.record_on(on, on)
 }
@@ -157,7 +153,24 @@ fn Model.culprits(self, problem: Text, on: Int) -> List<Text> {
   names.sorted_by(name => edited.find_where(field => @cause(field, on) == name) else edited.size)
 }
 
-fn Model.conflicts(self) -> List<Conflict<Field, Int, Margin>> {
+// The bookings in force without which a problem that comes on that day wouldn't be there.
+fn Model.needed_in_force(self, problem: Text, on: Int) -> List<Plan> {
+  if problems(@record_on(on - 1, on - 1)).has(problem) { return [] }
+  @plans()
+    .filter(plan => plan.start < on < (plan.end else 99))
+    .filter(plan => not problems(@record_without(plan, on)).has(problem))
+}
+
+fn Request.books_or_moves(self, name: Name) -> Bool {
+  match self {
+    :book(plan) => plan.name == name
+    :cancel(_) => false
+    :move_end(moved, _) => moved == name
+  }
+}
+
+// The conflicts of a model that these requests have been applied to.
+fn Model.conflicts(self, requests: [Request]) -> List<Conflict<Field, Int, Margin>> {
   var found = List<Conflict<Field, Int, Margin>>(), happening = copy self
   for on in @today + 1..=last_day {
     before = happening.record_on(on, on - 1)
@@ -174,7 +187,10 @@ fn Model.conflicts(self) -> List<Conflict<Field, Int, Margin>> {
     }
 
     for problem in problems(happening.record_on(on, on)) {
-      bookings = happening.culprits(problem, on)
+      others = happening.needed_in_force(problem, on)
+        .filter(plan => not requests.any(request => request.books_or_moves(plan.name)))
+
+      bookings = happening.culprits(problem, on) + others.map(plan => "{plan.name}")
       if bookings.is_empty() { continue }
       found.push(Conflict { at: day(on), reason: :invalid(problem), bookings })
     }
@@ -307,7 +323,7 @@ fn amend_both(edit shop: Shop, edit model: Model, requests: [Request]) -> Verdic
     expect shop.would_spoil(amendments) fails fault
   } else if draft.first_bad_day() is some(on) {
     conflicts = shop.conflicts(amendments)
-    expect conflicts == draft.conflicts()
+    expect conflicts == draft.conflicts(requests)
     expect refusal == :conflicts(conflicts)
     expect conflicts[0].at == day(on)
     expect conflicts.all(conflict => not conflict.bookings.is_empty())
@@ -317,7 +333,7 @@ fn amend_both(edit shop: Shop, edit model: Model, requests: [Request]) -> Verdic
         spoiled.push_unique(name)
         expect draft.entries.any(
           Entry { plan, .. } => plan.name.name == name
-            and (day(plan.start) == conflict.at or plan.end.map(day) == conflict.at)
+            and day(plan.start) <= conflict.at <= day(plan.end else 99)
         )
       }
     }
@@ -466,6 +482,19 @@ test "the model blames the same bookings when they cover each other at a boundar
     }
 
     if amend_both(edit shop, edit model, requests) == :conflicting { refused += 1 }
+  }
+
+  expect refused > 1500
+}
+
+test "the model names the same bookings in force when they cover each other or can't start" {
+  var rng = random.new(0), refused = 0
+  for _ in 0..1500 {
+    var shop = new_shop(), model = Model {}
+    for name in Name.all {
+      plan = Plan { ..crowded_plan(edit rng, name), end: Day.of(5 + rng.below(5)) }
+      if amend_both(edit shop, edit model, [:book(plan)]) == :conflicting { refused += 1 }
+    }
   }
 
   expect refused > 1500
