@@ -1,6 +1,9 @@
 # Notes
 
 ## Open questions about the spec
+- **Does a `move_end` to the end that a booking already has count as moving it?** We say that it does,
+  since the caller is asking about that booking. So it isn't named for being in force, and nor is one
+  that the call cancels and books again unchanged. The other reading would name both.
 - **Which edit wins while two overlap?** The spec only says what happens once a temporary one ends.
   We let the one that started later win, so that an edit takes effect on the date that it was booked
   for. A price rise in the middle of a sale therefore cuts the sale short. The other reading would
@@ -10,11 +13,6 @@
 - **May a booking that's in force be ended?** We read "retroactively" as being about the past, so
   its end may be moved while both the old end and the new one are in the future. It can't be
   canceled.
-- **Which bookings does a problem "spoil"?** We name those whose start or end causes it. If a peak
-  price ends and uncovers a long sale that's now below cost, that's the peak and not the sale. And if
-  a new supplier puts a running sale below cost, a deeper clearance inside that sale isn't named. The
-  other reading names every booking in force whose values the problem depends on, which would nearly
-  always include the new booking.
 - **Should a clash in the middle of an `amend` be forgiven?** We refuse it, so two bookings that start
   together on one field can only swap their ends if one is canceled and booked again. The other
   reading looks for clashes in the outcome alone.
@@ -30,6 +28,9 @@
 4. Nothing changes what the record is now, or was at any earlier time.
 5. A refusal changes nothing, and I'm only refused for a real reason.
 6. What I previewed is what happens, and advancing the clock tells me of each change once, in order.
+7. When a problem comes on, I'm told of each other booking in force without which it wouldn't be
+   there.
+8. A booking that has no bearing on a problem is never named for it.
 
 ## Other rules that a user would notice
 - A booking's name stays taken after it has ended, and is only freed by canceling it.
@@ -45,7 +46,13 @@
   together, including any that sets the value that's already there or that a shorter booking covers.
   An end is judged by the values that it uncovers. To tell who's to blame, the check is also called
   on mixes of the projected records.
-- Problems are told apart by their text, and one that goes and comes back is a new one.
+- A new problem also names the bookings in force that it needs, as README.md says. Each is taken away
+  whole, and its fields get the values that they would otherwise have had by then. The preconditions
+  of other bookings aren't tested again without it.
+- `restore` books nothing, so its refusal may name any booking in force. A record that's invalid at
+  `now` names nobody.
+- Problems are told apart by their text, and one that goes and comes back is a new one. So a booking
+  bears on a problem if the check would word it differently without that booking, or leave it out.
 - Restoring a snapshot checks the present and the future again, and trusts the past. Bookings that
   are out of order in it are put in order of start.
 - A booking with several faults is refused for the first of these: it's retroactive, its name is

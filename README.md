@@ -95,9 +95,17 @@ a temporary edit permanent.
 ## Which bookings a conflict names
 
 A conflict names the booking whose precondition fails, or those whose start or end at that moment
-causes the problem. That may be the new booking itself. It doesn't name one that's merely in force
-then, so a dearer supplier who starts in the middle of a sale is named, and the sale isn't. Dealing
-with the named bookings can uncover others.
+causes the problem. That may be the new booking itself.
+
+When a problem comes on, its conflict goes on to name each booking that started earlier and is still
+in force, if the record would be free of the problem without that one booking. So if a dearer
+supplier starts in the middle of a sale, the supplier is named and then the sale. These names are in
+the order of `bookings()`. They leave out any booking that the same call books, or whose end it
+moves, and any whose precondition fails.
+
+Your check can't say which fields a problem is about, so this has a limit. A booking isn't added if
+the problem would be there without it too, or if it only deepens a problem that has already come on.
+Dealing with the named bookings can therefore uncover others.
 
 ## What's proved
 
@@ -150,7 +158,9 @@ three on a booking, and restarts through JSON. That covers:
 
 Drawn staff rotas test that a booking is named if a problem wouldn't be there without its start or
 its end, or if it starts with one that it would have caused alone. They also test that each new
-problem is blamed on someone, and that a booking with no bearing on a problem never is.
+problem is blamed on someone, and that a booking with no bearing on a problem never is. After an
+amendment or a restore, they test that a new problem names just the other bookings in force that it
+wouldn't be there without.
 
 Examples cover the messages, the order of a boundary's changes, the rarer cases of blame, and which
 damaged snapshots are refused.

@@ -7,6 +7,7 @@ part src/asked
 part src/blame
 part src/boundaries
 part src/conflicts
+part src/layers
 part src/lemmas
 part src/meaning
 part src/messages
@@ -82,7 +83,8 @@ pub type Reason<Field: Key + Copy + Owned, Value: Equal + Copy + Owned, Custom: 
   // The booking's precondition wouldn't hold at its start.
   | unmet(Precondition<Field, Value, Custom>)
   // The record would have this problem, in the check's own words. The bookings that it spoils are
-  // those whose start or end would bring the problem on.
+  // those whose start or end would bring the problem on, and then any others in force without which
+  // it wouldn't come on.
   | invalid(problem: Text)
 
 // Why a call was refused. A call that's refused changes nothing.
@@ -111,7 +113,7 @@ pub fn Schedule.new(
   claim if succeeds { identical(result.plan(), empty) } else { empty.is_spoiled(old check) }
 
   agenda = Agenda<Field, Value, Custom> { initial: record, bookings: [] }
-  agenda.require_no_conflicts(now, check)
+  agenda.require_no_conflicts(now, check, amendments: [])
   Schedule { agenda, check, now }
 }
 
@@ -194,7 +196,7 @@ pub fn Schedule.amend(edit self, amendments: [Amendment<Field, Value, Custom>])
   claim if succeeds { identical(some(@plan()), asked) } else { @may_refuse(asked) }
 
   draft = @agenda.amended(amendments, @now)
-  draft.require_no_conflicts(@now, @check)
+  draft.require_no_conflicts(@now, @check, amendments)
   proof draft.past_is_kept(@agenda, @now)
   @agenda = draft
 }
@@ -211,7 +213,7 @@ pub fn Schedule.conflicts(
     if result.is_empty() { asked.is_sound(@check) } else { asked.is_spoiled(@check) }
   }
 
-  @agenda.amended(amendments, @now).conflicts(@now, @check)
+  @agenda.amended(amendments, @now).conflicts(@now, @check, amendments)
 }
 
 // Names each booking in those conflicts once. A new booking may be among them.

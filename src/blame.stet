@@ -106,7 +106,8 @@ fn Agenda.lingering(
 }
 
 // Returns each problem that the record has after this turn, with the bookings to blame for it. One
-// that it had already is left out if they have nothing to do with it.
+// that it had already is left out if they have nothing to do with it. `standing` gives the bookings
+// that were in force already, which only a new problem is blamed on.
 //
 // A long record can have a problem for each field, so each answer of the check is used for all the
 // problems that it bears on.
@@ -115,12 +116,20 @@ fn Blame.assign(
   problems: [Text],
   turn: Turn<Field, Value>,
   check: fn(Map<Field, Value>) -> List<Text>,
+  standing: fn() -> Map<Text, Map<Field, Value>>,
 ) -> List<(Text, List<Text>)> {
   claim if (old @onsets).is_empty() and not problems.is_empty() { not result.is_empty() }
 
   fresh = @note_onset(problems, turn.previous)
-  needed = turn.needed_for(problems, check)
+  otherwise = Map.of_pairs(turn.effects.map((booking, effect) => (booking, effect.otherwise)))
+  needed = needed_for(problems, turn.record, otherwise, check)
   enough = @enough_for(turn, check)
+  underlying = if fresh.is_empty() {
+    Map<Text, List<Text>>()
+  } else {
+    needed_for(fresh.keys(), turn.record, standing(), check)
+  }
+
   var verdicts = List<(Text, List<Text>)>()
   for problem in problems {
     necessary = needed.get(problem) else []
@@ -132,7 +141,8 @@ fn Blame.assign(
       continue
     }
 
-    verdicts.push((problem, turn.effects.keys().filter(booking => blamed.has(booking))))
+    turning = turn.effects.keys().filter(booking => blamed.has(booking))
+    verdicts.push((problem, turning + (underlying.get(problem) else [])))
   }
 
   verdicts
@@ -161,15 +171,17 @@ fn Blame.forget_all_but(edit self, problems: [Text]) {
   @onsets.retain(onset => not onset.problems.is_empty())
 }
 
-// For each problem, the bookings without which the record wouldn't have it.
-fn Turn.needed_for(
-  self,
+// For each problem, the bookings without which the record wouldn't have it. `otherwise` has the
+// ones to ask about, each with the values that the record would have without it.
+fn needed_for<Field: Key + Copy + Owned, Value: Equal + Copy + Owned>(
   problems: [Text],
+  record: Map<Field, Value>,
+  otherwise: Map<Text, Map<Field, Value>>,
   check: fn(Map<Field, Value>) -> List<Text>,
 ) -> Map<Text, List<Text>> {
   var needed = Map<Text, List<Text>>()
-  for booking, effect in @effects {
-    remaining = Set.of(check(patched(copy @record, effect.otherwise)))
+  for booking, values in otherwise {
+    remaining = Set.of(check(patched(copy record, values)))
     for problem in problems {
       if not remaining.has(problem) { needed.get_or_insert(problem, []).push(booking) }
     }

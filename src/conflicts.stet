@@ -2,20 +2,25 @@
 
 part of bookahead
 
-fn Agenda.require_no_conflicts(self, now: Moment, check: fn(Map<Field, Value>) -> List<Text>)
-    fails Refusal<Field, Value, Custom> {
+fn Agenda.require_no_conflicts(
+  self,
+  now: Moment,
+  check: fn(Map<Field, Value>) -> List<Text>,
+  amendments: [Amendment<Field, Value, Custom>],
+) fails Refusal<Field, Value, Custom> {
   claim if succeeds { @is_sound(now, check) } else { @is_spoiled(now, check) }
 
-  conflicts = @conflicts(now, check)
+  conflicts = @conflicts(now, check, amendments)
   if not conflicts.is_empty() { fail :conflicts(conflicts) }
 }
 
 // A booking whose precondition fails is left out from there on, so that the bookings that rely on
-// it are reported too.
+// it are reported too. `amendments` are those that led to this agenda, and only affect who's named.
 fn Agenda.conflicts(
   self,
   now: Moment,
   check: fn(Map<Field, Value>) -> List<Text>,
+  amendments: [Amendment<Field, Value, Custom>],
 ) -> List<Conflict<Field, Value, Custom>> {
   claim if result.is_empty() { @is_sound(now, check) } else { @is_spoiled(now, check) }
 
@@ -30,7 +35,7 @@ fn Agenda.conflicts(
 
   if not conflicts.is_empty() { return conflicts }
 
-  var dropped = Set<Text>(), blame = Blame<Field, Value> {}
+  var dropped = Set<Text>(), blame = Blame<Field, Value> {}, layers = Layers<Field> {}
   for index, at in moments {
     spec reached = moment_before(now, moments, index)
 
@@ -75,7 +80,13 @@ fn Agenda.conflicts(
       var causes = (endings.get(at) else []) + positions_between(next, due_end)
       causes.retain(cause => not dropped.has(@bookings[cause].name))
       turn = @turn(at, causes, dropped, previous, before_starts, overlay.record)
-      for (problem, bookings) in blame.assign(distinct(problems), turn, check) {
+      verdicts = blame.assign(
+        distinct(problems),
+        turn,
+        check,
+        () => @standing(at, dropped, amendments, edit layers),
+      )
+      for (problem, bookings) in verdicts {
         conflicts.push(Conflict { at, reason: :invalid(problem), bookings })
       }
     }

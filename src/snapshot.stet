@@ -36,7 +36,7 @@ pub fn Schedule.restore(
   }
 
   agenda = snapshot.agenda()
-  agenda.require_no_conflicts(snapshot.now, check)
+  agenda.require_no_conflicts(snapshot.now, check, amendments: [])
   Schedule { agenda, check, now: snapshot.now }
 }
 

@@ -134,7 +134,7 @@ test "a booking is named if the problem would have ended without it" {
   shop.book(set("sale", :price, 60, 1, 4))
   shop.book(set("clearance", :price, 55, 4, 6))
   expect conflicts_of(shop, set("new supplier", :cost, 70, 2))
-    == [loss(2, ["new supplier"]), loss(4, ["clearance"])]
+    == [loss(2, ["new supplier", "sale"]), loss(4, ["clearance"])]
 }
 
 test "a booking is named if its edits together would cause a problem that's already there" {
@@ -178,7 +178,8 @@ test "a booking is named even if it ends under another that ends with it" {
   shop.book(set("rebate", :cost, 20, 1, 6))
   shop.book(set("extra rebate", :cost, 15, 2, 4))
   shop.book(set("sale", :price, 30, 2, 5))
-  expect shop.conflicts([:move_end("rebate", day(4))]) == [loss(4, ["extra rebate", "rebate"])]
+  expect shop.conflicts([:move_end("rebate", day(4))])
+    == [loss(4, ["extra rebate", "rebate", "sale"])]
 }
 
 test "a booking that's in force when a problem comes on is named, even if it started covered" {
@@ -192,5 +193,6 @@ test "a booking that only deepens a problem isn't named" {
   var shop = new_shop()
   shop.book(set("long sale", :price, 60, 1, 6))
   shop.book(set("clearance", :price, 55, 4, 5))
-  expect conflicts_of(shop, set("new supplier", :cost, 70, 2)) == [loss(2, ["new supplier"])]
+  expect conflicts_of(shop, set("new supplier", :cost, 70, 2))
+    == [loss(2, ["new supplier", "long sale"])]
 }
