@@ -181,10 +181,9 @@ fn needed_for<Field: Key + Copy + Owned, Value: Equal + Copy + Owned>(
 ) -> Map<Text, List<Text>> {
   var needed = Map<Text, List<Text>>()
   for booking, values in otherwise {
-    remaining = Set.of(check(patched(copy record, values)))
-    for problem in problems {
-      if not remaining.has(problem) { needed.get_or_insert(problem, []).push(booking) }
-    }
+    var cleared = Set.of(problems)
+    for problem in check(patched(copy record, values)) { cleared.swap_remove(problem) }
+    for problem in cleared { needed.get_or_insert(problem, []).push(booking) }
   }
 
   needed
