@@ -1,5 +1,6 @@
-// A refusal has to come promptly even if it has a problem for each of a thousand items.
-import bookahead { Amendment, Booking, Schedule }
+// A refusal has to come promptly even if it has a problem for each of a thousand items, or for each
+// of very many sales.
+import bookahead { Amendment, Booking, Schedule, Snapshot }
 
 const item_count = 1000
 
@@ -43,12 +44,42 @@ fn spoil_sales(items_per_sale: Int, week_count: Int, raised_in: Int) {
   if spoiled.count(name => name != "raise") != sale_count or took > time_limit { panic("{report}") }
 }
 
+// Each sale is spoiled midway by a raise of its own. Searching all the earlier bookings for each
+// would take far too long.
+fn spoil_sales_in_turn(sale_count: Int) {
+  var bookings = List<Booking<Int, Int>>()
+  for n in 1..=sale_count {
+    (start, end) = (week(n), week(n + 1))
+    bookings.push(Booking { name: "sale {n}", start, end, sets: Map.of_pairs([(1, 50)]) })
+    bookings.push(Booking {
+      name: "raise {n}",
+      start: start + 24h,
+      end,
+      sets: Map.of_pairs([(0, 60)]),
+    })
+  }
+
+  snapshot = Snapshot<Int, Int> { initial: Map.of_pairs([(0, 0), (1, 90)]), now: week(0), bookings }
+  began = Clock.monotonic()
+  var named = 0
+  _ = Schedule.restore(snapshot, problems) catch :conflicts(conflicts) {
+    named = conflicts.sum(conflict => conflict.bookings.size)
+  }
+
+  took = Clock.monotonic() - began
+  report = "{sale_count} sales in turn: {named} bookings named in {took}"
+  Console.print(report)
+  if named != bookings.size or took > time_limit { panic("{report}") }
+}
+
 // The problems come all at once or over some weeks, from one booking or many, and the raise comes
-// before the sales or with the first of them.
+// before the sales, with the first of them or while they're all running.
 fn main() {
   for items_per_sale in [1, 10, item_count] {
     for week_count in [1, 12] {
-      for raised_in in [1, 2] { spoil_sales(items_per_sale, week_count, raised_in) }
+      for raised_in in [1, 2, 20] { spoil_sales(items_per_sale, week_count, raised_in) }
     }
   }
+
+  spoil_sales_in_turn(100_000)
 }
