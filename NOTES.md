@@ -4,22 +4,6 @@
 - **Does a `move_end` to the end that a booking already has count as moving it?** We say that it does,
   since the caller is asking about that booking. So it isn't named for being in force, and nor is one
   that the call cancels and books again unchanged. The other reading would name both.
-- **Which edit wins while two overlap?** The spec only says what happens once a temporary one ends.
-  We let the one that started later win, so that an edit takes effect on the date that it was booked
-  for. A price rise in the middle of a sale therefore cuts the sale short. The other reading would
-  keep the sale on top until its end. Both give the raised price afterward.
-- **When is a precondition tested?** We test it once, at the booking's start, after the edits that
-  end at that moment and before any that start at it. It needn't stay true afterward.
-- **May a booking that's in force be ended?** We read "retroactively" as being about the past, so
-  its end may be moved while both the old end and the new one are in the future. It can't be
-  canceled.
-- **Should a clash in the middle of an `amend` be forgiven?** We refuse it, so two bookings that start
-  together on one field can only swap their ends if one is canceled and booked again. The other
-  reading looks for clashes in the outcome alone.
-- **Should a huge refusal be complete, or quick?** We list every conflict and everyone to blame. With
-  thousands of separate problems that can take minutes, since twice as many take eight times as long
-  (README.md has timings). The other choice is to stop after the first few conflicts, and leave the
-  user to meet the rest later. Either way the same amendments are accepted.
 
 ## Rules that must always hold
 1. My record is valid now and at every moment to come, whatever has been booked or canceled.
@@ -33,6 +17,14 @@
 8. A booking that has no bearing on a problem is never named for it.
 
 ## Other rules that a user would notice
+- Of two edits that overlap, the one that started later wins. So a price rise in the middle of a sale
+  cuts the sale short.
+- A precondition is tested once, at its booking's start. It needn't stay true afterward.
+- A booking in force may have its end moved, while both the old end and the new one are in the future.
+  It can't be canceled.
+- A clash in the middle of an `amend` is refused. So two bookings that start together on one field can
+  only swap their ends if one is canceled and booked again.
+- A refusal lists every conflict and everyone to blame, even when that makes a huge one slow.
 - A booking's name stays taken after it has ended, and is only freed by canceling it.
 - A booking may set no fields. It then only guards its preconditions, and still makes boundaries.
 - A booking that's in force keeps its rank among those that started with it when its end is moved.
