@@ -179,12 +179,12 @@ Some things take more than their share as they grow:
 - The record is copied and checked at each boundary, and `upcoming` and `advance` return every copy.
 - To say whom a refusal spoils, the check is run a few times for each booking that starts or ends
   while the record is invalid, and once more for each moment at which a problem that's still there
-  began. Whenever a problem comes on, it's also run for each earlier booking that shows in the record.
-  With 1,000 fields that each get a lasting problem, that's 0.3 s if they begin on a dozen dates, and
-  13 s if each has its own. With 2,000 it's about two minutes.
+  began. Whenever a problem comes on, it's also run for each earlier booking that shows in the
+  record. With 1,000 fields that each get a lasting problem, that's 0.3 s if they begin on a dozen
+  dates, and 13 s if each has its own. With 2,000 it's about two minutes.
 - So even brief problems are slow on a long record that has a booking in force on every field. If
-  each of 1,000 fields has a problem on its own date, the refusal takes 2 s, and for 2,000 it takes 15 s.
-  With ten fields, 100,000 such problems take 0.3 s.
+  each of 1,000 fields has a problem on its own date, the refusal takes 2 s, and for 2,000 it takes
+  15 s. With ten fields, 100,000 such problems take 0.3 s.
 - A problem that takes several bookings together, none of which is needed for it, has the check run
   for each booking at its boundary. If three of each team of four go on holiday at once, and any two
   leave it short, the refusal takes 2 s for 1,000 people and 16 s for 2,000.
