@@ -1,24 +1,43 @@
 # Notes
 
 ## Open questions about the spec
-- **Does a `move_end` to the end that a booking already has count as moving it?** We say that it does,
-  since the caller is asking about that booking. So it isn't named for being in force, and nor is one
-  that the call cancels and books again unchanged. The other reading would name both.
+- **What does it mean for an adjustment to cause a problem alone?** The rule was written for fixed
+  values. We make just that start or end on the last record that was free of the problem, in its
+  place among the adjustments that showed in that record. So a price list is judged with the sale
+  that stayed on top of it, and a loan that was made after the stock ran out isn't named for ending.
+- **Should a refusal say "adjusts" where it now says "sets"?** A `Refusal` doesn't record which was
+  meant, and a new case or value would break the programs that match on it. So an unknown field, and
+  a clash between two bookings, are worded as before.
 
 ## Rules that must always hold
-1. My record is valid now and at every moment to come, whatever has been booked or canceled.
+1. My record is valid now and at every moment to come, with its adjustments applied, whatever has
+   been booked or canceled.
 2. No booking comes into force with a precondition unmet.
-3. When my temporary edit ends, the field has the value that it would have had without that edit.
+3. When my temporary edit or adjustment ends, the field has exactly the value that it would have had
+   without it, whatever was rounded.
 4. Nothing changes what the record is now, or was at any earlier time.
 5. A refusal changes nothing, and I'm only refused for a real reason.
 6. What I previewed is what happens, and advancing the clock tells me of each change once, in order.
 7. When a problem comes on, I'm told of each other booking in force without which it wouldn't be
    there.
 8. A booking that has no bearing on a problem is never named for it.
+9. At every moment, each adjustment that shows is applied just once, to the value that's beneath it
+   then.
 
 ## Other rules that a user would notice
-- Of two edits that overlap, the one that started later wins. So a price rise in the middle of a sale
-  cuts the sale short.
+- The bookings in force set or adjust a field in the order of `bookings()`, and the adjustments that
+  stay on top come after all of those. So a new fixed price in the middle of a sale cuts the sale
+  short, unless the sale is an adjustment that stays on top.
+- Of two bookings for the very same span, the one booked first is listed first. Moving the end of one
+  that hasn't started counts as booking it again.
+- For the very same span, setting a field clashes with adjusting it, unless the adjustment stays on
+  top. A booking that sets and adjusts one field clashes with itself, even if it stays on top.
+- The ready-made adjustments are for `Int`. Scaling rounds halves away from zero, the percentage may
+  be zero or negative, and a result that doesn't fit stops at the nearest number that does.
+- A change names the last applied of the bookings that start then and show in the field, or else the
+  last applied of those that end then and showed in it.
+- Moving an end to where it already is counts as moving it. So that booking isn't named for being in
+  force, and nor is one that the call cancels and books again unchanged.
 - A precondition is tested once, at its booking's start. It needn't stay true afterward.
 - A booking in force may have its end moved, while both the old end and the new one are in the future.
   It can't be canceled.
@@ -26,7 +45,7 @@
   only swap their ends if one is canceled and booked again.
 - A refusal lists every conflict and everyone to blame, even when that makes a huge one slow.
 - A booking's name stays taken after it has ended, and is only freed by canceling it.
-- A booking may set no fields. It then only guards its preconditions, and still makes boundaries.
+- A booking may set and adjust no fields. It then only guards its preconditions, and still makes boundaries.
 - A booking that's in force keeps its rank among those that started with it when its end is moved.
 - A permanent booking that's in force may be given an end, which reverts it from then on.
 - A preview of a time before the schedule began shows the record that it began with.
@@ -36,11 +55,11 @@
   that, or if the booking would have caused it alone on the last record that was free of it. A new
   problem is also blamed on those that only bring it on together. A booking's edits are judged
   together, including any that sets the value that's already there or that a shorter booking covers.
-  An end is judged by the values that it uncovers. To tell who's to blame, the check is also called
-  on mixes of the projected records.
+  The end of a fixed value is judged by the value that it uncovers. To tell who's to blame, the check
+  and the adjustments are also called on values that the record would never have.
 - A new problem also names the bookings in force that it needs, as README.md says. Each is taken away
-  whole, and its fields get the values that they would otherwise have had by then. The preconditions
-  of other bookings aren't tested again without it.
+  whole, and its fields are worked out afresh, so a price list beneath a sale can be named. The
+  preconditions of other bookings aren't tested again without it.
 - `restore` books nothing, so its refusal may name any booking in force. A record that's invalid at
   `now` names nobody.
 - Problems are told apart by their text, and one that goes and comes back is a new one. So a booking
@@ -48,4 +67,5 @@
 - Restoring a snapshot checks the present and the future again, and trusts the past. Bookings that
   are out of order in it are put in order of start.
 - A booking with several faults is refused for the first of these: it's retroactive, its name is
-  taken, it ends too soon, it sets an unknown field, it clashes.
+  taken, it ends too soon, it sets or adjusts an unknown field, it clashes with itself, it clashes
+  with another.
