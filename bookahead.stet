@@ -2,6 +2,7 @@
 
 pub module
 
+part src/adjustment
 part src/agenda
 part src/asked
 part src/blame

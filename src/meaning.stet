@@ -3,6 +3,13 @@
 
 part of bookahead
 
+spec fn nearest_int(exact: Int) -> Int { max(Int.min_value(), min(exact, Int.max_value())) }
+
+// The whole number that's nearest to so many hundredths, with halves away from zero.
+spec fn rounded_hundredths(count: Int) -> Int {
+  if count >= 0 { (count + 50) / 100 } else { -((50 - count) / 100) }
+}
+
 // Whether a booking that has started gives this field a value at this time.
 spec fn Booking.covers(self, field: Field, time: Moment) -> Bool {
   @sets.has(field) and (if @end is some(end) { time < end } else { true })

@@ -1,0 +1,29 @@
+// The ways in which a booking can change a value, other than by setting it.
+
+part of bookahead
+
+// Lets a type of the caller's be a kind of adjustment. It's data and not a function, so that it can
+// be saved. `apply` has to give an answer for any value, since it's also asked about values that
+// the record never has.
+pub trait Adjustment<Value> { apply(self, value: Value) -> Value uses nothing }
+
+// The ready-made adjustments for whole numbers. A result that doesn't fit stops at the nearest
+// number that does.
+pub type Arithmetic =
+  | add(amount: Int)
+  | scale(percent: Int)  // Rounds to the nearest, with halves away from zero.
+
+pub Arithmetic is Adjustment<Int> {
+  fn apply(self, value: Int) -> Int {
+    claim result == match self {
+      :add(amount) => nearest_int(value + amount)
+      :scale(percent) => nearest_int(rounded_hundredths(value * percent))
+    }
+
+    match self {
+      :add(amount) => value.saturating_add(amount)
+      :scale(percent) => value.mul_div(percent, 100, :half_up)
+        else if (value < 0) == (percent < 0) { Int.max_value() } else { Int.min_value() }
+    }
+  }
+}
