@@ -16,8 +16,8 @@ part src/overlay
 part src/precondition
 part src/snapshot
 
-pub type Schedule<Field: Key + Copy + Owned, Value: Equal + Copy + Owned, Custom: Predicate<Field, Value> + Copy + Owned = NoCustom> {
-  agenda: Agenda<Field, Value, Custom>,
+pub type Schedule<Field: Key + Copy + Owned, Value: Equal + Copy + Owned, Custom: Predicate<Field, Value> + Copy + Owned = NoCustom, Kind: Adjustment<Value> + Copy + Owned = NoAdjustment> {
+  agenda: Agenda<Field, Value, Custom, Kind>,
   check: fn(Map<Field, Value>) -> List<Text>,
   // The schedule's own clock. Whatever starts or ends at this moment has already done so.
   pub readonly now: Moment,
@@ -39,20 +39,22 @@ pub type Schedule<Field: Key + Copy + Owned, Value: Equal + Copy + Owned, Custom
     if fails { identical(self, old self) }
   }
 
-// Sets some fields together, from `start` until just before `end`, or for good if there's no end.
-pub data Booking<Field: Key + Copy + Owned, Value: Equal + Copy + Owned, Custom: Predicate<Field, Value> + Copy + Owned = NoCustom> {
+// Sets or adjusts some fields together, from `start` until just before `end`, or for good if
+// there's no end.
+pub data Booking<Field: Key + Copy + Owned, Value: Equal + Copy + Owned, Custom: Predicate<Field, Value> + Copy + Owned = NoCustom, Kind: Adjustment<Value> + Copy + Owned = NoAdjustment> {
   name: Text,  // No two of a schedule's bookings have the same name.
   start: Moment,
   end: Moment? = none,
-  sets: Map<Field, Value>,
+  sets: Map<Field, Value> = Map(),
   // These are tested on the record at `start`, after the edits that end then and before any that
   // start then.
   only_if: List<Precondition<Field, Value, Custom>> = [],
+  adjusts: Map<Field, Kind> = Map(),  // Each applies to whatever value is beneath it at the time.
 }
 
 // One change to a schedule's bookings.
-pub type Amendment<Field: Key + Copy + Owned, Value: Equal + Copy + Owned, Custom: Predicate<Field, Value> + Copy + Owned = NoCustom> =
-  | book(Booking<Field, Value, Custom>)
+pub type Amendment<Field: Key + Copy + Owned, Value: Equal + Copy + Owned, Custom: Predicate<Field, Value> + Copy + Owned = NoCustom, Kind: Adjustment<Value> + Copy + Owned = NoAdjustment> =
+  | book(Booking<Field, Value, Custom, Kind>)
   | cancel(name: Text)
   | move_end(name: Text, end: Moment?)
 
@@ -94,6 +96,7 @@ pub type Refusal<Field: Key + Copy + Owned, Value: Equal + Copy + Owned, Custom:
   | unknown_booking(booking: Text)
   | unknown_field(booking: Text, field: Field)
   | ends_too_soon(booking: Text)
+  // `other` is the booking itself if it both sets and adjusts the field.
   | clash(booking: Text, other: Text, field: Field)
   | retroactive(booking: Text)
   | conflicts(List<Conflict<Field, Value, Custom>>)
@@ -107,13 +110,13 @@ pub fn Schedule.new(
   take record: Map<Field, Value>,
   now: Moment,
   take check: fn(Map<Field, Value>) -> List<Text>,
-) -> Schedule<Field, Value, Custom> fails Refusal<Field, Value, Custom> {
-  spec empty = Plan<Field, Value, Custom> { initial: old record, now, bookings: [] }
+) -> Schedule<Field, Value, Custom, Kind> fails Refusal<Field, Value, Custom> {
+  spec empty = Plan<Field, Value, Custom, Kind> { initial: old record, now, bookings: [] }
 
   claim if succeeds { result.is_sound() and identical(result.check, old check) }
   claim if succeeds { identical(result.plan(), empty) } else { empty.is_spoiled(old check) }
 
-  agenda = Agenda<Field, Value, Custom> { initial: record, bookings: [] }
+  agenda = Agenda<Field, Value, Custom, Kind> { initial: record, bookings: [] }
   agenda.require_no_conflicts(now, check, amendments: [])
   Schedule { agenda, check, now }
 }
@@ -153,13 +156,13 @@ pub fn Schedule.advance(edit self, to: Moment) -> List<Boundary<Field, Value>> f
 }
 
 // Lists the bookings by their start, including those that have started or ended.
-pub fn Schedule.bookings(self) -> [Booking<Field, Value, Custom>] {
+pub fn Schedule.bookings(self) -> [Booking<Field, Value, Custom, Kind>] {
   claim identical(result, @plan().bookings[..])
 
   @agenda.bookings
 }
 
-pub fn Schedule.book(edit self, take booking: Booking<Field, Value, Custom>)
+pub fn Schedule.book(edit self, take booking: Booking<Field, Value, Custom, Kind>)
     fails Refusal<Field, Value, Custom> {
   spec asked = (old self).plan().booked(old booking)
 
@@ -190,7 +193,7 @@ pub fn Schedule.move_end(edit self, name: Str, end: Moment?) fails Refusal<Field
 // precondition unmet or the record invalid at any time. That's only judged of their combined
 // effect, so this can replace a booking that others rely on. But each has to be well formed in its
 // turn, so cancel a booking before another takes its name or its span.
-pub fn Schedule.amend(edit self, amendments: [Amendment<Field, Value, Custom>])
+pub fn Schedule.amend(edit self, amendments: [Amendment<Field, Value, Custom, Kind>])
     fails Refusal<Field, Value, Custom> {
   spec asked = (old self).plan().after(amendments)
 
@@ -207,7 +210,7 @@ pub fn Schedule.amend(edit self, amendments: [Amendment<Field, Value, Custom>])
 // too.
 pub fn Schedule.conflicts(
   self,
-  amendments: [Amendment<Field, Value, Custom>],
+  amendments: [Amendment<Field, Value, Custom, Kind>],
 ) -> List<Conflict<Field, Value, Custom>> fails Refusal<Field, Value, Custom> {
   claim fails == (@plan().after(amendments) is none)
   claim if succeeds and @plan().after(amendments) is some(asked) {
@@ -218,7 +221,7 @@ pub fn Schedule.conflicts(
 }
 
 // Names each booking in those conflicts once. A new booking may be among them.
-pub fn Schedule.would_spoil(self, amendments: [Amendment<Field, Value, Custom>]) -> List<Text>
+pub fn Schedule.would_spoil(self, amendments: [Amendment<Field, Value, Custom, Kind>]) -> List<Text>
     fails Refusal<Field, Value, Custom> {
   claim fails == (@plan().after(amendments) is none)
   claim if succeeds { result.all_distinct(name => name) }

@@ -5,7 +5,15 @@ part of bookahead
 // Lets a type of the caller's be a kind of adjustment. It's data and not a function, so that it can
 // be saved. `apply` has to give an answer for any value, since it's also asked about values that
 // the record never has.
-pub trait Adjustment<Value> { apply(self, value: Value) -> Value uses nothing }
+pub trait Adjustment<Value: Copy + Owned> { apply(self, value: Value) -> Value uses nothing }
+
+// Stands in for that type in a schedule that has none. Unlike an empty record, it can't be read
+// from the JSON of a real adjustment, which would be lost.
+pub type NoAdjustment = unchanged
+
+pub NoAdjustment is Adjustment {
+  fn apply(self, value: Value) -> Value { value }
+}
 
 // The ready-made adjustments for whole numbers. A result that doesn't fit stops at the nearest
 // number that does.

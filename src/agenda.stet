@@ -2,11 +2,11 @@
 
 part of bookahead
 
-// The bookings are in order of their start. At any moment, a field has its value from the last
-// booking in the list that's in force and sets it, or else from the initial record.
-type Agenda<Field: Key + Copy + Owned, Value: Equal + Copy + Owned, Custom: Predicate<Field, Value> + Copy + Owned> {
+// The bookings are in order of their start. At any moment, a field begins with its initial value,
+// and each booking in the list that's in force sets or adjusts the value so far.
+type Agenda<Field: Key + Copy + Owned, Value: Equal + Copy + Owned, Custom: Predicate<Field, Value> + Copy + Owned, Kind: Adjustment<Value> + Copy + Owned> {
   initial: Map<Field, Value>,
-  bookings: List<Booking<Field, Value, Custom>>,
+  bookings: List<Booking<Field, Value, Custom, Kind>>,
   names: Set<Text> = Set(),  // Those of the bookings, so that adding one needs no search.
 }
   claim every j in 0..@bookings.size {
@@ -26,9 +26,9 @@ fn Agenda.position(self, name: Str) -> Int? {
 
 fn Agenda.amended(
   self,
-  amendments: [Amendment<Field, Value, Custom>],
+  amendments: [Amendment<Field, Value, Custom, Kind>],
   now: Moment,
-) -> Agenda<Field, Value, Custom> fails Refusal<Field, Value, Custom> {
+) -> Agenda<Field, Value, Custom, Kind> fails Refusal<Field, Value, Custom> {
   claim if succeeds { result.keeps_started(self, now) }
   claim if succeeds and @plan(now).is_ranked() { result.plan(now).is_ranked() }
   claim identical(
@@ -50,7 +50,7 @@ fn Agenda.amended(
   draft
 }
 
-fn Agenda.add(edit self, booking: Booking<Field, Value, Custom>, now: Moment)
+fn Agenda.add(edit self, booking: Booking<Field, Value, Custom, Kind>, now: Moment)
     fails Refusal<Field, Value, Custom> {
   claim if succeeds { @keeps_started(old self, now) }
   claim if succeeds and (old self).plan(now).is_ranked() { @plan(now).is_ranked() }
@@ -64,8 +64,9 @@ fn Agenda.add(edit self, booking: Booking<Field, Value, Custom>, now: Moment)
   @insert(@place_for(booking), booking)
 }
 
-// Of two that start together, the shorter goes on top, since it would never be seen otherwise.
-fn Agenda.place_for(self, booking: Booking<Field, Value, Custom>) -> Size
+// Of two that start together, the shorter goes on top, since it would never be seen otherwise. Of
+// two with the same span, the newer does.
+fn Agenda.place_for(self, booking: Booking<Field, Value, Custom, Kind>) -> Size
     fails Refusal<Field, Value, Custom> {
   claim fails == any other in @bookings { booking.clashes_with(other) }
   claim if succeeds {
@@ -84,7 +85,7 @@ fn Agenda.place_for(self, booking: Booking<Field, Value, Custom>) -> Size
   end
 }
 
-fn Agenda.insert(edit self, position: Size, booking: Booking<Field, Value, Custom>) {
+fn Agenda.insert(edit self, position: Size, booking: Booking<Field, Value, Custom, Kind>) {
   proved require position <= @bookings.size and booking.is_well_formed(@initial)
   proved require every i, other in @bookings {
     if i < position { other.start <= booking.start } else { other.start >= booking.start }
@@ -98,7 +99,7 @@ fn Agenda.insert(edit self, position: Size, booking: Booking<Field, Value, Custo
   @bookings.insert(position, booking)
 }
 
-fn Agenda.remove(edit self, name: Str, now: Moment) -> Booking<Field, Value, Custom>
+fn Agenda.remove(edit self, name: Str, now: Moment) -> Booking<Field, Value, Custom, Kind>
     fails Refusal<Field, Value, Custom> {
   claim if succeeds { @keeps_started(old self, now) }
   claim if succeeds and (old self).plan(now).is_ranked() { @plan(now).is_ranked() }
@@ -138,9 +139,13 @@ fn ends_sooner(end: Moment?, other: Moment?) -> Bool {
   end is some(at) and not has_passed(other, at)
 }
 
+fn sooner(end: Moment?, other: Moment?) -> Moment? {
+  if ends_sooner(end, other) { end } else { other }
+}
+
 fn has_passed(end: Moment?, now: Moment) -> Bool { end is some(at) and at <= now }
 
-fn Agenda.require_well_formed(self, booking: Booking<Field, Value, Custom>)
+fn Agenda.require_well_formed(self, booking: Booking<Field, Value, Custom, Kind>)
     fails Refusal<Field, Value, Custom> {
   claim succeeds == (booking.is_well_formed(@initial) and not @names.has(booking.name))
 
@@ -149,15 +154,28 @@ fn Agenda.require_well_formed(self, booking: Booking<Field, Value, Custom>)
   for field, _ in booking.sets {
     if not @initial.has(field) { fail :unknown_field(booking.name, field) }
   }
+
+  for field, _ in booking.adjusts {
+    if not @initial.has(field) { fail :unknown_field(booking.name, field) }
+  }
+
+  for field, _ in booking.adjusts {
+    if booking.sets.has(field) { fail :clash(booking.name, booking.name, field) }
+  }
 }
 
-// If two bookings set a field over just the same span, one of them would silently be lost.
-fn Booking.require_no_clash(self, other: Booking<Field, Value, Custom>)
+// If a booking sets a field over just the span that another edits it, the other could silently be
+// lost.
+fn Booking.require_no_clash(self, other: Booking<Field, Value, Custom, Kind>)
     fails Refusal<Field, Value, Custom> {
   claim fails == @clashes_with(other)
 
   if other.start != @start or other.end != @end { return }
   for field, _ in @sets {
+    if other.sets.has(field) or other.adjusts.has(field) { fail :clash(@name, other.name, field) }
+  }
+
+  for field, _ in @adjusts {
     if other.sets.has(field) { fail :clash(@name, other.name, field) }
   }
 }
@@ -176,37 +194,45 @@ fn Agenda.count_started_before(self, time: Moment) -> Size {
   @bookings.partition_point(booking => booking.start < time)
 }
 
-fn Agenda.overlay_at(self, time: Moment) -> Overlay<Field, Value> {
+fn Agenda.overlay_at(self, time: Moment) -> Overlay<Field, Value, Kind> {
   claim @is_overlay_of(result, @count_started(time), time)
   claim @shows(result.record, @count_started(time), time)
   claim @is_record_at(result.record, time) by { @started_are_first(@count_started(time), time) }
 
-  var overlay = Overlay<Field, Value> { record: @initial }
-  for position in 0..@count_started(time) { @lay(edit overlay, position) }
+  var overlay = Overlay<Field, Value, Kind> { record: @initial }
+  for position in 0..@count_started(time) {
+    if not has_passed(@bookings[position].end, time) { @lay(edit overlay, position) }
+  }
 
-  overlay.expire(time)
   overlay
 }
 
 // Lays the booking at this position over the ones before it.
-fn Agenda.lay(self, edit overlay: Overlay<Field, Value>, position: Size) {
+fn Agenda.lay(self, edit overlay: Overlay<Field, Value, Kind>, position: Size) {
   proved require position < @bookings.size and overlay.record.keys() == @initial.keys()
   claim overlay.record.keys() == @initial.keys()
   claim every time: Moment {
     if @is_overlay_of(old overlay, position, time) { @is_overlay_of(overlay, position + 1, time) }
   }
 
-  claim if @shows(old overlay.record, position, @bookings[position].start) {
-    @shows(overlay.record, position + 1, @bookings[position].start)
+  claim every time: Moment {
+    if @bookings[position].outlasts(time) and @shows(old overlay.record, position, time) {
+      @shows(overlay.record, position + 1, time)
+    }
   }
 
-  overlay.apply(@bookings[position].sets, @bookings[position].end)
+  booking = @bookings[position]
+  for field, adjustment in booking.adjusts {
+    overlay.adjust(field, Running { adjustment, end: booking.end })
+  }
+
+  overlay.apply(booking.sets, booking.end)
 }
 
 // Lays the bookings in a range of positions, which all start at one moment, apart from any dropped.
 fn Agenda.start(
   self,
-  edit overlay: Overlay<Field, Value>,
+  edit overlay: Overlay<Field, Value, Kind>,
   first: Size,
   end: Size,
   dropped: Set<Text>,

@@ -4,28 +4,30 @@
 part of bookahead
 
 // All that a user can see of a schedule, apart from its check.
-spec data Plan<Field: Key + Copy + Owned, Value: Equal + Copy + Owned, Custom: Predicate<Field, Value> + Copy + Owned> {
+spec data Plan<Field: Key + Copy + Owned, Value: Equal + Copy + Owned, Custom: Predicate<Field, Value> + Copy + Owned, Kind: Adjustment<Value> + Copy + Owned> {
   initial: Map<Field, Value>,
   now: Moment,
-  bookings: List<Booking<Field, Value, Custom>>,
+  bookings: List<Booking<Field, Value, Custom, Kind>>,
 }
 
-spec fn Agenda.plan(self, now: Moment) -> Plan<Field, Value, Custom> {
+spec fn Agenda.plan(self, now: Moment) -> Plan<Field, Value, Custom, Kind> {
   Plan { initial: @initial, now, bookings: @bookings }
 }
 
-spec fn Schedule.plan(self) -> Plan<Field, Value, Custom> { @agenda.plan(@now) }
+spec fn Schedule.plan(self) -> Plan<Field, Value, Custom, Kind> { @agenda.plan(@now) }
 
-spec fn Snapshot.plan(self) -> Plan<Field, Value, Custom> {
+spec fn Snapshot.plan(self) -> Plan<Field, Value, Custom, Kind> {
   Plan { initial: @initial, now: @now, bookings: @bookings }
 }
 
 spec fn Booking.is_well_formed(self, initial: Map<Field, Value>) -> Bool {
-  (if @end is some(end) { @start < end }) and every field, _ in @sets { initial.has(field) }
+  (if @end is some(end) { @start < end })
+    and (every field, _ in @sets { initial.has(field) })
+    and every field, _ in @adjusts { initial.has(field) and not @sets.has(field) }
 }
 
 // Where the two overlap, this one wins: it starts later, or starts with the other and is shorter.
-spec fn Booking.outranks(self, other: Booking<Field, Value, Custom>) -> Bool {
+spec fn Booking.outranks(self, other: Booking<Field, Value, Custom, Kind>) -> Bool {
   @start > other.start or (@start == other.start and @end is some(end) and other.outlasts(end))
 }
 
@@ -33,8 +35,12 @@ spec fn Booking.outlasts(self, time: Moment) -> Bool {
   if @end is some(end) { end > time } else { true }
 }
 
-spec fn Booking.clashes_with(self, other: Booking<Field, Value, Custom>) -> Bool {
-  @start == other.start and @end == other.end and any field, _ in @sets { other.sets.has(field) }
+spec fn Booking.clashes_with(self, other: Booking<Field, Value, Custom, Kind>) -> Bool {
+  @start == other.start and @end == other.end and (@would_cover(other) or other.would_cover(self))
+}
+
+spec fn Booking.would_cover(self, other: Booking<Field, Value, Custom, Kind>) -> Bool {
+  any field, _ in @sets { other.edits(field) }
 }
 
 // The bookings that are yet to start are in order of rank, and no two of them clash.
@@ -60,7 +66,10 @@ spec fn Plan.is_intact(self) -> Bool {
 }
 
 // This and the three below return the plan that's asked for, or none if the request is malformed.
-spec fn Plan.booked(self, booking: Booking<Field, Value, Custom>) -> Plan<Field, Value, Custom>? {
+spec fn Plan.booked(
+  self,
+  booking: Booking<Field, Value, Custom, Kind>,
+) -> Plan<Field, Value, Custom, Kind>? {
   if booking.start <= @now or not booking.is_well_formed(@initial) { return none }
   if any other in @bookings { other.name == booking.name } { return none }
   if any other in @bookings { booking.clashes_with(other) } { return none }
@@ -69,13 +78,13 @@ spec fn Plan.booked(self, booking: Booking<Field, Value, Custom>) -> Plan<Field,
   Plan { ..self, bookings: @bookings[..place] + [booking] + @bookings[place..] }
 }
 
-spec fn Plan.canceled(self, name: Str) -> Plan<Field, Value, Custom>? {
+spec fn Plan.canceled(self, name: Str) -> Plan<Field, Value, Custom, Kind>? {
   place = try @bookings.find_where(booking => booking.name == name)
   if @bookings[place].start <= @now { return none }
   Plan { ..self, bookings: @bookings.without(place) }
 }
 
-spec fn Plan.with_end(self, name: Str, end: Moment?) -> Plan<Field, Value, Custom>? {
+spec fn Plan.with_end(self, name: Str, end: Moment?) -> Plan<Field, Value, Custom, Kind>? {
   place = try @bookings.find_where(booking => booking.name == name)
   moved = Booking { ..@bookings[place], end }
   if moved.start > @now { return (try @canceled(name)).booked(moved) }
@@ -85,8 +94,8 @@ spec fn Plan.with_end(self, name: Str, end: Moment?) -> Plan<Field, Value, Custo
 
 spec fn Plan.after(
   self,
-  amendments: [Amendment<Field, Value, Custom>],
-) -> Plan<Field, Value, Custom>? {
+  amendments: [Amendment<Field, Value, Custom, Kind>],
+) -> Plan<Field, Value, Custom, Kind>? {
   decreases amendments.size
 
   first = amendments.first() else return self
@@ -100,19 +109,19 @@ spec fn Plan.after(
 }
 
 spec fn Plan.is_sound(self, check: fn(Map<Field, Value>) -> List<Text>) -> Bool {
-  any agenda: Agenda<Field, Value, Custom> {
+  any agenda: Agenda<Field, Value, Custom, Kind> {
     identical(agenda.plan(@now), self) and agenda.is_sound(@now, check)
   }
 }
 
 spec fn Plan.is_spoiled(self, check: fn(Map<Field, Value>) -> List<Text>) -> Bool {
-  any agenda: Agenda<Field, Value, Custom> {
+  any agenda: Agenda<Field, Value, Custom, Kind> {
     identical(agenda.plan(@now), self) and agenda.is_spoiled(@now, check)
   }
 }
 
 // The request is malformed, or the check or a precondition really would fail after it.
-spec fn Schedule.may_refuse(self, asked: Plan<Field, Value, Custom>?) -> Bool {
+spec fn Schedule.may_refuse(self, asked: Plan<Field, Value, Custom, Kind>?) -> Bool {
   plan = asked else return true
   plan.is_spoiled(@check)
 }

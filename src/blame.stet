@@ -50,7 +50,7 @@ fn Agenda.turn(
     }
   }
 
-  cause_of = @last_setters(causes)
+  cause_of = @last_editors(causes)
   var effects = Map<Text, Effect<Field, Value>>()
   for field, value in record {
     booking = @bookings[cause_of.get(field) else continue]

@@ -145,8 +145,8 @@ fn Agenda.names_at(self, positions: [Int]) -> List<Text> {
 }
 
 // Compares the record on the two sides of a boundary. `causes` has the positions of the bookings
-// that ended there and then of those that started, so the last one to set a field is the one whose
-// value has just appeared or gone.
+// that ended there and then of those that started, so the last one to edit a field is the one whose
+// edit has just appeared or gone.
 fn Agenda.changes(
   self,
   previous: Map<Field, Value>,
@@ -155,7 +155,7 @@ fn Agenda.changes(
 ) -> List<Change<Field, Value>> {
   claim @are_caused(result, previous, record, causes)
 
-  cause_of = @last_setters(causes)
+  cause_of = @last_editors(causes)
   var changes = List<Change<Field, Value>>()
   for field, to in record {
     invariant changes.all_distinct(change => change.field)
@@ -180,17 +180,18 @@ fn Agenda.changes(
   changes
 }
 
-// For each field that the bookings at these positions set, the last of them to set it.
-fn Agenda.last_setters(self, positions: [Int]) -> Map<Field, Int> {
-  claim every field, position in result { positions.has(position) and @sets_at(position, field) }
+// For each field that the bookings at these positions edit, the last of them to edit it.
+fn Agenda.last_editors(self, positions: [Int]) -> Map<Field, Int> {
+  claim every field, position in result { positions.has(position) and @edits_at(position, field) }
   claim every field: Field {
-    if any position in positions { @sets_at(position, field) } { result.has(field) }
+    if any position in positions { @edits_at(position, field) } { result.has(field) }
   }
 
-  var setters = Map<Field, Int>()
+  var editors = Map<Field, Int>()
   for position in positions {
-    for field, _ in @bookings[position].sets { setters[field] = position }
+    for field, _ in @bookings[position].sets { editors[field] = position }
+    for field, _ in @bookings[position].adjusts { editors[field] = position }
   }
 
-  setters
+  editors
 }

@@ -6,7 +6,7 @@ fn Agenda.require_no_conflicts(
   self,
   now: Moment,
   check: fn(Map<Field, Value>) -> List<Text>,
-  amendments: [Amendment<Field, Value, Custom>],
+  amendments: [Amendment<Field, Value, Custom, Kind>],
 ) fails Refusal<Field, Value, Custom> {
   claim if succeeds { @is_sound(now, check) } else { @is_spoiled(now, check) }
 
@@ -20,7 +20,7 @@ fn Agenda.conflicts(
   self,
   now: Moment,
   check: fn(Map<Field, Value>) -> List<Text>,
-  amendments: [Amendment<Field, Value, Custom>],
+  amendments: [Amendment<Field, Value, Custom, Kind>],
 ) -> List<Conflict<Field, Value, Custom>> {
   claim if result.is_empty() { @is_sound(now, check) } else { @is_spoiled(now, check) }
 

@@ -19,7 +19,7 @@ fn Agenda.standing(
   self,
   at: Moment,
   dropped: Set<Text>,
-  amendments: [Amendment<Field, Value, Custom>],
+  amendments: [Amendment<Field, Value, Custom, Kind>],
   edit layers: Layers<Field>,
 ) -> Map<Text, Map<Field, Value>> {
   amended = layers.amended.take() else booked_or_moved(amendments)
@@ -54,8 +54,8 @@ fn Agenda.uncover(self, edit stack: List<Int>, at: Moment) -> Int? {
   stack.last()
 }
 
-fn booked_or_moved<Field: Key + Copy + Owned, Value: Equal + Copy + Owned, Custom: Predicate<Field, Value> + Copy + Owned>(
-  amendments: [Amendment<Field, Value, Custom>],
+fn booked_or_moved<Field: Key + Copy + Owned, Value: Equal + Copy + Owned, Custom: Predicate<Field, Value> + Copy + Owned, Kind: Adjustment<Value> + Copy + Owned>(
+  amendments: [Amendment<Field, Value, Custom, Kind>],
 ) -> Set<Text> {
   var names = Set<Text>()
   for amendment in amendments {

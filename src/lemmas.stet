@@ -5,7 +5,7 @@ part of bookahead
 // From `since` on, the overlay will show what the first `count` bookings add up to.
 spec fn Agenda.is_overlay_of(
   self,
-  overlay: Overlay<Field, Value>,
+  overlay: Overlay<Field, Value, Kind>,
   count: Int,
   since: Moment,
 ) -> Bool {
@@ -38,11 +38,11 @@ proof fn Agenda.started_are_first(self, count: Int, time: Moment) {
   filter_none(@bookings[count..], booking => booking.start <= time)
 }
 
-proof fn skips_uncovering<Field: Key + Copy + Owned, Value: Equal + Copy + Owned, Custom: Predicate<Field, Value> + Copy + Owned>(
+proof fn skips_uncovering<Field: Key + Copy + Owned, Value: Equal + Copy + Owned, Custom: Predicate<Field, Value> + Copy + Owned, Kind: Adjustment<Value> + Copy + Owned>(
   initial: Map<Field, Value>,
-  earlier: [Booking<Field, Value, Custom>],
-  booking: Booking<Field, Value, Custom>,
-  later: [Booking<Field, Value, Custom>],
+  earlier: [Booking<Field, Value, Custom, Kind>],
+  booking: Booking<Field, Value, Custom, Kind>,
+  later: [Booking<Field, Value, Custom, Kind>],
   field: Field,
   time: Moment,
 ) {
@@ -58,7 +58,7 @@ proof fn skips_uncovering<Field: Key + Copy + Owned, Value: Equal + Copy + Owned
 }
 
 // The same bookings have started in both agendas, and they only differ in ends that are to come.
-spec fn Agenda.keeps_started(self, other: Agenda<Field, Value, Custom>, now: Moment) -> Bool {
+spec fn Agenda.keeps_started(self, other: Agenda<Field, Value, Custom, Kind>, now: Moment) -> Bool {
   identical(@initial, other.initial)
     and (every i, booking in @bookings {
       if booking.start <= now { i < other.bookings.size and other.bookings[i].start <= now }
@@ -74,10 +74,10 @@ spec fn Agenda.keeps_started(self, other: Agenda<Field, Value, Custom>, now: Mom
     }
 }
 
-proof fn layered_alike<Field: Key + Copy + Owned, Value: Equal + Copy + Owned, Custom: Predicate<Field, Value> + Copy + Owned>(
+proof fn layered_alike<Field: Key + Copy + Owned, Value: Equal + Copy + Owned, Custom: Predicate<Field, Value> + Copy + Owned, Kind: Adjustment<Value> + Copy + Owned>(
   initial: Map<Field, Value>,
-  a: [Booking<Field, Value, Custom>],
-  b: [Booking<Field, Value, Custom>],
+  a: [Booking<Field, Value, Custom, Kind>],
+  b: [Booking<Field, Value, Custom, Kind>],
   field: Field,
   time: Moment,
 ) {
@@ -95,7 +95,7 @@ proof fn layered_alike<Field: Key + Copy + Owned, Value: Equal + Copy + Owned, C
 
 proof fn Agenda.value_is_kept(
   self,
-  other: Agenda<Field, Value, Custom>,
+  other: Agenda<Field, Value, Custom, Kind>,
   now: Moment,
   field: Field,
   time: Moment,
@@ -109,7 +109,7 @@ proof fn Agenda.value_is_kept(
   layered_alike(@initial, @bookings[..count], other.bookings[..count], field, time)
 }
 
-proof fn Agenda.past_is_kept(self, other: Agenda<Field, Value, Custom>, now: Moment) {
+proof fn Agenda.past_is_kept(self, other: Agenda<Field, Value, Custom, Kind>, now: Moment) {
   require @keeps_started(other, now)
   claim @has_same_past(other, now)
 
@@ -151,9 +151,9 @@ spec fn Agenda.is_quiet(self, since: Moment, until: Moment?) -> Bool {
   }
 }
 
-proof fn layered_is_steady<Field: Key + Copy + Owned, Value: Equal + Copy + Owned, Custom: Predicate<Field, Value> + Copy + Owned>(
+proof fn layered_is_steady<Field: Key + Copy + Owned, Value: Equal + Copy + Owned, Custom: Predicate<Field, Value> + Copy + Owned, Kind: Adjustment<Value> + Copy + Owned>(
   initial: Map<Field, Value>,
-  started: [Booking<Field, Value, Custom>],
+  started: [Booking<Field, Value, Custom, Kind>],
   field: Field,
   since: Moment,
   time: Moment,
@@ -311,7 +311,7 @@ pub proof fn Schedule.sound_is_not_spoiled(self, check: fn(Map<Field, Value>) ->
   require @is_sound_by(check)
   claim not @plan().is_spoiled(check)
 
-  prove every other: Agenda<Field, Value, Custom> {
+  prove every other: Agenda<Field, Value, Custom, Kind> {
     if identical(other.plan(@now), @plan()) { not other.is_spoiled(@now, check) }
   } by {
     @agenda.sound_is_not_spoiled(other, @now, check)
@@ -320,7 +320,7 @@ pub proof fn Schedule.sound_is_not_spoiled(self, check: fn(Map<Field, Value>) ->
 
 proof fn Agenda.sound_is_not_spoiled(
   self,
-  other: Agenda<Field, Value, Custom>,
+  other: Agenda<Field, Value, Custom, Kind>,
   now: Moment,
   check: fn(Map<Field, Value>) -> List<Text>,
 ) {
@@ -365,8 +365,8 @@ spec fn Agenda.are_endings(self, positions: [Int], count: Int, at: Moment) -> Bo
     }
 }
 
-spec fn Agenda.sets_at(self, position: Int, field: Field) -> Bool {
-  0 <= position < @bookings.size and @bookings[position].sets.has(field)
+spec fn Agenda.edits_at(self, position: Int, field: Field) -> Bool {
+  0 <= position < @bookings.size and @bookings[position].edits(field)
 }
 
 spec fn Agenda.is_caused(
@@ -380,7 +380,7 @@ spec fn Agenda.is_caused(
     and identical(previous.get(change.field), some(change.from))
     and identical(record.get(change.field), some(change.to))
     and any cause in causes {
-      @sets_at(cause, change.field) and @bookings[cause].name == change.booking
+      @edits_at(cause, change.field) and @bookings[cause].name == change.booking
     }
 }
 
@@ -397,7 +397,7 @@ spec fn Agenda.are_caused(
     and every field: Field {
       if record.has(field)
           and previous.get(field) != record.get(field)
-          and any cause in causes { @sets_at(cause, field) } {
+          and any cause in causes { @edits_at(cause, field) } {
         changes.any(change => change.field == field)
       }
     }

@@ -15,19 +15,30 @@ spec fn Booking.covers(self, field: Field, time: Moment) -> Bool {
   @sets.has(field) and (if @end is some(end) { time < end } else { true })
 }
 
-// A field's value from the last of these started bookings to cover it, or else its initial value.
-spec fn layered<Field: Key + Copy + Owned, Value: Equal + Copy + Owned, Custom: Predicate<Field, Value> + Copy + Owned>(
+spec fn Booking.edits(self, field: Field) -> Bool { @sets.has(field) or @adjusts.has(field) }
+
+// What a booking that has started makes of the value beneath it at this time.
+spec fn Booking.adjusted(self, value: Value, field: Field, time: Moment) -> Value {
+  if @outlasts(time) and @adjusts.get(field) is some(adjustment) {
+    adjustment.apply(value)
+  } else {
+    value
+  }
+}
+
+// A field's value once each of these started bookings has set or adjusted it in turn.
+spec fn layered<Field: Key + Copy + Owned, Value: Equal + Copy + Owned, Custom: Predicate<Field, Value> + Copy + Owned, Kind: Adjustment<Value> + Copy + Owned>(
   initial: Map<Field, Value>,
-  started: [Booking<Field, Value, Custom>],
+  started: [Booking<Field, Value, Custom, Kind>],
   field: Field,
   time: Moment,
 ) -> Value? {
   last = started.last() else return initial.get(field)
   if last.covers(field, time) { return last.sets.get(field) }
-  layered(initial, started[..started.size - 1], field, time)
+  last.adjusted(try layered(initial, started[..started.size - 1], field, time), field, time)
 }
 
-spec fn Agenda.started_by(self, time: Moment) -> [Booking<Field, Value, Custom>] {
+spec fn Agenda.started_by(self, time: Moment) -> [Booking<Field, Value, Custom, Kind>] {
   @bookings.filter(booking => booking.start <= time)
 }
 
@@ -66,7 +77,7 @@ pub proof fn Agenda.ended_booking_leaves_no_trace(
 }
 
 // The two agendas give the same record at every moment up to and including `now`.
-spec fn Agenda.has_same_past(self, other: Agenda<Field, Value, Custom>, now: Moment) -> Bool {
+spec fn Agenda.has_same_past(self, other: Agenda<Field, Value, Custom, Kind>, now: Moment) -> Bool {
   identical(@initial, other.initial) and every field: Field {
     every time: Moment {
       if time <= now {
@@ -100,7 +111,7 @@ spec fn Agenda.is_record_before_starts(self, record: Map<Field, Value>, time: Mo
 spec fn Agenda.preconditions_say(
   self,
   may_start: Bool,
-  booking: Booking<Field, Value, Custom>,
+  booking: Booking<Field, Value, Custom, Kind>,
 ) -> Bool {
   opaque
   any record: Map<Field, Value> {
@@ -181,7 +192,7 @@ spec fn Agenda.is_report(self, boundary: Boundary<Field, Value>, since: Moment) 
 }
 
 // There's one change for each field whose value differs between the two moments. It has both
-// values, and names a booking that sets the field and starts or ends at the second.
+// values, and names a booking that edits the field and starts or ends at the second.
 spec fn Agenda.are_changes(
   self,
   changes: [Change<Field, Value>],
@@ -198,7 +209,7 @@ spec fn Agenda.are_changes(
         and identical(@value_at(change.field, at), some(change.to))
         and any booking in @bookings {
           booking.name == change.booking
-            and booking.sets.has(change.field)
+            and booking.edits(change.field)
             and booking.starts_or_ends_at(at)
         }
     }

@@ -2,24 +2,42 @@
 
 part of bookahead
 
-type Revert<Value: Equal + Copy + Owned> { at: Moment, value: Value }
+// An adjustment that has started.
+type Running<Kind: Copy + Owned> { adjustment: Kind, end: Moment? }
+
+type Revert<Value: Equal + Copy + Owned, Kind: Adjustment<Value> + Copy + Owned> {
+  at: Moment,
+  value: Value,
+  redo: Running<Kind>? = none,  // The adjustment that it takes off, which may not have ended.
+}
 
 // Each field has a stack of reverts, and only the top one can be due. So an edit that ends while a
-// later one covers it changes nothing then, and is popped along with that later one.
-type Overlay<Field: Key + Copy + Owned, Value: Equal + Copy + Owned> {
+// later one covers it changes nothing then, and is popped along with that later one. An adjustment
+// covers nothing, so it's due as soon as what's beneath it is, and is then made again.
+type Overlay<Field: Key + Copy + Owned, Value: Equal + Copy + Owned, Kind: Adjustment<Value> + Copy + Owned> {
   record: Map<Field, Value>,
-  reverts: Map<Field, List<Revert<Value>>> = Map(),
+  reverts: Map<Field, List<Revert<Value, Kind>>> = Map(),
 }
   claim every field, _ in @reverts { @record.has(field) }
 
-// What a value becomes once the reverts that are due by this time have been made.
-spec fn reverted<Value: Equal + Copy + Owned>(
+spec fn applied<Value: Equal + Copy + Owned, Kind: Adjustment<Value> + Copy + Owned>(
+  running: Running<Kind>,
   value: Value,
-  stack: [Revert<Value>],
+  time: Moment,
+) -> Value {
+  if has_passed(running.end, time) { value } else { running.adjustment.apply(value) }
+}
+
+// What a value becomes once the reverts that are due by this time have been made.
+spec fn reverted<Value: Equal + Copy + Owned, Kind: Adjustment<Value> + Copy + Owned>(
+  value: Value,
+  stack: [Revert<Value, Kind>],
   time: Moment,
 ) -> Value {
   top = stack.last() else return value
-  if top.at <= time { reverted(top.value, stack[..stack.size - 1], time) } else { value }
+  if top.at > time { return value }
+  beneath = reverted(top.value, stack[..stack.size - 1], time)
+  if top.redo is some(redo) { applied(redo, beneath, time) } else { beneath }
 }
 
 // The value that a field will have at this time if no more edits are applied.
@@ -29,7 +47,7 @@ spec fn Overlay.outlook(self, field: Field, time: Moment) -> Value? {
   reverted(value, stack, time)
 }
 
-// Lays a booking's edits over those that are already there.
+// Lays a booking's fixed values over those that are already there.
 fn Overlay.apply(edit self, sets: Map<Field, Value>, end: Moment?) {
   proved require every field, _ in sets { @record.has(field) }
   claim @record.keys() == (old @record).keys()
@@ -101,6 +119,22 @@ fn Overlay.set(edit self, field: Field, value: Value, end: Moment?) {
   @record[field] = value
 }
 
+fn Overlay.adjust(edit self, field: Field, running: Running<Kind>) {
+  adjust(edit @record[field], edit @reverts.get_or_insert(field, []), running)
+}
+
+fn adjust<Value: Equal + Copy + Owned, Kind: Adjustment<Value> + Copy + Owned>(
+  edit value: Value,
+  edit stack: List<Revert<Value, Kind>>,
+  running: Running<Kind>,
+) {
+  if sooner(running.end, stack.last()?.at) is some(at) {
+    stack.push(Revert { at, value, redo: running })
+  }
+
+  value = running.adjustment.apply(value)
+}
+
 // Takes off the edits that have ended by this time.
 fn Overlay.expire(edit self, time: Moment) {
   claim @record.keys() == (old @record).keys()
@@ -128,9 +162,9 @@ fn Overlay.expire(edit self, time: Moment) {
   }
 }
 
-fn revert<Value: Equal + Copy + Owned>(
+fn revert<Value: Equal + Copy + Owned, Kind: Adjustment<Value> + Copy + Owned>(
   edit value: Value,
-  edit stack: List<Revert<Value>>,
+  edit stack: List<Revert<Value, Kind>>,
   time: Moment,
 ) {
   claim identical(value, reverted(old value, old stack, time))
@@ -140,8 +174,12 @@ fn revert<Value: Equal + Copy + Owned>(
     }
   }
 
+  var redos = List<Running<Kind>>()
   while stack.last() is some(top) and top.at <= time {
     value = copy top.value
+    if top.redo is some(redo) and not has_passed(redo.end, time) { redos.push(redo) }
     _ = stack.pop()
   }
+
+  while redos.pop() is some(redo) { adjust(edit value, edit stack, redo) }
 }

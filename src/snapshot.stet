@@ -6,17 +6,19 @@ import json { Json }
 
 // All of a schedule but its check. The order of the bookings has to be kept, since it says which
 // won of two that started together.
-pub data Snapshot<Field: Key + Copy + Owned, Value: Equal + Copy + Owned, Custom: Predicate<Field, Value> + Copy + Owned = NoCustom> {
+pub data Snapshot<Field: Key + Copy + Owned, Value: Equal + Copy + Owned, Custom: Predicate<Field, Value> + Copy + Owned = NoCustom, Kind: Adjustment<Value> + Copy + Owned = NoAdjustment> {
   initial: Map<Field, Value>,
   now: Moment,
-  bookings: List<Booking<Field, Value, Custom>>,
+  bookings: List<Booking<Field, Value, Custom, Kind>>,
 }
 
-pub Snapshot<Field: Json + Key + Copy + Owned, Value: Json + Equal + Copy + Owned, Custom: Json + Predicate<Field, Value> + Copy + Owned> is Json
+pub Snapshot<Field: Json + Key + Copy + Owned, Value: Json + Equal + Copy + Owned, Custom: Json + Predicate<Field, Value> + Copy + Owned, Kind: Json + Adjustment<Value> + Copy + Owned> is Json
 pub Precondition<Field: Json + Key + Copy + Owned, Value: Json + Equal + Copy + Owned, Custom: Json + Predicate<Field, Value> + Copy + Owned> is Json
 pub NoCustom is Json
+pub NoAdjustment is Json
+pub Arithmetic is Json
 
-pub fn Schedule.snapshot(self) -> Snapshot<Field, Value, Custom> {
+pub fn Schedule.snapshot(self) -> Snapshot<Field, Value, Custom, Kind> {
   claim identical(result.plan(), @plan()) and result.plan().is_intact()
 
   Snapshot { initial: @agenda.initial, now: @now, bookings: @agenda.bookings }
@@ -25,9 +27,9 @@ pub fn Schedule.snapshot(self) -> Snapshot<Field, Value, Custom> {
 // The present and the future are checked again, since the snapshot or the check may have changed.
 // The past is taken as it's given.
 pub fn Schedule.restore(
-  snapshot: Snapshot<Field, Value, Custom>,
+  snapshot: Snapshot<Field, Value, Custom, Kind>,
   take check: fn(Map<Field, Value>) -> List<Text>,
-) -> Schedule<Field, Value, Custom> fails Refusal<Field, Value, Custom> {
+) -> Schedule<Field, Value, Custom, Kind> fails Refusal<Field, Value, Custom> {
   spec saved = snapshot.plan()
 
   claim if succeeds { result.is_sound() and identical(result.check, old check) }
@@ -40,11 +42,11 @@ pub fn Schedule.restore(
   Schedule { agenda, check, now: snapshot.now }
 }
 
-fn Snapshot.agenda(self) -> Agenda<Field, Value, Custom> fails Refusal<Field, Value, Custom> {
+fn Snapshot.agenda(self) -> Agenda<Field, Value, Custom, Kind> fails Refusal<Field, Value, Custom> {
   claim if succeeds { result.plan(@now).is_ranked() }
   claim if @plan().is_intact() { succeeds and identical(result.plan(@now), @plan()) }
 
-  var agenda = Agenda<Field, Value, Custom> { initial: @initial, bookings: [] }
+  var agenda = Agenda<Field, Value, Custom, Kind> { initial: @initial, bookings: [] }
   for done, booking in @bookings {
     invariant if @plan().is_intact() { identical(agenda.bookings[..], @bookings[..done]) }
 
@@ -56,7 +58,7 @@ fn Snapshot.agenda(self) -> Agenda<Field, Value, Custom> fails Refusal<Field, Va
 
 // Its end may have been moved since it started, so its length says nothing about its place, and
 // another booking may have just the same span.
-fn Agenda.add_started(edit self, booking: Booking<Field, Value, Custom>)
+fn Agenda.add_started(edit self, booking: Booking<Field, Value, Custom, Kind>)
     fails Refusal<Field, Value, Custom> {
   claim identical(@initial, old @initial)
   claim every now: Moment {
