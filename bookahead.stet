@@ -15,6 +15,7 @@ part src/messages
 part src/overlay
 part src/precondition
 part src/snapshot
+part src/tops
 
 pub type Schedule<Field: Key + Copy + Owned, Value: Equal + Copy + Owned, Custom: Predicate<Field, Value> + Copy + Owned = NoCustom, Kind: Adjustment<Value> + Copy + Owned = NoAdjustment> {
   agenda: Agenda<Field, Value, Custom, Kind>,
@@ -50,6 +51,8 @@ pub data Booking<Field: Key + Copy + Owned, Value: Equal + Copy + Owned, Custom:
   // start then.
   only_if: List<Precondition<Field, Value, Custom>> = [],
   adjusts: Map<Field, Kind> = Map(),  // Each applies to whatever value is beneath it at the time.
+  // Whether its adjustments are applied after everything else, so that no fixed value covers them.
+  stays_on_top: Bool = false,
 }
 
 // One change to a schedule's bookings.
@@ -126,7 +129,8 @@ pub fn Schedule.new(
 pub fn Schedule.preview(self, at: Moment) -> Map<Field, Value> {
   claim @agenda.is_record_at(result, at)
 
-  @agenda.overlay_at(at).record
+  var overlay = @agenda.overlay_at(at)
+  overlay.record(at)
 }
 
 pub fn Schedule.current(self) -> Map<Field, Value> {

@@ -3,7 +3,8 @@
 part of bookahead
 
 // The bookings are in order of their start. At any moment, a field begins with its initial value,
-// and each booking in the list that's in force sets or adjusts the value so far.
+// and each booking in the list that's in force sets or adjusts the value so far. The adjustments
+// that stay on top are left until last.
 type Agenda<Field: Key + Copy + Owned, Value: Equal + Copy + Owned, Custom: Predicate<Field, Value> + Copy + Owned, Kind: Adjustment<Value> + Copy + Owned> {
   initial: Map<Field, Value>,
   bookings: List<Booking<Field, Value, Custom, Kind>>,
@@ -165,16 +166,19 @@ fn Agenda.require_well_formed(self, booking: Booking<Field, Value, Custom, Kind>
 }
 
 // If a booking sets a field over just the span that another edits it, the other could silently be
-// lost.
+// lost, unless it stays on top.
 fn Booking.require_no_clash(self, other: Booking<Field, Value, Custom, Kind>)
     fails Refusal<Field, Value, Custom> {
   claim fails == @clashes_with(other)
 
   if other.start != @start or other.end != @end { return }
   for field, _ in @sets {
-    if other.sets.has(field) or other.adjusts.has(field) { fail :clash(@name, other.name, field) }
+    if other.sets.has(field) or (other.adjusts.has(field) and not other.stays_on_top) {
+      fail :clash(@name, other.name, field)
+    }
   }
 
+  if @stays_on_top { return }
   for field, _ in @adjusts {
     if other.sets.has(field) { fail :clash(@name, other.name, field) }
   }
@@ -196,10 +200,9 @@ fn Agenda.count_started_before(self, time: Moment) -> Size {
 
 fn Agenda.overlay_at(self, time: Moment) -> Overlay<Field, Value, Kind> {
   claim @is_overlay_of(result, @count_started(time), time)
-  claim @shows(result.record, @count_started(time), time)
-  claim @is_record_at(result.record, time) by { @started_are_first(@count_started(time), time) }
+  claim @shows(result.beneath, @count_started(time), time)
 
-  var overlay = Overlay<Field, Value, Kind> { record: @initial }
+  var overlay = Overlay<Field, Value, Kind> { beneath: @initial }
   for position in 0..@count_started(time) {
     if not has_passed(@bookings[position].end, time) { @lay(edit overlay, position) }
   }
@@ -209,21 +212,26 @@ fn Agenda.overlay_at(self, time: Moment) -> Overlay<Field, Value, Kind> {
 
 // Lays the booking at this position over the ones before it.
 fn Agenda.lay(self, edit overlay: Overlay<Field, Value, Kind>, position: Size) {
-  proved require position < @bookings.size and overlay.record.keys() == @initial.keys()
-  claim overlay.record.keys() == @initial.keys()
+  proved require position < @bookings.size and overlay.beneath.keys() == @initial.keys()
+  claim overlay.beneath.keys() == @initial.keys()
   claim every time: Moment {
     if @is_overlay_of(old overlay, position, time) { @is_overlay_of(overlay, position + 1, time) }
   }
 
   claim every time: Moment {
-    if @bookings[position].outlasts(time) and @shows(old overlay.record, position, time) {
-      @shows(overlay.record, position + 1, time)
+    if @bookings[position].outlasts(time) and @shows(old overlay.beneath, position, time) {
+      @shows(overlay.beneath, position + 1, time)
     }
   }
 
   booking = @bookings[position]
   for field, adjustment in booking.adjusts {
-    overlay.adjust(field, Running { adjustment, end: booking.end })
+    running = Running { adjustment, end: booking.end }
+    if booking.stays_on_top {
+      overlay.adjust_on_top(field, running)
+    } else {
+      overlay.adjust(field, running)
+    }
   }
 
   overlay.apply(booking.sets, booking.end)
@@ -237,14 +245,14 @@ fn Agenda.start(
   end: Size,
   dropped: Set<Text>,
 ) {
-  proved require first <= end <= @bookings.size and overlay.record.keys() == @initial.keys()
-  claim overlay.record.keys() == @initial.keys()
+  proved require first <= end <= @bookings.size and overlay.beneath.keys() == @initial.keys()
+  claim overlay.beneath.keys() == @initial.keys()
   claim every at: Moment {
     if dropped.is_empty()
         and (every i in first..end { @bookings[i].start == at })
         and @is_overlay_of(old overlay, first, at)
-        and @shows(old overlay.record, first, at) {
-      @is_overlay_of(overlay, end, at) and @shows(overlay.record, end, at)
+        and @shows(old overlay.beneath, first, at) {
+      @is_overlay_of(overlay, end, at) and @shows(overlay.beneath, end, at)
     }
   }
 

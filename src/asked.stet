@@ -40,7 +40,9 @@ spec fn Booking.clashes_with(self, other: Booking<Field, Value, Custom, Kind>) -
 }
 
 spec fn Booking.would_cover(self, other: Booking<Field, Value, Custom, Kind>) -> Bool {
-  any field, _ in @sets { other.edits(field) }
+  any field, _ in @sets {
+    other.sets.has(field) or (other.adjusts.has(field) and not other.stays_on_top)
+  }
 }
 
 // The bookings that are yet to start are in order of rank, and no two of them clash.

@@ -50,7 +50,8 @@ fn Agenda.turn(
     }
   }
 
-  cause_of = @last_editors(causes)
+  var cause_of = Map<Field, Int>()
+  @note_last_applied(causes, edit cause_of)
   var effects = Map<Text, Effect<Field, Value>>()
   for field, value in record {
     booking = @bookings[cause_of.get(field) else continue]

@@ -63,6 +63,7 @@ fn Agenda.boundaries(self, since: Moment, until: Moment?) -> List<Boundary<Field
   moments = @moments_after(since)
   var boundaries = List<Boundary<Field, Value>>()
   var overlay = @overlay_at(since), next = @count_started(since)
+  var record = overlay.record(since)
   for index, at in moments {
     spec reached = moment_before(since, moments, index)
 
@@ -75,19 +76,19 @@ fn Agenda.boundaries(self, since: Moment, until: Moment?) -> List<Boundary<Field
     }
 
     if until is some(last) and at > last { break }
-    previous = copy overlay.record
     due_end = @count_started(at)
     overlay.expire(at)
     prove next <= due_end and every i in next..due_end { @bookings[i].start == at }
-    prove @is_overlay_of(overlay, next, at) and @shows(overlay.record, next, at)
+    prove @is_overlay_of(overlay, next, at) and @shows(overlay.beneath, next, at)
     @start(edit overlay, next, due_end, Set())
-    prove @is_record_at(overlay.record, at) by { @started_are_first(due_end, at) }
+    previous = replace(edit record, overlay.record(at))
+    prove @is_record_at(record, at) by { @started_are_first(due_end, at) }
 
     started = positions_between(next, due_end)
     ended = endings.get(at) else []
     prove @are_starts(started, at)
     prove reached < at and @is_quiet(reached, at) and @is_record_at(previous, reached)
-    boundaries.push(@boundary(at, started, ended, previous, overlay.record))
+    boundaries.push(@boundary(at, started, ended, previous, record))
     next = due_end
   }
 
@@ -121,7 +122,7 @@ fn Agenda.boundary(
     at,
     started: @names_at(started),
     ended: @names_at(ended),
-    changes: @changes(previous, record, ended + started),
+    changes: @changes(previous, record, ended, started),
     record,
   }
 }
@@ -144,18 +145,23 @@ fn Agenda.names_at(self, positions: [Int]) -> List<Text> {
   positions.map(position => @bookings[position].name)
 }
 
-// Compares the record on the two sides of a boundary. `causes` has the positions of the bookings
-// that ended there and then of those that started, so the last one to edit a field is the one whose
-// edit has just appeared or gone.
+// Compares the record on the two sides of a boundary. A change names the last applied of the
+// bookings that started there and edit the field, or else of those that ended. That one has to show
+// in the field, or have shown, since whatever covered it would cover the others too.
 fn Agenda.changes(
   self,
   previous: Map<Field, Value>,
   record: Map<Field, Value>,
-  causes: [Int],
+  ended: [Int],
+  started: [Int],
 ) -> List<Change<Field, Value>> {
+  spec causes = ended + started
+
   claim @are_caused(result, previous, record, causes)
 
-  cause_of = @last_editors(causes)
+  var cause_of = Map<Field, Int>()
+  @note_last_applied(ended, edit cause_of)
+  @note_last_applied(started, edit cause_of)
   var changes = List<Change<Field, Value>>()
   for field, to in record {
     invariant changes.all_distinct(change => change.field)
@@ -180,18 +186,15 @@ fn Agenda.changes(
   changes
 }
 
-// For each field that the bookings at these positions edit, the last of them to edit it.
-fn Agenda.last_editors(self, positions: [Int]) -> Map<Field, Int> {
-  claim every field, position in result { positions.has(position) and @edits_at(position, field) }
-  claim every field: Field {
-    if any position in positions { @edits_at(position, field) } { result.has(field) }
-  }
-
-  var editors = Map<Field, Int>()
+// For each field that the bookings at these positions edit, notes the one that's applied last.
+fn Agenda.note_last_applied(self, positions: [Int], edit editors: Map<Field, Int>) {
   for position in positions {
     for field, _ in @bookings[position].sets { editors[field] = position }
     for field, _ in @bookings[position].adjusts { editors[field] = position }
   }
 
-  editors
+  for position in positions {
+    if not @bookings[position].stays_on_top { continue }
+    for field, _ in @bookings[position].adjusts { editors[field] = position }
+  }
 }

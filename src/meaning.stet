@@ -17,16 +17,18 @@ spec fn Booking.covers(self, field: Field, time: Moment) -> Bool {
 
 spec fn Booking.edits(self, field: Field) -> Bool { @sets.has(field) or @adjusts.has(field) }
 
-// What a booking that has started makes of the value beneath it at this time.
-spec fn Booking.adjusted(self, value: Value, field: Field, time: Moment) -> Value {
-  if @outlasts(time) and @adjusts.get(field) is some(adjustment) {
+// What a booking that has started makes of the value beneath it at this time, when it's the turn of
+// the adjustments that stay on top, or of the others.
+spec fn Booking.adjusted(self, value: Value, field: Field, time: Moment, on_top: Bool) -> Value {
+  if @stays_on_top == on_top and @outlasts(time) and @adjusts.get(field) is some(adjustment) {
     adjustment.apply(value)
   } else {
     value
   }
 }
 
-// A field's value once each of these started bookings has set or adjusted it in turn.
+// A field's value once each of these started bookings has set or adjusted it in turn, apart from
+// the adjustments that stay on top.
 spec fn layered<Field: Key + Copy + Owned, Value: Equal + Copy + Owned, Custom: Predicate<Field, Value> + Copy + Owned, Kind: Adjustment<Value> + Copy + Owned>(
   initial: Map<Field, Value>,
   started: [Booking<Field, Value, Custom, Kind>],
@@ -35,7 +37,34 @@ spec fn layered<Field: Key + Copy + Owned, Value: Equal + Copy + Owned, Custom: 
 ) -> Value? {
   last = started.last() else return initial.get(field)
   if last.covers(field, time) { return last.sets.get(field) }
-  last.adjusted(try layered(initial, started[..started.size - 1], field, time), field, time)
+  beneath = try layered(initial, started[..started.size - 1], field, time)
+  last.adjusted(beneath, field, time, on_top: false)
+}
+
+// What the adjustments that stay on top make of a field's value, each in turn.
+spec fn topped<Field: Key + Copy + Owned, Value: Equal + Copy + Owned, Custom: Predicate<Field, Value> + Copy + Owned, Kind: Adjustment<Value> + Copy + Owned>(
+  beneath: Value,
+  started: [Booking<Field, Value, Custom, Kind>],
+  field: Field,
+  time: Moment,
+) -> Value {
+  last = started.last() else return beneath
+  last.adjusted(
+    topped(beneath, started[..started.size - 1], field, time),
+    field,
+    time,
+    on_top: true,
+  )
+}
+
+spec fn worked_out<Field: Key + Copy + Owned, Value: Equal + Copy + Owned, Custom: Predicate<Field, Value> + Copy + Owned, Kind: Adjustment<Value> + Copy + Owned>(
+  initial: Map<Field, Value>,
+  started: [Booking<Field, Value, Custom, Kind>],
+  field: Field,
+  time: Moment,
+) -> Value? {
+  beneath = try layered(initial, started, field, time)
+  topped(beneath, started, field, time)
 }
 
 spec fn Agenda.started_by(self, time: Moment) -> [Booking<Field, Value, Custom, Kind>] {
@@ -43,7 +72,7 @@ spec fn Agenda.started_by(self, time: Moment) -> [Booking<Field, Value, Custom, 
 }
 
 spec fn Agenda.value_at(self, field: Field, time: Moment) -> Value? {
-  layered(@initial, @started_by(time), field, time)
+  worked_out(@initial, @started_by(time), field, time)
 }
 
 spec fn Agenda.is_record_at(self, record: Map<Field, Value>, time: Moment) -> Bool {
@@ -61,7 +90,7 @@ pub proof fn Agenda.ended_booking_leaves_no_trace(
   require position < @bookings.size and @bookings[position].end is some(end) and end <= time
   claim identical(
     @value_at(field, time),
-    layered(
+    worked_out(
       @initial,
       @bookings.without(position).filter(booking => booking.start <= time),
       field,
@@ -104,7 +133,7 @@ spec fn Agenda.check_says(
 spec fn Agenda.is_record_before_starts(self, record: Map<Field, Value>, time: Moment) -> Bool {
   started = @bookings.filter(booking => booking.start < time)
   record.keys() == @initial.keys() and every field: Field {
-    identical(record.get(field), layered(@initial, started, field, time))
+    identical(record.get(field), worked_out(@initial, started, field, time))
   }
 }
 

@@ -15,10 +15,11 @@ type Revert<Value: Equal + Copy + Owned, Kind: Adjustment<Value> + Copy + Owned>
 // later one covers it changes nothing then, and is popped along with that later one. An adjustment
 // covers nothing, so it's due as soon as what's beneath it is, and is then made again.
 type Overlay<Field: Key + Copy + Owned, Value: Equal + Copy + Owned, Kind: Adjustment<Value> + Copy + Owned> {
-  record: Map<Field, Value>,
+  beneath: Map<Field, Value>,  // The record without the adjustments that stay on top.
   reverts: Map<Field, List<Revert<Value, Kind>>> = Map(),
+  tops: Map<Field, Tops<Value, Kind>> = Map(),
 }
-  claim every field, _ in @reverts { @record.has(field) }
+  claim every field, _ in @reverts { @beneath.has(field) }
 
 spec fn applied<Value: Equal + Copy + Owned, Kind: Adjustment<Value> + Copy + Owned>(
   running: Running<Kind>,
@@ -42,17 +43,17 @@ spec fn reverted<Value: Equal + Copy + Owned, Kind: Adjustment<Value> + Copy + O
 
 // The value that a field will have at this time if no more edits are applied.
 spec fn Overlay.outlook(self, field: Field, time: Moment) -> Value? {
-  value = try @record.get(field)
+  value = try @beneath.get(field)
   stack = @reverts.get(field) else return value
   reverted(value, stack, time)
 }
 
 // Lays a booking's fixed values over those that are already there.
 fn Overlay.apply(edit self, sets: Map<Field, Value>, end: Moment?) {
-  proved require every field, _ in sets { @record.has(field) }
-  claim @record.keys() == (old @record).keys()
+  proved require every field, _ in sets { @beneath.has(field) }
+  claim @beneath.keys() == (old @beneath).keys()
   claim every field: Field {
-    identical(@record.get(field), sets.get(field) else (old @record).get(field))
+    identical(@beneath.get(field), sets.get(field) else (old @beneath).get(field))
   }
 
   claim every field: Field {
@@ -87,12 +88,12 @@ fn Overlay.apply(edit self, sets: Map<Field, Value>, end: Moment?) {
 }
 
 fn Overlay.set(edit self, field: Field, value: Value, end: Moment?) {
-  proved require @record.has(field)
-  claim @record.keys() == (old @record).keys()
+  proved require @beneath.has(field)
+  claim @beneath.keys() == (old @beneath).keys()
   claim every other: Field {
     identical(
-      @record.get(other),
-      if other == field { some(value) } else { (old @record).get(other) },
+      @beneath.get(other),
+      if other == field { some(value) } else { (old @beneath).get(other) },
     )
   }
 
@@ -110,17 +111,39 @@ fn Overlay.set(edit self, field: Field, value: Value, end: Moment?) {
   }
 
   if end is some(at) {
-    @reverts.get_or_insert(field, []).push(Revert { at, value: @record[field] })
+    @reverts.get_or_insert(field, []).push(Revert { at, value: @beneath[field] })
   } else {
     // Nothing under a permanent edit can show again.
     @reverts.swap_remove(field)
   }
 
-  @record[field] = value
+  @unsettle(field)
+  @beneath[field] = value
 }
 
 fn Overlay.adjust(edit self, field: Field, running: Running<Kind>) {
-  adjust(edit @record[field], edit @reverts.get_or_insert(field, []), running)
+  @unsettle(field)
+  adjust(edit @beneath[field], edit @reverts.get_or_insert(field, []), running)
+}
+
+fn Overlay.adjust_on_top(edit self, field: Field, running: Running<Kind>) {
+  @tops.get_or_insert(field, Tops {}).add(running)
+}
+
+// Notes that the value beneath a field's tops is about to change.
+fn Overlay.unsettle(edit self, field: Field) {
+  if edit @tops.get(field) is some(tops) { tops.value = none }
+}
+
+// The record at the time that the overlay has been brought to, with all of its adjustments.
+fn Overlay.record(edit self, time: Moment) -> Map<Field, Value> {
+  var record = copy @beneath
+  for field, edit tops in @tops {
+    tops.expire(time)
+    record[field] = tops.over(@beneath[field])
+  }
+
+  record
 }
 
 fn adjust<Value: Equal + Copy + Owned, Kind: Adjustment<Value> + Copy + Owned>(
@@ -137,9 +160,9 @@ fn adjust<Value: Equal + Copy + Owned, Kind: Adjustment<Value> + Copy + Owned>(
 
 // Takes off the edits that have ended by this time.
 fn Overlay.expire(edit self, time: Moment) {
-  claim @record.keys() == (old @record).keys()
+  claim @beneath.keys() == (old @beneath).keys()
   claim every field: Field {
-    identical(@record.get(field), (old self).outlook(field, time))
+    identical(@beneath.get(field), (old self).outlook(field, time))
   }
 
   claim every field: Field {
@@ -150,15 +173,19 @@ fn Overlay.expire(edit self, time: Moment) {
     }
   }
 
+  for field, edit tops in @tops {
+    if has_passed(@reverts.get(field)?.last()?.at, time) { tops.value = none }
+  }
+
   for field, edit stack in @reverts {
     invariant every other: Field {
       identical(
-        @record.get(other),
-        if _rest.has(other) { (old @record).get(other) } else { (old self).outlook(other, time) },
+        @beneath.get(other),
+        if _rest.has(other) { (old @beneath).get(other) } else { (old self).outlook(other, time) },
       )
     }
 
-    revert(edit @record[field], edit stack, time)
+    revert(edit @beneath[field], edit stack, time)
   }
 }
 

@@ -15,6 +15,8 @@ pub fn adjust(name: Str, field: Field, how: Arithmetic, start: Int, end: Int? = 
 
 pub fn sale() -> Edit { adjust("sale", :price, :scale(80), 10, 20) }
 
+pub fn on_top(booking: Edit) -> Edit { Edit { ..booking, stays_on_top: true } }
+
 pub fn shop_with(bookings: [Edit]) -> Shop {
   var shop = Shop.new(record(), day(0), problems)
   for booking in bookings { shop.book(booking) }
