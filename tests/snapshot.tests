@@ -1,6 +1,7 @@
-import bookahead { Snapshot }
+import bookahead { Arithmetic, NoCustom, Snapshot }
 import json
-import ./shop { Edit, Field, Shop, day, if_price, loss, new_shop, prices, problems, set }
+import ./adjustable_shop as adjustable
+import ./shop { Edit, Field, Shop, day, if_price, loss, new_shop, prices, problems, record, set }
 
 fn through_json(shop: Shop) -> Shop {
   Shop.restore(json.decode<Snapshot<Field, Int>>(json.encode(shop.snapshot())), problems)
@@ -94,4 +95,42 @@ test "a snapshot whose bookings are out of order is put back in order" {
   var snapshot = shop.snapshot()
   snapshot.bookings.reverse()
   expect Shop.restore(snapshot, problems).snapshot() == shop.snapshot()
+}
+
+type AdjustableSnapshot = Snapshot<Field, Int, NoCustom, Arithmetic>
+
+test "a sale still stays on top after it has been saved" {
+  var shop = adjustable.shop_with([
+    adjustable.on_top(adjustable.sale()),
+    adjustable.set("list", :price, 120, 15),
+  ])
+
+  _ = shop.advance(day(16))
+  saved = json.encode(shop.snapshot())
+  var restored = adjustable.Shop.restore(json.decode_strict<AdjustableSnapshot>(saved), problems)
+  expect restored.snapshot() == shop.snapshot()
+  restored.move_end("sale", day(18))
+  expect adjustable.values(restored, :price, [12, 16, 17, 18]) == [80, 96, 96, 120]
+}
+
+test "a schedule that has no adjustments won't read a snapshot that has some" {
+  saved = json.encode(adjustable.shop_with([adjustable.sale()]).snapshot())
+  expect json.decode<Snapshot<Field, Int>>(saved) fails _
+}
+
+test "a snapshot is refused if a booking in it sets and adjusts one field" {
+  both = adjustable.Edit { ..adjustable.sale(), sets: Map.of_pairs([(:price, 90)]) }
+  snapshot = AdjustableSnapshot { initial: record(), now: day(each(0, 15)), bookings: [both] }
+  expect adjustable.Shop.restore(snapshot, problems) fails :clash("sale", "sale", :price)
+}
+
+// This was written by the package before it had adjustments.
+const older_snapshot = `{"initial":[["price",100],["cost",50],["stock",10]],"now":"1970-01-01T00:00:00.000Z","bookings":[{"name":"sale","start":"1970-01-02T00:00:00.000Z","end":"1970-01-04T00:00:00.000Z","sets":[["price",80]],"only_if":[]},{"name":"flyer","start":"1970-01-03T00:00:00.000Z","sets":[],"only_if":[{"equals":["price",80]}]}]}`
+
+test "an older snapshot is read, and written again just as it was" {
+  snapshot = json.decode_strict<Snapshot<Field, Int>>(older_snapshot)
+  expect prices(Shop.restore(snapshot, problems)) == [100, 80, 80, 100, 100, 100, 100]
+  expect json.encode(snapshot) == older_snapshot
+  expect json.encode(json.decode_strict<AdjustableSnapshot>(older_snapshot)) == older_snapshot
+  expect json.decode<Snapshot<Field, Int>>(older_snapshot.replace(`"sets"`, `"set"`)) fails _
 }
