@@ -13,6 +13,7 @@ part src/lemmas
 part src/meaning
 part src/messages
 part src/overlay
+part src/pile
 part src/precondition
 part src/snapshot
 part src/tops

@@ -3,33 +3,40 @@
 
 part of bookahead
 
-// What the bookings do to the record at one boundary.
-type Turn<Field: Key + Copy + Owned, Value: Equal + Copy + Owned> {
+// What the bookings do to the record at one boundary. Here a booking goes by its position.
+type Turn<Field: Key + Copy + Owned, Value: Equal + Copy + Owned, Kind: Adjustment<Value> + Copy + Owned> {
   previous: Map<Field, Value>,
   record: Map<Field, Value>,
-  effects: Map<Text, Effect<Field, Value>>,  // By the booking's name.
+  piles: Map<Field, Pile<Value, Kind>>,  // For the fields that they edit.
+  effects: Map<Int, Effect<Field, Value, Kind>>,
+  // What the record would have without each start or end. That isn't the previous value if it takes
+  // over from another booking.
+  otherwise: Map<Int, Map<Field, Value>>,
 }
 
 // What one booking's start or end does. If another covers it, it may show in no field and still
 // matter.
-type Effect<Field: Key + Copy + Owned, Value: Equal + Copy + Owned> {
-  // The fields that its start decides or its end changes. No two effects share one.
-  shows_in: List<Field> = [],
-  // All that its start sets, or the values that its end uncovers.
-  edits: Map<Field, Value> = Map(),
-  // What the record would have without it. That isn't the previous value if it takes over from
-  // another booking.
-  otherwise: Map<Field, Value> = Map(),
+type Effect<Field: Key + Copy + Owned, Value: Equal + Copy + Owned, Kind: Adjustment<Value> + Copy + Owned> {
+  shows_in: List<Field> = [],  // The fields in which it's decisive.
+  // All that its start sets or adjusts, or what its end takes off those fields.
+  edits: Map<Field, Layer<Value, Kind>> = Map(),
+}
+
+// The record with just some of a turn's starts and ends made.
+type Mix<Field: Key + Copy + Owned, Value: Equal + Copy + Owned> {
+  record: Map<Field, Value>,
+  made: Set<Int> = Set(),
 }
 
 // The problems that the record has, grouped by the turn that brought them on.
-type Blame<Field: Key + Copy + Owned, Value: Equal + Copy + Owned> {
-  onsets: List<Onset<Field, Value>> = [],
+type Blame<Field: Key + Copy + Owned, Value: Equal + Copy + Owned, Kind: Adjustment<Value> + Copy + Owned> {
+  onsets: List<Onset<Field, Value, Kind>> = [],
 }
 
-type Onset<Field: Key + Copy + Owned, Value: Equal + Copy + Owned> {
+type Onset<Field: Key + Copy + Owned, Value: Equal + Copy + Owned, Kind: Adjustment<Value> + Copy + Owned> {
   problems: Set<Text>,
-  clear: Map<Field, Value>,  // The last record that was free of them.
+  clear: Map<Field, Value>,                 // The last record that was free of them.
+  adjusted: Map<Field, Pile<Value, Kind>>,  // The adjustments that showed in it.
 }
 
 // `causes` has the positions of the bookings that end at this moment and then of those that start.
@@ -37,73 +44,39 @@ fn Agenda.turn(
   self,
   at: Moment,
   causes: [Int],
-  dropped: Set<Text>,
-  previous: Map<Field, Value>,
-  take before_starts: Map<Field, Value>,
+  take piles: Map<Field, Pile<Value, Kind>>,
+  take previous: Map<Field, Value>,
   record: Map<Field, Value>,
-) -> Turn<Field, Value> {
-  var otherwise = copy previous
-  for cause in causes {
-    if @bookings[cause].start != at { continue }
-    for field, value in @bookings[cause].sets {
-      otherwise[field] = replace(edit before_starts[field], value)
-    }
-  }
-
-  var cause_of = Map<Field, Int>()
-  @note_last_applied(causes, edit cause_of)
-  var effects = Map<Text, Effect<Field, Value>>()
+) -> Turn<Field, Value, Kind> {
+  var effects = Map<Int, Effect<Field, Value, Kind>>(), otherwise = Map<Int, Map<Field, Value>>()
   for field, value in record {
-    booking = @bookings[cause_of.get(field) else continue]
-    if booking.start != at and previous[field] == value { continue }
-    edit effect = effects.get_or_insert(booking.name, Effect {})
-    effect.shows_in.push(field)
-    effect.edits[field] = value
-    effect.otherwise[field] = otherwise[field]
-  }
-
-  lingering = @lingering(at, causes, cause_of, dropped)
-  for cause in causes {
-    booking = @bookings[cause]
-    if booking.start == at {
-      effects.get_or_insert(booking.name, Effect {}).edits = booking.sets
-    } else if lingering.get(cause) is some(values) {
-      effects.get_or_insert(booking.name, Effect {}).otherwise = values
+    pile = piles.get(field) else continue
+    for layer in pile.decisive() {
+      edit effect = effects.get_or_insert(layer.position, Effect {})
+      effect.shows_in.push(field)
+      effect.edits[field] = layer
     }
-  }
 
-  Turn { previous, record, effects }
-}
-
-// By position, the values that a booking that ends at this moment would show if it went on. That's
-// only in doubt if it ends under another that ends too, so this looks no further back than those.
-fn Agenda.lingering(
-  self,
-  at: Moment,
-  causes: [Int],
-  cause_of: Map<Field, Int>,
-  dropped: Set<Text>,
-) -> Map<Int, Map<Field, Value>> {
-  var lingering = Map<Int, Map<Field, Value>>(), covered = Set<Field>()
-  first = causes.first_where(
-    cause => @bookings[cause].sets.any(
-      (field, _) => cause_of[field] != cause and @bookings[cause_of[field]].end == at
-    )
-  ) else return lingering
-
-  for position in reverse first..@count_started(at) {
-    booking = @bookings[position]
-    if dropped.has(booking.name) { continue }
-    for field, value in booking.sets {
-      if not has_passed(booking.end, at) {
-        covered.add(field)
-      } else if booking.end == at and not covered.has(field) {
-        lingering.get_or_insert(position, Map())[field] = value
+    for (cause, other) in pile.alternatives(layer => layer.phase is not :stays) {
+      if @bookings[cause].start == at or other != value {
+        otherwise.get_or_insert(cause, Map())[field] = other
       }
     }
   }
 
-  lingering
+  for cause in causes {
+    if @bookings[cause].start == at or otherwise.has(cause) {
+      _ = effects.get_or_insert(cause, Effect {})
+    }
+  }
+
+  for field, pile in piles {
+    for layer in pile.layers {
+      if layer.phase is :starts { effects[layer.position].edits[field] = layer }
+    }
+  }
+
+  Turn { previous, record, piles, effects, otherwise }
 }
 
 // Returns each problem that the record has after this turn, with the bookings to blame for it. One
@@ -115,23 +88,23 @@ fn Agenda.lingering(
 fn Blame.assign(
   edit self,
   problems: [Text],
-  turn: Turn<Field, Value>,
+  turn: Turn<Field, Value, Kind>,
   check: fn(Map<Field, Value>) -> List<Text>,
-  standing: fn() -> Map<Text, Map<Field, Value>>,
-) -> List<(Text, List<Text>)> {
+  standing: fn() -> Standing<Field, Value, Kind>,
+) -> List<(Text, List<Int>)> {
   claim if (old @onsets).is_empty() and not problems.is_empty() { not result.is_empty() }
 
-  fresh = @note_onset(problems, turn.previous)
-  otherwise = Map.of_pairs(turn.effects.map((booking, effect) => (booking, effect.otherwise)))
-  needed = needed_for(problems, turn.record, otherwise, check)
-  enough = @enough_for(turn, check)
-  underlying = if fresh.is_empty() {
-    Map<Text, List<Text>>()
-  } else {
-    needed_for(fresh.keys(), turn.record, standing(), check)
+  fresh = @new_among(problems)
+  var underlying = Map<Text, List<Int>>()
+  if not fresh.is_empty() {
+    Standing { otherwise, adjusted } = standing()
+    @onsets.push(Onset { problems: fresh, clear: turn.previous, adjusted })
+    underlying = needed_for(fresh.keys(), turn.record, otherwise, check)
   }
 
-  var verdicts = List<(Text, List<Text>)>()
+  needed = needed_for(problems, turn.record, turn.otherwise, check)
+  enough = @enough_for(turn, check)
+  var verdicts = List<(Text, List<Int>)>()
   for problem in problems {
     necessary = needed.get(problem) else []
     var blamed = Set.of(necessary + (enough.get(problem) else []))
@@ -149,9 +122,8 @@ fn Blame.assign(
   verdicts
 }
 
-// Records the problems that are new, and returns them.
-fn Blame.note_onset(edit self, problems: [Text], previous: Map<Field, Value>) -> Set<Text> {
-  claim if (old @onsets).is_empty() {
+fn Blame.new_among(self, problems: [Text]) -> Set<Text> {
+  claim if @onsets.is_empty() {
     every problem in problems { result.has(problem) }
   }
 
@@ -160,7 +132,6 @@ fn Blame.note_onset(edit self, problems: [Text], previous: Map<Field, Value>) ->
     for problem in onset.problems { fresh.swap_remove(problem) }
   }
 
-  if not fresh.is_empty() { @onsets.push(Onset { problems: fresh, clear: previous }) }
   fresh
 }
 
@@ -177,10 +148,10 @@ fn Blame.forget_all_but(edit self, problems: [Text]) {
 fn needed_for<Field: Key + Copy + Owned, Value: Equal + Copy + Owned>(
   problems: [Text],
   record: Map<Field, Value>,
-  otherwise: Map<Text, Map<Field, Value>>,
+  otherwise: Map<Int, Map<Field, Value>>,
   check: fn(Map<Field, Value>) -> List<Text>,
-) -> Map<Text, List<Text>> {
-  var needed = Map<Text, List<Text>>()
+) -> Map<Text, List<Int>> {
+  var needed = Map<Text, List<Int>>()
   for booking, values in otherwise {
     var cleared = Set.of(problems)
     for problem in check(patched(copy record, values)) { cleared.swap_remove(problem) }
@@ -194,13 +165,13 @@ fn needed_for<Field: Key + Copy + Owned, Value: Equal + Copy + Owned>(
 // the problem was there already, or another booking brings it on too.
 fn Blame.enough_for(
   self,
-  turn: Turn<Field, Value>,
+  turn: Turn<Field, Value, Kind>,
   check: fn(Map<Field, Value>) -> List<Text>,
-) -> Map<Text, List<Text>> {
-  var enough = Map<Text, List<Text>>()
+) -> Map<Text, List<Int>> {
+  var enough = Map<Text, List<Int>>()
   for onset in @onsets {
     for booking, effect in turn.effects {
-      for problem in check(patched(copy onset.clear, effect.edits)) {
+      for problem in check(onset.with_only(effect)) {
         if onset.problems.has(problem) { enough.get_or_insert(problem, []).push(booking) }
       }
     }
@@ -209,25 +180,41 @@ fn Blame.enough_for(
   enough
 }
 
+// The last record that was free of the problems, with just this start or end made on it.
+fn Onset.with_only(self, effect: Effect<Field, Value, Kind>) -> Map<Field, Value> {
+  var record = copy @clear
+  for field, layer in effect.edits {
+    record[field] = match @adjusted.get(field) {
+      some(pile) => pile.with_only(layer, @clear[field])
+      none => Pile<Value, Kind> { base: @clear[field] }.with_only(layer, @clear[field])
+    }
+  }
+
+  record
+}
+
 // If any two of three holidays leave a rota short, none is needed for that and none is enough. So
 // this adds the others' edits to the needed ones until a new problem appears, and returns each of
 // the others that tips the balance there.
 fn Turn.accomplices(
   self,
   problem: Text,
-  needed: [Text],
-  others: [Text],
+  needed: [Int],
+  others: [Int],
   check: fn(Map<Field, Value>) -> List<Text>,
-) -> List<Text> {
+) -> List<Int> {
   if others.is_empty() { return [] }
-  var under = @made(needed, @previous)
-  if check(under).has(problem) or not check(@made(others, under)).has(problem) { return [] }
+  var under = @made(needed, Mix { record: @previous })
+  if check(under.record).has(problem) or not check(@made(others, under).record).has(problem) {
+    return []
+  }
 
   for count, next in others {
     over = @made([next], under)
-    if check(over).has(problem) {
-      return others[..count].filter(booking => not check(@undone([booking], over)).has(problem))
-        + others[count..].filter(booking => check(@made([booking], under)).has(problem))
+    if check(over.record).has(problem) {
+      return others[..count].filter(
+        booking => not check(@undone(booking, over).record).has(problem)
+      ) + others[count..].filter(booking => check(@made([booking], under).record).has(problem))
     }
 
     under = over
@@ -244,26 +231,19 @@ fn patched<Field: Key + Copy + Owned, Value: Equal + Copy + Owned>(
   record
 }
 
-// A record with these bookings' fields as they are after the turn.
-fn Turn.made(self, bookings: [Text], base: Map<Field, Value>) -> Map<Field, Value> {
-  @mixed(base, @record, bookings)
-}
-
-// A record with these bookings' fields as they were before the turn.
-fn Turn.undone(self, bookings: [Text], base: Map<Field, Value>) -> Map<Field, Value> {
-  @mixed(base, @previous, bookings)
-}
-
-// A record with these bookings' fields taken from another.
-fn Turn.mixed(
-  self,
-  take base: Map<Field, Value>,
-  source: Map<Field, Value>,
-  bookings: [Text],
-) -> Map<Field, Value> {
+fn Turn.made(self, bookings: [Int], take mix: Mix<Field, Value>) -> Mix<Field, Value> {
   for booking in bookings {
-    for field in @effects[booking].shows_in { base[field] = source[field] }
+    for field in @effects[booking].shows_in {
+      mix.made.add(booking)
+      mix.record[field] = @piles[field].mixed(mix.made)
+    }
   }
 
-  base
+  mix
+}
+
+fn Turn.undone(self, booking: Int, take mix: Mix<Field, Value>) -> Mix<Field, Value> {
+  mix.made.swap_remove(booking)
+  for field in @effects[booking].shows_in { mix.record[field] = @piles[field].mixed(mix.made) }
+  mix
 }

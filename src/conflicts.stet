@@ -36,7 +36,7 @@ fn Agenda.conflicts(
 
   if not conflicts.is_empty() { return conflicts }
 
-  var dropped = Set<Text>(), blame = Blame<Field, Value> {}, layers = Layers<Field> {}
+  var dropped = Set<Text>(), blame = Blame<Field, Value, Kind> {}, layers = Layers<Field> {}
   for index, at in moments {
     spec reached = moment_before(now, moments, index)
 
@@ -81,14 +81,12 @@ fn Agenda.conflicts(
     if not problems.is_empty() {
       var causes = (endings.get(at) else []) + positions_between(next, due_end)
       causes.retain(cause => not dropped.has(@bookings[cause].name))
-      turn = @turn(at, causes, dropped, previous, before_starts, record)
-      verdicts = blame.assign(
-        distinct(problems),
-        turn,
-        check,
-        () => @standing(at, dropped, amendments, edit layers),
-      )
-      for (problem, bookings) in verdicts {
+      @catch_up(edit layers, at, dropped)
+      turn = @turn(at, causes, @piles(at, causes, before_starts, edit layers), previous, record)
+      verdicts =
+        blame.assign(distinct(problems), turn, check, () => @standing(at, amendments, edit layers))
+      for (problem, blamed) in verdicts {
+        bookings = blamed.map(position => @bookings[position].name)
         conflicts.push(Conflict { at, reason: :invalid(problem), bookings })
       }
     }

@@ -7,51 +7,128 @@ part of bookahead
 // then on it's kept up, so that a long refusal doesn't search all the bookings for each problem.
 type Layers<Field: Key + Copy + Owned> {
   count: Size = 0,  // How many of the agenda's bookings have been laid.
-  // The positions of those that set each field. One that has ended stays until it comes to the top.
-  stacks: Map<Field, List<Int>> = Map(),
+  stacks: Map<Field, Stack> = Map(),
   amended: Set<Text>? = none,  // The bookings that the call books, or whose end it moves.
 }
 
-// The bookings that started before this moment and show in the record at it, in order, apart from
-// those that the amendments book or move. Each has the values that its fields would have without
-// it. `at` mustn't go back from one call to the next.
-fn Agenda.standing(
-  self,
-  at: Moment,
-  dropped: Set<Text>,
-  amendments: [Amendment<Field, Value, Custom, Kind>],
-  edit layers: Layers<Field>,
-) -> Map<Text, Map<Field, Value>> {
-  amended = layers.amended.take() else booked_or_moved(amendments)
+// The positions of the bookings that edit a field. One that has ended stays until it's come across.
+type Stack { beneath: List<Int> = [], on_top: List<Int> = [] }
+
+// What was in force already at a boundary.
+type Standing<Field: Key + Copy + Owned, Value: Equal + Copy + Owned, Kind: Adjustment<Value> + Copy + Owned> {
+  // The bookings that still show in the record, in order, apart from those that the amendments book
+  // or move. Each has the values that its fields would have without it.
+  otherwise: Map<Int, Map<Field, Value>>,
+  adjusted: Map<Field, Pile<Value, Kind>>,  // The adjustments that showed until then.
+}
+
+// Lays the bookings that have started by this moment, which mustn't go back from call to call.
+fn Agenda.catch_up(self, edit layers: Layers<Field>, at: Moment, dropped: Set<Text>) {
   for position in layers.count..@count_started(at) {
-    if dropped.has(@bookings[position].name) { continue }
-    for field, _ in @bookings[position].sets {
-      layers.stacks.get_or_insert(field, []).push(position)
+    booking = @bookings[position]
+    if dropped.has(booking.name) { continue }
+    for field, _ in booking.sets {
+      layers.stacks.get_or_insert(field, Stack {}).beneath.push(position)
+    }
+
+    for field, _ in booking.adjusts {
+      edit stack = layers.stacks.get_or_insert(field, Stack {})
+      if booking.stays_on_top { stack.on_top.push(position) } else { stack.beneath.push(position) }
     }
   }
 
   layers.count = @count_started(at)
-  var otherwise = Map<Int, Map<Field, Value>>()
+}
+
+// The layers have to have caught up with `at`.
+fn Agenda.standing(
+  self,
+  at: Moment,
+  amendments: [Amendment<Field, Value, Custom, Kind>],
+  edit layers: Layers<Field>,
+) -> Standing<Field, Value, Kind> {
+  amended = layers.amended.take() else booked_or_moved(amendments)
+  var otherwise = Map<Int, Map<Field, Value>>(), adjusted = Map<Field, Pile<Value, Kind>>()
   for field, edit stack in layers.stacks {
-    top = @uncover(edit stack, at) else continue
-    if @bookings[top].start == at or amended.has(@bookings[top].name) { continue }
-    _ = stack.pop()
-    otherwise.get_or_insert(top, Map())[field] = match @uncover(edit stack, at) {
-      some(under) => @bookings[under].sets[field]
-      none => @initial[field]
+    pile = @pile(field, at, edit stack)
+    for (position, value) in pile.alternatives(
+      layer => layer.phase is :stays and not amended.has(@bookings[layer.position].name)
+    ) {
+      otherwise.get_or_insert(position, Map())[field] = value
     }
 
-    stack.push(top)
+    if pile.layers.any(layer => layer.action is :adjust(_)) { adjusted[field] = pile.before() }
   }
 
   layers.amended = amended
-  Map.of(otherwise.keys().sorted(), position => (@bookings[position].name, otherwise[position]))
+  Standing {
+    otherwise: Map.of(otherwise.keys().sorted(), position => (position, otherwise[position])),
+    adjusted,
+  }
 }
 
-// Takes the bookings that have ended off the top of a stack, and returns the one that's left there.
-fn Agenda.uncover(self, edit stack: List<Int>, at: Moment) -> Int? {
-  while stack.last() is some(top) and has_passed(@bookings[top].end, at) { _ = stack.pop() }
-  stack.last()
+// The pile of each field that these bookings edit, which all start or end at this moment. The
+// layers have to have caught up with it.
+fn Agenda.piles(
+  self,
+  at: Moment,
+  causes: [Int],
+  before_starts: Map<Field, Value>,
+  edit layers: Layers<Field>,
+) -> Map<Field, Pile<Value, Kind>> {
+  var piles = Map<Field, Pile<Value, Kind>>()
+  for cause in causes {
+    for field in @bookings[cause].sets.keys() + @bookings[cause].adjusts.keys() {
+      piles
+        .get_or_insert_by(field, () => Pile { base: before_starts[field] }).layers
+        .push(@layer(cause, field, at))
+    }
+  }
+
+  // Where bookings only start, with nothing on top, it doesn't matter what's beneath them.
+  for field, edit pile in piles {
+    edit stack = layers.stacks[field]
+    if pile.layers[0].phase is :ends or not stack.on_top.is_empty() {
+      pile = @pile(field, at, edit stack)
+    }
+  }
+
+  piles
+}
+
+// This goes down to the second fixed value that stays in force, since blame takes away at most one.
+fn Agenda.pile(self, field: Field, at: Moment, edit stack: Stack) -> Pile<Value, Kind> {
+  var layers = List<Layer<Value, Kind>>(), fixed_count = 0
+  while fixed_count < 2 and stack.beneath.pop() is some(position) {
+    if ends_sooner(@bookings[position].end, at) { continue }
+    layer = @layer(position, field, at)
+    if layer.phase is :ends and fixed_count > 0 { continue }
+    if layer.phase is :stays and layer.action is :set(_) { fixed_count += 1 }
+    layers.push(layer)
+  }
+
+  layers.reverse()
+  for layer in layers { stack.beneath.push(layer.position) }
+  stack.on_top.retain(position => not ends_sooner(@bookings[position].end, at))
+  for position in stack.on_top { layers.push(@layer(position, field, at)) }
+  Pile { base: @initial[field], layers }
+}
+
+fn Agenda.layer(self, position: Int, field: Field, at: Moment) -> Layer<Value, Kind> {
+  booking = @bookings[position]
+  phase: Phase = if booking.start == at {
+    :starts
+  } else if booking.end == at {
+    :ends
+  } else {
+    :stays
+  }
+
+  if booking.sets.get(field) is some(value) {
+    return Layer { position, phase, action: :set(value) }
+  }
+
+  Layer { position, phase, action: :adjust(booking.adjusts[field]), on_top: booking.stays_on_top }
 }
 
 fn booked_or_moved<Field: Key + Copy + Owned, Value: Equal + Copy + Owned, Custom: Predicate<Field, Value> + Copy + Owned, Kind: Adjustment<Value> + Copy + Owned>(
