@@ -130,8 +130,7 @@ pub fn Schedule.new(
 pub fn Schedule.preview(self, at: Moment) -> Map<Field, Value> {
   claim @agenda.is_record_at(result, at)
 
-  var overlay = @agenda.overlay_at(at)
-  overlay.record(at)
+  @agenda.overlay_at(at).record
 }
 
 pub fn Schedule.current(self) -> Map<Field, Value> {

@@ -78,12 +78,17 @@ fn Agenda.place_for(self, booking: Booking<Field, Value, Custom, Kind>) -> Size
 
   first = @count_started_before(booking.start)
   end = @count_started(booking.start)
-  for position in first..end { booking.require_no_clash(@bookings[position]) }
+  var place = end
   for position in first..end {
-    if ends_sooner(@bookings[position].end, booking.end) { return position }
+    other = @bookings[position]
+    if other.end == booking.end {
+      booking.require_no_clash(other)
+    } else if position < place and ends_sooner(other.end, booking.end) {
+      place = position
+    }
   }
 
-  end
+  place
 }
 
 fn Agenda.insert(edit self, position: Size, booking: Booking<Field, Value, Custom, Kind>) {
@@ -169,9 +174,9 @@ fn Agenda.require_well_formed(self, booking: Booking<Field, Value, Custom, Kind>
 // lost, unless it stays on top.
 fn Booking.require_no_clash(self, other: Booking<Field, Value, Custom, Kind>)
     fails Refusal<Field, Value, Custom> {
+  proved require other.start == @start and other.end == @end
   claim fails == @clashes_with(other)
 
-  if other.start != @start or other.end != @end { return }
   for field, _ in @sets {
     if other.sets.has(field) or (other.adjusts.has(field) and not other.stays_on_top) {
       fail :clash(@name, other.name, field)
@@ -200,27 +205,28 @@ fn Agenda.count_started_before(self, time: Moment) -> Size {
 
 fn Agenda.overlay_at(self, time: Moment) -> Overlay<Field, Value, Kind> {
   claim @is_overlay_of(result, @count_started(time), time)
-  claim @shows(result.beneath, @count_started(time), time)
+  claim @shows(result.record, @count_started(time), time)
 
-  var overlay = Overlay<Field, Value, Kind> { beneath: @initial }
+  var overlay = Overlay<Field, Value, Kind> { record: @initial }
   for position in 0..@count_started(time) {
     if not has_passed(@bookings[position].end, time) { @lay(edit overlay, position) }
   }
 
+  overlay.settle(time)
   overlay
 }
 
 // Lays the booking at this position over the ones before it.
 fn Agenda.lay(self, edit overlay: Overlay<Field, Value, Kind>, position: Size) {
-  proved require position < @bookings.size and overlay.beneath.keys() == @initial.keys()
-  claim overlay.beneath.keys() == @initial.keys()
+  proved require position < @bookings.size and overlay.record.keys() == @initial.keys()
+  claim overlay.record.keys() == @initial.keys()
   claim every time: Moment {
     if @is_overlay_of(old overlay, position, time) { @is_overlay_of(overlay, position + 1, time) }
   }
 
   claim every time: Moment {
-    if @bookings[position].outlasts(time) and @shows(old overlay.beneath, position, time) {
-      @shows(overlay.beneath, position + 1, time)
+    if @bookings[position].outlasts(time) and @shows(old overlay.record, position, time) {
+      @shows(overlay.record, position + 1, time)
     }
   }
 
@@ -245,14 +251,14 @@ fn Agenda.start(
   end: Size,
   dropped: Set<Text>,
 ) {
-  proved require first <= end <= @bookings.size and overlay.beneath.keys() == @initial.keys()
-  claim overlay.beneath.keys() == @initial.keys()
+  proved require first <= end <= @bookings.size and overlay.record.keys() == @initial.keys()
+  claim overlay.record.keys() == @initial.keys()
   claim every at: Moment {
     if dropped.is_empty()
         and (every i in first..end { @bookings[i].start == at })
         and @is_overlay_of(old overlay, first, at)
-        and @shows(old overlay.beneath, first, at) {
-      @is_overlay_of(overlay, end, at) and @shows(overlay.beneath, end, at)
+        and @shows(old overlay.record, first, at) {
+      @is_overlay_of(overlay, end, at) and @shows(overlay.record, end, at)
     }
   }
 

@@ -63,7 +63,6 @@ fn Agenda.boundaries(self, since: Moment, until: Moment?) -> List<Boundary<Field
   moments = @moments_after(since)
   var boundaries = List<Boundary<Field, Value>>()
   var overlay = @overlay_at(since), next = @count_started(since)
-  var record = overlay.record(since)
   for index, at in moments {
     spec reached = moment_before(since, moments, index)
 
@@ -76,19 +75,20 @@ fn Agenda.boundaries(self, since: Moment, until: Moment?) -> List<Boundary<Field
     }
 
     if until is some(last) and at > last { break }
+    previous = copy overlay.record
     due_end = @count_started(at)
     overlay.expire(at)
     prove next <= due_end and every i in next..due_end { @bookings[i].start == at }
-    prove @is_overlay_of(overlay, next, at) and @shows(overlay.beneath, next, at)
+    prove @is_overlay_of(overlay, next, at) and @shows(overlay.record, next, at)
     @start(edit overlay, next, due_end, Set())
-    previous = replace(edit record, overlay.record(at))
-    prove @is_record_at(record, at) by { @started_are_first(due_end, at) }
+    overlay.settle(at)
+    prove @is_record_at(overlay.record, at) by { @started_are_first(due_end, at) }
 
     started = positions_between(next, due_end)
     ended = endings.get(at) else []
     prove @are_starts(started, at)
     prove reached < at and @is_quiet(reached, at) and @is_record_at(previous, reached)
-    boundaries.push(@boundary(at, started, ended, previous, record))
+    boundaries.push(@boundary(at, started, ended, previous, overlay.record))
     next = due_end
   }
 

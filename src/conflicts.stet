@@ -27,8 +27,7 @@ fn Agenda.conflicts(
   endings = @endings_after(now)
   moments = @moments_after(now)
   var overlay = @overlay_at(now), next = @count_started(now)
-  var record = overlay.record(now)
-  var conflicts = distinct(check(record)).map(problem => Conflict<Field, Value, Custom> {
+  var conflicts = distinct(check(overlay.record)).map(problem => Conflict<Field, Value, Custom> {
     at: now,
     reason: :invalid(problem),
     bookings: [],
@@ -40,7 +39,7 @@ fn Agenda.conflicts(
   for index, at in moments {
     spec reached = moment_before(now, moments, index)
 
-    invariant @splits_at(next, reached) and overlay.beneath.keys() == @initial.keys()
+    invariant @splits_at(next, reached) and overlay.record.keys() == @initial.keys()
     invariant if conflicts.is_empty() {
       @is_sound_through(now, reached, check)
     } else {
@@ -53,6 +52,7 @@ fn Agenda.conflicts(
 
     proof if conflicts.is_empty() { @soundness_goes_by_boundaries(now, reached, at, check) }
     spec was_sound = conflicts.is_empty()
+    previous = copy overlay.record
     due_end = @count_started(at)
     prove next <= due_end and every i, booking in @bookings {
       (booking.start == at) == (next <= i < due_end) and (booking.start < at) == (i < next)
@@ -60,29 +60,29 @@ fn Agenda.conflicts(
 
     overlay.expire(at)
     prove if was_sound {
-      @is_overlay_of(overlay, next, at) and @shows(overlay.beneath, next, at)
+      @is_overlay_of(overlay, next, at) and @shows(overlay.record, next, at)
     }
 
-    before_starts = overlay.record(at)
+    overlay.settle(at)
 
     // Bookings that start together don't see each other's edits, so their order can't matter.
-    unmet = @unmet(next, due_end, before_starts, edit dropped)
-    proof if was_sound { @tests_decide(before_starts, next, due_end, at, now, check) }
+    unmet = @unmet(next, due_end, overlay.record, edit dropped)
+    proof if was_sound { @tests_decide(overlay.record, next, due_end, at, now, check) }
     conflicts.extend(unmet)
     @start(edit overlay, next, due_end, dropped)
-    previous = replace(edit record, overlay.record(at))
+    overlay.settle(at)
     proof if conflicts.is_empty() {
       @started_are_first(due_end, at)
-      @check_decides(record, at, now, check)
+      @check_decides(overlay.record, at, now, check)
     }
 
-    problems = check(record)
+    problems = check(overlay.record)
     blame.forget_all_but(problems)
     if not problems.is_empty() {
       var causes = (endings.get(at) else []) + positions_between(next, due_end)
       causes.retain(cause => not dropped.has(@bookings[cause].name))
       @catch_up(edit layers, at, dropped)
-      turn = @turn(at, causes, @piles(at, causes, before_starts, edit layers), previous, record)
+      turn = @turn(at, causes, @piles(at, causes, previous, edit layers), previous, overlay.record)
       verdicts =
         blame.assign(distinct(problems), turn, check, () => @standing(at, amendments, edit layers))
       for (problem, blamed) in verdicts {

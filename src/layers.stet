@@ -73,14 +73,14 @@ fn Agenda.piles(
   self,
   at: Moment,
   causes: [Int],
-  before_starts: Map<Field, Value>,
+  previous: Map<Field, Value>,
   edit layers: Layers<Field>,
 ) -> Map<Field, Pile<Value, Kind>> {
   var piles = Map<Field, Pile<Value, Kind>>()
   for cause in causes {
     for field in @bookings[cause].sets.keys() + @bookings[cause].adjusts.keys() {
       piles
-        .get_or_insert_by(field, () => Pile { base: before_starts[field] }).layers
+        .get_or_insert_by(field, () => Pile { base: previous[field] }).layers
         .push(@layer(cause, field, at))
     }
   }

@@ -9,18 +9,13 @@ spec fn Agenda.is_overlay_of(
   count: Int,
   since: Moment,
 ) -> Bool {
-  0 <= count <= @bookings.size
-    and overlay.beneath.keys() == @initial.keys()
-    and every field: Field {
-      every time: Moment {
-        if time >= since {
-          identical(
-            overlay.outlook(field, time),
-            layered(@initial, @bookings[..count], field, time),
-          )
-        }
+  0 <= count <= @bookings.size and overlay.record.keys() == @initial.keys() and every field: Field {
+    every time: Moment {
+      if time >= since {
+        identical(overlay.outlook(field, time), layered(@initial, @bookings[..count], field, time))
       }
     }
+  }
 }
 
 // The overlay's record is that of the first `count` bookings at this time.

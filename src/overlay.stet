@@ -15,11 +15,11 @@ type Revert<Value: Equal + Copy + Owned, Kind: Adjustment<Value> + Copy + Owned>
 // later one covers it changes nothing then, and is popped along with that later one. An adjustment
 // covers nothing, so it's due as soon as what's beneath it is, and is then made again.
 type Overlay<Field: Key + Copy + Owned, Value: Equal + Copy + Owned, Kind: Adjustment<Value> + Copy + Owned> {
-  beneath: Map<Field, Value>,  // The record without the adjustments that stay on top.
+  record: Map<Field, Value>,  // It only has all that stays on top once it has been settled.
   reverts: Map<Field, List<Revert<Value, Kind>>> = Map(),
   tops: Map<Field, Tops<Value, Kind>> = Map(),
 }
-  claim every field, _ in @reverts { @beneath.has(field) }
+  claim every field, _ in @reverts { @record.has(field) }
 
 spec fn applied<Value: Equal + Copy + Owned, Kind: Adjustment<Value> + Copy + Owned>(
   running: Running<Kind>,
@@ -43,17 +43,17 @@ spec fn reverted<Value: Equal + Copy + Owned, Kind: Adjustment<Value> + Copy + O
 
 // The value that a field will have at this time if no more edits are applied.
 spec fn Overlay.outlook(self, field: Field, time: Moment) -> Value? {
-  value = try @beneath.get(field)
+  value = try @record.get(field)
   stack = @reverts.get(field) else return value
   reverted(value, stack, time)
 }
 
 // Lays a booking's fixed values over those that are already there.
 fn Overlay.apply(edit self, sets: Map<Field, Value>, end: Moment?) {
-  proved require every field, _ in sets { @beneath.has(field) }
-  claim @beneath.keys() == (old @beneath).keys()
+  proved require every field, _ in sets { @record.has(field) }
+  claim @record.keys() == (old @record).keys()
   claim every field: Field {
-    identical(@beneath.get(field), sets.get(field) else (old @beneath).get(field))
+    identical(@record.get(field), sets.get(field) else (old @record).get(field))
   }
 
   claim every field: Field {
@@ -88,12 +88,12 @@ fn Overlay.apply(edit self, sets: Map<Field, Value>, end: Moment?) {
 }
 
 fn Overlay.set(edit self, field: Field, value: Value, end: Moment?) {
-  proved require @beneath.has(field)
-  claim @beneath.keys() == (old @beneath).keys()
+  proved require @record.has(field)
+  claim @record.keys() == (old @record).keys()
   claim every other: Field {
     identical(
-      @beneath.get(other),
-      if other == field { some(value) } else { (old @beneath).get(other) },
+      @record.get(other),
+      if other == field { some(value) } else { (old @record).get(other) },
     )
   }
 
@@ -110,40 +110,32 @@ fn Overlay.set(edit self, field: Field, value: Value, end: Moment?) {
     }
   }
 
+  @lift(field)
+  beneath = replace(edit @record[field], value)
   if end is some(at) {
-    @reverts.get_or_insert(field, []).push(Revert { at, value: @beneath[field] })
+    @reverts.get_or_insert(field, []).push(Revert { at, value: beneath })
   } else {
     // Nothing under a permanent edit can show again.
     @reverts.swap_remove(field)
   }
-
-  @unsettle(field)
-  @beneath[field] = value
 }
 
 fn Overlay.adjust(edit self, field: Field, running: Running<Kind>) {
-  @unsettle(field)
-  adjust(edit @beneath[field], edit @reverts.get_or_insert(field, []), running)
+  @lift(field)
+  adjust(edit @record[field], edit @reverts.get_or_insert(field, []), running)
 }
 
 fn Overlay.adjust_on_top(edit self, field: Field, running: Running<Kind>) {
-  @tops.get_or_insert(field, Tops {}).add(running)
+  @tops.get_or_insert(field, Tops {}).add(edit @record[field], running)
 }
 
-// Notes that the value beneath a field's tops is about to change.
-fn Overlay.unsettle(edit self, field: Field) {
-  if edit @tops.get(field) is some(tops) { tops.value = none }
+fn Overlay.lift(edit self, field: Field) {
+  if edit @tops.get(field) is some(tops) { tops.lift(edit @record[field]) }
 }
 
-// The record at the time that the overlay has been brought to, with all of its adjustments.
-fn Overlay.record(edit self, time: Moment) -> Map<Field, Value> {
-  var record = copy @beneath
-  for field, edit tops in @tops {
-    tops.expire(time)
-    record[field] = tops.over(@beneath[field])
-  }
-
-  record
+// Applies what stays on top at the time that the overlay has been brought to.
+fn Overlay.settle(edit self, time: Moment) {
+  for field, edit tops in @tops { tops.settle(edit @record[field], time) }
 }
 
 fn adjust<Value: Equal + Copy + Owned, Kind: Adjustment<Value> + Copy + Owned>(
@@ -160,9 +152,9 @@ fn adjust<Value: Equal + Copy + Owned, Kind: Adjustment<Value> + Copy + Owned>(
 
 // Takes off the edits that have ended by this time.
 fn Overlay.expire(edit self, time: Moment) {
-  claim @beneath.keys() == (old @beneath).keys()
+  claim @record.keys() == (old @record).keys()
   claim every field: Field {
-    identical(@beneath.get(field), (old self).outlook(field, time))
+    identical(@record.get(field), (old self).outlook(field, time))
   }
 
   claim every field: Field {
@@ -173,19 +165,17 @@ fn Overlay.expire(edit self, time: Moment) {
     }
   }
 
-  for field, edit tops in @tops {
-    if has_passed(@reverts.get(field)?.last()?.at, time) { tops.value = none }
-  }
-
   for field, edit stack in @reverts {
     invariant every other: Field {
       identical(
-        @beneath.get(other),
-        if _rest.has(other) { (old @beneath).get(other) } else { (old self).outlook(other, time) },
+        @record.get(other),
+        if _rest.has(other) { (old @record).get(other) } else { (old self).outlook(other, time) },
       )
     }
 
-    revert(edit @beneath[field], edit stack, time)
+    if not has_passed(stack.last()?.at, time) { continue }
+    if edit @tops.get(field) is some(tops) { tops.lift(edit @record[field]) }
+    revert(edit @record[field], edit stack, time)
   }
 }
 
