@@ -51,9 +51,9 @@ pub data Booking<Field: Key + Copy + Owned, Value: Equal + Copy + Owned, Custom:
   // These are tested on the record at `start`, after the edits that end then and before any that
   // start then.
   only_if: List<Precondition<Field, Value, Custom>> = [],
-  adjusts: Map<Field, Kind> = Map(),  // Each applies to whatever value is beneath it at the time.
-  // Whether its adjustments are applied after everything else, so that no fixed value covers them.
-  stays_on_top: Bool = false,
+  // `Adjustments.of` makes these. They're boxed since bookings are copied and moved all the time,
+  // which would otherwise take half as long again, even for those that have none.
+  adjusts: Box<Adjustments<Field, Kind>>? = none,
 }
 
 // One change to a schedule's bookings.

@@ -2,6 +2,20 @@
 
 part of bookahead
 
+// What a booking does to some fields. Each applies to whatever value is beneath it at the time.
+pub data Adjustments<Field: Key + Copy + Owned, Kind: Copy + Owned> {
+  fields: Map<Field, Kind>,
+  // Whether they're applied after everything else, so that no fixed value covers them.
+  stay_on_top: Bool = false,
+}
+
+pub fn Adjustments.of(
+  take pairs: List<(Field, Kind)>,
+  stay_on_top: Bool = false,
+) -> Box<Adjustments<Field, Kind>> {
+  Box.of(Adjustments { fields: Map.of_pairs(pairs), stay_on_top })
+}
+
 // Lets a type of the caller's be a kind of adjustment. It's data and not a function, so that it can
 // be saved. `apply` has to give an answer for any value, since it's also asked about values that
 // the record never has.

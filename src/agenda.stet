@@ -161,11 +161,12 @@ fn Agenda.require_well_formed(self, booking: Booking<Field, Value, Custom, Kind>
     if not @initial.has(field) { fail :unknown_field(booking.name, field) }
   }
 
-  for field, _ in booking.adjusts {
+  adjusts = booking.adjusts else return
+  for field, _ in adjusts.fields {
     if not @initial.has(field) { fail :unknown_field(booking.name, field) }
   }
 
-  for field, _ in booking.adjusts {
+  for field, _ in adjusts.fields {
     if booking.sets.has(field) { fail :clash(booking.name, booking.name, field) }
   }
 }
@@ -178,15 +179,24 @@ fn Booking.require_no_clash(self, other: Booking<Field, Value, Custom, Kind>)
   claim fails == @clashes_with(other)
 
   for field, _ in @sets {
-    if other.sets.has(field) or (other.adjusts.has(field) and not other.stays_on_top) {
-      fail :clash(@name, other.name, field)
-    }
-  }
-
-  if @stays_on_top { return }
-  for field, _ in @adjusts {
     if other.sets.has(field) { fail :clash(@name, other.name, field) }
   }
+
+  if @adjusts is none and other.adjusts is none { return }
+  if (@covered_by(other) else other.covered_by(self)) is some(field) {
+    fail :clash(@name, other.name, field)
+  }
+}
+
+// A field that this booking adjusts, but not on top, and that the other sets.
+fn Booking.covered_by(self, other: Booking<Field, Value, Custom, Kind>) -> Field? {
+  adjusts = try @adjusts
+  if adjusts.stay_on_top { return none }
+  for field, _ in adjusts.fields {
+    if other.sets.has(field) { return field }
+  }
+
+  none
 }
 
 // The bookings that have started by this time are the first so many in the list.
@@ -231,15 +241,7 @@ fn Agenda.lay(self, edit overlay: Overlay<Field, Value, Kind>, position: Size) {
   }
 
   booking = @bookings[position]
-  for field, adjustment in booking.adjusts {
-    running = Running { adjustment, end: booking.end }
-    if booking.stays_on_top {
-      overlay.adjust_on_top(field, running)
-    } else {
-      overlay.adjust(field, running)
-    }
-  }
-
+  if booking.adjusts is some(adjusts) { overlay.adjust_all(adjusts, booking.end) }
   overlay.apply(booking.sets, booking.end)
 }
 

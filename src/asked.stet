@@ -23,7 +23,9 @@ spec fn Snapshot.plan(self) -> Plan<Field, Value, Custom, Kind> {
 spec fn Booking.is_well_formed(self, initial: Map<Field, Value>) -> Bool {
   (if @end is some(end) { @start < end })
     and (every field, _ in @sets { initial.has(field) })
-    and every field, _ in @adjusts { initial.has(field) and not @sets.has(field) }
+    and if @adjusts is some(adjusts) {
+      every field, _ in adjusts.fields { initial.has(field) and not @sets.has(field) }
+    }
 }
 
 // Where the two overlap, this one wins: it starts later, or starts with the other and is shorter.
@@ -41,7 +43,7 @@ spec fn Booking.clashes_with(self, other: Booking<Field, Value, Custom, Kind>) -
 
 spec fn Booking.would_cover(self, other: Booking<Field, Value, Custom, Kind>) -> Bool {
   any field, _ in @sets {
-    other.sets.has(field) or (other.adjusts.has(field) and not other.stays_on_top)
+    other.sets.has(field) or other.adjustment(field, on_top: false) is not none
   }
 }
 

@@ -190,11 +190,13 @@ fn Agenda.changes(
 fn Agenda.note_last_applied(self, positions: [Int], edit editors: Map<Field, Int>) {
   for position in positions {
     for field, _ in @bookings[position].sets { editors[field] = position }
-    for field, _ in @bookings[position].adjusts { editors[field] = position }
+    adjusts = @bookings[position].adjusts else continue
+    for field, _ in adjusts.fields { editors[field] = position }
   }
 
   for position in positions {
-    if not @bookings[position].stays_on_top { continue }
-    for field, _ in @bookings[position].adjusts { editors[field] = position }
+    adjusts = @bookings[position].adjusts else continue
+    if not adjusts.stay_on_top { continue }
+    for field, _ in adjusts.fields { editors[field] = position }
   }
 }

@@ -31,9 +31,10 @@ fn Agenda.catch_up(self, edit layers: Layers<Field>, at: Moment, dropped: Set<Te
       layers.stacks.get_or_insert(field, Stack {}).beneath.push(position)
     }
 
-    for field, _ in booking.adjusts {
+    adjusts = booking.adjusts else continue
+    for field, _ in adjusts.fields {
       edit stack = layers.stacks.get_or_insert(field, Stack {})
-      if booking.stays_on_top { stack.on_top.push(position) } else { stack.beneath.push(position) }
+      if adjusts.stay_on_top { stack.on_top.push(position) } else { stack.beneath.push(position) }
     }
   }
 
@@ -78,7 +79,8 @@ fn Agenda.piles(
 ) -> Map<Field, Pile<Value, Kind>> {
   var piles = Map<Field, Pile<Value, Kind>>()
   for cause in causes {
-    for field in @bookings[cause].sets.keys() + @bookings[cause].adjusts.keys() {
+    booking = @bookings[cause]
+    for field in booking.sets.keys() + (booking.adjusts?.fields.keys() else []) {
       piles
         .get_or_insert_by(field, () => Pile { base: previous[field] }).layers
         .push(@layer(cause, field, at))
@@ -128,7 +130,8 @@ fn Agenda.layer(self, position: Int, field: Field, at: Moment) -> Layer<Value, K
     return Layer { position, phase, action: :set(value) }
   }
 
-  Layer { position, phase, action: :adjust(booking.adjusts[field]), on_top: booking.stays_on_top }
+  adjusts = booking.adjusts else panic("the booking edits the field")
+  Layer { position, phase, action: :adjust(adjusts.fields[field]), on_top: adjusts.stay_on_top }
 }
 
 fn booked_or_moved<Field: Key + Copy + Owned, Value: Equal + Copy + Owned, Custom: Predicate<Field, Value> + Copy + Owned, Kind: Adjustment<Value> + Copy + Owned>(

@@ -15,12 +15,19 @@ spec fn Booking.covers(self, field: Field, time: Moment) -> Bool {
   @sets.has(field) and (if @end is some(end) { time < end } else { true })
 }
 
-spec fn Booking.edits(self, field: Field) -> Bool { @sets.has(field) or @adjusts.has(field) }
+spec fn Booking.edits(self, field: Field) -> Bool {
+  @sets.has(field) or (@adjusts is some(adjusts) and adjusts.fields.has(field))
+}
+
+spec fn Booking.adjustment(self, field: Field, on_top: Bool) -> Kind? {
+  adjusts = try @adjusts
+  if adjusts.stay_on_top == on_top { adjusts.fields.get(field) } else { none }
+}
 
 // What a booking that has started makes of the value beneath it at this time, when it's the turn of
 // the adjustments that stay on top, or of the others.
 spec fn Booking.adjusted(self, value: Value, field: Field, time: Moment, on_top: Bool) -> Value {
-  if @stays_on_top == on_top and @outlasts(time) and @adjusts.get(field) is some(adjustment) {
+  if @outlasts(time) and @adjustment(field, on_top) is some(adjustment) {
     adjustment.apply(value)
   } else {
     value

@@ -120,6 +120,13 @@ fn Overlay.set(edit self, field: Field, value: Value, end: Moment?) {
   }
 }
 
+fn Overlay.adjust_all(edit self, adjusts: Adjustments<Field, Kind>, end: Moment?) {
+  for field, adjustment in adjusts.fields {
+    running = Running { adjustment, end }
+    if adjusts.stay_on_top { @adjust_on_top(field, running) } else { @adjust(field, running) }
+  }
+}
+
 fn Overlay.adjust(edit self, field: Field, running: Running<Kind>) {
   @lift(field)
   adjust(edit @record[field], edit @reverts.get_or_insert(field, []), running)

@@ -18,47 +18,29 @@ pub NoCustom is Json
 pub NoAdjustment is Json
 pub Arithmetic is Json
 
-// A booking as it's saved. One that has nothing to do with adjustments doesn't mention them, so
-// it's written just as it was before there were any. `sets` has no default, so a misspelling is
-// noticed.
+// A booking as it's saved. Here `sets` has no default, so that a reader notices if it's missing.
 data SavedBooking<Field: Key + Copy + Owned, Value: Equal + Copy + Owned, Custom: Predicate<Field, Value> + Copy + Owned, Kind: Adjustment<Value> + Copy + Owned> {
   name: Text,
   start: Moment,
   end: Moment? = none,
   sets: Map<Field, Value>,
   only_if: List<Precondition<Field, Value, Custom>> = [],
-  adjusts: Map<Field, Kind>? = none,
-  stays_on_top: Bool? = none,
+  adjusts: Box<Adjustments<Field, Kind>>? = none,
 }
 
 pub Booking<Field: Key + Copy + Owned, Value: Equal + Copy + Owned, Custom: Predicate<Field, Value> + Copy + Owned, Kind: Adjustment<Value> + Copy + Owned> is StandIn {
   is_lossless = true
 
   fn stand_in(self) -> SavedBooking<Field, Value, Custom, Kind> {
-    SavedBooking {
-      name: @name,
-      start: @start,
-      end: @end,
-      sets: @sets,
-      only_if: @only_if,
-      adjusts: if @adjusts.is_empty() { none } else { @adjusts },
-      stays_on_top: if @stays_on_top { true } else { none },
-    }
+    Booking { name, start, end, sets, only_if, adjusts } = self
+    SavedBooking { name, start, end, sets, only_if, adjusts }
   }
 
   fn from_stand_in(
     take saved: SavedBooking<Field, Value, Custom, Kind>,
   ) -> Booking<Field, Value, Custom, Kind>? {
-    SavedBooking { name, start, end, sets, only_if, adjusts, stays_on_top } = take saved
-    Booking {
-      name,
-      start,
-      end,
-      sets,
-      only_if,
-      adjusts: adjusts else Map(),
-      stays_on_top: stays_on_top else false,
-    }
+    SavedBooking { name, start, end, sets, only_if, adjusts } = take saved
+    Booking { name, start, end, sets, only_if, adjusts }
   }
 }
 

@@ -1,5 +1,5 @@
 // Bookings that adjust a value, and don't set it.
-import bookahead { Adjustment, Booking, NoCustom, Schedule }
+import bookahead { Adjustment, Adjustments, Booking, NoCustom, Schedule }
 import ./adjustable_shop { Edit, Shop, adjust, changes, sale, set, shop_with, values }
 import ./shop { Conflict, Field, day, problems, record }
 
@@ -108,7 +108,7 @@ test "a caller can have adjustments of its own, for any type of value" {
   labels: Map<Field, Text> = Map.of_pairs([(:price, "$10")])
   var shop = Schedule<Field, Text, NoCustom, Suffix>.new(labels, day(0), accept_any)
   for (text, start, end) in [(" each", 1, 3), ("!", 2, 4)] {
-    adjusts = Map.of_pairs([(Field.price, Suffix { text })])
+    adjusts = Adjustments.of([(Field.price, Suffix { text })])
     shop.book(Booking { name: text, start: day(start), end: day(end), adjusts })
   }
 
@@ -124,7 +124,7 @@ Double is Adjustment<Int> {
 
 test "adjustments that have ended aren't piled up, where they might overflow" {
   var shop = Schedule<Field, Int, NoCustom, Double>.new(record(), day(0), problems)
-  adjusts = Map.of_pairs([(Field.price, Double {})])
+  adjusts = Adjustments.of([(Field.price, Double {})])
   for n in 1..=70 {
     shop.book(Booking { name: "{n}", start: day(n), end: day(n + 1), adjusts })
   }

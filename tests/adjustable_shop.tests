@@ -1,5 +1,5 @@
 // The same record as in shop.tests, on a schedule that has the ready-made adjustments.
-import bookahead { Arithmetic, Booking, Change, NoCustom, Schedule }
+import bookahead { Adjustments, Arithmetic, Booking, Change, NoCustom, Schedule }
 import ./shop { Field, day, problems, record }
 
 pub type Shop = Schedule<Field, Int, NoCustom, Arithmetic>
@@ -10,12 +10,15 @@ pub fn set(name: Str, field: Field, value: Int, start: Int, end: Int? = none) ->
 }
 
 pub fn adjust(name: Str, field: Field, how: Arithmetic, start: Int, end: Int? = none) -> Edit {
-  Edit { name, start: day(start), end: end.map(day), adjusts: Map.of_pairs([(field, how)]) }
+  Edit { name, start: day(start), end: end.map(day), adjusts: Adjustments.of([(field, how)]) }
 }
 
 pub fn sale() -> Edit { adjust("sale", :price, :scale(80), 10, 20) }
 
-pub fn on_top(booking: Edit) -> Edit { Edit { ..booking, stays_on_top: true } }
+pub fn on_top(booking: Edit) -> Edit {
+  adjusts = booking.adjusts else panic("it has no adjustments")
+  Edit { ..booking, adjusts: Box.of(Adjustments { fields: adjusts.fields, stay_on_top: true }) }
+}
 
 pub fn shop_with(bookings: [Edit]) -> Shop {
   var shop = Shop.new(record(), day(0), problems)
