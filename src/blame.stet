@@ -213,8 +213,8 @@ fn Turn.accomplices(
     over = @made([next], under)
     if check(over.record).has(problem) {
       return others[..count].filter(
-        booking => not check(@undone(booking, over).record).has(problem)
-      ) + others[count..].filter(booking => check(@made([booking], under).record).has(problem))
+        booking => not check(@undone(booking, copy over).record).has(problem)
+      ) + others[count..].filter(booking => check(@made([booking], copy under).record).has(problem))
     }
 
     under = over

@@ -12,7 +12,7 @@ type Layers<Field: Key + Copy + Owned> {
 }
 
 // The positions of the bookings that edit a field. One that has ended stays until it's come across.
-type Stack { beneath: List<Int> = [], on_top: List<Int> = [] }
+type Stack { beneath: List<Int> = [], on_top: List<Int> = [], is_ever_adjusted: Bool = false }
 
 // What was in force already at a boundary.
 type Standing<Field: Key + Copy + Owned, Value: Equal + Copy + Owned, Kind: Adjustment<Value> + Copy + Owned> {
@@ -34,6 +34,7 @@ fn Agenda.catch_up(self, edit layers: Layers<Field>, at: Moment, dropped: Set<Te
     adjusts = booking.adjusts else continue
     for field, _ in adjusts.fields {
       edit stack = layers.stacks.get_or_insert(field, Stack {})
+      stack.is_ever_adjusted = true
       if adjusts.stay_on_top { stack.on_top.push(position) } else { stack.beneath.push(position) }
     }
   }
@@ -51,6 +52,12 @@ fn Agenda.standing(
   amended = layers.amended.take() else booked_or_moved(amendments)
   var otherwise = Map<Int, Map<Field, Value>>(), adjusted = Map<Field, Pile<Value, Kind>>()
   for field, edit stack in layers.stacks {
+    // Of fixed values only the top one shows, which usually saves making a pile.
+    if not stack.is_ever_adjusted {
+      top = @bookings[stack.beneath.last() else continue]
+      if not has_passed(top.end, at) and (top.start == at or amended.has(top.name)) { continue }
+    }
+
     pile = @pile(field, at, edit stack)
     for (position, value) in pile.alternatives(
       layer => layer.phase is :stays and not amended.has(@bookings[layer.position].name)
@@ -58,7 +65,7 @@ fn Agenda.standing(
       otherwise.get_or_insert(position, Map())[field] = value
     }
 
-    if pile.layers.any(layer => layer.action is :adjust(_)) { adjusted[field] = pile.before() }
+    if stack.is_ever_adjusted { adjusted[field] = pile.before() }
   }
 
   layers.amended = amended
