@@ -137,6 +137,7 @@ fn Overlay.adjust_on_top(edit self, field: Field, running: Running<Kind>) {
 }
 
 fn Overlay.lift(edit self, field: Field) {
+  if @tops.is_empty() { return }
   if edit @tops.get(field) is some(tops) { tops.lift(edit @record[field]) }
 }
 
