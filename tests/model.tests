@@ -1,7 +1,8 @@
 // Runs generated calls on a schedule and on a slow model, which looks at every day in turn and
 // shares no code with the package.
 import bookahead {
-  Amendment, Booking, Conflict, Precondition, Predicate, Refusal, Schedule, Snapshot,
+  Adjustments, Amendment, Arithmetic, Booking, Conflict, Precondition, Predicate, Refusal, Schedule,
+  Snapshot,
 }
 import json { Json }
 import random
@@ -15,7 +16,7 @@ Margin is Predicate<Field, Int> {
   fn holds(self, record: Map<Field, Int>) -> Bool { record[:price] - record[:cost] >= @at_least }
 }
 
-type Shop = Schedule<Field, Int, Margin>
+type Shop = Schedule<Field, Int, Margin, Arithmetic>
 
 fn new_shop() -> Shop { Shop.new(record(), day(0), problems) }
 
@@ -35,6 +36,18 @@ table Level | price: Int | cost: Int | stock: Int {
 type Condition = equals(Field, Level) | differs(Field, Level) | margin_of(Level)
 type Conditions = List<Condition> where it.size <= 3
 
+// None of these has an exact inverse, apart from adding.
+table Tweak | percent: Int | amount: Int {
+  less      | 100          | -7
+  much_less | 100          | -35
+  more      | 100          | 25
+  half      | 50           | 0
+  markup    | 135          | 0
+}
+
+// A field that's in here is adjusted, and not set.
+data Tweaks { price: Tweak?, cost: Tweak?, stock: Tweak?, on_top: Bool }
+
 data Plan {
   name: Name,
   start: Day,
@@ -43,6 +56,7 @@ data Plan {
   cost: Level?,
   stock: Level?,
   only_if: Conditions,
+  tweaks: Tweaks? = none,
 }
 
 type Request = book(Plan) | cancel(Name) | move_end(Name, Day?)
@@ -68,7 +82,30 @@ fn Condition.is_met(self, values: Map<Field, Int>) -> Bool {
   }
 }
 
+fn Tweak.applied(self, value: Int) -> Int {
+  value.sign() * ((value.abs() * @percent + 50) / 100) + @amount
+}
+
+fn Plan.tweak(self, field: Field) -> Tweak? {
+  match field {
+    :price => @tweaks?.price
+    :cost => @tweaks?.cost
+    :stock => @tweaks?.stock
+  }
+}
+
+fn Plan.sets(self, field: Field) -> Bool { @value(field) is not none }
+
+fn Plan.is_on_top(self, field: Field) -> Bool {
+  @tweak(field) is not none and @tweaks?.on_top == true
+}
+
+fn Plan.adjusts_beneath(self, field: Field) -> Bool {
+  @tweak(field) is not none and not @is_on_top(field)
+}
+
 fn Plan.value(self, field: Field) -> Int? {
+  if @tweak(field) is not none { return none }
   match field {
     :price => @price?.price
     :cost => @cost?.cost
@@ -78,34 +115,49 @@ fn Plan.value(self, field: Field) -> Int? {
 
 fn Plan.entry(self) -> Entry { Entry { plan: self, length: (@end else 99) - @start } }
 
-// The booking that gives a field its value on a day, of those that start no later than
-// `started_by`.
-fn Model.winner(self, field: Field, on: Int, started_by: Int) -> Plan? {
-  rivals = @entries
-    .filter(entry => entry.plan.start <= started_by and on < (entry.plan.end else 99))
-    .filter(entry => entry.plan.value(field) is not none)
+// The bookings in force on a day, of those that start no later than `started_by`.
+fn Model.in_force(self, on: Int, started_by: Int) -> List<Plan> {
+  @plans().filter(plan => plan.start <= started_by and on < (plan.end else 99))
+}
 
-  rivals.max_by(entry => (entry.plan.start, -entry.length))?.plan
+// Those of these bookings that show in a field, in the order that they're applied.
+fn showing(field: Field, plans: [Plan]) -> List<Plan> {
+  cover = plans.find_last_where(plan => plan.sets(field)) else 0
+  plans[cover..].filter(plan => plan.sets(field) or plan.adjusts_beneath(field))
+    + plans.filter(plan => plan.is_on_top(field))
+}
+
+fn value_after(field: Field, first: Int, plans: [Plan]) -> Int {
+  var value = first
+  for plan in showing(field, plans) {
+    value = plan.tweak(field)?.applied(value) else plan.value(field) else value
+  }
+
+  value
+}
+
+fn record_of(value: fn(Field) -> Int) -> Map<Field, Int> {
+  Map.of(Field.all, field => (field, value(field)))
 }
 
 fn Model.record_on(self, on: Int, started_by: Int) -> Map<Field, Int> {
-  var values = record()
-  for field in Field.all {
-    if @winner(field, on, started_by)?.value(field) is some(value) { values[field] = value }
-  }
-
-  values
+  (initial, plans) = (record(), @in_force(on, started_by))
+  record_of(field => value_after(field, initial[field], plans))
 }
+
+fn Model.showing(self, field: Field, on: Int) -> List<Plan> { showing(field, @in_force(on, on)) }
 
 fn Model.plans(self) -> List<Plan> {
   @entries.sorted_by(entry => (entry.plan.start, -entry.length)).map(entry => entry.plan)
 }
 
-// The booking whose start decides a field on a day, or else whose end changes it.
+// The last applied of the bookings that start on a day and show in a field, or else of those that
+// end then and showed in it.
 fn Model.cause(self, field: Field, on: Int) -> Text {
-  if @winner(field, on, on) is some(plan) and plan.start == on { return plan.name.name }
-  ended = @winner(field, on - 1, on - 1) else panic("the field doesn't change")
-  "{ended.name}"
+  if @showing(field, on).last_where(plan => plan.start == on) is some(plan) { return "{plan.name}" }
+  ended = @showing(field, on - 1).last_where(plan => plan.end == on)?.name
+    else panic("the field doesn't change")
+  "{ended}"
 }
 
 fn would_have(
@@ -127,15 +179,21 @@ fn Model.record_without(self, plan: Plan, on: Int) -> Map<Field, Int> {
   without.record_on(on, on)
 }
 
-// The bookings that NOTES.md blames for a problem that the record has on a day. No problem here
-// depends on three fields, so a booking is a joint cause just if undoing it clears a new problem.
-fn Model.culprits(self, problem: Text, on: Int) -> List<Text> {
+fn Model.clear_day(self, problem: Text, on: Int) -> Int {
   var clear_day = on - 1
   while problems(@record_on(clear_day, clear_day)).has(problem) { clear_day -= 1 }
+  clear_day
+}
 
+// The bookings that NOTES.md blames for a problem that the record has on a day, if there are no
+// adjustments. No problem here depends on three fields, so a booking is then a joint cause just if
+// undoing it clears a new problem.
+fn Model.culprits(self, problem: Text, on: Int) -> List<Text> {
+  clear_day = @clear_day(problem, on)
   (before, after) = (@record_on(on - 1, on - 1), @record_on(on, on))
-  edited =
-    Field.all.filter(field => before[field] != after[field] or @winner(field, on, on)?.start == on)
+  edited = Field.all.filter(
+    field => before[field] != after[field] or @showing(field, on).any(plan => plan.start == on)
+  )
 
   var names = List<Text>()
   for plan in @plans().filter(plan => plan.end == on) + @plans().filter(plan => plan.start == on) {
@@ -151,6 +209,85 @@ fn Model.culprits(self, problem: Text, on: Int) -> List<Text> {
 
   // Those that show in the record come first, in the order of its fields.
   names.sorted_by(name => edited.find_where(field => @cause(field, on) == name) else edited.size)
+}
+
+// A field's value on the clear day, with just one booking's start or end on a later day made.
+fn Model.value_alone(self, field: Field, plan: Plan, on: Int, clear_day: Int) -> Int {
+  (initial, there) = (record()[field], @in_force(clear_day, clear_day))
+  if plan.start == on { return value_after(field, initial, there + [plan]) }
+
+  clear = value_after(field, initial, there)
+  is_replaced =
+    not plan.is_on_top(field) and @plans().any(other => other.start == on and other.sets(field))
+  if is_replaced or not @showing(field, on - 1).has(plan) { return clear }
+  value =
+    plan.value(field) else return value_after(field, initial, there.filter(other => other != plan))
+
+  earlier = @plans()
+    .first_items(@plans().find(plan) else panic("no such booking"))
+    .filter(other => not other.is_on_top(field))
+  uncovered = value_after(field, initial, @in_force(on, on).filter(other => earlier.has(other)))
+  if uncovered == value { return clear }
+  value_after(
+    field,
+    uncovered,
+    showing(field, there).filter(other => not other.sets(field) and not earlier.has(other)),
+  )
+}
+
+// The record on a day if only these bookings start or end, each with any that it covers.
+fn Model.record_with(self, made: [Plan], on: Int) -> Map<Field, Int> {
+  plans = @in_force(on - 1, on)
+  record_of(field => {
+    cover = plans.find_last_where(plan => plan.turns(on) and plan.sets(field)) else 0
+    var present = List<Plan>()
+    for at, plan in plans {
+      owner = if plan.is_on_top(field) { at } else { max(at, cover) }
+      if not plan.turns(on) or made.has(plans[owner]) == (plan.start == on) { present.push(plan) }
+    }
+
+    value_after(field, record()[field], present)
+  })
+}
+
+fn Plan.turns(self, on: Int) -> Bool { @start == on or @end == on }
+
+// Whether this start or end brings a problem on when it's added to some choice of the others.
+fn Model.tips(self, plan: Plan, problem: Text, on: Int) -> Bool {
+  others = @plans().filter(other => other.turns(on) and other != plan)
+  for choice in 0..1 << others.size {
+    var made = List<Plan>()
+    for bit, other in others {
+      if ((choice >> bit) & 1) == 1 { made.push(other) }
+    }
+
+    if not problems(@record_with(made, on)).has(problem)
+        and problems(@record_with(made + [plan], on)).has(problem) {
+      return true
+    }
+  }
+
+  false
+}
+
+// With adjustments, many bookings can bring a problem on together, and NOTES.md doesn't say which
+// such groups are found. So this returns those of the named ones that may be blamed, and then any
+// others that must be.
+fn Model.adjusted_culprits(self, problem: Text, on: Int, named: [Text]) -> List<Text> {
+  clear_day = @clear_day(problem, on)
+  var must = List<Text>(), may = List<Text>()
+  for plan in @plans().filter(plan => plan.turns(on)) {
+    if not problems(@record_without(plan, on)).has(problem)
+        or problems(record_of(field => @value_alone(field, plan, on, clear_day))).has(problem) {
+      must.push(plan.name.name)
+    } else if clear_day == on - 1 and @tips(plan, problem, on) {
+      may.push(plan.name.name)
+    }
+  }
+
+  names = Set.of(named.filter(name => must.has(name) or may.has(name)) + must).keys()
+  expect clear_day < on - 1 or not names.is_empty()
+  names
 }
 
 // The bookings in force without which a problem that comes on that day wouldn't be there.
@@ -170,7 +307,11 @@ fn Request.books_or_moves(self, name: Name) -> Bool {
 }
 
 // The conflicts of a model that these requests have been applied to.
-fn Model.conflicts(self, requests: [Request]) -> List<Conflict<Field, Int, Margin>> {
+fn Model.conflicts(
+  self,
+  requests: [Request],
+  reported: [Conflict<Field, Int, Margin>],
+) -> List<Conflict<Field, Int, Margin>> {
   var found = List<Conflict<Field, Int, Margin>>(), happening = copy self
   for on in @today + 1..=last_day {
     before = happening.record_on(on, on - 1)
@@ -190,7 +331,17 @@ fn Model.conflicts(self, requests: [Request]) -> List<Conflict<Field, Int, Margi
       others = happening.needed_in_force(problem, on)
         .filter(plan => not requests.any(request => request.books_or_moves(plan.name)))
 
-      bookings = happening.culprits(problem, on) + others.map(plan => "{plan.name}")
+      culprits = if happening.entries.all(entry => entry.plan.tweaks is none) {
+        happening.culprits(problem, on)
+      } else {
+        named = reported
+          .filter(conflict => conflict.at == day(on) and conflict.reason == :invalid(problem))
+          .flat_map(conflict => conflict.bookings)
+
+        happening.adjusted_culprits(problem, on, named)
+      }
+
+      bookings = culprits + others.map(plan => "{plan.name}")
       if bookings.is_empty() { continue }
       found.push(Conflict { at: day(on), reason: :invalid(problem), bookings })
     }
@@ -220,7 +371,10 @@ fn Model.apply(edit self, request: Request) -> Refusal<Field, Int, Margin>? {
       if @entries.any(entry => entry.plan.name == plan.name) { return :name_taken(name) }
       if (plan.end else 99) <= plan.start { return :ends_too_soon(name) }
       for Entry { plan: other, .. } in @entries {
-        common = Field.all.filter(f => plan.value(f) is not none and other.value(f) is not none)
+        common = Field.all.filter(f => plan.sets(f) and other.sets(f))
+          + Field.all.filter(f => plan.adjusts_beneath(f) and other.sets(f))
+          + Field.all.filter(f => plan.sets(f) and other.adjusts_beneath(f))
+
         if (other.start, other.end) == (plan.start, plan.end) and not common.is_empty() {
           return :clash(name, other.name.name, common[0])
         }
@@ -259,17 +413,27 @@ fn Condition.precondition(self) -> Precondition<Field, Int, Margin> {
   }
 }
 
-fn Plan.booking(self) -> Booking<Field, Int, Margin> {
+fn Tweak.arithmetic(self) -> Arithmetic {
+  if @amount == 0 { :scale(@percent) } else { :add(@amount) }
+}
+
+fn Plan.booking(self) -> Booking<Field, Int, Margin, Arithmetic> {
   Booking {
     name: @name.name,
     start: day(@start),
     end: @end.map(day),
     sets: Map.of_pairs(Field.all.filter_map(field => @value(field).map(value => (field, value)))),
     only_if: @only_if.map(condition => condition.precondition()),
+    adjusts: @tweaks.map(
+      tweaks => Adjustments.of(
+        Field.all.filter_map(field => @tweak(field).map(tweak => (field, tweak.arithmetic()))),
+        tweaks.on_top,
+      )
+    ),
   }
 }
 
-fn Request.amendment(self) -> Amendment<Field, Int, Margin> {
+fn Request.amendment(self) -> Amendment<Field, Int, Margin, Arithmetic> {
   match self {
     :book(plan) => :book(plan.booking())
     :cancel(name) => :cancel(name.name)
@@ -280,7 +444,7 @@ fn Request.amendment(self) -> Amendment<Field, Int, Margin> {
 // A lone amendment is also made by its own call, which has to do just the same.
 fn refusal_of(
   edit shop: Shop,
-  amendments: [Amendment<Field, Int, Margin>],
+  amendments: [Amendment<Field, Int, Margin, Arithmetic>],
 ) -> Refusal<Field, Int, Margin>? {
   var twin = copy shop
   var refusal: Refusal<Field, Int, Margin>? = none
@@ -295,7 +459,7 @@ fn refusal_of(
 
 fn lone_refusal_of(
   edit shop: Shop,
-  amendment: Amendment<Field, Int, Margin>,
+  amendment: Amendment<Field, Int, Margin, Arithmetic>,
 ) -> Refusal<Field, Int, Margin>? {
   match amendment {
     :book(booking) => shop.book(booking) catch refusal { return refusal }
@@ -323,7 +487,7 @@ fn amend_both(edit shop: Shop, edit model: Model, requests: [Request]) -> Verdic
     expect shop.would_spoil(amendments) fails fault
   } else if draft.first_bad_day() is some(on) {
     conflicts = shop.conflicts(amendments)
-    expect conflicts == draft.conflicts(requests)
+    expect conflicts == draft.conflicts(requests, conflicts)
     expect refusal == :conflicts(conflicts)
     expect conflicts[0].at == day(on)
     expect conflicts.all(conflict => not conflict.bookings.is_empty())
@@ -372,6 +536,8 @@ fn advance_both(edit shop: Shop, edit model: Model, to: Int) {
       expect replayed[change.field] == change.from and change.from != change.to
       replayed[change.field] = change.to
       expect change.booking == model.cause(change.field, on)
+      shown = model.showing(change.field, on - 1) + model.showing(change.field, on)
+      if shown.any(plan => not plan.sets(change.field)) { continue }
       cause =
         plans.first_where(plan => plan.name.name == change.booking) else panic("no such booking")
       expect (cause.start == on and cause.value(change.field) == change.to)
@@ -388,7 +554,7 @@ fn advance_both(edit shop: Shop, edit model: Model, to: Int) {
 // The model is never saved, so the calls that follow show whatever this loses.
 fn save_and_restore(edit shop: Shop) {
   saved = json.encode(shop.snapshot())
-  restored = Shop.restore(json.decode<Snapshot<Field, Int, Margin>>(saved), problems)
+  restored = Shop.restore(json.decode<Snapshot<Field, Int, Margin, Arithmetic>>(saved), problems)
   expect restored.now == shop.now and restored.bookings() == shop.bookings()
   shop = restored
 }
@@ -439,14 +605,37 @@ fn random_request(edit rng: random.Rng) -> Request {
   }
 }
 
+fn random_tweak(edit rng: random.Rng, one_in: Int) -> Tweak? {
+  if rng.below(one_in) == 0 { Tweak.all[rng.below(Tweak.all.size)] } else { none }
+}
+
+// Gives two in three of the bookings some adjustments.
+fn tweaked(edit rng: random.Rng, take request: Request) -> Request {
+  if edit request is :book(plan) and rng.below(3) > 0 {
+    plan.tweaks = Tweaks {
+      price: random_tweak(edit rng, 2),
+      cost: random_tweak(edit rng, 1 + rng.below(2)),
+      stock: random_tweak(edit rng, 4),
+      on_top: rng.below(3) == 0,
+    }
+  }
+
+  request
+}
+
 // Most generated bookings are malformed, so these runs draw ones that tend to fill the schedule.
 test "a busy schedule agrees with the model" {
+  adjusts = each(false, true)
   var verdicts = Map<Verdict, Int>()
   for seed in 0..100 {
     var rng = random.new(u64(seed)), shop = new_shop(), model = Model {}
     for today in 1..=last_day {
       for _ in 0..24 / today {
-        requests = List.filled_by(1 + rng.below(5) / 4, _ => random_request(edit rng))
+        var requests = List.filled_by(1 + rng.below(5) / 4, _ => random_request(edit rng))
+        if adjusts {
+          requests = requests.map(request => tweaked(edit rng, request))
+        }
+
         verdicts.increment(amend_both(edit shop, edit model, requests))
       }
 
@@ -498,4 +687,25 @@ test "the model names the same bookings in force when they cover each other or c
   }
 
   expect refused > 1500
+}
+
+test "the model blames the same bookings when adjustments are piled on one field" {
+  var rng = random.new(u64(each(0..3))), refused = 0
+  for _ in 0..1000 {
+    var shop = new_shop(), model = Model {}, draft = Model {}, requests = List<Request>()
+    for name in Name.all {
+      var plan = crowded_plan(edit rng, name)
+      if rng.below(2) == 0 { plan.end = Day.of(plan.start + 1 + rng.below(6)) }
+      request = tweaked(edit rng, :book(plan))
+      if draft.apply(request) is not none { continue }
+
+      // Those that are booked beforehand can be named for being in force.
+      if amend_both(edit shop, edit model, [request]) != :accepted { requests.push(request) }
+    }
+
+    if amend_both(edit shop, edit model, requests) == :conflicting { refused += 1 }
+    advance_both(edit shop, edit model, last_day)
+  }
+
+  expect refused > 300
 }
