@@ -1,13 +1,13 @@
 // Judges whom the conflicts name by what a user needs of them, and not by how they're chosen. The
 // records that it compares come from previews of schedules that accept anything.
-import bookahead { Amendment, Booking, Conflict, Schedule }
+import bookahead { Adjustments, Amendment, Arithmetic, Booking, Conflict, NoCustom, Schedule }
 import random
 import ./shop { day }
 
 // Each person's field is the number of shifts that they work.
 type Field = ann | bo | cy | di | needed | budget | menu
-type Rota = Schedule<Field, Int>
-type Edit = Booking<Field, Int>
+type Rota = Schedule<Field, Int, NoCustom, Arithmetic>
+type Edit = Booking<Field, Int, NoCustom, Arithmetic>
 
 const people: List<Field> = [:ann, :bo, :cy, :di]
 const last_day = 6
@@ -33,15 +33,25 @@ fn depends_on(problem: Str, field: Field) -> Bool {
   }
 }
 
+fn bears_on(problem: Str, booking: Edit) -> Bool {
+  (booking.sets.keys() + (booking.adjusts?.fields.keys() else [])).any(
+    field => depends_on(problem, field)
+  )
+}
+
 fn accept_any(_rota: Map<Field, Int>) -> List<Text> { [] }
 
 fn problems_on(unchecked: Rota, on: Int) -> List<Text> { problems(unchecked.preview(day(on))) }
 
-fn booked(bookings: [Edit]) -> List<Amendment<Field, Int>> {
-  bookings.map(booking => Amendment<Field, Int>.book(booking))
+fn booked(bookings: [Edit]) -> List<Amendment<Field, Int, NoCustom, Arithmetic>> {
+  bookings.map(booking => Amendment<Field, Int, NoCustom, Arithmetic>.book(booking))
 }
 
+const adjustments: List<Arithmetic> = [:add(-1), :add(-1), :add(1), :scale(0), :scale(150)]
+
+// Half of the rotas only have fixed values.
 fn random_rota(edit rng: random.Rng) -> Rota {
+  is_adjusted = rng.below(2) == 0
   var unchecked = Rota.new(usual(), day(0), accept_any)
   for number in 0..2 + rng.below(10) {
     start = 1 + rng.below(3)
@@ -52,7 +62,15 @@ fn random_rota(edit rng: random.Rng) -> Rota {
     }
 
     end = if rng.below(3) == 0 { none } else { some(day(start + 1 + rng.below(3))) }
-    unchecked.book(Edit { name: "{number}", start: day(start), end, sets }) catch :clash(_, _, _) {}
+    var booking = Edit { name: "{number}", start: day(start), end, sets }
+    if is_adjusted and rng.below(3) > 0 {
+      field = Field.all[rng.below(1 + rng.below(Field.all.size))]
+      booking.sets.retain((other, _) => other != field and rng.below(3) == 0)
+      booking.adjusts =
+        Adjustments.of([(field, adjustments[rng.below(adjustments.size)])], rng.below(3) == 0)
+    }
+
+    unchecked.book(booking) catch :clash(_, _, _) {}
   }
 
   unchecked
@@ -72,7 +90,7 @@ test "a booking is named if it starts with a problem that wouldn't be there with
   seed: u64,
 ) {
   var rng = random.new(seed)
-  for _ in 0..20 {
+  for _ in 0..40 {
     unchecked = random_rota(edit rng)
     conflicts = conflicts_in(unchecked)
     for on in 1..=last_day {
@@ -92,7 +110,7 @@ test "a booking is named if it ends with a problem that wouldn't be there if it 
   seed: u64,
 ) {
   var rng = random.new(seed)
-  for _ in 0..20 {
+  for _ in 0..40 {
     unchecked = random_rota(edit rng)
     conflicts = conflicts_in(unchecked)
     for on in 1..=last_day {
@@ -110,9 +128,18 @@ test "a booking is named if it ends with a problem that wouldn't be there if it 
   }
 }
 
+// A rota that stays for good as this one is on a day.
+fn frozen_on(unchecked: Rota, on: Int) -> Rota {
+  var snapshot = unchecked.snapshot()
+  snapshot.now = day(on)
+  snapshot.bookings.retain(booking => booking.start <= day(on) < (booking.end else day(99)))
+  for edit booking in snapshot.bookings { booking.end = none }
+  Rota.restore(snapshot, accept_any)
+}
+
 test "a booking is named if it starts with a problem that it would have caused alone" (seed: u64) {
   var rng = random.new(seed)
-  for _ in 0..20 {
+  for _ in 0..40 {
     unchecked = random_rota(edit rng)
     conflicts = conflicts_in(unchecked)
     for on in 1..=last_day {
@@ -120,7 +147,7 @@ test "a booking is named if it starts with a problem that it would have caused a
         var clear_day = on - 1
         while problems_on(unchecked, clear_day).has(problem) { clear_day -= 1 }
         for booking in unchecked.bookings().filter(booking => booking.start == day(on)) {
-          var alone = Rota.new(unchecked.preview(day(clear_day)), day(0), accept_any)
+          var alone = frozen_on(unchecked, clear_day)
           alone.book(booking)
           expect not problems_on(alone, on).has(problem)
             or named(conflicts, on, problem).has(booking.name)
@@ -132,7 +159,7 @@ test "a booking is named if it starts with a problem that it would have caused a
 
 test "each new problem is blamed on someone, and never on a bystander" (seed: u64) {
   var rng = random.new(seed)
-  for _ in 0..20 {
+  for _ in 0..40 {
     unchecked = random_rota(edit rng)
     conflicts = conflicts_in(unchecked)
     for on in 1..=last_day {
@@ -141,7 +168,7 @@ test "each new problem is blamed on someone, and never on a bystander" (seed: u6
         expect problems_on(unchecked, on - 1).has(problem) or not names.is_empty()
         for booking in unchecked.bookings().filter(booking => names.has(booking.name)) {
           expect booking.start == day(on) or booking.end == day(on)
-          expect booking.sets.any((field, _) => depends_on(problem, field))
+          expect bears_on(problem, booking)
         }
       }
     }
@@ -149,10 +176,15 @@ test "each new problem is blamed on someone, and never on a bystander" (seed: u6
 }
 
 // A valid rota, some amendments to it, and the rota that they'd give if anything were accepted.
-data Trial { rota: Rota, amendments: List<Amendment<Field, Int>>, unchecked: Rota }
+data Trial {
+  rota: Rota,
+  amendments: List<Amendment<Field, Int, NoCustom, Arithmetic>>,
+  unchecked: Rota,
+}
 
 fn random_trial(edit rng: random.Rng) -> Trial {
-  var rota = Rota.new(usual(), day(0), problems), wanted = List<Amendment<Field, Int>>()
+  var rota = Rota.new(usual(), day(0), problems)
+  var wanted = List<Amendment<Field, Int, NoCustom, Arithmetic>>()
   for booking in random_rota(edit rng).bookings() {
     rota.book(booking) catch :conflicts(_) { wanted.push(:book(booking)) }
   }
@@ -167,7 +199,7 @@ fn random_trial(edit rng: random.Rng) -> Trial {
 
   _ = rota.advance(day(rng.below(2)))
   var unchecked = Rota.restore(rota.snapshot(), accept_any)
-  var amendments = List<Amendment<Field, Int>>()
+  var amendments = List<Amendment<Field, Int, NoCustom, Arithmetic>>()
   for amendment in wanted {
     unchecked.amend([amendment]) catch _ { continue }
     amendments.push(amendment)
@@ -210,7 +242,7 @@ fn expect_in_force_named(conflicts: [Conflict<Field, Int>], unchecked: Rota, own
       expect names == names.filter(name => turning.has(name)) + needed
       expect Set.of(names).size == names.size
       for booking in unchecked.bookings().filter(booking => names.has(booking.name)) {
-        expect booking.sets.any((field, _) => depends_on(problem, field))
+        expect bears_on(problem, booking)
       }
 
       count += needed.size
@@ -222,7 +254,7 @@ fn expect_in_force_named(conflicts: [Conflict<Field, Int>], unchecked: Rota, own
 
 test "a new problem names each other booking in force that it needs, and no bystander" (seed: u64) {
   var rng = random.new(seed), count = 0
-  while count < 10 {
+  while count < 20 {
     Trial { rota, amendments, unchecked } = random_trial(edit rng)
     own = amendments.map(amendment => match amendment {
       :book(booking) => booking.name
@@ -235,7 +267,7 @@ test "a new problem names each other booking in force that it needs, and no byst
 
 test "a refused snapshot names each booking in force that a new problem needs" (seed: u64) {
   var rng = random.new(seed), count = 0
-  while count < 10 {
+  while count < 20 {
     var unchecked = random_rota(edit rng)
     _ = unchecked.advance(day(rng.below(3)))
     if not problems(unchecked.current()).is_empty() { continue }
