@@ -69,7 +69,7 @@ fn Pile.decisive(self) -> List<Layer<Value, Kind>> {
   var uncovered = copy @base, decisive = List<Layer<Value, Kind>>()
   for layer in @layers {
     if layer.phase is :stays {
-      if layer.position < cover and not layer.on_top { uncovered = layer.over(uncovered) }
+      if layer.position < cover { uncovered = layer.over(uncovered) }
     } else if layer.phase is :ends and layer.action is :set(value) {
       if layer.position == cover and value != uncovered {
         decisive.push(Layer { ..layer, action: :set(uncovered) })
