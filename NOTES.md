@@ -66,6 +66,7 @@
   bears on a problem if the check would word it differently without that booking, or leave it out.
 - Restoring a snapshot checks the present and the future again, and trusts the past. Bookings that
   are out of order in it are put in order of start.
+- A saved booking may leave out `sets`, so only a strict reading notices that it's misspelled.
 - A booking with several faults is refused for the first of these: it's retroactive, its name is
   taken, it ends too soon, it sets or adjusts an unknown field, it clashes with itself, it clashes
   with another.

@@ -1,5 +1,5 @@
 import bookahead { Arithmetic, NoCustom, Snapshot }
-import json
+import json { Json }
 import ./adjustable_shop as adjustable
 import ./shop { Edit, Field, Shop, day, if_price, loss, new_shop, prices, problems, record, set }
 
@@ -132,5 +132,12 @@ test "an older snapshot is read, and written again just as it was" {
   expect prices(Shop.restore(snapshot, problems)) == [100, 80, 80, 100, 100, 100, 100]
   expect json.encode(snapshot) == older_snapshot
   expect json.encode(json.decode_strict<AdjustableSnapshot>(older_snapshot)) == older_snapshot
-  expect json.decode<Snapshot<Field, Int>>(older_snapshot.replace(`"sets"`, `"set"`)) fails _
+  expect json.decode_strict<Snapshot<Field, Int>>(older_snapshot.replace(`"sets"`, `"set"`)) fails _
+}
+
+data Draft is Json { booking: Edit }
+
+test "a program can save a booking inside a type of its own" {
+  draft = Draft { booking: set("sale", :price, 80, 1, 3) }
+  expect json.decode<Draft>(json.encode(draft)) == draft
 }
