@@ -1,6 +1,7 @@
 // Generic code is only proved for the types that the package gives it, so this file makes each call
-// with a check and a custom precondition that could be any functions at all. Users can't import it.
-import ./bookahead { Amendment, Booking, Predicate, Schedule, Snapshot }
+// with a check, a custom precondition and an adjustment that could be any functions at all. Users
+// can't import it.
+import ./bookahead { Adjustment, Amendment, Booking, Predicate, Schedule, Snapshot }
 
 pub type Record = Map<Text, Int>
 
@@ -10,7 +11,13 @@ pub AnyTest is Predicate<Text, Int> {
   fn holds(self, record: Record) -> Bool { @test(record) }
 }
 
-pub type Sample = Schedule<Text, Int, AnyTest>
+pub data AnyKind { adjust: fn(Int) -> Int }
+
+pub AnyKind is Adjustment<Int> {
+  fn apply(self, value: Int) -> Int { @adjust(value) }
+}
+
+pub type Sample = Schedule<Text, Int, AnyTest, AnyKind>
 
 pub fn start(record: Record, now: Moment, take check: fn(Record) -> List<Text>) -> Sample {
   claim succeeds == (old check)(record).is_empty()
@@ -20,7 +27,7 @@ pub fn start(record: Record, now: Moment, take check: fn(Record) -> List<Text>) 
 }
 
 pub fn restore(
-  snapshot: Snapshot<Text, Int, AnyTest>,
+  snapshot: Snapshot<Text, Int, AnyTest, AnyKind>,
   take check: fn(Record) -> List<Text>,
 ) -> Sample {
   Sample.restore(snapshot, check)
@@ -40,12 +47,12 @@ pub type Call =
   | current
   | upcoming
   | advance(Moment)
-  | book(Booking<Text, Int, AnyTest>)
+  | book(Booking<Text, Int, AnyTest, AnyKind>)
   | cancel(Text)
   | move_end(Text, Moment?)
-  | amend(List<Amendment<Text, Int, AnyTest>>)
-  | conflicts(List<Amendment<Text, Int, AnyTest>>)
-  | would_spoil(List<Amendment<Text, Int, AnyTest>>)
+  | amend(List<Amendment<Text, Int, AnyTest, AnyKind>>)
+  | conflicts(List<Amendment<Text, Int, AnyTest, AnyKind>>)
+  | would_spoil(List<Amendment<Text, Int, AnyTest, AnyKind>>)
   | bookings
   | snapshot
 

@@ -190,6 +190,9 @@ fn Booking.require_no_clash(self, other: Booking<Field, Value, Custom, Kind>)
 
 // A field that this booking adjusts, but not on top, and that the other sets.
 fn Booking.covered_by(self, other: Booking<Field, Value, Custom, Kind>) -> Field? {
+  claim (result is not none)
+    == any field, _ in other.sets { @adjustment(field, on_top: false) is not none }
+
   adjusts = try @adjusts
   if adjusts.stay_on_top { return none }
   for field, _ in adjusts.fields {
@@ -215,15 +218,37 @@ fn Agenda.count_started_before(self, time: Moment) -> Size {
 
 fn Agenda.overlay_at(self, time: Moment) -> Overlay<Field, Value, Kind> {
   claim @is_overlay_of(result, @count_started(time), time)
-  claim @shows(result.record, @count_started(time), time)
+  claim @is_record_at(result.record, time) by { @started_are_first(@count_started(time), time) }
 
   var overlay = Overlay<Field, Value, Kind> { record: @initial }
   for position in 0..@count_started(time) {
+    invariant @is_overlay_of(overlay, position, time) and overlay.is_current(time)
+
     if not has_passed(@bookings[position].end, time) { @lay(edit overlay, position) }
   }
 
-  overlay.settle(time)
+  @settle(edit overlay, @count_started(time), time)
   overlay
+}
+
+// Finishes the record at this time, once the first `count` bookings have been laid.
+fn Agenda.settle(self, edit overlay: Overlay<Field, Value, Kind>, count: Size, time: Moment) {
+  spec was_ready = @is_overlay_of(old overlay, count, time) and (old overlay).is_current(time)
+
+  claim overlay.record.keys() == (old overlay).record.keys()
+  claim if was_ready {
+    @is_overlay_of(overlay, count, time) and overlay.is_current(time)
+  }
+
+  claim if was_ready { @shows(overlay.record, count, time) }
+
+  prove if was_ready {
+    every field: Field {
+      identical(overlay.beneath(field), layered(@initial, @bookings[..count], field, time))
+    }
+  }
+
+  overlay.settle(time)
 }
 
 // Lays the booking at this position over the ones before it.
@@ -235,8 +260,8 @@ fn Agenda.lay(self, edit overlay: Overlay<Field, Value, Kind>, position: Size) {
   }
 
   claim every time: Moment {
-    if @bookings[position].outlasts(time) and @shows(old overlay.record, position, time) {
-      @shows(overlay.record, position + 1, time)
+    if @bookings[position].outlasts(time) and (old overlay).is_current(time) {
+      overlay.is_current(time)
     }
   }
 
@@ -259,8 +284,8 @@ fn Agenda.start(
     if dropped.is_empty()
         and (every i in first..end { @bookings[i].start == at })
         and @is_overlay_of(old overlay, first, at)
-        and @shows(old overlay.record, first, at) {
-      @is_overlay_of(overlay, end, at) and @shows(overlay.record, end, at)
+        and (old overlay).is_current(at) {
+      @is_overlay_of(overlay, end, at) and overlay.is_current(at)
     }
   }
 

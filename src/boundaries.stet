@@ -79,9 +79,9 @@ fn Agenda.boundaries(self, since: Moment, until: Moment?) -> List<Boundary<Field
     due_end = @count_started(at)
     overlay.expire(at)
     prove next <= due_end and every i in next..due_end { @bookings[i].start == at }
-    prove @is_overlay_of(overlay, next, at) and @shows(overlay.record, next, at)
+    prove @is_overlay_of(overlay, next, at) and overlay.is_current(at)
     @start(edit overlay, next, due_end, Set())
-    overlay.settle(at)
+    @settle(edit overlay, due_end, at)
     prove @is_record_at(overlay.record, at) by { @started_are_first(due_end, at) }
 
     started = positions_between(next, due_end)
@@ -188,6 +188,16 @@ fn Agenda.changes(
 
 // For each field that the bookings at these positions edit, notes the one that's applied last.
 fn Agenda.note_last_applied(self, positions: [Int], edit editors: Map<Field, Int>) {
+  claim every field, position in editors {
+    (old editors).get(field) == position or (positions.has(position) and @edits_at(position, field))
+  }
+
+  claim every field: Field {
+    if (old editors).has(field) or any position in positions { @edits_at(position, field) } {
+      editors.has(field)
+    }
+  }
+
   for position in positions {
     for field, _ in @bookings[position].sets { editors[field] = position }
     adjusts = @bookings[position].adjusts else continue

@@ -59,18 +59,15 @@ fn Agenda.conflicts(
     }
 
     overlay.expire(at)
-    prove if was_sound {
-      @is_overlay_of(overlay, next, at) and @shows(overlay.record, next, at)
-    }
-
-    overlay.settle(at)
+    prove if was_sound { @is_overlay_of(overlay, next, at) and overlay.is_current(at) }
+    @settle(edit overlay, next, at)
 
     // Bookings that start together don't see each other's edits, so their order can't matter.
     unmet = @unmet(next, due_end, overlay.record, edit dropped)
     proof if was_sound { @tests_decide(overlay.record, next, due_end, at, now, check) }
     conflicts.extend(unmet)
     @start(edit overlay, next, due_end, dropped)
-    overlay.settle(at)
+    @settle(edit overlay, due_end, at)
     proof if conflicts.is_empty() {
       @started_are_first(due_end, at)
       @check_decides(overlay.record, at, now, check)

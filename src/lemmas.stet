@@ -9,19 +9,36 @@ spec fn Agenda.is_overlay_of(
   count: Int,
   since: Moment,
 ) -> Bool {
-  0 <= count <= @bookings.size and overlay.record.keys() == @initial.keys() and every field: Field {
-    every time: Moment {
-      if time >= since {
-        identical(overlay.outlook(field, time), layered(@initial, @bookings[..count], field, time))
+  0 <= count <= @bookings.size
+    and overlay.record.keys() == @initial.keys()
+    and (every field: Field {
+      every time: Moment {
+        if time >= since {
+          identical(
+            overlay.outlook(field, time),
+            layered(@initial, @bookings[..count], field, time),
+          )
+        }
+      }
+    })
+    and every field: Field {
+      every value: Value {
+        every time: Moment {
+          if time >= since {
+            identical(
+              stacked(value, overlay.tops_of(field), time),
+              topped(value, @bookings[..count], field, time),
+            )
+          }
+        }
       }
     }
-  }
 }
 
-// The overlay's record is that of the first `count` bookings at this time.
+// The record is that of the first `count` bookings at this time.
 spec fn Agenda.shows(self, record: Map<Field, Value>, count: Int, time: Moment) -> Bool {
   0 <= count <= @bookings.size and record.keys() == @initial.keys() and every field: Field {
-    identical(record.get(field), layered(@initial, @bookings[..count], field, time))
+    identical(record.get(field), worked_out(@initial, @bookings[..count], field, time))
   }
 }
 
@@ -38,7 +55,7 @@ proof fn Agenda.started_are_first(self, count: Int, time: Moment) {
   filter_none(@bookings[count..], booking => booking.start <= time)
 }
 
-proof fn skips_uncovering<Field: Key + Copy + Owned, Value: Equal + Copy + Owned, Custom: Predicate<Field, Value> + Copy + Owned, Kind: Adjustment<Value> + Copy + Owned>(
+proof fn skips_ended<Field: Key + Copy + Owned, Value: Equal + Copy + Owned, Custom: Predicate<Field, Value> + Copy + Owned, Kind: Adjustment<Value> + Copy + Owned>(
   initial: Map<Field, Value>,
   earlier: [Booking<Field, Value, Custom, Kind>],
   booking: Booking<Field, Value, Custom, Kind>,
@@ -46,14 +63,21 @@ proof fn skips_uncovering<Field: Key + Copy + Owned, Value: Equal + Copy + Owned
   field: Field,
   time: Moment,
 ) {
-  require not booking.covers(field, time)
+  require not booking.outlasts(time)
   claim identical(
     layered(initial, earlier + [booking] + later, field, time),
     layered(initial, earlier + later, field, time),
   )
 
+  claim every value: Value {
+    identical(
+      topped(value, earlier + [booking] + later, field, time),
+      topped(value, earlier + later, field, time),
+    )
+  }
+
   if later.size > 0 {
-    skips_uncovering(initial, earlier, booking, later[..later.size - 1], field, time)
+    skips_ended(initial, earlier, booking, later[..later.size - 1], field, time)
   }
 }
 
@@ -68,6 +92,7 @@ spec fn Agenda.keeps_started(self, other: Agenda<Field, Value, Custom, Kind>, no
         i < @bookings.size
           and @bookings[i].start == was.start
           and identical(@bookings[i].sets, was.sets)
+          and identical(@bookings[i].adjusts, was.adjusts)
           and (@bookings[i].end == was.end
             or not (has_passed(@bookings[i].end, now) or has_passed(was.end, now)))
       }
@@ -83,10 +108,15 @@ proof fn layered_alike<Field: Key + Copy + Owned, Value: Equal + Copy + Owned, C
 ) {
   require a.size == b.size
   require every i in 0..a.size {
-    identical(a[i].sets, b[i].sets) and a[i].covers(field, time) == b[i].covers(field, time)
+    identical(a[i].sets, b[i].sets)
+      and identical(a[i].adjusts, b[i].adjusts)
+      and a[i].outlasts(time) == b[i].outlasts(time)
   }
 
   claim identical(layered(initial, a, field, time), layered(initial, b, field, time))
+  claim every value: Value {
+    identical(topped(value, a, field, time), topped(value, b, field, time))
+  }
 
   if a.size > 0 {
     layered_alike(initial, a[..a.size - 1], b[..b.size - 1], field, time)
@@ -158,8 +188,14 @@ proof fn layered_is_steady<Field: Key + Copy + Owned, Value: Equal + Copy + Owne
   since: Moment,
   time: Moment,
 ) {
-  require every booking in started { booking.covers(field, since) == booking.covers(field, time) }
+  require every booking in started {
+    if booking.edits(field) { booking.outlasts(since) == booking.outlasts(time) }
+  }
+
   claim identical(layered(initial, started, field, since), layered(initial, started, field, time))
+  claim every value: Value {
+    identical(topped(value, started, field, since), topped(value, started, field, time))
+  }
 
   if started.size > 0 {
     layered_is_steady(initial, started[..started.size - 1], field, since, time)
@@ -384,7 +420,7 @@ spec fn Agenda.is_caused(
     }
 }
 
-// These are the differences between two records, in the fields that the causes set.
+// These are the differences between two records, in the fields that the causes edit.
 spec fn Agenda.are_caused(
   self,
   changes: [Change<Field, Value>],
@@ -428,13 +464,13 @@ proof fn Agenda.changes_are_complete(
   }
 }
 
-// A field only changes at a boundary if a booking that sets it starts or ends there.
+// A field only changes at a boundary if a booking that edits it starts or ends there.
 proof fn Agenda.change_has_cause(self, field: Field, since: Moment, at: Moment) {
   require since < at and @is_quiet(since, at)
   claim identical(@value_at(field, since), @value_at(field, at))
-    or any booking in @bookings { booking.sets.has(field) and booking.starts_or_ends_at(at) }
+    or any booking in @bookings { booking.edits(field) and booking.starts_or_ends_at(at) }
 
-  if not @bookings.any(booking => booking.sets.has(field) and booking.starts_or_ends_at(at)) {
+  if not @bookings.any(booking => booking.edits(field) and booking.starts_or_ends_at(at)) {
     first = @bookings.find_where(booking => booking.start > since) else @bookings.size
     end = @bookings.find_where(booking => booking.start > at) else @bookings.size
     @started_are_first(first, since)
@@ -446,11 +482,18 @@ proof fn Agenda.change_has_cause(self, field: Field, since: Moment, at: Moment) 
 
 proof fn Agenda.skips_others(self, first: Int, end: Int, field: Field, time: Moment) {
   require 0 <= first <= end <= @bookings.size
-  require every i in first..end { not @bookings[i].sets.has(field) }
+  require every i in first..end { not @bookings[i].edits(field) }
   claim identical(
     layered(@initial, @bookings[..end], field, time),
     layered(@initial, @bookings[..first], field, time),
   )
+
+  claim every value: Value {
+    identical(
+      topped(value, @bookings[..end], field, time),
+      topped(value, @bookings[..first], field, time),
+    )
+  }
 
   if first < end { @skips_others(first, end - 1, field, time) }
 }

@@ -108,7 +108,7 @@ pub proof fn Agenda.ended_booking_leaves_no_trace(
   earlier = @bookings[..position].filter(booking => booking.start <= time)
   later = @bookings[position + 1..].filter(booking => booking.start <= time)
   if @bookings[position].start <= time {
-    skips_uncovering(@initial, earlier, @bookings[position], later, field, time)
+    skips_ended(@initial, earlier, @bookings[position], later, field, time)
   }
 }
 

@@ -9,10 +9,34 @@ type Tops<Value: Equal + Copy + Owned, Kind: Adjustment<Value> + Copy + Owned> {
   due: Moment? = none,     // None of them ends before this.
   beneath: Value? = none,  // The value that they're settled on, or none while they're lifted.
 }
+  claim every running in @running { not ends_sooner(running.end, @due) }
+
+// What a value becomes at this time, under each of these in turn.
+spec fn stacked<Value: Equal + Copy + Owned, Kind: Adjustment<Value> + Copy + Owned>(
+  value: Value,
+  running: [Running<Kind>],
+  time: Moment,
+) -> Value {
+  last = running.last() else return value
+  applied(last, stacked(value, running[..running.size - 1], time), time)
+}
+
+// If they're settled, this is the value that they give until one of them ends.
+spec fn Tops.agree_with(self, value: Value) -> Bool {
+  if @beneath is some(beneath) {
+    every time: Moment {
+      if not has_passed(@due, time) { identical(value, stacked(beneath, @running, time)) }
+    }
+  }
+}
 
 fn Tops.add(edit self, edit value: Value, running: Running<Kind>) {
-  @running.push(running)
+  claim identical(@running, old @running + [running]) and @due == sooner(old @due, running.end)
+  claim identical(@beneath, old @beneath) and (if @beneath is none { identical(value, old value) })
+  claim if (old self).agree_with(old value) { @agree_with(value) }
+
   @due = sooner(@due, running.end)
+  @running.push(running)
   if @beneath is not none { value = running.adjustment.apply(value) }
 }
 
@@ -20,19 +44,53 @@ fn Tops.lift(edit self, edit value: Value) {
   if @beneath.take() is some(beneath) { value = beneath }
 }
 
-// Applies those that haven't ended by this time, and forgets the rest.
-fn Tops.settle(edit self, edit value: Value, time: Moment) {
-  if has_passed(@due, time) {
-    @lift(edit value)
-    var kept = Tops<Value, Kind> {}
-    for running in @running {
-      if not has_passed(running.end, time) { kept.add(edit value, running) }
+// Forgets those that have ended by this time.
+fn Tops.expire(edit self, edit value: Value, time: Moment) {
+  claim not has_passed(@due, time)
+  claim identical(@beneath else value, (old @beneath) else (old value))
+  claim if (old self).agree_with(old value) { @agree_with(value) }
+  claim every beneath: Value {
+    every later: Moment {
+      if later >= time {
+        identical(stacked(beneath, @running, later), stacked(beneath, old @running, later))
+      }
+    }
+  }
+
+  if not has_passed(@due, time) { return }
+  @lift(edit value)
+  var kept = Tops<Value, Kind> {}
+  for done, running in @running {
+    invariant kept.beneath is none and not has_passed(kept.due, time)
+    invariant identical(value, (old @beneath) else (old value))
+    invariant every beneath: Value {
+      every later: Moment {
+        if later >= time {
+          identical(
+            stacked(beneath, kept.running, later),
+            stacked(beneath, @running[..done], later),
+          )
+        }
+      }
     }
 
-    self = kept
+    if not has_passed(running.end, time) { kept.add(edit value, running) }
   }
+
+  self = kept
+}
+
+fn Tops.settle(edit self, edit value: Value) {
+  claim identical(self, Tops { ..old self, beneath: (old @beneath) else (old value) })
+  claim if (old self).agree_with(old value) { @agree_with(value) }
 
   if @beneath is not none { return }
   @beneath = value
-  for running in @running { value = running.adjustment.apply(value) }
+  for done, running in @running {
+    invariant every time: Moment {
+      if not has_passed(@due, time) { identical(value, stacked(old value, @running[..done], time)) }
+    }
+
+    value = running.adjustment.apply(value)
+  }
 }

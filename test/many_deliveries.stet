@@ -4,7 +4,7 @@ import bookahead { Adjustments, Amendment, Arithmetic, Booking, NoCustom, Schedu
 
 const delivery_count = 100_000
 
-type Field = stock
+type Field = price | stock
 type Depot = Schedule<Field, Int, NoCustom, Arithmetic>
 type Edit = Booking<Field, Int, NoCustom, Arithmetic>
 
