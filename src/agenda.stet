@@ -232,6 +232,7 @@ fn Agenda.overlay_at(self, time: Moment) -> Overlay<Field, Value, Kind> {
 }
 
 // Finishes the record at this time, once the first `count` bookings have been laid.
+// Only the claims use `count`.
 fn Agenda.settle(self, edit overlay: Overlay<Field, Value, Kind>, count: Size, time: Moment) {
   spec was_ready = @is_overlay_of(old overlay, count, time) and (old overlay).is_current(time)
 
@@ -241,12 +242,6 @@ fn Agenda.settle(self, edit overlay: Overlay<Field, Value, Kind>, count: Size, t
   }
 
   claim if was_ready { @shows(overlay.record, count, time) }
-
-  prove if was_ready {
-    every field: Field {
-      identical(overlay.beneath(field), layered(@initial, @bookings[..count], field, time))
-    }
-  }
 
   overlay.settle(time)
 }

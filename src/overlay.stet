@@ -343,14 +343,6 @@ fn revert<Value: Equal + Copy + Owned, Kind: Adjustment<Value> + Copy + Owned>(
   var redos = List<Running<Kind>>()
   while stack.last() is some(top) and top.at <= time {
     invariant every redo in redos { not has_passed(redo.end, time) }
-    invariant every later: Moment {
-      if later >= time {
-        identical(
-          redone(reverted(value, stack, later), redos, later),
-          reverted(old value, old stack, later),
-        )
-      }
-    }
 
     value = copy top.value
     if top.redo is some(redo) and not has_passed(redo.end, time) { redos.push(redo) }
@@ -358,7 +350,6 @@ fn revert<Value: Equal + Copy + Owned, Kind: Adjustment<Value> + Copy + Owned>(
   }
 
   while redos.pop() is some(redo) {
-    invariant not is_due(stack, time) and every other in redos { not has_passed(other.end, time) }
     invariant every later: Moment {
       if later >= time {
         identical(

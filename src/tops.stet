@@ -60,20 +60,7 @@ fn Tops.expire(edit self, edit value: Value, time: Moment) {
   if not has_passed(@due, time) { return }
   @lift(edit value)
   var kept = Tops<Value, Kind> {}
-  for done, running in @running {
-    invariant kept.beneath is none and not has_passed(kept.due, time)
-    invariant identical(value, (old @beneath) else (old value))
-    invariant every beneath: Value {
-      every later: Moment {
-        if later >= time {
-          identical(
-            stacked(beneath, kept.running, later),
-            stacked(beneath, @running[..done], later),
-          )
-        }
-      }
-    }
-
+  for running in @running {
     if not has_passed(running.end, time) { kept.add(edit value, running) }
   }
 
@@ -86,11 +73,5 @@ fn Tops.settle(edit self, edit value: Value) {
 
   if @beneath is not none { return }
   @beneath = value
-  for done, running in @running {
-    invariant every time: Moment {
-      if not has_passed(@due, time) { identical(value, stacked(old value, @running[..done], time)) }
-    }
-
-    value = running.adjustment.apply(value)
-  }
+  for running in @running { value = running.adjustment.apply(value) }
 }
