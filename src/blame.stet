@@ -22,12 +22,6 @@ type Effect<Field: Key + Copy + Owned, Value: Equal + Copy + Owned, Kind: Adjust
   edits: Map<Field, Layer<Value, Kind>> = Map(),
 }
 
-// The record with just some of a turn's starts and ends made.
-type Mix<Field: Key + Copy + Owned, Value: Equal + Copy + Owned> {
-  record: Map<Field, Value>,
-  made: Set<Int> = Set(),
-}
-
 // The problems that the record has, grouped by the turn that brought them on.
 type Blame<Field: Key + Copy + Owned, Value: Equal + Copy + Owned, Kind: Adjustment<Value> + Copy + Owned> {
   onsets: List<Onset<Field, Value, Kind>> = [],
@@ -204,19 +198,21 @@ fn Turn.accomplices(
   check: fn(Map<Field, Value>) -> List<Text>,
 ) -> List<Int> {
   if others.is_empty() { return [] }
-  var under = @made(needed, Mix { record: @previous })
-  if check(under.record).has(problem) or not check(@made(others, under).record).has(problem) {
-    return []
-  }
+  var made = Set.of(needed), under = @mixed(@previous, needed, booking => made.has(booking))
+  if check(under).has(problem) { return [] }
+  all = made.union(Set.of(others))
+  if not check(@mixed(under, others, booking => all.has(booking))).has(problem) { return [] }
 
   for count, next in others {
-    over = @made([next], under)
-    if check(over.record).has(problem) {
+    over = @toggled(under, next, made)
+    if check(over).has(problem) {
+      made_over = made.union(Set.of([next]))
       return others[..count].filter(
-        booking => not check(@undone(booking, copy over).record).has(problem)
-      ) + others[count..].filter(booking => check(@made([booking], copy under).record).has(problem))
+        booking => not check(@toggled(over, booking, made_over)).has(problem)
+      ) + others[count..].filter(booking => check(@toggled(under, booking, made)).has(problem))
     }
 
+    made.add(next)
     under = over
   }
 
@@ -231,19 +227,22 @@ fn patched<Field: Key + Copy + Owned, Value: Equal + Copy + Owned>(
   record
 }
 
-fn Turn.made(self, bookings: [Int], take mix: Mix<Field, Value>) -> Mix<Field, Value> {
+// A record with these bookings' fields as they'd be if just some of the starts and ends were made.
+fn Turn.mixed(
+  self,
+  base: Map<Field, Value>,
+  bookings: [Int],
+  is_made: fn(Int) -> Bool,
+) -> Map<Field, Value> {
+  var record = copy base
   for booking in bookings {
-    for field in @effects[booking].shows_in {
-      mix.made.add(booking)
-      mix.record[field] = @piles[field].mixed(mix.made)
-    }
+    for field in @effects[booking].shows_in { record[field] = @piles[field].mixed(is_made) }
   }
 
-  mix
+  record
 }
 
-fn Turn.undone(self, booking: Int, take mix: Mix<Field, Value>) -> Mix<Field, Value> {
-  mix.made.swap_remove(booking)
-  for field in @effects[booking].shows_in { mix.record[field] = @piles[field].mixed(mix.made) }
-  mix
+// `base` has the starts and ends in `made`. This makes one more, or undoes one of those.
+fn Turn.toggled(self, base: Map<Field, Value>, booking: Int, made: Set<Int>) -> Map<Field, Value> {
+  @mixed(base, [booking], other => made.has(other) != (other == booking))
 }

@@ -82,13 +82,15 @@ fn Pile.decisive(self) -> List<Layer<Value, Kind>> {
   decisive
 }
 
-// The field's value if just these bookings start or end. A hidden one goes with what hides it.
-fn Pile.mixed(self, made: Set<Int>) -> Value {
+// The field's value if just some bookings start or end. A hidden one goes with what hides it.
+fn Pile.mixed(self, is_made: fn(Int) -> Bool) -> Value {
   cover = @cover()
   var value = copy @base
   for layer in @layers {
-    is_made = made.has(if layer.on_top { layer.position } else { max(layer.position, cover) })
-    if layer.phase is :stays or is_made == (layer.phase is :starts) { value = layer.over(value) }
+    owner = if layer.on_top { layer.position } else { max(layer.position, cover) }
+    if layer.phase is :stays or is_made(owner) == (layer.phase is :starts) {
+      value = layer.over(value)
+    }
   }
 
   value
