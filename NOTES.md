@@ -1,6 +1,9 @@
 # Notes
 
 ## Open questions about the spec
+- **Does the limit of a second cover 100,000 adjustments of which only some stay on top?** We take it
+  that they're all of one sort, or nearly. Each change beneath those on top has to apply them all
+  again, since an adjustment can be any function. README.md has the time for half and half.
 - **What does it mean for an adjustment to cause a problem alone?** The rule was written for fixed
   values. We make just that start or end on the last record that was free of the problem, in its
   place among the adjustments that showed in that record. So a price list is judged with the sale
@@ -39,24 +42,25 @@
 - Moving an end to where it already is counts as moving it. So that booking isn't named for being in
   force, and nor is one that the call cancels and books again unchanged.
 - A precondition is tested once, at its booking's start. It needn't stay true afterward.
-- A booking in force may have its end moved, while both the old end and the new one are in the future.
-  It can't be canceled.
-- A clash in the middle of an `amend` is refused. So two bookings that start together on one field can
-  only swap their ends if one is canceled and booked again.
+- A booking in force may have its end moved, while both the old end and the new one are in the
+  future. It can't be canceled.
+- A clash in the middle of an `amend` is refused. So two bookings that start together on one field
+  can only swap their ends if one is canceled and booked again.
 - A refusal lists every conflict and everyone to blame, even when that makes a huge one slow.
 - A booking's name stays taken after it has ended, and is only freed by canceling it.
-- A booking may set and adjust no fields. It then only guards its preconditions, and still makes boundaries.
+- A booking may set and adjust no fields. It then only guards its preconditions, and still makes
+  boundaries.
 - A booking that's in force keeps its rank among those that started with it when its end is moved.
 - A permanent booking that's in force may be given an end, which reverts it from then on.
 - A preview of a time before the schedule began shows the record that it began with.
 - In a list of conflicts, a booking whose precondition fails is taken not to happen, so those that
   rely on it are listed too. One that only makes the record invalid is taken to happen.
-- A problem is blamed on a booking that starts or ends at that moment, if it wouldn't be there without
-  that, or if the booking would have caused it alone on the last record that was free of it. A new
-  problem is also blamed on those that only bring it on together. A booking's edits are judged
+- A problem is blamed on a booking that starts or ends at that moment, if it wouldn't be there
+  without that, or if the booking would have caused it alone on the last record that was free of it.
+  A new problem is also blamed on those that only bring it on together. A booking's edits are judged
   together, including any that sets the value that's already there or that a shorter booking covers.
-  The end of a fixed value is judged by the value that it uncovers. To tell who's to blame, the check
-  and the adjustments are also called on values that the record would never have.
+  The end of a fixed value is judged by the value that it uncovers. To tell who's to blame, the
+  check and the adjustments are also called on values that the record would never have.
 - A new problem also names the bookings in force that it needs, as README.md says. Each is taken away
   whole, and its fields are worked out afresh, so a price list beneath a sale can be named. The
   preconditions of other bookings aren't tested again without it.

@@ -53,6 +53,60 @@ fn main() {
 
 demo/main.stet is a longer example, which `stet run demo/main.stet` builds and runs.
 
+## Adjustments
+
+A booking can adjust fields, as well as or instead of setting them. Name the kind of adjustment as
+the schedule's fourth type. `Arithmetic` comes ready-made for `Int`, with `:add(amount)` and
+`:scale(percent)`. Scaling rounds to the nearest, with halves away from zero, and a result that
+doesn't fit stops at the nearest number that does.
+
+```stet
+import you/bookahead { Adjustment, Adjustments, Arithmetic, Booking, NoCustom, Schedule }
+
+// In main, as above:
+var coffee = Schedule<Field, Int, NoCustom, Arithmetic>.new(bag, today, problems)
+
+// 20% off, whatever the price is by then.
+coffee.book(Booking {
+  name: "sale",
+  start: today + 24h * 7,
+  end: today + 24h * 14,
+  adjusts: Adjustments.of([(:price, :scale(80))], stay_on_top: true),
+})
+
+// This would cover the sale if that didn't stay on top.
+coffee.book(Booking { name: "list", start: today + 24h * 9, sets: Map.of_pairs([(:price, 1200)]) })
+
+Console.print("{coffee.preview(today + 24h * 10)[:price]}")  // 960
+```
+
+For a kind of your own, on any type of value, write a type that `is Adjustment`. One schedule has
+one such type, so make it a variant to have several kinds, or to keep the ready-made ones:
+
+```stet
+import json { Json }
+
+type Pricing = by(Arithmetic) | at_most(Int)
+
+Pricing is Adjustment<Int> {
+  fn apply(self, price: Int) -> Int {
+    match self {
+      :by(arithmetic) => arithmetic.apply(price)
+      :at_most(cap) => min(price, cap)
+    }
+  }
+}
+
+Pricing is Json  // Only needed to write snapshots as JSON.
+
+fn cap_prices(edit coffee: Schedule<Field, Int, NoCustom, Pricing>, start: Moment) {
+  coffee.book(Booking { name: "cap", start, adjusts: Adjustments.of([(:price, :at_most(900))]) })
+}
+```
+
+`apply` has to give an answer for any value, since it's also asked about values that the record
+never has. A snapshot that was saved without adjustments can be read with any kind.
+
 ## The calls
 
 | Call | What it does |
@@ -73,18 +127,24 @@ demo/main.stet is a longer example, which `stet run demo/main.stet` builds and r
 A call that's refused fails with a `Refusal`, or for `advance` a `ClockWentBack`. In a real program,
 call `advance(Clock.now())` before each amendment, since the schedule only knows of its own clock.
 Read a saved snapshot with `json.decode_strict`. Plain `decode` skips a misspelled `end`, which makes
-a temporary edit permanent.
+a temporary edit permanent, and a misspelled `sets` or `adjusts`, which loses the edit.
 
 ## How bookings combine
 
 - A booking is in force from its start until just before its end. A *boundary* is a moment at which
   any start or end, and all that happens at one is checked together.
-- A field has its value from the booking in force that started last. So when a temporary edit ends,
-  the field has the value that it would have had without it, and an edit that starts in the middle of
-  a temporary one takes over at once.
-- Of two that start together, the shorter wins while it lasts. Two that set one field for the very
-  same span are refused. Once they've started, moving an end is no clash, and doesn't change which
-  one wins.
+- A field begins with its initial value, and each booking in force sets or adjusts the value so far,
+  in order of start. So adjustments build on each other, and a later fixed value covers all that's
+  beneath it. When a temporary edit ends, the field has the value that it would have had without it.
+- Adjustments that stay on top are applied after everything else, in that same order.
+- Of two that start together, the shorter comes later. Of two for the very same span, the one that
+  was booked later does, and moving the end of one that hasn't started counts as booking it again.
+- For the very same span, setting a field clashes with setting it, and with adjusting it unless that
+  stays on top. Once they've started, moving an end is no clash, and doesn't change their order. A
+  booking that both sets and adjusts one field clashes with itself.
+- A booking *shows* in a field if it's in force, sets or adjusts the field, and isn't covered. A
+  change names the last applied of those that start then and show in its field, or else of those
+  that end then and showed in it.
 - Preconditions are tested once, at the start, after the edits that end then and before any that
   start then. Besides `:equals` and `:differs`, there's `:custom(x)`, for a type of yours that
   `is Predicate<Field, Value>`. Name that type third, as in `Schedule<Field, Int, StockOf>`.
@@ -99,9 +159,10 @@ causes the problem. That may be the new booking itself.
 
 When a problem comes on, its conflict goes on to name each booking that started earlier and is still
 in force, if the record would be free of the problem without that one booking. So if a dearer
-supplier starts in the middle of a sale, the supplier is named and then the sale. These names are in
-the order of `bookings()`. They leave out any booking that the same call books, or whose end it
-moves, and any whose precondition fails.
+supplier starts in the middle of a sale, the supplier is named and then the sale. The fields are
+worked out afresh without each booking, so a price list beneath a sale can be named too. These names
+are in the order of `bookings()`. They leave out any booking that the same call books, or whose end
+it moves, and any whose precondition fails.
 
 Your check can't say which fields a problem is about, so this has a limit. A booking isn't added if
 the problem would be there without it too, or if it only deepens a problem that has already come on.
@@ -109,8 +170,8 @@ Dealing with the named bookings can therefore uncover others.
 
 ## What's proved
 
-- The record passes your check now and at every later moment, and each booking's preconditions hold
-  when it starts, after any series of calls.
+- The record, with its adjustments applied, passes your check now and at every later moment, and each
+  booking's preconditions hold when it starts, after any series of calls.
 - `book`, `cancel`, `move_end` and `amend` make just the change that you asked for. They refuse it
   just when it's malformed, or when the check or a precondition really would fail. Malformed means a
   name that's taken or unknown, an unknown field, an end that isn't after its start, a clash, or a
@@ -121,22 +182,26 @@ Dealing with the named bookings can therefore uncover others.
 - `new` accepts just the records that pass your check. `:equals` and `:differs` compare as they say,
   and neither holds of a missing field.
 - A preview gives each field its value from the last booking in `bookings()` that's in force and
-  sets it. That list is in order of start, and no name is in it twice. Of two bookings that are yet
-  to start together, the shorter is later in it. A booking that has ended has no effect on any field.
+  sets it, or else its initial value. Each later adjustment in force is applied once to the value so
+  far, and then each one that stays on top. A booking that has ended has no effect on any field.
+- That list is in order of start, and no name is in it twice. Of two bookings that are yet to start
+  together, the shorter is later in it, and a new one goes after any with the very same span.
+- `:add` and `:scale` give the exact answer, rounded and kept in range as described above.
 - No call changes the record at `now` or at any earlier time, and the clock never goes back.
 - A call that fails leaves the schedule as it was.
 - `upcoming` and `advance` list each boundary in their span once and in order, with the record that a
   preview of it shows, and the names of just the bookings that start and end then. It has one change
-  for each field whose value differs, with both values, and the name of a booking that sets the field
-  and starts or ends then.
+  for each field whose value differs, with both values, and the name of a booking that sets or
+  adjusts the field and starts or ends then.
 - Restoring a snapshot gives the same clock, initial record and bookings, past ones too. With the
   same check, it's never refused. Whatever `restore` accepts, even from a damaged snapshot, passes
   the check that it was given from then on.
 
 ### Where the proofs stop
 
-- They're checked for records of Text fields and Int values, with any check and any custom
-  precondition. The one about a booking that has ended is checked for Stet's sample types.
+- They're checked for records of Text fields and Int values, with any check, any custom precondition
+  and any kind of adjustment. The one about a booking that has ended is checked for Stet's sample
+  types.
 - They cover the calls that return. That no call panics is only tested, and some indexes are checked
   at run time.
 - They say whether a call is refused, and not what the refusal or a conflict says.
@@ -144,23 +209,25 @@ Dealing with the named bookings can therefore uncover others.
   with the same entries in the same order.
 
 Their terms are defined in src/meaning.stet and src/asked.stet. The only code that those call is
-`Precondition.holds`, which has its own claim.
+`Precondition.holds`, which has its own claim, and your kind of adjustment.
 
 ## What's only tested
 
 Generated calls are compared with a day-by-day model. They have every kind of precondition, up to
-three on a booking, and restarts through JSON. That covers:
+three on a booking, adjustments on top and beneath, and restarts through JSON. That covers:
 
-- which refusal a malformed amendment gets, apart from an unknown field, which has an example
-- each conflict's time and reason, whom it blames, and that none is left out
+- which refusal a malformed amendment gets, apart from an unknown field and a clash with itself,
+  which have examples
+- each conflict's time and reason, whom it blames, and that none is left out. Where adjustments only
+  bring a problem on together, the model just checks that each one that's named has a part in it
 - which booking a change names when several could be, and the order of a boundary's names
 - that a snapshot survives being written as JSON
 
-Drawn staff rotas test that a booking is named if a problem wouldn't be there without its start or
-its end, or if it starts with one that it would have caused alone. They also test that each new
-problem is blamed on someone, and that a booking with no bearing on a problem never is. After an
-amendment or a restore, they test that a new problem names just the other bookings in force that it
-wouldn't be there without.
+Drawn staff rotas, with and without adjustments, test that a booking is named if a problem wouldn't
+be there without its start or its end, or if it starts with one that it would have caused alone.
+They also test that each new problem is blamed on someone, and that a booking with no bearing on a
+problem never is. After an amendment or a restore, they test that a new problem names just the other
+bookings in force that it wouldn't be there without.
 
 Examples cover the messages, the order of a boundary's changes, the rarer cases of blame, and which
 damaged snapshots are refused.
@@ -169,8 +236,9 @@ damaged snapshots are refused.
 
 Every amendment goes through all the bookings, and past ones are kept so that the past can be
 previewed. With ten fields, one takes about 0.6 ms among 1,000 bookings and 60 ms among 100,000. So
-to load many, pass them to one `amend`, in order of start. bench/main.stet times each call, and
-bench/refusals.stet the slow refusals below.
+to load many, pass them to one `amend`, in order of start. With 100,000 permanent adjustments to one
+field, one more booking takes about 50 ms, whether they all stay on top or none does. bench/main.stet
+times each call, and bench/refusals.stet and bench/adjustments.stet the slow cases below.
 
 Some things take more than their share as they grow:
 
@@ -188,5 +256,13 @@ Some things take more than their share as they grow:
 - A problem that takes several bookings together, none of which is needed for it, has the check run
   for each booking at its boundary. If three of each team of four go on holiday at once, and any two
   leave it short, the refusal takes 2 s for 1,000 people and 16 s for 2,000.
-- Two bookings that end together on one field of an invalid record are compared with all that
-  started since. If 40,000 overlap and end in pairs, the refusal takes 3 s.
+- When an edit ends, each adjustment over it is applied again. If 10,000 overlap on one field and end
+  in the order that they started, each amendment takes 0.3 s, and with 40,000 it takes 6 s.
+- All that stays on top of a field is applied again whenever one of those ends, or the value beneath
+  them changes. If every other one of 100,000 permanent adjustments stays on top, each amendment
+  takes about 2 s.
+- When a problem comes on, a field is worked out again without each adjustment that shows in it.
+  After 100,000 deliveries to one field, a refusal takes 4 s for each such moment.
+- While the record is invalid, a field is worked out from its last fixed value whenever an edit to it
+  ends, and at each start too if something stays on top of it. A shortage that lasts through 20,000
+  deliveries and as many loans takes 6 s to refuse.
