@@ -1,16 +1,10 @@
 # Notes
 
 ## Open questions about the spec
-- **Does the limit of a second cover 100,000 adjustments of which only some stay on top?** We take it
-  that they're all of one sort, or nearly. Each change beneath those on top has to apply them all
-  again, since an adjustment can be any function. README.md has the time for half and half.
-- **What does it mean for an adjustment to cause a problem alone?** The rule was written for fixed
-  values. We make just that start or end on the last record that was free of the problem, in its
-  place among the adjustments that showed in that record. So a price list is judged with the sale
-  that stayed on top of it, and a loan that was made after the stock ran out isn't named for ending.
-- **Should a refusal say "adjusts" where it now says "sets"?** A `Refusal` doesn't record which was
-  meant, and a new case or value would break the programs that match on it. So an unknown field, and
-  a clash between two bookings, are worded as before.
+- **May a booking in force be switched if that would change the present or the past?** The ticket lets
+  it be in force, and wants previews to be as if it had been made that way. But once a price list has
+  covered a sale, putting the sale on top would rewrite the days since, against rule 4. So just those
+  switches are refused, as retroactive. To bring such a sale back, end it and book the rest of it.
 
 ## Rules that must always hold
 1. My record is valid now and at every moment to come, with its adjustments applied, whatever has
@@ -26,6 +20,8 @@
 8. A booking that has no bearing on a problem is never named for it.
 9. At every moment, each adjustment that shows is applied just once, to the value that's beneath it
    then.
+10. A switch changes nothing about any booking, except whether this one stays on top.
+11. After an accepted switch, previews are just as if the booking had been made that way.
 
 ## Other rules that a user would notice
 - The bookings in force set or adjust a field in the order of `bookings()`, and the adjustments that
@@ -35,12 +31,22 @@
   that hasn't started counts as booking it again.
 - For the very same span, setting a field clashes with adjusting it, unless the adjustment stays on
   top. A booking that sets and adjusts one field clashes with itself, even if it stays on top.
+- Staying on top can be switched on or off until the booking ends, and it keeps its place in the list.
+  Switching off can clash before it starts, but not afterward. A switch that alters nothing is
+  accepted, also for a booking with no adjustments, unless the booking has ended.
+- A switch is retroactive if some field would have another value now or at any earlier moment. One
+  that only changes the order of edits, and none of those values, is accepted.
+- Each switch in an `amend` has to keep the past in its turn. So to put a running sale and a voucher
+  over it both on top, switch the voucher first.
+- The refusals for an unknown field, and for a clash between two bookings, always say "edits".
+- The limit of a second for one more booking among 100,000 adjustments doesn't cover those of which
+  only some stay on top.
 - The ready-made adjustments are for `Int`. Scaling rounds halves away from zero, the percentage may
   be zero or negative, and a result that doesn't fit stops at the nearest number that does.
 - A change names the last applied of the bookings that start then and show in the field, or else the
   last applied of those that end then and showed in it.
-- Moving an end to where it already is counts as moving it. So that booking isn't named for being in
-  force, and nor is one that the call cancels and books again unchanged.
+- A booking that the call switches, or whose end it moves, isn't named for being in force, even if
+  that alters nothing. Nor is one that the call cancels and books again unchanged.
 - A precondition is tested once, at its booking's start. It needn't stay true afterward.
 - A booking in force may have its end moved, while both the old end and the new one are in the
   future. It can't be canceled.
@@ -61,6 +67,10 @@
   together, including any that sets the value that's already there or that a shorter booking covers.
   The end of a fixed value is judged by the value that it uncovers. To tell who's to blame, the
   check and the adjustments are also called on values that the record would never have.
+- To tell whether an adjustment causes a problem alone, just that start or end is made on the last
+  record that was free of the problem, in its place among the adjustments that showed in that record.
+  So a price list is judged with the sale that stayed on top of it, and a loan that was made after
+  the stock ran out isn't named for ending.
 - A new problem also names the bookings in force that it needs, as README.md says. Each is taken away
   whole, and its fields are worked out afresh, so a price list beneath a sale can be named. The
   preconditions of other bookings aren't tested again without it.
@@ -70,7 +80,7 @@
   bears on a problem if the check would word it differently without that booking, or leave it out.
 - Restoring a snapshot checks the present and the future again, and trusts the past. Bookings that
   are out of order in it are put in order of start.
-- A saved booking may leave out `sets`, so only a strict reading notices that it's misspelled.
+- A saved booking has to have `sets`, even if it's empty, and any reading refuses one without it.
 - A booking with several faults is refused for the first of these: it's retroactive, its name is
   taken, it ends too soon, it sets or adjusts an unknown field, it clashes with itself, it clashes
   with another.
