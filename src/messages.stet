@@ -29,12 +29,12 @@ pub Refusal<Field: Shown + Key + Copy + Owned, Value: Shown + Equal + Copy + Own
     match self {
       :name_taken(name) => "there's already a booking called {quoted(name)}"
       :unknown_booking(name) => "there's no booking called {quoted(name)}"
-      :unknown_field(name, field) => "{quoted(name)} sets {field}, which the record doesn't have"
+      :unknown_field(name, field) => "{quoted(name)} edits {field}, which the record doesn't have"
       :ends_too_soon(name) => "{quoted(name)} has to end after it starts"
       :clash(name, other, field) if other == name =>
         "{quoted(name)} both sets and adjusts {field}, so it clashes with itself"
       :clash(name, other, field) =>
-        "{quoted(name)} sets {field} for the same span as {quoted(other)}"
+        "{quoted(name)} edits {field} for the same span as {quoted(other)}"
       :retroactive(name) => "that change to {quoted(name)} would rewrite the past or the present"
       :conflicts(conflicts) => conflicts.map(conflict => "{conflict}").join("; ")
     }

@@ -1,4 +1,4 @@
-import bookahead { Amendment, Booking, Schedule }
+import bookahead { Adjustments, Amendment, Arithmetic, Booking, NoCustom, Schedule }
 import ./shop { Edit, Field, Shop, day, if_price, new_shop, problems, record, set }
 
 fn refusal_of(amendment: Amendment<Field, Int>) -> Text {
@@ -12,7 +12,7 @@ test refusal_of {
   :cancel("rise")                      => `there's no booking called "rise"`
   :book(set("sale", :stock, 1, 1))     => `there's already a booking called "sale"`
   :move_end("sale", day(2))            => `"sale" has to end after it starts`
-  :book(set("twin", :price, 70, 2, 4)) => `"twin" sets price for the same span as "sale"`
+  :book(set("twin", :price, 70, 2, 4)) => `"twin" edits price for the same span as "sale"`
   :book(set("late", :price, 70, 0))    => `that change to "late" would rewrite the past or the present`
 }
 
@@ -38,7 +38,23 @@ test "a conflict at any time can be shown" (start: Moment) {
   }
 }
 
-fn accept_any(_record: Map<Text, Text?>) -> List<Text> { [] }
+fn accept_any<Value: Owned>(_record: Map<Text, Value>) -> List<Text> { [] }
+
+test "an unknown field is said to be edited, whether it's set or adjusted" {
+  prices: Map<Text, Int> = Map.of_pairs([("price", 100)])
+  var shop = Schedule<Text, Int, NoCustom, Arithmetic>.new(prices, day(0), accept_any)
+  shop.book(
+    each(
+      Booking { name: "paint", start: day(5), adjusts: Adjustments.of([("colour", :add(1))]) },
+      Booking { name: "paint", start: day(5), sets: Map.of_pairs([("colour", 1)]) },
+    )
+  ) catch refusal {
+    expect "{refusal}" == `"paint" edits colour, which the record doesn't have`
+    return
+  }
+
+  panic("the booking was accepted")
+}
 
 test "values needn't be of a type that can be shown" {
   var rota = Schedule<Text, Text?>.new(Map.of_pairs([("on call", some("Ann"))]), day(0), accept_any)
