@@ -127,7 +127,8 @@ never has. A snapshot that was saved without adjustments can be read with any ki
 A call that's refused fails with a `Refusal`, or for `advance` a `ClockWentBack`. In a real program,
 call `advance(Clock.now())` before each amendment, since the schedule only knows of its own clock.
 Read a saved snapshot with `json.decode_strict`. Plain `decode` skips a misspelled `end`, which makes
-a temporary edit permanent, and a misspelled `sets` or `adjusts`, which loses the edit.
+a temporary edit permanent, and a misspelled `adjusts`, which loses the edit. Either reading refuses a
+booking without `sets`.
 
 ## How bookings combine
 

@@ -18,6 +18,33 @@ pub NoCustom is Json
 pub NoAdjustment is Json
 pub Arithmetic is Json
 
+// A booking as it's saved. Here `sets` has no default, so that a reader notices if it's missing.
+// It's only public so that a program can save a Booking inside a type of its own.
+pub data SavedBooking<Field: Key + Copy + Owned, Value: Equal + Copy + Owned, Custom: Predicate<Field, Value> + Copy + Owned, Kind: Adjustment<Value> + Copy + Owned> {
+  name: Text,
+  start: Moment,
+  end: Moment? = none,
+  sets: Map<Field, Value>,
+  only_if: List<Precondition<Field, Value, Custom>> = [],
+  adjusts: Box<Adjustments<Field, Kind>>? = none,
+}
+
+pub Booking<Field: Key + Copy + Owned, Value: Equal + Copy + Owned, Custom: Predicate<Field, Value> + Copy + Owned, Kind: Adjustment<Value> + Copy + Owned> is StandIn {
+  is_lossless = true
+
+  fn stand_in(self) -> SavedBooking<Field, Value, Custom, Kind> {
+    Booking { name, start, end, sets, only_if, adjusts } = self
+    SavedBooking { name, start, end, sets, only_if, adjusts }
+  }
+
+  fn from_stand_in(
+    take saved: SavedBooking<Field, Value, Custom, Kind>,
+  ) -> Booking<Field, Value, Custom, Kind>? {
+    SavedBooking { name, start, end, sets, only_if, adjusts } = take saved
+    Booking { name, start, end, sets, only_if, adjusts }
+  }
+}
+
 pub fn Schedule.snapshot(self) -> Snapshot<Field, Value, Custom, Kind> {
   claim identical(result.plan(), @plan()) and result.plan().is_intact()
 

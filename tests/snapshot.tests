@@ -135,9 +135,39 @@ test "an older snapshot is read, and written again just as it was" {
   expect json.decode_strict<Snapshot<Field, Int>>(older_snapshot.replace(`"sets"`, `"set"`)) fails _
 }
 
+// Removes a saved booking's fixed values, misspells their key, or makes them null.
+fn without_sets(saved: Str) -> Text {
+  saved.replace(`"sets":[["price",120]],`, each("", `"set":[["price",120]],`, `"sets":null,`))
+}
+
+test "any reading refuses a saved booking that lacks its fixed values" {
+  saved = json.encode(adjustable.shop_with([adjustable.set("list", :price, 120, 15)]).snapshot())
+  expect json.decode<AdjustableSnapshot>(saved) succeeds
+
+  damaged = without_sets(saved)
+  expect json.decode<AdjustableSnapshot>(damaged) fails _
+  expect json.decode_strict<AdjustableSnapshot>(damaged) fails _
+  expect json.decode<Snapshot<Field, Int>>(damaged) fails _
+  expect json.decode_strict<Snapshot<Field, Int>>(damaged) fails _
+}
+
+// This was written by the package while a saved booking could leave out `sets`.
+const adjusted_snapshot = `{"initial":[["price",100],["cost",50],["stock",10]],"now":"1970-01-01T00:00:00.000Z","bookings":[{"name":"sale","start":"1970-01-11T00:00:00.000Z","end":"1970-01-21T00:00:00.000Z","sets":[],"only_if":[],"adjusts":{"fields":[["price",{"scale":80}]],"stay_on_top":true}}]}`
+
+test "a saved booking that only adjusts is read, and written again just as it was" {
+  snapshot = json.decode_strict<AdjustableSnapshot>(adjusted_snapshot)
+  expect snapshot == adjustable.shop_with([adjustable.on_top(adjustable.sale())]).snapshot()
+  expect json.encode(snapshot) == adjusted_snapshot
+}
+
 data Draft is Json { booking: Edit }
 
 test "a program can save a booking inside a type of its own" {
   draft = Draft { booking: set("sale", :price, 80, 1, 3) }
   expect json.decode<Draft>(json.encode(draft)) == draft
+}
+
+test "a booking inside a program's own type has to have its fixed values too" {
+  saved = json.encode(Draft { booking: set("list", :price, 120, 15) })
+  expect json.decode<Draft>(without_sets(saved)) fails _
 }
