@@ -61,6 +61,7 @@ pub type Amendment<Field: Key + Copy + Owned, Value: Equal + Copy + Owned, Custo
   | book(Booking<Field, Value, Custom, Kind>)
   | cancel(name: Text)
   | move_end(name: Text, end: Moment?)
+  | set_stay_on_top(name: Text, stay_on_top: Bool)
 
 // A moment at which bookings start or end. All that happens at it happens at once.
 pub data Boundary<Field: Key + Copy + Owned, Value: Equal + Copy + Owned> {
@@ -191,6 +192,16 @@ pub fn Schedule.move_end(edit self, name: Str, end: Moment?) fails Refusal<Field
   claim if succeeds { identical(some(@plan()), asked) } else { @may_refuse(asked) }
 
   @amend([:move_end(name, end)])
+}
+
+// Switches staying on top on or off for a booking's adjustments. It keeps its place in the list.
+pub fn Schedule.set_stay_on_top(edit self, name: Str, stay_on_top: Bool)
+    fails Refusal<Field, Value, Custom> {
+  spec asked = (old self).plan().switched(name, stay_on_top)
+
+  claim if succeeds { identical(some(@plan()), asked) } else { @may_refuse(asked) }
+
+  @amend([:set_stay_on_top(name, stay_on_top)])
 }
 
 // Makes all of these amendments in order, or none of them. They're refused if they would leave a

@@ -50,6 +50,7 @@ pub type Call =
   | book(Booking<Text, Int, AnyTest, AnyKind>)
   | cancel(Text)
   | move_end(Text, Moment?)
+  | set_stay_on_top(Text, Bool)
   | amend(List<Amendment<Text, Int, AnyTest, AnyKind>>)
   | conflicts(List<Amendment<Text, Int, AnyTest, AnyKind>>)
   | would_spoil(List<Amendment<Text, Int, AnyTest, AnyKind>>)
@@ -65,6 +66,7 @@ pub fn make_call(edit schedule: Sample, call: Call) {
     :book(booking) => schedule.book(booking)
     :cancel(name) => schedule.cancel(name)
     :move_end(name, end) => schedule.move_end(name, end)
+    :set_stay_on_top(name, stay_on_top) => schedule.set_stay_on_top(name, stay_on_top)
     :amend(amendments) => schedule.amend(amendments)
     :conflicts(amendments) => _ = schedule.conflicts(amendments)
     :would_spoil(amendments) => _ = schedule.would_spoil(amendments)

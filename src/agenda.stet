@@ -45,6 +45,7 @@ fn Agenda.amended(
       :book(booking) => draft.add(booking, now)
       :cancel(name) => _ = draft.remove(name, now)
       :move_end(name, end) => draft.move_end(name, end, now)
+      :set_stay_on_top(name, stay_on_top) => draft.set_stay_on_top(name, stay_on_top, now)
     }
   }
 
@@ -139,6 +140,32 @@ fn Agenda.move_end(edit self, name: Str, end: Moment?, now: Moment)
   // Moving it past one that started with it would change the past.
   if has_passed(@bookings[position].end, now) or has_passed(end, now) { fail :retroactive(name) }
   @bookings[position].end = end
+}
+
+fn Agenda.set_stay_on_top(edit self, name: Str, stay_on_top: Bool, now: Moment)
+    fails Refusal<Field, Value, Custom> {
+  position = @position(name) else fail :unknown_booking(name)
+  booking = @bookings[position]
+  if booking.start <= now { fail :retroactive(name) }
+  adjusts = booking.adjusts else return
+  if adjusts.stay_on_top == stay_on_top { return }
+
+  switched = Booking {
+    ..booking,
+    adjusts: Box.of(Adjustments { fields: adjusts.fields, stay_on_top }),
+  }
+
+  @require_no_clash_at(position, switched)
+  @bookings[position] = switched
+}
+
+// The booking is to replace the one at this position, so it can't clash with that.
+fn Agenda.require_no_clash_at(self, position: Size, booking: Booking<Field, Value, Custom, Kind>)
+    fails Refusal<Field, Value, Custom> {
+  for place in @count_started_before(booking.start)..@count_started(booking.start) {
+    other = @bookings[place]
+    if place != position and other.end == booking.end { booking.require_no_clash(other) }
+  }
 }
 
 fn ends_sooner(end: Moment?, other: Moment?) -> Bool {

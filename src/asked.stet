@@ -47,6 +47,12 @@ spec fn Booking.would_cover(self, other: Booking<Field, Value, Custom, Kind>) ->
   }
 }
 
+// The same booking, but for whether any adjustments that it has stay on top.
+spec fn Booking.made_with(self, stay_on_top: Bool) -> Booking<Field, Value, Custom, Kind> {
+  adjusts = @adjusts else return self
+  Booking { ..self, adjusts: Box.of(Adjustments { fields: adjusts.fields, stay_on_top }) }
+}
+
 // The bookings that are yet to start are in order of rank, and no two of them clash.
 spec fn Plan.is_ranked(self) -> Bool {
   every j in 0..@bookings.size {
@@ -69,7 +75,7 @@ spec fn Plan.is_intact(self) -> Bool {
     }
 }
 
-// This and the three below return the plan that's asked for, or none if the request is malformed.
+// This and the four below return the plan that's asked for, or none if the request is malformed.
 spec fn Plan.booked(
   self,
   booking: Booking<Field, Value, Custom, Kind>,
@@ -96,6 +102,14 @@ spec fn Plan.with_end(self, name: Str, end: Moment?) -> Plan<Field, Value, Custo
   Plan { ..self, bookings: @bookings.with_item_at(place, moved) }
 }
 
+spec fn Plan.switched(self, name: Str, stay_on_top: Bool) -> Plan<Field, Value, Custom, Kind>? {
+  place = try @bookings.find_where(booking => booking.name == name)
+  switched = @bookings[place].made_with(stay_on_top)
+  if switched.start <= @now { return none }
+  if any other in @bookings { other.name != name and switched.clashes_with(other) } { return none }
+  Plan { ..self, bookings: @bookings.with_item_at(place, switched) }
+}
+
 spec fn Plan.after(
   self,
   amendments: [Amendment<Field, Value, Custom, Kind>],
@@ -107,6 +121,7 @@ spec fn Plan.after(
     :book(booking) => @booked(booking)
     :cancel(name) => @canceled(name)
     :move_end(name, end) => @with_end(name, end)
+    :set_stay_on_top(name, stay_on_top) => @switched(name, stay_on_top)
   }
 
   (try next).after(amendments[1..])

@@ -8,7 +8,7 @@ part of bookahead
 type Layers<Field: Key + Copy + Owned> {
   count: Size = 0,  // How many of the agenda's bookings have been laid.
   stacks: Map<Field, Stack> = Map(),
-  amended: Set<Text>? = none,  // The bookings that the call books, or whose end it moves.
+  amended: Set<Text>? = none,  // The bookings that the call books, moves or switches.
 }
 
 // The positions of the bookings that edit a field. One that has ended stays until it's come across.
@@ -16,8 +16,8 @@ type Stack { beneath: List<Int> = [], on_top: List<Int> = [], is_ever_adjusted: 
 
 // What was in force already at a boundary.
 type Standing<Field: Key + Copy + Owned, Value: Equal + Copy + Owned, Kind: Adjustment<Value> + Copy + Owned> {
-  // The bookings that still show in the record, in order, apart from those that the amendments book
-  // or move. Each has the values that its fields would have without it.
+  // The bookings that still show in the record, in order, apart from those that the amendments
+  // book, move or switch. Each has the values that its fields would have without it.
   otherwise: Map<Int, Map<Field, Value>>,
   adjusted: Map<Field, Pile<Value, Kind>>,  // The adjustments that showed until then.
 }
@@ -49,7 +49,7 @@ fn Agenda.standing(
   amendments: [Amendment<Field, Value, Custom, Kind>],
   edit layers: Layers<Field>,
 ) -> Standing<Field, Value, Kind> {
-  amended = layers.amended.take() else booked_or_moved(amendments)
+  amended = layers.amended.take() else amended_names(amendments)
   var otherwise = Map<Int, Map<Field, Value>>(), adjusted = Map<Field, Pile<Value, Kind>>()
   for field, edit stack in layers.stacks {
     // Of fixed values only the top one shows, which usually saves making a pile.
@@ -141,14 +141,14 @@ fn Agenda.layer(self, position: Int, field: Field, at: Moment) -> Layer<Value, K
   Layer { position, phase, action: :adjust(adjusts.fields[field]), on_top: adjusts.stay_on_top }
 }
 
-fn booked_or_moved<Field: Key + Copy + Owned, Value: Equal + Copy + Owned, Custom: Predicate<Field, Value> + Copy + Owned, Kind: Adjustment<Value> + Copy + Owned>(
+fn amended_names<Field: Key + Copy + Owned, Value: Equal + Copy + Owned, Custom: Predicate<Field, Value> + Copy + Owned, Kind: Adjustment<Value> + Copy + Owned>(
   amendments: [Amendment<Field, Value, Custom, Kind>],
 ) -> Set<Text> {
   var names = Set<Text>()
   for amendment in amendments {
     match amendment {
       :book(booking) => names.add(booking.name)
-      :move_end(name, _) => names.add(name)
+      :move_end(name, _) | :set_stay_on_top(name, _) => names.add(name)
       :cancel(_) => {}
     }
   }

@@ -258,7 +258,7 @@ test "a new problem names each other booking in force that it needs, and no byst
     Trial { rota, amendments, unchecked } = random_trial(edit rng)
     own = amendments.map(amendment => match amendment {
       :book(booking) => booking.name
-      :cancel(name) | :move_end(name, _) => name
+      :cancel(name) | :move_end(name, _) | :set_stay_on_top(name, _) => name
     })
 
     count += expect_in_force_named(rota.conflicts(amendments), unchecked, own)

@@ -465,6 +465,7 @@ fn lone_refusal_of(
     :book(booking) => shop.book(booking) catch refusal { return refusal }
     :cancel(name) => shop.cancel(name) catch refusal { return refusal }
     :move_end(name, end) => shop.move_end(name, end) catch refusal { return refusal }
+    :set_stay_on_top(name, on) => shop.set_stay_on_top(name, on) catch refusal { return refusal }
   }
 
   none
