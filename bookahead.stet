@@ -195,6 +195,7 @@ pub fn Schedule.move_end(edit self, name: Str, end: Moment?) fails Refusal<Field
 }
 
 // Switches staying on top on or off for a booking's adjustments. It keeps its place in the list.
+// It may be in force, so long as the record is then the same now and at every earlier time.
 pub fn Schedule.set_stay_on_top(edit self, name: Str, stay_on_top: Bool)
     fails Refusal<Field, Value, Custom> {
   spec asked = (old self).plan().switched(name, stay_on_top)

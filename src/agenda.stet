@@ -146,7 +146,7 @@ fn Agenda.set_stay_on_top(edit self, name: Str, stay_on_top: Bool, now: Moment)
     fails Refusal<Field, Value, Custom> {
   position = @position(name) else fail :unknown_booking(name)
   booking = @bookings[position]
-  if booking.start <= now { fail :retroactive(name) }
+  if has_passed(booking.end, now) { fail :retroactive(name) }
   adjusts = booking.adjusts else return
   if adjusts.stay_on_top == stay_on_top { return }
 
@@ -155,8 +155,16 @@ fn Agenda.set_stay_on_top(edit self, name: Str, stay_on_top: Bool, now: Moment)
     adjusts: Box.of(Adjustments { fields: adjusts.fields, stay_on_top }),
   }
 
-  @require_no_clash_at(position, switched)
+  if booking.start > now {
+    @require_no_clash_at(position, switched)
+    @bookings[position] = switched
+    return
+  }
+
+  // The switch applies from the booking's start, so it mustn't have made any difference yet.
+  before = copy self
   @bookings[position] = switched
+  if not @agrees_with(before, adjusts.fields.keys(), booking.start, now) { fail :retroactive(name) }
 }
 
 // The booking is to replace the one at this position, so it can't clash with that.

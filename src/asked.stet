@@ -105,9 +105,28 @@ spec fn Plan.with_end(self, name: Str, end: Moment?) -> Plan<Field, Value, Custo
 spec fn Plan.switched(self, name: Str, stay_on_top: Bool) -> Plan<Field, Value, Custom, Kind>? {
   place = try @bookings.find_where(booking => booking.name == name)
   switched = @bookings[place].made_with(stay_on_top)
-  if switched.start <= @now { return none }
-  if any other in @bookings { other.name != name and switched.clashes_with(other) } { return none }
-  Plan { ..self, bookings: @bookings.with_item_at(place, switched) }
+  asked = Plan { ..self, bookings: @bookings.with_item_at(place, switched) }
+  is_allowed = if switched.start > @now {
+    every other in @bookings { other.name == name or not switched.clashes_with(other) }
+  } else {
+    switched.outlasts(@now) and asked.has_same_past(self)
+  }
+
+  if is_allowed { asked } else { none }
+}
+
+spec fn Plan.value_at(self, field: Field, time: Moment) -> Value? {
+  worked_out(@initial, @bookings.filter(booking => booking.start <= time), field, time)
+}
+
+spec fn Plan.has_same_past(self, other: Plan<Field, Value, Custom, Kind>) -> Bool {
+  every field: Field {
+    every time: Moment {
+      if time <= @now {
+        identical(@value_at(field, time), other.value_at(field, time))
+      }
+    }
+  }
 }
 
 spec fn Plan.after(

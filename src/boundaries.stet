@@ -77,12 +77,7 @@ fn Agenda.boundaries(self, since: Moment, until: Moment?) -> List<Boundary<Field
     if until is some(last) and at > last { break }
     previous = copy overlay.record
     due_end = @count_started(at)
-    overlay.expire(at)
-    prove next <= due_end and every i in next..due_end { @bookings[i].start == at }
-    prove @is_overlay_of(overlay, next, at) and overlay.is_current(at)
-    @start(edit overlay, next, due_end, Set())
-    @settle(edit overlay, due_end, at)
-    prove @is_record_at(overlay.record, at) by { @started_are_first(due_end, at) }
+    @pass(edit overlay, next, due_end, at)
 
     started = positions_between(next, due_end)
     ended = endings.get(at) else []
@@ -94,6 +89,50 @@ fn Agenda.boundaries(self, since: Moment, until: Moment?) -> List<Boundary<Field
 
   proof @prefix_is_boundaries(boundaries, moments, since, until)
   boundaries
+}
+
+// Whether two agendas give these fields the same values from `since` up to and including `until`.
+// Their bookings have to start and end alike. Unlike `boundaries`, this keeps no records.
+fn Agenda.agrees_with(
+  self,
+  other: Agenda<Field, Value, Custom, Kind>,
+  fields: [Field],
+  since: Moment,
+  until: Moment,
+) -> Bool {
+  var ours = @overlay_at(since), theirs = other.overlay_at(since), next = @count_started(since)
+  if differ_in(fields, ours.record, theirs.record) { return false }
+  for at in @moments_after(since) {
+    if at > until { break }
+    due_end = @count_started(at)
+    @pass(edit ours, next, due_end, at)
+    other.pass(edit theirs, next, due_end, at)
+    if differ_in(fields, ours.record, theirs.record) { return false }
+    next = due_end
+  }
+
+  true
+}
+
+fn differ_in<Field: Key + Copy + Owned, Value: Equal + Copy + Owned>(
+  fields: [Field],
+  record: Map<Field, Value>,
+  other: Map<Field, Value>,
+) -> Bool {
+  fields.any(field => record.get(field) != other.get(field))
+}
+
+// Takes the overlay past a boundary, at which the bookings in a range of positions start.
+fn Agenda.pass(
+  self,
+  edit overlay: Overlay<Field, Value, Kind>,
+  first: Size,
+  end: Size,
+  at: Moment,
+) {
+  overlay.expire(at)
+  @start(edit overlay, first, end, Set())
+  @settle(edit overlay, end, at)
 }
 
 // Describes the boundary at which the bookings at these positions start and end.

@@ -1,6 +1,8 @@
 // Switching a booking's adjustments to staying on top, and back.
-import ./adjustable_shop { Edit, Shop, adjust, on_top, sale, set, shop_with, values }
-import ./shop { Conflict, day, loss }
+import bookahead { Adjustments, Arithmetic, NoCustom, Snapshot }
+import json
+import ./adjustable_shop { Edit, Shop, adjust, changes, on_top, sale, set, shop_with, values }
+import ./shop { Conflict, Field, day, loss, problems }
 
 fn list(price: Int = 120) -> Edit { set("list", :price, price, 15) }
 
@@ -78,4 +80,97 @@ test "a switch that alters nothing is accepted, but not for an unknown name" {
   shop.set_stay_on_top("sale", false)
   expect shop.set_stay_on_top("nobody", true) fails :unknown_booking("nobody")
   expect shop.snapshot() == before
+}
+
+fn shop_at(now: Moment, bookings: [Edit]) -> Shop {
+  var shop = shop_with(bookings)
+  _ = shop.advance(now)
+  shop
+}
+
+fn restarted(shop: Shop) -> Shop {
+  saved = json.encode(shop.snapshot())
+  Shop.restore(json.decode_strict<Snapshot<Field, Int, NoCustom, Arithmetic>>(saved), problems)
+}
+
+// Every way of asking has to say that switching the sale is retroactive.
+fn expect_retroactive(shop: Shop, stay_on_top: Bool) {
+  var tried = copy shop
+  expect tried.set_stay_on_top("sale", stay_on_top) fails :retroactive("sale")
+  expect tried.snapshot() == shop.snapshot()
+  expect shop.conflicts([:set_stay_on_top("sale", stay_on_top)]) fails :retroactive("sale")
+  expect shop.would_spoil([:set_stay_on_top("sale", stay_on_top)]) fails :retroactive("sale")
+}
+
+test "a sale that has begun can be kept going over a new price list" {
+  var shop = shop_at(day(12), [sale()])
+  shop.book(list())
+  shop.set_stay_on_top("sale", true)
+
+  var restored = restarted(shop)
+  expect changes(restored) == [(15, 80, 96, "list"), (20, 96, 120, "sale")]
+  expect restored.advance(day(20)) == shop.upcoming()
+}
+
+test "a running sale can be switched until the very moment that the price list starts" {
+  (booked, wanted, stay_on_top) =
+    each((sale(), on_top(sale()), true), (on_top(sale()), sale(), false))
+
+  var shop = shop_at(each(day(10), day(15) - 1us), [booked, list()])
+  shop.set_stay_on_top("sale", stay_on_top)
+  expect shop.bookings() == [wanted, list()]
+  expect_retroactive(shop_at(day(each(15, 17)), [booked, list()]), stay_on_top)
+}
+
+test "a switch is refused if only the past would change, however briefly" {
+  flash = Edit { ..set("flash", :price, 90, 12), end: day(12) + 1us }
+  expect_retroactive(shop_at(day(14), [sale(), flash]), true)
+  expect_retroactive(shop_at(day(14), [sale(), set("opening", :price, 90, 10, 11)]), true)
+}
+
+test "a switch is refused if any of its fields would have had another value" {
+  both = Edit { ..sale(), adjusts: Adjustments.of([(:price, :scale(80)), (:stock, :add(-1))]) }
+  expect_retroactive(shop_at(day(14), [both, set("recount", :stock, 5, 12)]), true)
+}
+
+test "a switch that reorders past edits is accepted just if their values stay the same" {
+  var shop = shop_at(day(14), [voucher(), adjust("coupon", :price, :add(-5), 12)])
+  shop.set_stay_on_top("voucher", true)
+  expect values(shop, :price, [10, 12, 14]) == [90, 85, 85]
+  expect_retroactive(shop_at(day(14), [sale(), voucher()]), true)
+}
+
+test "each switch in a call has to keep the past in its turn" {
+  var shop = shop_at(day(12), [sale(), voucher(), list()])
+  expect shop.amend([
+    :set_stay_on_top("sale", true),
+    :set_stay_on_top("voucher", true),
+  ]) fails :retroactive("sale")
+
+  shop.amend([:set_stay_on_top("voucher", true), :set_stay_on_top("sale", true)])
+  expect values(shop, :price, [10, 12, 15]) == [70, 70, 86]
+}
+
+test "once a booking has started, switching it off is no clash" {
+  var shop = shop_at(day(10), [special(), on_top(sale())])
+  shop.set_stay_on_top("sale", false)
+  expect restarted(shop).bookings() == [special(), sale()] and values(shop, :price, [10]) == [60]
+
+  // In this order the fixed value would have covered it.
+  expect_retroactive(shop_at(day(10), [on_top(sale()), special()]), false)
+}
+
+test "a switch that alters nothing is accepted until the booking ends" {
+  var shop = shop_at(day(17), [sale(), list()])
+  before = shop.snapshot()
+  shop.amend([:set_stay_on_top("sale", false), :set_stay_on_top("list", true)])
+  expect shop.snapshot() == before
+
+  ended = each(sale(), on_top(sale()), set("sale", :price, 80, 10, 20))
+  expect_retroactive(shop_at(day(each(20, 25)), [ended]), each(true, false))
+}
+
+test "a running sale's switch is refused if it would sell at a loss later" {
+  var shop = shop_at(day(12), [sale(), list(60)])
+  expect shop.set_stay_on_top("sale", true) fails :conflicts([loss(15, ["list"])])
 }
