@@ -193,6 +193,7 @@ fn random_trial(edit rng: random.Rng) -> Trial {
     match rng.below(8) {
       0 => wanted.push(:cancel(booking.name))
       1 => wanted.push(:move_end(booking.name, day(2 + rng.below(5))))
+      2 => wanted.push(:set_stay_on_top(booking.name, booking.adjusts?.stay_on_top != true))
       else => {}
     }
   }

@@ -59,7 +59,7 @@ data Plan {
   tweaks: Tweaks? = none,
 }
 
-type Request = book(Plan) | cancel(Name) | move_end(Name, Day?)
+type Request = book(Plan) | cancel(Name) | move_end(Name, Day?) | switch(Name, Bool)
 type Verdict = accepted | malformed | conflicting
 
 // `length` is the one that the booking had when it started, which settles ties for good.
@@ -298,11 +298,11 @@ fn Model.needed_in_force(self, problem: Text, on: Int) -> List<Plan> {
     .filter(plan => not problems(@record_without(plan, on)).has(problem))
 }
 
-fn Request.books_or_moves(self, name: Name) -> Bool {
+fn Request.amends(self, name: Name) -> Bool {
   match self {
     :book(plan) => plan.name == name
     :cancel(_) => false
-    :move_end(moved, _) => moved == name
+    :move_end(other, _) | :switch(other, _) => other == name
   }
 }
 
@@ -329,7 +329,7 @@ fn Model.conflicts(
 
     for problem in problems(happening.record_on(on, on)) {
       others = happening.needed_in_force(problem, on)
-        .filter(plan => not requests.any(request => request.books_or_moves(plan.name)))
+        .filter(plan => not requests.any(request => request.amends(plan.name)))
 
       culprits = if happening.entries.all(entry => entry.plan.tweaks is none) {
         happening.culprits(problem, on)
@@ -370,16 +370,7 @@ fn Model.apply(edit self, request: Request) -> Refusal<Field, Int, Margin>? {
       if plan.start <= @today { return :retroactive(name) }
       if @entries.any(entry => entry.plan.name == plan.name) { return :name_taken(name) }
       if (plan.end else 99) <= plan.start { return :ends_too_soon(name) }
-      for Entry { plan: other, .. } in @entries {
-        common = Field.all.filter(f => plan.sets(f) and other.sets(f))
-          + Field.all.filter(f => plan.adjusts_beneath(f) and other.sets(f))
-          + Field.all.filter(f => plan.sets(f) and other.adjusts_beneath(f))
-
-        if (other.start, other.end) == (plan.start, plan.end) and not common.is_empty() {
-          return :clash(name, other.name.name, common[0])
-        }
-      }
-
+      if @clash(plan) is some(clash) { return clash }
       @entries.push(plan.entry())
     }
     :cancel(name) => {
@@ -395,6 +386,32 @@ fn Model.apply(edit self, request: Request) -> Refusal<Field, Int, Margin>? {
 
       if min(plan.end else 99, end else 99) <= @today { return :retroactive(name.name) }
       @entries[at].plan.end = end
+    }
+    :switch(name, on_top) => {
+      at = @position(name) else return :unknown_booking(name.name)
+      before = copy self
+      if edit @entries[at].plan.tweaks is some(tweaks) { tweaks.on_top = on_top }
+      plan = @entries[at].plan
+      if plan.start > @today { return @clash(plan) }
+      if (plan.end else 99) <= @today { return :retroactive(name.name) }
+      for on in 0..=@today {
+        if @record_on(on, on) != before.record_on(on, on) { return :retroactive(name.name) }
+      }
+    }
+  }
+
+  none
+}
+
+fn Model.clash(self, plan: Plan) -> Refusal<Field, Int, Margin>? {
+  for Entry { plan: other, .. } in @entries {
+    if other.name == plan.name { continue }
+    common = Field.all.filter(f => plan.sets(f) and other.sets(f))
+      + Field.all.filter(f => plan.adjusts_beneath(f) and other.sets(f))
+      + Field.all.filter(f => plan.sets(f) and other.adjusts_beneath(f))
+
+    if (other.start, other.end) == (plan.start, plan.end) and not common.is_empty() {
+      return :clash(plan.name.name, other.name.name, common[0])
     }
   }
 
@@ -438,6 +455,7 @@ fn Request.amendment(self) -> Amendment<Field, Int, Margin, Arithmetic> {
     :book(plan) => :book(plan.booking())
     :cancel(name) => :cancel(name.name)
     :move_end(name, end) => :move_end(name.name, end.map(day))
+    :switch(name, on_top) => :set_stay_on_top(name.name, on_top)
   }
 }
 
@@ -709,4 +727,41 @@ test "the model blames the same bookings when adjustments are piled on one field
   }
 
   expect refused > 300
+}
+
+type SwitchOutcome = ahead | in_force | clash | rewrites_past | conflicting | other
+
+// Switches a booking the other way, and says what came of that.
+fn flip_both(edit shop: Shop, edit model: Model, plan: Plan) -> SwitchOutcome {
+  verdict = amend_both(edit shop, edit model, [:switch(plan.name, plan.tweaks?.on_top != true)])
+  if plan.tweaks is none or (plan.end else 99) <= model.today { return :other }
+  match verdict {
+    :accepted => if plan.start > model.today { :ahead } else { :in_force }
+    :malformed => if plan.start > model.today { :clash } else { :rewrites_past }
+    :conflicting => :conflicting
+  }
+}
+
+test "the model agrees on switches before, during and after piled adjustments" {
+  var rng = random.new(u64(each(0..3))), outcomes = Map<SwitchOutcome, Int>()
+  for _ in 0..250 {
+    var shop = new_shop(), model = Model {}
+    for name in Name.all {
+      _ = amend_both(edit shop, edit model, [
+        tweaked(edit rng, :book(crowded_plan(edit rng, name))),
+      ])
+    }
+
+    for today in 1..=5 {
+      for plan in model.plans() { outcomes.increment(flip_both(edit shop, edit model, plan)) }
+      switch = Request.switch(Name.all[rng.below(Name.all.size)], rng.below(2) == 0)
+      other = tweaked(edit rng, random_request(edit rng))
+      requests = if rng.below(2) == 0 { [switch, other] } else { [other, switch] }
+      _ = amend_both(edit shop, edit model, requests)
+      advance_both(edit shop, edit model, today)
+      if rng.below(2) == 0 { save_and_restore(edit shop) }
+    }
+  }
+
+  expect SwitchOutcome.all.all(outcome => outcomes[outcome] > 10)
 }
