@@ -1,7 +1,9 @@
 // Times what README.md calls slow about adjustments. The arguments are a shape and a size.
 import bookahead { Adjustments, Amendment, Arithmetic, Booking, NoCustom, Schedule }
 
+type Depot = Schedule<Int, Int, NoCustom, Arithmetic>
 type Edit = Booking<Int, Int, NoCustom, Arithmetic>
+type Request = Amendment<Int, Int, NoCustom, Arithmetic>
 
 fn problems(record: Map<Int, Int>) -> List<Text> {
   if record[0] < 0 { ["oversold"] } else { [] }
@@ -18,13 +20,26 @@ fn add(amount: Int, start: Int, end: Int? = none, on_top: Bool = false) -> Edit 
   }
 }
 
+fn depot_with(bookings: [Edit]) -> Depot {
+  var depot = Depot.new(Map.of_pairs([(0, 0)]), hour(0), problems)
+  depot.amend(bookings.map(booking => Request.book(booking)))
+  depot
+}
+
 fn time_one_more(kept: [Edit], booking: Edit) {
-  var depot =
-    Schedule<Int, Int, NoCustom, Arithmetic>.new(Map.of_pairs([(0, 0)]), hour(0), problems)
-  depot.amend(kept.map(each_kept => Amendment<Int, Int, NoCustom, Arithmetic>.book(each_kept)))
+  depot = depot_with(kept)
   began = Clock.monotonic()
   spoiled = depot.would_spoil([:book(booking)])
   Console.print("{spoiled.size} bookings named in {Clock.monotonic() - began}")
+}
+
+// Switches all of these running deliveries in one call.
+fn time_switches(running: [Edit]) {
+  var depot = depot_with(running)
+  _ = depot.advance(hour(running.size + 9))
+  began = Clock.monotonic()
+  depot.amend(running.map(booking => Request.set_stay_on_top(booking.name, true)))
+  Console.print("{running.size} bookings switched in {Clock.monotonic() - began}")
 }
 
 fn main() {
@@ -46,6 +61,8 @@ fn main() {
       List.filled_by(size, n => if n % 2 == 0 { add(1, n + 2) } else { add(-1, n + 2, n + 3) }),
       add(shortage, 1),
     )
-    else => panic("the shapes are overlapping, mixed, alike, different, lasting and loans")
+    "switches" => time_switches(List.filled_by(size, n => add(1, n + 2)))
+    else =>
+      panic("the shapes are overlapping, mixed, alike, different, lasting, loans and switches")
   }
 }

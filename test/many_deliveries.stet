@@ -1,5 +1,5 @@
 // With 100,000 permanent adjustments to one field, one more booking has to be accepted in under a
-// second.
+// second. So does a switch, which has to compare all of the past.
 import bookahead { Adjustments, Amendment, Arithmetic, Booking, NoCustom, Schedule }
 
 const delivery_count = 100_000
@@ -54,12 +54,24 @@ fn book_one_more(depot: Depot) {
   }
 }
 
+// The order of the deliveries makes no difference to the stock, so this is never retroactive.
+fn switch_the_first(depot: Depot, stay_on_top: Bool) {
+  var tried = copy depot
+  began = Clock.monotonic()
+  tried.set_stay_on_top("delivery 0", stay_on_top)
+  took = Clock.monotonic() - began
+  report = "switch at {depot.now}: accepted in {took}"
+  Console.print(report)
+  if took >= 1s or tried.bookings()[0].adjusts?.stay_on_top != stay_on_top { panic("{report}") }
+}
+
 fn main() {
   for on_top in [false, true] {
     var depot = stocked_depot(on_top)
     for now in [0, delivery_count / 2, delivery_count] {
       _ = depot.advance(hour(now))
       book_one_more(depot)
+      switch_the_first(depot, not on_top)
     }
   }
 }
