@@ -217,7 +217,6 @@ pub fn Schedule.amend(edit self, amendments: [Amendment<Field, Value, Custom, Ki
 
   draft = @agenda.amended(amendments, @now)
   draft.require_no_conflicts(@now, @check, amendments)
-  proof draft.past_is_kept(@agenda, @now)
   @agenda = draft
 }
 

@@ -30,8 +30,11 @@ fn Agenda.amended(
   amendments: [Amendment<Field, Value, Custom, Kind>],
   now: Moment,
 ) -> Agenda<Field, Value, Custom, Kind> fails Refusal<Field, Value, Custom> {
-  claim if succeeds { result.keeps_started(self, now) }
-  claim if succeeds and @plan(now).is_ranked() { result.plan(now).is_ranked() }
+  proved require @plan(now).is_ranked()
+  claim if succeeds {
+    result.has_same_past(self, now) and result.plan(now).is_ranked()
+  }
+
   claim identical(
     @plan(now).after(amendments),
     if succeeds { some(result.plan(now)) } else { none },
@@ -40,13 +43,17 @@ fn Agenda.amended(
   var draft = copy self
   for done, amendment in amendments {
     invariant identical(draft.plan(now).after(amendments[done..]), @plan(now).after(amendments))
+    invariant draft.has_same_past(self, now) and draft.plan(now).is_ranked()
 
+    spec before = draft
     match amendment {
       :book(booking) => draft.add(booking, now)
       :cancel(name) => _ = draft.remove(name, now)
       :move_end(name, end) => draft.move_end(name, end, now)
       :set_stay_on_top(name, stay_on_top) => draft.set_stay_on_top(name, stay_on_top, now)
     }
+
+    proof if amendment is not :set_stay_on_top(_, _) { draft.past_is_kept(before, now) }
   }
 
   draft
@@ -144,6 +151,13 @@ fn Agenda.move_end(edit self, name: Str, end: Moment?, now: Moment)
 
 fn Agenda.set_stay_on_top(edit self, name: Str, stay_on_top: Bool, now: Moment)
     fails Refusal<Field, Value, Custom> {
+  proved require @plan(now).is_ranked()
+  claim if succeeds { @has_same_past(old self, now) and @plan(now).is_ranked() }
+  claim identical(
+    (old self).plan(now).switched(name, stay_on_top),
+    if succeeds { some(@plan(now)) } else { none },
+  )
+
   position = @position(name) else fail :unknown_booking(name)
   booking = @bookings[position]
   if has_passed(booking.end, now) { fail :retroactive(name) }
@@ -158,18 +172,22 @@ fn Agenda.set_stay_on_top(edit self, name: Str, stay_on_top: Bool, now: Moment)
   if booking.start > now {
     @require_no_clash_at(position, switched)
     @bookings[position] = switched
+    proof @past_is_kept(old self, now)
     return
   }
 
   // The switch applies from the booking's start, so it mustn't have made any difference yet.
   before = copy self
   @bookings[position] = switched
+  proof @switch_is_local(before, position, adjusts.fields.keys(), now)
   if not @agrees_with(before, adjusts.fields.keys(), booking.start, now) { fail :retroactive(name) }
 }
 
 // The booking is to replace the one at this position, so it can't clash with that.
 fn Agenda.require_no_clash_at(self, position: Size, booking: Booking<Field, Value, Custom, Kind>)
     fails Refusal<Field, Value, Custom> {
+  claim fails == any i, other in @bookings { i != position and booking.clashes_with(other) }
+
   for place in @count_started_before(booking.start)..@count_started(booking.start) {
     other = @bookings[place]
     if place != position and other.end == booking.end { booking.require_no_clash(other) }

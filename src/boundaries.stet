@@ -77,6 +77,7 @@ fn Agenda.boundaries(self, since: Moment, until: Moment?) -> List<Boundary<Field
     if until is some(last) and at > last { break }
     previous = copy overlay.record
     due_end = @count_started(at)
+    prove next <= due_end and every i in next..due_end { @bookings[i].start == at }
     @pass(edit overlay, next, due_end, at)
 
     started = positions_between(next, due_end)
@@ -100,17 +101,30 @@ fn Agenda.agrees_with(
   since: Moment,
   until: Moment,
 ) -> Bool {
+  proved require since <= until and @is_timed_like(other)
+  claim result == @agrees_through(other, fields, since, until)
+
   var ours = @overlay_at(since), theirs = other.overlay_at(since), next = @count_started(since)
   if differ_in(fields, ours.record, theirs.record) { return false }
-  for at in @moments_after(since) {
-    if at > until { break }
+  moments = @moments_after(since)
+  for index, at in moments {
+    spec reached = moment_before(since, moments, index)
+
+    invariant since <= reached <= until and @agrees_through(other, fields, since, reached)
+    invariant @splits_at(next, reached)
+    invariant @is_overlay_of(ours, next, reached) and other.is_overlay_of(theirs, next, reached)
+
+    proof @agreement_is_steady(other, fields, reached, at)
+    if at > until { return true }
     due_end = @count_started(at)
+    prove next <= due_end and every i in next..due_end { @bookings[i].start == at }
     @pass(edit ours, next, due_end, at)
     other.pass(edit theirs, next, due_end, at)
     if differ_in(fields, ours.record, theirs.record) { return false }
     next = due_end
   }
 
+  proof @agreement_is_steady(other, fields, moment_before(since, moments, moments.size), none)
   true
 }
 
@@ -130,7 +144,13 @@ fn Agenda.pass(
   end: Size,
   at: Moment,
 ) {
+  proved require first <= end and @splits_at(end, at) and @is_overlay_of(overlay, first, at)
+  proved require every i in first..end { @bookings[i].start == at }
+  claim @is_overlay_of(overlay, end, at)
+  claim @is_record_at(overlay.record, at) by { @started_are_first(end, at) }
+
   overlay.expire(at)
+  prove @is_overlay_of(overlay, first, at) and overlay.is_current(at)
   @start(edit overlay, first, end, Set())
   @settle(edit overlay, end, at)
 }
