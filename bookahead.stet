@@ -201,6 +201,7 @@ pub fn Schedule.set_stay_on_top(edit self, name: Str, stay_on_top: Bool)
   spec asked = (old self).plan().switched(name, stay_on_top)
 
   claim if succeeds { identical(some(@plan()), asked) } else { @may_refuse(asked) }
+  claim @agenda.differs_by_switch(old @agenda, name)
 
   @amend([:set_stay_on_top(name, stay_on_top)])
 }

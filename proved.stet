@@ -1,7 +1,7 @@
 // Generic code is only proved for the types that the package gives it, so this file makes each call
 // with a check, a custom precondition and an adjustment that could be any functions at all. Users
 // can't import it.
-import ./bookahead { Adjustment, Amendment, Booking, Predicate, Schedule, Snapshot }
+import ./bookahead { Adjustment, Adjustments, Amendment, Booking, Predicate, Schedule, Snapshot }
 
 pub type Record = Map<Text, Int>
 
@@ -40,6 +40,30 @@ pub fn restart(schedule: Sample, take check: fn(Record) -> List<Text>) -> Sample
 
   proof if schedule.is_sound_by(check) { schedule.sound_is_not_spoiled(check) }
   Sample.restore(schedule.snapshot(), check)
+}
+
+// A booking that's switched, at once or later on, gives the previews of one that was made that way.
+pub fn switched_and_made(
+  schedule: Sample,
+  booking: Booking<Text, Int, AnyTest, AnyKind>,
+  adjusts: Adjustments<Text, AnyKind>,
+  stay_on_top: Bool,
+  later: Moment,
+) -> (Sample, Sample) {
+  claim if succeeds {
+    every at: Moment {
+      every field: Text {
+        result.0.preview(at).get(field) == result.1.preview(at).get(field)
+      }
+    }
+  }
+
+  var switched = copy schedule, made = copy schedule
+  switched.book(Booking { ..booking, adjusts: Box.of(adjusts) })
+  _ = switched.advance(later)
+  switched.set_stay_on_top(booking.name, stay_on_top)
+  made.book(Booking { ..booking, adjusts: Box.of(Adjustments { ..adjusts, stay_on_top }) })
+  (switched, made)
 }
 
 pub type Call =

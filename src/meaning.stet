@@ -123,6 +123,22 @@ spec fn Agenda.has_same_past(self, other: Agenda<Field, Value, Custom, Kind>, no
   }
 }
 
+// The two agendas have the same bookings in the same order, but for whether this one stays on top.
+spec fn Agenda.differs_by_switch(
+  self,
+  other: Agenda<Field, Value, Custom, Kind>,
+  name: Str,
+) -> Bool {
+  @bookings.size == other.bookings.size and every i, booking in @bookings {
+    if booking.name == name {
+      identical(Booking { ..booking, adjusts: other.bookings[i].adjusts }, other.bookings[i])
+        and identical(booking.adjusts?.fields, other.bookings[i].adjusts?.fields)
+    } else {
+      identical(booking, other.bookings[i])
+    }
+  }
+}
+
 // The check, given the record at this time, accepts it or rejects it as `is_valid` says.
 spec fn Agenda.check_says(
   self,
