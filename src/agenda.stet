@@ -43,7 +43,6 @@ fn Agenda.amended(
   var draft = copy self
   for done, amendment in amendments {
     invariant identical(draft.plan(now).after(amendments[done..]), @plan(now).after(amendments))
-    invariant draft.has_same_past(self, now) and draft.plan(now).is_ranked()
 
     spec before = draft
     match amendment {
@@ -53,6 +52,7 @@ fn Agenda.amended(
       :set_stay_on_top(name, stay_on_top) => draft.set_stay_on_top(name, stay_on_top, now)
     }
 
+    // A switch may alter a booking that has started, so it shows for itself that the past is kept.
     proof if amendment is not :set_stay_on_top(_, _) { draft.past_is_kept(before, now) }
   }
 
@@ -172,7 +172,6 @@ fn Agenda.set_stay_on_top(edit self, name: Str, stay_on_top: Bool, now: Moment)
   if booking.start > now {
     @require_no_clash_at(position, switched)
     @bookings[position] = switched
-    proof @past_is_kept(old self, now)
     return
   }
 

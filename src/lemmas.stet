@@ -553,6 +553,8 @@ proof fn Agenda.agreement_is_steady(
     }
   } by {
     @value_is_steady(field, since, time, until)
+
+    // Its boundaries are the same, so nothing changes in the other agenda either.
     other.value_is_steady(field, since, time, until)
   }
 }
