@@ -80,6 +80,11 @@ coffee.book(Booking { name: "list", start: today + 24h * 9, sets: Map.of_pairs([
 Console.print("{coffee.preview(today + 24h * 10)[:price]}")  // 960
 ```
 
+If you only learn of the price list after the sale is booked, or has begun, switch the sale on with
+`coffee.set_stay_on_top("sale", true)`. Previews are then as if it had been booked that way. So do it
+before the price list starts, since a switch that would change the record now or at any earlier time
+is refused as retroactive.
+
 For a kind of your own, on any type of value, write a type that `is Adjustment`. One schedule has
 one such type, so make it a variant to have several kinds, or to keep the ready-made ones:
 
@@ -115,6 +120,7 @@ never has. A snapshot that was saved without adjustments can be read with any ki
 | `book(booking)` | Adds a booking, which has to start after the schedule's `now`. |
 | `cancel(name)` | Removes a booking that hasn't started. |
 | `move_end(name, end)` | Cuts a booking short, extends it or makes it permanent, even if it's in force. |
+| `set_stay_on_top(name, stay_on_top)` | Switches staying on top on or off for a booking that hasn't ended. It keeps its place in the list. |
 | `amend(amendments)` | Makes several of those changes, or none. Each has to be well formed in its turn, but the check and the preconditions only judge the outcome. |
 | `conflicts(amendments)` | Says when and why they would go wrong, and changes nothing. |
 | `would_spoil(amendments)` | Names the bookings in those conflicts. |
@@ -141,8 +147,9 @@ booking without `sets`.
 - Of two that start together, the shorter comes later. Of two for the very same span, the one that
   was booked later does, and moving the end of one that hasn't started counts as booking it again.
 - For the very same span, setting a field clashes with setting it, and with adjusting it unless that
-  stays on top. Once they've started, moving an end is no clash, and doesn't change their order. A
-  booking that both sets and adjusts one field clashes with itself.
+  stays on top. So switching that off can clash. Once they've started, neither a switch nor moving an
+  end is a clash, or changes their order in the list. A booking that both sets and adjusts one field
+  clashes with itself.
 - A booking *shows* in a field if it's in force, sets or adjusts the field, and isn't covered. A
   change names the last applied of those that start then and show in its field, or else of those
   that end then and showed in it.
@@ -162,8 +169,8 @@ When a problem comes on, its conflict goes on to name each booking that started 
 in force, if the record would be free of the problem without that one booking. So if a dearer
 supplier starts in the middle of a sale, the supplier is named and then the sale. The fields are
 worked out afresh without each booking, so a price list beneath a sale can be named too. These names
-are in the order of `bookings()`. They leave out any booking that the same call books, or whose end
-it moves, and any whose precondition fails.
+are in the order of `bookings()`. They leave out any booking that the same call books or switches, or
+whose end it moves, and any whose precondition fails.
 
 Your check can't say which fields a problem is about, so this has a limit. A booking isn't added if
 the problem would be there without it too, or if it only deepens a problem that has already come on.
@@ -173,10 +180,13 @@ Dealing with the named bookings can therefore uncover others.
 
 - The record, with its adjustments applied, passes your check now and at every later moment, and each
   booking's preconditions hold when it starts, after any series of calls.
-- `book`, `cancel`, `move_end` and `amend` make just the change that you asked for. They refuse it
-  just when it's malformed, or when the check or a precondition really would fail. Malformed means a
-  name that's taken or unknown, an unknown field, an end that isn't after its start, a clash, or a
-  change to the past or the present.
+- `book`, `cancel`, `move_end`, `set_stay_on_top` and `amend` make just the change that you asked
+  for. They refuse it just when it's malformed, or when the check or a precondition really would
+  fail. Malformed means a name that's taken or unknown, an unknown field, an end that isn't after its
+  start, a clash, or a change to the past or the present.
+- A switch changes nothing about any booking or their order, except whether this one stays on top.
+  Previews are then just as if it had been made that way. It counts as a change to the past or the
+  present just when the booking has ended, or some field would have another value now or earlier.
 - `conflicts` and `would_spoil` fail just when the amendments are malformed. Otherwise the list of
   conflicts is empty just when the check and the preconditions would hold, and `would_spoil` has each
   name in that list once.
@@ -215,7 +225,7 @@ Their terms are defined in src/meaning.stet and src/asked.stet. The only code th
 ## What's only tested
 
 Generated calls are compared with a day-by-day model. They have every kind of precondition, up to
-three on a booking, adjustments on top and beneath, and restarts through JSON. That covers:
+three on a booking, adjustments on top and beneath, switches, and restarts through JSON. That covers:
 
 - which refusal a malformed amendment gets, apart from an unknown field and a clash with itself,
   which have examples
@@ -231,15 +241,16 @@ problem never is. After an amendment or a restore, they test that a new problem 
 bookings in force that it wouldn't be there without.
 
 Examples cover the messages, the order of a boundary's changes, the rarer cases of blame, and which
-damaged snapshots are refused.
+damaged snapshots are refused, such as one with a booking that lacks `sets`.
 
 ## Speed
 
 Every amendment goes through all the bookings, and past ones are kept so that the past can be
 previewed. With ten fields, one takes about 0.6 ms among 1,000 bookings and 60 ms among 100,000. So
 to load many, pass them to one `amend`, in order of start. With 100,000 permanent adjustments to one
-field, one more booking takes about 50 ms, whether they all stay on top or none does. bench/main.stet
-times each call, and bench/refusals.stet and bench/adjustments.stet the slow cases below.
+field, one more booking takes about 50 ms, whether they all stay on top or none does, and so does a
+switch. bench/main.stet times the other calls, and bench/refusals.stet and bench/adjustments.stet the
+slow cases below.
 
 Some things take more than their share as they grow:
 
@@ -262,6 +273,8 @@ Some things take more than their share as they grow:
 - All that stays on top of a field is applied again whenever one of those ends, or the value beneath
   them changes. If every other one of 100,000 permanent adjustments stays on top, each amendment
   takes about 2 s.
+- Each switch of a booking in force goes through the past since its start twice, even in one `amend`.
+  Switching on all of 1,000 running adjustments to one field takes 0.6 s, and 2,000 take 5 s.
 - When a problem comes on, a field is worked out again without each adjustment that shows in it.
   After 100,000 deliveries to one field, a refusal takes 4 s for each such moment.
 - While the record is invalid, a field is worked out from its last fixed value whenever an edit to it
