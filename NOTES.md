@@ -1,10 +1,11 @@
 # Notes
 
 ## Open questions about the spec
-- **May a booking in force be switched if that would change the present or the past?** The ticket lets
-  it be in force, and wants previews to be as if it had been made that way. But once a price list has
-  covered a sale, putting the sale on top would rewrite the days since, against rule 4. So just those
-  switches are refused, as retroactive. To bring such a sale back, end it and book the rest of it.
+- **May a booking in force be switched if that would change the present or the past?** The ticket
+  lets it be in force, and wants previews to be as if it had been made that way. But once a price
+  list has covered a sale, putting the sale on top would rewrite the days since, against rule 4. So
+  just those switches are refused, as retroactive. To bring such a sale back, cut it short and book
+  the rest of it again.
 
 ## Rules that must always hold
 1. My record is valid now and at every moment to come, with its adjustments applied, whatever has
@@ -31,7 +32,7 @@
   that hasn't started counts as booking it again.
 - For the very same span, setting a field clashes with adjusting it, unless the adjustment stays on
   top. A booking that sets and adjusts one field clashes with itself, even if it stays on top.
-- Staying on top can be switched on or off until the booking ends, and it keeps its place in the list.
+- Staying on top can be switched on or off until the booking ends. It keeps its place in the list.
   Switching off can clash before it starts, but not afterward. A switch that alters nothing is
   accepted, also for a booking with no adjustments, unless the booking has ended.
 - A switch is retroactive if some field would have another value now or at any earlier moment. One
