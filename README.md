@@ -182,11 +182,13 @@ Dealing with the named bookings can therefore uncover others.
   booking's preconditions hold when it starts, after any series of calls.
 - `book`, `cancel`, `move_end`, `set_stay_on_top` and `amend` make just the change that you asked
   for. They refuse it just when it's malformed, or when the check or a precondition really would
-  fail. Malformed means a name that's taken or unknown, an unknown field, an end that isn't after its
-  start, a clash, or a change to the past or the present.
-- A switch changes nothing about any booking or their order, except whether this one stays on top.
-  Previews are then just as if it had been made that way. It counts as a change to the past or the
-  present just when the booking has ended, or some field would have another value now or earlier.
+  fail. It's malformed if it has a name that's taken or unknown, an unknown field, an end that isn't
+  after its start or a clash, or if it's retroactive.
+- Booking or canceling is retroactive if the start is at or before `now`. So is moving an end from or
+  to such a time, once the booking has started. A switch is retroactive if the booking has ended, or
+  if some field would have another value now or earlier.
+- Switching a booking changes whether it stays on top, and nothing else about the bookings or their
+  order. Previews are then just as if it had been made that way.
 - `conflicts` and `would_spoil` fail just when the amendments are malformed. Otherwise the list of
   conflicts is empty just when the check and the preconditions would hold, and `would_spoil` has each
   name in that list once.
@@ -195,8 +197,8 @@ Dealing with the named bookings can therefore uncover others.
 - A preview gives each field its value from the last booking in `bookings()` that's in force and
   sets it, or else its initial value. Each later adjustment in force is applied once to the value so
   far, and then each one that stays on top. A booking that has ended has no effect on any field.
-- That list is in order of start, and no name is in it twice. Of two bookings that are yet to start
-  together, the shorter is later in it, and a new one goes after any with the very same span.
+- `bookings()` is in order of start, and no name is in it twice. Of two bookings that are yet to
+  start together, the shorter is later in it, and a new one goes after any with the very same span.
 - `:add` and `:scale` give the exact answer, rounded and kept in range as described above.
 - No call changes the record at `now` or at any earlier time, and the clock never goes back.
 - A call that fails leaves the schedule as it was.
@@ -210,14 +212,18 @@ Dealing with the named bookings can therefore uncover others.
 
 ### Where the proofs stop
 
+- They start from the `Booking` or `Snapshot` that you pass in. Making one with `Adjustments.of`, or
+  reading one from JSON, is only tested, and either can lose something without warning.
+  `Adjustments.of` keeps only the last adjustment that you list for a field. A schedule with
+  `NoCustom` may read a saved custom precondition, and then takes it as always met.
 - They're checked for records of Text fields and Int values, with any check, any custom precondition
-  and any kind of adjustment. The one about a booking that has ended is checked for Stet's sample
-  types.
+  and any kind of adjustment. That an ended booking has no effect is checked for example types that
+  Stet picks.
 - They cover the calls that return. That no call panics is only tested, and some indexes are checked
   at run time.
 - They say whether a call is refused, and not what the refusal or a conflict says.
-- That `new` and `restore` accept what they should assumes that a check can't tell apart two Maps
-  with the same entries in the same order.
+- They assume that your check gives the same answer for two Maps with the same entries in the same
+  order.
 
 Their terms are defined in src/meaning.stet and src/asked.stet. The only code that those call is
 `Precondition.holds`, which has its own claim, and your kind of adjustment.
