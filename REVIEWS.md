@@ -53,3 +53,45 @@ invalid if the stock is below 0.
 - **Switching many running sales in one `amend` is slow even if each has its own field.** With a sale
   and ten earlier prices for each of 5,000 products, it takes 22 s, though the sales began an hour
   ago. On one field, 4,000 take 16 s.
+
+## 2027-01-07, of f1d4bdf
+
+The code is as it was for the review above, so its two bugs are still there. I looked elsewhere, from
+programs that add the package with `stet add`.
+
+On 100,000 drawn schedules I compared `conflicts` with brute force, for batches of up to seven mixed
+amendments, with preconditions that fail, adjustments of my own and a check that isn't monotonic.
+That covered 1,020,000 unmet preconditions, and the names in 291,000 conflicts about the check. None
+differed, and nothing panicked. Snapshots came back exactly from JSON with Decimals, infinities,
+variants, records, Maps, Sets and the last possible Moment, and with tuples, optionals and Moments as
+fields. README.md's examples run, and a program that uses the package can be released. Canceling the
+first of 100,000 bookings that each rely on the one before names all the rest in 0.1 s.
+
+### Bugs
+
+1. **If the record is invalid at `now`, `restore` leaves out every later conflict.** This one is
+   small, since the snapshot is rightly refused.
+   - Input: on day 0, with price 100, cost 50 and stock 10, book "order", stock = 2 from day 5.
+     Restore its snapshot with a stricter check, which says "thin margin" unless the price is more
+     than twice the cost, and "low stock" if the stock is below 5.
+   - Right answer: two conflicts. One is "thin margin" on day 0, which names nobody, and the other is
+     "low stock" on day 5, which names "order". NOTES.md says that a refusal lists every conflict, and
+     that restoring checks the present and the future. Its "a record that's invalid at `now` names
+     nobody" could be stretched to cover this, but "low stock" is another problem on another day.
+   - What it did: gave "thin margin" alone. With the snapshot's price mended to 101, it was refused
+     again, and only then for "order".
+
+### For the owner to decide
+
+- **A refusal can't be printed if the values are optional,** which is what README.md advises for a
+  field that may be empty. On a `Schedule<Text, Text?>`, its `Console.print("{refusal}")` doesn't
+  compile. If `main` fails with the refusal, it logs "error: Refusal" and a trace, with no booking,
+  date or problem. So such a caller has to word every refusal itself, and README.md doesn't say so.
+- **A snapshot can't be saved in Stet's binary format.** `data Saved is Bytes { snapshot: … }` doesn't
+  compile, since `Precondition` has no line for that format. README.md only promises JSON.
+- **`advance` can take gigabytes on a long price list.** With 5,000 products that each have one sale
+  on dates of their own, advancing past them all takes 3.9 GB, and 2,000 take 0.6 GB. README.md says
+  that every copy of the record is returned, but only under Speed, and with no word of memory.
+- **Loading out of order is some 600 times slower.** In one `amend`, 200,000 prices for ten products
+  take 70 s if they're listed product by product, and 0.1 s in order of start. README.md advises that
+  order, but doesn't list the other among the slow cases.
