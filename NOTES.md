@@ -1,11 +1,7 @@
 # Notes
 
 ## Open questions about the spec
-- **May a booking in force be switched if that would change the present or the past?** The ticket
-  lets it be in force, and wants previews to be as if it had been made that way. But once a price
-  list has covered a sale, putting the sale on top would rewrite the days since, against rule 4. So
-  just those switches are refused, as retroactive. To bring such a sale back, cut it short and book
-  the rest of it again.
+None.
 
 ## Rules that must always hold
 1. My record is valid now and at every moment to come, with its adjustments applied, whatever has
@@ -36,7 +32,8 @@
   Switching off can clash before it starts, but not afterward. A switch that alters nothing is
   accepted, also for a booking with no adjustments, unless the booking has ended.
 - A switch is retroactive if some field would have another value now or at any earlier moment. One
-  that only changes the order of edits, and none of those values, is accepted.
+  that only changes the order of edits, and none of those values, is accepted. To bring back a sale
+  that a price list has covered, cut it short and book the rest of it again.
 - Each switch in an `amend` has to keep the past in its turn. So to put a running sale and a voucher
   over it both on top, switch the voucher first.
 - The refusals for an unknown field, and for a clash between two bookings, always say "edits".
