@@ -42,6 +42,26 @@ pub fn restart(schedule: Sample, take check: fn(Record) -> List<Text>) -> Sample
   Sample.restore(schedule.snapshot(), check)
 }
 
+// A booking that's accepted has every adjustment that was listed for it, even two that are equal.
+pub fn book_listed(
+  edit schedule: Sample,
+  booking: Booking<Text, Int, AnyTest, AnyKind>,
+  listed: List<(Text, AnyKind)>,
+  stay_on_top: Bool,
+) {
+  claim if succeeds {
+    any kept in schedule.bookings() {
+      kept.name == booking.name
+        and kept.adjusts is some(adjusts)
+        and adjusts.stay_on_top == stay_on_top
+        and adjusts.fields.size == listed.size
+        and every pair in listed { identical(adjusts.fields.get(pair.0), some(pair.1)) }
+    }
+  }
+
+  schedule.book(Booking { ..booking, adjusts: Adjustments.of(listed, stay_on_top) })
+}
+
 // A booking that's switched, at once or later on, gives the previews of one that was made that way.
 pub fn switched_and_made(
   schedule: Sample,

@@ -1,6 +1,7 @@
 // A booking may only edit each field once.
 import bookahead { Adjustments, Arithmetic, Booking, NoCustom, Refusal, Schedule }
-import ./shop { day }
+import json { Json }
+import ./shop { Field, day }
 
 // The fields are texts, so that one can be unknown.
 type Shop = Schedule<Text, Int, NoCustom, Arithmetic>
@@ -65,4 +66,42 @@ test "a booking may adjust several fields once each" {
   var shop = new_shop()
   shop.book(promo([("price", :scale(80)), ("stock", :add(-1))]))
   expect shop.preview(day(10)) == Map.of_pairs([("price", 80), ("cost", 50), ("stock", 9)])
+}
+
+type Listed = List<(Field, Arithmetic)> where it.size <= 4
+
+data Draft is Json { booking: Edit }
+
+fn accept_any(_record: Map<Text, Int>) -> List<Text> { [] }
+
+test "a booking makes every edit that's listed for it, or is refused for a field that has two" (
+  sets: Map<Field, Int>,
+  listed: Listed,
+  stay_on_top: Bool,
+  is_saved_first: Bool,
+) {
+  var shop = Shop.new(new_shop().current(), day(0), accept_any), expected = shop.current()
+  var booking = Edit {
+    name: "edits",
+    start: day(1),
+    sets: Map.of(sets.keys(), field => ("{field}", sets[field])),
+    adjusts: Adjustments.of(listed.map(((field, how)) => ("{field}", how)), stay_on_top),
+  }
+
+  if is_saved_first {
+    booking = json.decode_strict<Draft>(json.encode(Draft { booking })).booking
+  }
+
+  edited = sets.keys() + listed.map(((field, _)) => field)
+  twice = Field.all.filter(field => edited.count(other => other == field) > 1)
+  if not twice.is_empty() {
+    refusal = refusal_of(shop, booking)
+    expect twice.any(field => refusal == :clash("edits", "edits", field.name))
+    return
+  }
+
+  for field, value in sets { expected[field.name] = value }
+  for (field, how) in listed { expected[field.name] = how.apply(expected[field.name]) }
+  shop.book(booking)
+  expect shop.preview(day(1)) == expected
 }
