@@ -19,6 +19,7 @@ None.
    then.
 10. A switch changes nothing about any booking, except whether this one stays on top.
 11. After an accepted switch, previews are just as if the booking had been made that way.
+12. If a booking is accepted, it has every adjustment that I listed for it.
 
 ## Other rules that a user would notice
 - The bookings in force set or adjust a field in the order of `bookings()`, and the adjustments that
@@ -27,7 +28,8 @@ None.
 - Of two bookings for the very same span, the one booked first is listed first. Moving the end of one
   that hasn't started counts as booking it again.
 - For the very same span, setting a field clashes with adjusting it, unless the adjustment stays on
-  top. A booking that sets and adjusts one field clashes with itself, even if it stays on top.
+  top. A booking that sets and adjusts one field, or adjusts it more than once, clashes with itself,
+  even if it stays on top or the adjustments are equal.
 - Staying on top can be switched on or off until the booking ends. It keeps its place in the list.
   Switching off can clash before it starts, but not afterward. A switch that alters nothing is
   accepted, also for a booking with no adjustments, unless the booking has ended.
@@ -36,7 +38,7 @@ None.
   that a price list has covered, cut it short and book the rest of it again.
 - Each switch in an `amend` has to keep the past in its turn. So to put a running sale and a voucher
   over it both on top, switch the voucher first.
-- The refusals for an unknown field, and for a clash between two bookings, always say "edits".
+- The refusals for an unknown field, and for any clash, always say "edits".
 - The limit of a second for one more booking among 100,000 adjustments doesn't cover those of which
   only some stay on top.
 - The ready-made adjustments are for `Int`. Scaling rounds halves away from zero, the percentage may

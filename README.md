@@ -148,8 +148,8 @@ booking without `sets`.
   was booked later does, and moving the end of one that hasn't started counts as booking it again.
 - For the very same span, setting a field clashes with setting it, and with adjusting it unless that
   stays on top. So switching that off can clash. Once they've started, neither a switch nor moving an
-  end is a clash, or changes their order in the list. A booking that both sets and adjusts one field
-  clashes with itself.
+  end is a clash, or changes their order in the list. A booking that sets and adjusts one field, or
+  adjusts it more than once, clashes with itself.
 - A booking *shows* in a field if it's in force, sets or adjusts the field, and isn't covered. A
   change names the last applied of those that start then and show in its field, or else of those
   that end then and showed in it.
@@ -199,6 +199,7 @@ Dealing with the named bookings can therefore uncover others.
   far, and then each one that stays on top. A booking that has ended has no effect on any field.
 - `bookings()` is in order of start, and no name is in it twice. Of two bookings that are yet to
   start together, the shorter is later in it, and a new one goes after any with the very same span.
+- A booking that's accepted has every adjustment that you listed for it in `Adjustments.of`.
 - `:add` and `:scale` give the exact answer, rounded and kept in range as described above.
 - No call changes the record at `now` or at any earlier time, and the clock never goes back.
 - A call that fails leaves the schedule as it was.
@@ -212,10 +213,8 @@ Dealing with the named bookings can therefore uncover others.
 
 ### Where the proofs stop
 
-- They start from the `Booking` or `Snapshot` that you pass in. Making one with `Adjustments.of`, or
-  reading one from JSON, is only tested, and either can lose something without warning.
-  `Adjustments.of` keeps only the last adjustment that you list for a field. A schedule with
-  `NoCustom` may read a saved custom precondition, and then takes it as always met.
+- They start from the `Booking` or `Snapshot` that you pass in. Reading one from JSON is only
+  tested. A schedule with `NoCustom` may read a saved custom precondition, and then takes it as always met.
 - They're checked for records of Text fields and Int values, with any check, any custom precondition
   and any kind of adjustment. That an ended booking has no effect is checked for example types that
   Stet picks.
@@ -233,8 +232,8 @@ Their terms are defined in src/meaning.stet and src/asked.stet. The only code th
 Generated calls are compared with a day-by-day model. They have every kind of precondition, up to
 three on a booking, adjustments on top and beneath, switches, and restarts through JSON. That covers:
 
-- which refusal a malformed amendment gets, apart from an unknown field and a clash with itself,
-  which have examples
+- which refusal a malformed amendment gets, apart from an unknown field, which has examples, and a
+  clash with itself, which has drawn lists of edits
 - each conflict's time and reason, whom it blames, and that none is left out. Where adjustments only
   bring a problem on together, the model just checks that each one that's named has a part in it
 - which booking a change names when several could be, and the order of a boundary's names

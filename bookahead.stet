@@ -101,7 +101,7 @@ pub type Refusal<Field: Key + Copy + Owned, Value: Equal + Copy + Owned, Custom:
   | unknown_booking(booking: Text)
   | unknown_field(booking: Text, field: Field)
   | ends_too_soon(booking: Text)
-  // `other` is the booking itself if it both sets and adjusts the field.
+  // `other` is the booking itself if it edits the field more than once.
   | clash(booking: Text, other: Text, field: Field)
   | retroactive(booking: Text)
   | conflicts(List<Conflict<Field, Value, Custom>>)

@@ -7,13 +7,36 @@ pub data Adjustments<Field: Key + Copy + Owned, Kind: Copy + Owned> {
   fields: Map<Field, Kind>,
   // Whether they're applied after everything else, so that no fixed value covers them.
   stay_on_top: Bool = false,
+  // A field that was given more adjustments than `fields` has room for. Such a booking is refused.
+  repeated: Field? = none,
 }
 
+// A booking clashes with itself if a field is in more than one of the pairs.
 pub fn Adjustments.of(
   take pairs: List<(Field, Kind)>,
   stay_on_top: Bool = false,
 ) -> Box<Adjustments<Field, Kind>> {
-  Box.of(Adjustments { fields: Map.of_pairs(pairs), stay_on_top })
+  claim (result.repeated is none) == (old pairs).all_distinct(pair => pair.0)
+
+  repeated = first_repeated(pairs)
+  Box.of(Adjustments { fields: Map.of_pairs(pairs), stay_on_top, repeated })
+}
+
+fn first_repeated<Field: Key + Copy + Owned, Kind: Owned>(pairs: [(Field, Kind)]) -> Field? {
+  claim (result is none) == pairs.all_distinct(pair => pair.0)
+
+  var seen = Set<Field>()
+  for done, (field, _) in pairs {
+    invariant pairs[..done].all_distinct(pair => pair.0)
+    invariant every other: Field {
+      seen.has(other) == any i in 0..done { pairs[i].0 == other }
+    }
+
+    if seen.has(field) { return field }
+    seen.add(field)
+  }
+
+  none
 }
 
 // Lets a type of the caller's be a kind of adjustment. It's data and not a function, so that it can

@@ -164,10 +164,7 @@ fn Agenda.set_stay_on_top(edit self, name: Str, stay_on_top: Bool, now: Moment)
   adjusts = booking.adjusts else return
   if adjusts.stay_on_top == stay_on_top { return }
 
-  switched = Booking {
-    ..booking,
-    adjusts: Box.of(Adjustments { fields: adjusts.fields, stay_on_top }),
-  }
+  switched = Booking { ..booking, adjusts: Box.of(Adjustments { ..adjusts, stay_on_top }) }
 
   if booking.start > now {
     @require_no_clash_at(position, switched)
@@ -221,6 +218,8 @@ fn Agenda.require_well_formed(self, booking: Booking<Field, Value, Custom, Kind>
   for field, _ in adjusts.fields {
     if booking.sets.has(field) { fail :clash(booking.name, booking.name, field) }
   }
+
+  if adjusts.repeated is some(field) { fail :clash(booking.name, booking.name, field) }
 }
 
 // If a booking sets a field over just the span that another edits it, the other could silently be

@@ -24,7 +24,8 @@ spec fn Booking.is_well_formed(self, initial: Map<Field, Value>) -> Bool {
   (if @end is some(end) { @start < end })
     and (every field, _ in @sets { initial.has(field) })
     and if @adjusts is some(adjusts) {
-      every field, _ in adjusts.fields { initial.has(field) and not @sets.has(field) }
+      adjusts.repeated is none
+        and every field, _ in adjusts.fields { initial.has(field) and not @sets.has(field) }
     }
 }
 
@@ -50,7 +51,7 @@ spec fn Booking.would_cover(self, other: Booking<Field, Value, Custom, Kind>) ->
 // The same booking, but for whether any adjustments that it has stay on top.
 spec fn Booking.made_with(self, stay_on_top: Bool) -> Booking<Field, Value, Custom, Kind> {
   adjusts = @adjusts else return self
-  Booking { ..self, adjusts: Box.of(Adjustments { fields: adjusts.fields, stay_on_top }) }
+  Booking { ..self, adjusts: Box.of(Adjustments { ..adjusts, stay_on_top }) }
 }
 
 // The bookings that are yet to start are in order of rank, and no two of them clash.

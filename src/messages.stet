@@ -32,7 +32,7 @@ pub Refusal<Field: Shown + Key + Copy + Owned, Value: Shown + Equal + Copy + Own
       :unknown_field(name, field) => "{quoted(name)} edits {field}, which the record doesn't have"
       :ends_too_soon(name) => "{quoted(name)} has to end after it starts"
       :clash(name, other, field) if other == name =>
-        "{quoted(name)} both sets and adjusts {field}, so it clashes with itself"
+        "{quoted(name)} edits {field} more than once, so it clashes with itself"
       :clash(name, other, field) =>
         "{quoted(name)} edits {field} for the same span as {quoted(other)}"
       :retroactive(name) => "that change to {quoted(name)} would rewrite the past or the present"

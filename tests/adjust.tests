@@ -77,7 +77,7 @@ test "a booking that sets and adjusts one field clashes with itself" {
   var shop = shop_with([])
   shop.book(Edit { ..sale(), sets: Map.of_pairs([(:price, 90)]) }) catch refusal {
     expect refusal == :clash("sale", "sale", :price)
-    expect "{refusal}" == `"sale" both sets and adjusts price, so it clashes with itself`
+    expect "{refusal}" == `"sale" edits price more than once, so it clashes with itself`
     shop.book(Edit { ..sale(), sets: Map.of_pairs([(:cost, 40)]) })
   }
 
