@@ -1,0 +1,67 @@
+// Loading a snapshot in a program that has no custom preconditions.
+import bookahead { Booking, NoCustom, Precondition, Predicate, Schedule, Snapshot }
+import json { Json }
+import ./shop { Field, day, problems, record }
+
+data StockOf is Json { at_least: Int }
+
+StockOf is Predicate<Field, Int> {
+  fn holds(self, record: Map<Field, Int>) -> Bool { record[:stock] >= @at_least }
+}
+
+data WellStocked is Json {}
+
+WellStocked is Predicate<Field, Int> {
+  fn holds(self, record: Map<Field, Int>) -> Bool { record[:stock] >= 20 }
+}
+
+// A delivery and a sale that relies on it, as they're saved on some day.
+fn saved_sale<Custom: Json + Predicate<Field, Int> + Copy + Owned>(
+  only_if: List<Precondition<Field, Int, Custom>>,
+  on: Int,
+) -> Text {
+  var shop = Schedule<Field, Int, Custom>.new(record(), day(0), problems)
+  shop.book(Booking { name: "delivery", start: day(1), sets: Map.of_pairs([(:stock, 20)]) })
+  sets: Map<Field, Int> = Map.of_pairs([(:price, 80)])
+  shop.book(Booking { name: "sale", start: day(2), end: day(4), sets, only_if })
+  _ = shop.advance(day(on))
+  json.encode(shop.snapshot())
+}
+
+// Tries both strict and plain reading.
+fn load<Custom: Json + Predicate<Field, Int> + Copy + Owned>(
+  saved: Str,
+) -> Schedule<Field, Int, Custom> {
+  snapshot = if each(true, false) {
+    json.decode_strict<Snapshot<Field, Int, Custom>>(saved)
+  } else {
+    json.decode<Snapshot<Field, Int, Custom>>(saved)
+  }
+
+  Schedule.restore(snapshot, problems)
+}
+
+fn expect_only_its_own_program_loads<Custom: Json + Predicate<Field, Int> + Copy + Owned>(
+  custom: Custom,
+) {
+  on = each(0, 3, 5)
+  saved = saved_sale<Custom>([:custom(custom)], on)
+  expect load<NoCustom>(saved) fails json.Error { .. }
+
+  var own = load<Custom>(saved)
+  expect json.encode(own.snapshot()) == saved
+  if on == 0 { expect own.cancel("delivery") fails :conflicts([_]) }
+}
+
+test "a custom precondition with data isn't loaded, even if its booking has started or ended" {
+  expect_only_its_own_program_loads(StockOf { at_least: 20 })
+}
+
+test "a custom precondition with no data isn't loaded either" {
+  expect_only_its_own_program_loads(WellStocked {})
+}
+
+test "a snapshot with no custom precondition is loaded, whichever program saved it" {
+  var shop = load<NoCustom>(saved_sale<StockOf>([:equals(:stock, 20)], 0))
+  expect shop.cancel("delivery") fails :conflicts([_])
+}
