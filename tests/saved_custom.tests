@@ -65,3 +65,55 @@ test "a snapshot with no custom precondition is loaded, whichever program saved 
   var shop = load<NoCustom>(saved_sale<StockOf>([:equals(:stock, 20)], 0))
   expect shop.cancel("delivery") fails :conflicts([_])
 }
+
+// Between them, these are written as every kind of JSON value.
+type Written =
+  | null
+  | flag(Bool)
+  | number(Int)
+  | text(Text)
+  | list(List<Int>)
+  | object(Map<Text, Int>)
+
+// Any program's custom precondition.
+data Foreign { written: Written }
+
+Foreign is Predicate<Field, Int> {
+  fn holds(self, _record: Map<Field, Int>) -> Bool { true }
+}
+
+Foreign is StandIn {
+  fn stand_in(self) -> json.RawJson {
+    match @written {
+      :null => json.encode_raw(json.Tree.null)
+      :flag(flag) => json.encode_raw(flag)
+      :number(number) => json.encode_raw(number)
+      :text(text) => json.encode_raw(text)
+      :list(list) => json.encode_raw(list)
+      :object(object) => json.encode_raw(object)
+    }
+  }
+
+  fn from_stand_in(take _raw: json.RawJson) -> Foreign? { none }
+}
+
+Foreign is Json
+
+// Each of these is the custom precondition, or else a comparison that holds.
+type Customs = List<Foreign?> where it.size <= 3
+
+test "a snapshot is loaded just if it has no custom precondition, however one is written" (
+  customs: Customs,
+) {
+  only_if = customs.map(custom => match custom {
+    some(foreign) => Precondition<Field, Int, Foreign>.custom(foreign)
+    none => :differs(:stock, 10)
+  })
+
+  saved = saved_sale(only_if, each(0..=5))
+  if customs.any(custom => custom is not none) {
+    expect load<NoCustom>(saved) fails json.Error { .. }
+  } else {
+    expect json.encode(load<NoCustom>(saved).snapshot()) == saved
+  }
+}
