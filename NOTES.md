@@ -20,6 +20,7 @@ None.
 10. A switch changes nothing about any booking, except whether this one stays on top.
 11. After an accepted switch, previews are just as if the booking had been made that way.
 12. If a booking is accepted, it has every adjustment that I listed for it.
+13. A program without custom preconditions never loads one and takes it as met.
 
 ## Other rules that a user would notice
 - The bookings in force set or adjust a field in the order of `bookings()`, and the adjustments that
@@ -80,6 +81,7 @@ None.
   bears on a problem if the check would word it differently without that booking, or leave it out.
 - Restoring a snapshot checks the present and the future again, and trusts the past. Bookings that
   are out of order in it are put in order of start.
+- `:custom(NoCustom {})` is never met, so a booking that has it is refused.
 - A saved booking has to have `sets`, even if it's empty, and any reading refuses one without it.
 - A booking with several faults is refused for the first of these: it's retroactive, its name is
   taken, it ends too soon, it sets or adjusts an unknown field, it clashes with itself, it clashes

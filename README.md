@@ -136,6 +136,12 @@ Read a saved snapshot with `json.decode_strict`. Plain `decode` skips a misspell
 a temporary edit permanent, and a misspelled `adjusts`, which loses the edit. Either reading refuses a
 booking without `sets`.
 
+With `NoCustom`, either reading refuses a snapshot in which any booking has a custom precondition,
+even one that has ended. But a saved precondition doesn't say what type it had. So a program with a
+custom type of its own takes another program's for its own if the JSON fits, as it does when neither
+has any data. Plain `decode` also skips any fields that its type lacks. To tell them apart, make each
+type a variant whose cases have names of their own.
+
 ## How bookings combine
 
 - A booking is in force from its start until just before its end. A *boundary* is a moment at which
@@ -214,7 +220,7 @@ Dealing with the named bookings can therefore uncover others.
 ### Where the proofs stop
 
 - They start from the `Booking` or `Snapshot` that you pass in. Reading one from JSON is only
-  tested. A schedule with `NoCustom` may read a saved custom precondition, and then takes it as always met.
+  tested.
 - They're checked for records of Text fields and Int values, with any check, any custom precondition
   and any kind of adjustment. That an ended booking has no effect is checked for example types that
   Stet picks.
@@ -244,6 +250,9 @@ be there without its start or its end, or if it starts with one that it would ha
 They also test that each new problem is blamed on someone, and that a booking with no bearing on a
 problem never is. After an amendment or a restore, they test that a new problem names just the other
 bookings in force that it wouldn't be there without.
+
+Drawn custom preconditions, written as each kind of JSON value, test that a schedule with `NoCustom`
+loads a snapshot just when it has none.
 
 Examples cover the messages, the order of a boundary's changes, the rarer cases of blame, and which
 damaged snapshots are refused, such as one with a booking that lacks `sets`.

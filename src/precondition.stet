@@ -14,11 +14,11 @@ pub trait Predicate<Field: Key, Value> {
   holds(self, record: Map<Field, Value>) -> Bool uses nothing
 }
 
-// Stands in for that type in a schedule that has none.
+// Stands in for that type in a schedule that has none. It's never met, and can't be read from JSON.
 pub data NoCustom {}
 
 pub NoCustom is Predicate {
-  fn holds(self, _record: Map<Field, Value>) -> Bool { true }
+  fn holds(self, _record: Map<Field, Value>) -> Bool { false }
 }
 
 pub fn Precondition.holds(self, record: Map<Field, Value>) -> Bool {

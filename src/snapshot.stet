@@ -18,6 +18,15 @@ pub NoCustom is Json
 pub NoAdjustment is Json
 pub Arithmetic is Json
 
+// As an empty record, it would be read from any other program's precondition that's an object.
+pub NoCustom is StandIn {
+  rejection = "is a custom precondition, and this schedule has none"
+
+  fn stand_in(self) -> json.RawJson { json.object().finish_raw() }
+
+  fn from_stand_in(take _saved: json.RawJson) -> NoCustom? { none }
+}
+
 // A booking as it's saved. Here `sets` has no default, so that a reader notices if it's missing.
 // It's only public so that a program can save a Booking inside a type of its own.
 pub data SavedBooking<Field: Key + Copy + Owned, Value: Equal + Copy + Owned, Custom: Predicate<Field, Value> + Copy + Owned, Kind: Adjustment<Value> + Copy + Owned> {

@@ -1,7 +1,7 @@
 // Loading a snapshot in a program that has no custom preconditions.
 import bookahead { Booking, NoCustom, Precondition, Predicate, Schedule, Snapshot }
 import json { Json }
-import ./shop { Field, day, problems, record }
+import ./shop { Edit, Field, day, new_shop, problems, record }
 
 data StockOf is Json { at_least: Int }
 
@@ -64,6 +64,22 @@ test "a custom precondition with no data isn't loaded either" {
 test "a snapshot with no custom precondition is loaded, whichever program saved it" {
   var shop = load<NoCustom>(saved_sale<StockOf>([:equals(:stock, 20)], 0))
   expect shop.cancel("delivery") fails :conflicts([_])
+}
+
+test "the failure says where the custom precondition is" {
+  saved = saved_sale<WellStocked>([:custom(WellStocked {})], 0)
+  _ = load<NoCustom>(saved) catch failure {
+    expect "{failure}"
+      == `"bookings[1].only_if[0].custom": is a custom precondition, and this schedule has none`
+    return
+  }
+
+  panic("the snapshot was loaded")
+}
+
+test "a schedule with no custom preconditions can't be given one by hand" {
+  flyer = Edit { name: "flyer", start: day(1), only_if: [:custom(NoCustom {})] }
+  expect new_shop().book(flyer) fails :conflicts([_])
 }
 
 // Between them, these are written as every kind of JSON value.
