@@ -1,0 +1,51 @@
+// Restoring a snapshot whose record is invalid at the present.
+import bookahead { Amendment, Snapshot }
+import ./shop { Conflict, Edit, Field, Shop, day, record, set }
+
+fn usual(record: Map<Field, Int>) -> List<Text> {
+  if record[:stock] < 0 { ["oversold"] } else { [] }
+}
+
+fn stricter(record: Map<Field, Int>) -> List<Text> {
+  var found = List<Text>()
+  if record[:price] <= 2 * record[:cost] { found.push("thin margin") }
+  if record[:stock] < 5 { found.push("low stock") }
+  found
+}
+
+fn snapshot_of(bookings: [Edit]) -> Snapshot<Field, Int> {
+  var shop = Shop.new(record(), day(0), usual)
+  shop.amend(bookings.map(booking => Amendment<Field, Int>.book(booking)))
+  shop.snapshot()
+}
+
+fn conflicts_in(snapshot: Snapshot<Field, Int>) -> List<Conflict> {
+  _ = Shop.restore(snapshot, stricter) catch :conflicts(conflicts) { return conflicts }
+  []
+}
+
+fn thin(on: Int, bookings: List<Text>) -> Conflict {
+  Conflict { at: day(on), reason: :invalid("thin margin"), bookings }
+}
+
+test "a later problem is listed along with one at the present" {
+  expect conflicts_in(snapshot_of([set("order", :stock, 2, 5)]))
+    == [thin(0, []), Conflict { at: day(5), reason: :invalid("low stock"), bookings: ["order"] }]
+}
+
+test "a problem at the present is new if it goes and comes back, and preconditions are tested" {
+  var snapshot = snapshot_of([
+    set("supplier", :cost, 55, 2),
+    set("list", :price, 120, 4, 8),
+    Edit { name: "flyer", start: day(9), only_if: [:equals(:stock, 10)] },
+  ])
+
+  snapshot.initial[:stock] = 9
+  unmet = Conflict { at: day(9), reason: :unmet(:equals(:stock, 10)), bookings: ["flyer"] }
+  expect conflicts_in(snapshot) == [thin(0, []), thin(8, ["list"]), unmet]
+}
+
+test "a problem at the present is listed again for a booking that keeps it there" {
+  snapshot = snapshot_of([set("list", :price, 120, 4), set("supplier", :cost, 70, 4)])
+  expect conflicts_in(snapshot) == [thin(0, []), thin(4, ["supplier"])]
+}
