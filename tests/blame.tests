@@ -271,7 +271,6 @@ test "a refused snapshot names each booking in force that a new problem needs" (
   while count < 20 {
     var unchecked = random_rota(edit rng)
     _ = unchecked.advance(day(rng.below(3)))
-    if not problems(unchecked.current()).is_empty() { continue }
     _ = Rota.restore(unchecked.snapshot(), problems) catch :conflicts(conflicts) {
       count += expect_in_force_named(conflicts, unchecked, [])
     }

@@ -290,6 +290,24 @@ fn Model.adjusted_culprits(self, problem: Text, on: Int, named: [Text]) -> List<
   names
 }
 
+// Whether a problem has been there ever since the present, which only a snapshot's can have been.
+fn Model.has_lasted(self, problem: Text, until: Int) -> Bool {
+  for on in @today..=until {
+    if not problems(@record_on(on, on)).has(problem) { return false }
+  }
+
+  true
+}
+
+// The bookings without whose start or end such a problem would be gone, in the order that's named.
+fn Model.lasting_culprits(self, problem: Text, on: Int, named: [Text]) -> List<Text> {
+  needed = @plans()
+    .filter(plan => plan.turns(on) and not problems(@record_without(plan, on)).has(problem))
+    .map(plan => "{plan.name}")
+
+  Set.of(named.filter(name => needed.has(name)) + needed).keys()
+}
+
 // The bookings in force without which a problem that comes on that day wouldn't be there.
 fn Model.needed_in_force(self, problem: Text, on: Int) -> List<Plan> {
   if problems(@record_on(on - 1, on - 1)).has(problem) { return [] }
@@ -313,6 +331,10 @@ fn Model.conflicts(
   reported: [Conflict<Field, Int, Margin>],
 ) -> List<Conflict<Field, Int, Margin>> {
   var found = List<Conflict<Field, Int, Margin>>(), happening = copy self
+  for problem in problems(@record_on(@today, @today)) {
+    found.push(Conflict { at: day(@today), reason: :invalid(problem), bookings: [] })
+  }
+
   for on in @today + 1..=last_day {
     before = happening.record_on(on, on - 1)
     for plan in @plans().filter(plan => plan.start == on) {
@@ -331,13 +353,15 @@ fn Model.conflicts(
       others = happening.needed_in_force(problem, on)
         .filter(plan => not requests.any(request => request.amends(plan.name)))
 
-      culprits = if happening.entries.all(entry => entry.plan.tweaks is none) {
+      named = reported
+        .filter(conflict => conflict.at == day(on) and conflict.reason == :invalid(problem))
+        .flat_map(conflict => conflict.bookings)
+
+      culprits = if happening.has_lasted(problem, on) {
+        happening.lasting_culprits(problem, on, named)
+      } else if happening.entries.all(entry => entry.plan.tweaks is none) {
         happening.culprits(problem, on)
       } else {
-        named = reported
-          .filter(conflict => conflict.at == day(on) and conflict.reason == :invalid(problem))
-          .flat_map(conflict => conflict.bookings)
-
         happening.adjusted_culprits(problem, on, named)
       }
 
@@ -727,6 +751,41 @@ test "the model blames the same bookings when adjustments are piled on one field
   }
 
   expect refused > 300
+}
+
+fn restoring(model: Model) -> List<Conflict<Field, Int, Margin>> {
+  snapshot = Snapshot<Field, Int, Margin, Arithmetic> {
+    initial: record(),
+    now: day(model.today),
+    bookings: model.plans().map(plan => plan.booking()),
+  }
+
+  _ = Shop.restore(snapshot, problems) catch :conflicts(conflicts) { return conflicts }
+  []
+}
+
+test "a refused snapshot has the model's conflicts, whether or not it's valid at the present" {
+  adjusts = each(false, true)
+  var rng = random.new(0), now_and_later = 0
+  for _ in 0..1000 {
+    var model = Model {}
+    for name in Name.all {
+      var plan = Plan { ..crowded_plan(edit rng, name), stock: random_level(edit rng, 2) }
+      if rng.below(2) == 0 { plan.end = Day.of(plan.start + 1 + rng.below(6)) }
+      _ = model.apply(if adjusts { tweaked(edit rng, :book(plan)) } else { :book(plan) })
+    }
+
+    for today in 0..=4 {
+      model.today = today
+      conflicts = restoring(model)
+      expect conflicts == model.conflicts([], conflicts)
+      if conflicts.first()?.at == day(today) and conflicts.last()?.at != day(today) {
+        now_and_later += 1
+      }
+    }
+  }
+
+  expect now_and_later > 300
 }
 
 type SwitchOutcome = ahead | in_force | clash | rewrites_past | conflicting | other
