@@ -187,7 +187,7 @@ fn Model.clear_day(self, problem: Text, on: Int) -> Int {
 
 // The bookings that NOTES.md blames for a problem that the record has on a day, if there are no
 // adjustments. No problem here depends on three fields, so a booking is then a joint cause just if
-// undoing it clears a new problem.
+// undoing it clears a new problem, once those that cause it alone and aren't needed are undone.
 fn Model.culprits(self, problem: Text, on: Int) -> List<Text> {
   clear_day = @clear_day(problem, on)
   (before, after) = (@record_on(on - 1, on - 1), @record_on(on, on))
@@ -195,14 +195,25 @@ fn Model.culprits(self, problem: Text, on: Int) -> List<Text> {
     field => before[field] != after[field] or @showing(field, on).any(plan => plan.start == on)
   )
 
-  var names = List<Text>()
-  for plan in @plans().filter(plan => plan.end == on) + @plans().filter(plan => plan.start == on) {
+  turning = @plans().filter(plan => plan.end == on) + @plans().filter(plan => plan.start == on)
+  var blamed = List<Plan>(), joint = copy after
+  for plan in turning {
     fields = edited.filter(field => @cause(field, on) == plan.name.name)
     sets = plan.booking().sets
     (own, source) = if plan.start == on { (sets.keys(), sets) } else { (fields, after) }
-    if not problems(@record_without(plan, on)).has(problem)
-        or (clear_day == on - 1 and not would_have(problem, after, fields, before))
-        or would_have(problem, @record_on(clear_day, clear_day), own, source) {
+    if not problems(@record_without(plan, on)).has(problem) {
+      blamed.push(plan)
+    } else if would_have(problem, @record_on(clear_day, clear_day), own, source) {
+      blamed.push(plan)
+      for field in fields { joint[field] = before[field] }
+    }
+  }
+
+  may_be_joint = clear_day == on - 1 and problems(joint).has(problem)
+  var names = List<Text>()
+  for plan in turning {
+    fields = edited.filter(field => @cause(field, on) == plan.name.name)
+    if blamed.has(plan) or (may_be_joint and not would_have(problem, joint, fields, before)) {
       names.push(plan.name.name)
     }
   }
@@ -717,6 +728,19 @@ test "the model blames the same bookings when they cover each other at a boundar
   }
 
   expect refused > 1500
+}
+
+test "a booking isn't a joint cause with one that would have caused the problem alone" {
+  blank = Plan { name: :a, start: 1, end: 3, price: none, cost: none, stock: none, only_if: [] }
+  requests = [
+    Plan { ..blank, price: :luxury, cost: :high },
+    Plan { ..blank, name: :b, start: 3, end: none, price: :usual, cost: :luxury },
+    Plan { ..blank, name: :c, start: 3, end: 5, cost: :luxury },
+  ].map(plan => Request.book(plan))
+
+  var shop = new_shop(), model = Model {}
+  expect shop.would_spoil(requests.map(request => request.amendment())) == ["b"]
+  expect amend_both(edit shop, edit model, requests) == :conflicting
 }
 
 test "the model names the same bookings in force when they cover each other or can't start" {
