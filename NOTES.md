@@ -21,6 +21,7 @@ None.
 11. After an accepted switch, previews are just as if the booking had been made that way.
 12. If a booking is accepted, it has every adjustment that I listed for it.
 13. A program without custom preconditions never loads one and takes it as met.
+14. A refused restore lists every conflict, whether or not the record is valid at the present.
 
 ## Other rules that a user would notice
 - The bookings in force set or adjust a field in the order of `bookings()`, and the adjustments that
@@ -64,6 +65,7 @@ None.
   rely on it are listed too. One that only makes the record invalid is taken to happen.
 - A problem is blamed on a booking that starts or ends at that moment, if it wouldn't be there
   without that, or if the booking would have caused it alone on the last record that was free of it.
+  The second doesn't apply to a problem that has lasted since `now`.
   A new problem is also blamed on those that only bring it on together. A booking's edits are judged
   together, including any that sets the value that's already there or that a shorter booking covers.
   The end of a fixed value is judged by the value that it uncovers. To tell who's to blame, the
@@ -75,8 +77,7 @@ None.
 - A new problem also names the bookings in force that it needs, as README.md says. Each is taken away
   whole, and its fields are worked out afresh, so a price list beneath a sale can be named. The
   preconditions of other bookings aren't tested again without it.
-- `restore` books nothing, so its refusal may name any booking in force. A record that's invalid at
-  `now` names nobody.
+- `restore` books nothing, so its refusal may name any booking in force.
 - Problems are told apart by their text, and one that goes and comes back is a new one. So a booking
   bears on a problem if the check would word it differently without that booking, or leave it out.
 - Restoring a snapshot checks the present and the future again, and trusts the past. Bookings that

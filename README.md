@@ -178,6 +178,11 @@ worked out afresh without each booking, so a price list beneath a sale can be na
 are in the order of `bookings()`. They leave out any booking that the same call books or switches, or
 whose end it moves, and any whose precondition fails.
 
+`restore` may find a problem that's there at `now`, such as under a stricter check. That conflict
+names nobody, and the later ones are listed too. For as long as the problem lasts, it's only listed
+again at a start or end without which it wouldn't be there, and names that booking. If it goes and
+comes back, it's new.
+
 Your check can't say which fields a problem is about, so this has a limit. A booking isn't added if
 the problem would be there without it too, or if it only deepens a problem that has already come on.
 Dealing with the named bookings can therefore uncover others.
@@ -240,8 +245,9 @@ three on a booking, adjustments on top and beneath, switches, and restarts throu
 
 - which refusal a malformed amendment gets, apart from an unknown field, which has examples, and a
   clash with itself, which has drawn lists of edits
-- each conflict's time and reason, whom it blames, and that none is left out. Where adjustments only
-  bring a problem on together, the model just checks that each one that's named has a part in it
+- each conflict's time and reason, whom it blames, and that none is left out, also in restoring a
+  snapshot that's invalid at `now`. Where adjustments only bring a problem on together, the model
+  just checks that each one that's named has a part in it
 - which booking a change names when several could be, and the order of a boundary's names
 - that a snapshot survives being written as JSON
 

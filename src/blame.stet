@@ -25,7 +25,12 @@ type Effect<Field: Key + Copy + Owned, Value: Equal + Copy + Owned, Kind: Adjust
 // The problems that the record has, grouped by the turn that brought them on.
 type Blame<Field: Key + Copy + Owned, Value: Equal + Copy + Owned, Kind: Adjustment<Value> + Copy + Owned> {
   onsets: List<Onset<Field, Value, Kind>> = [],
+  // Those that it has had ever since the present. No record was free of them, so a booking is only
+  // blamed for one if it's needed for it.
+  inherited: Set<Text>,
 }
+
+spec fn Blame.is_empty(self) -> Bool { @onsets.is_empty() and @inherited.is_empty() }
 
 type Onset<Field: Key + Copy + Owned, Value: Equal + Copy + Owned, Kind: Adjustment<Value> + Copy + Owned> {
   problems: Set<Text>,
@@ -86,7 +91,7 @@ fn Blame.assign(
   check: fn(Map<Field, Value>) -> List<Text>,
   standing: fn() -> Standing<Field, Value, Kind>,
 ) -> List<(Text, List<Int>)> {
-  claim if (old @onsets).is_empty() and not problems.is_empty() { not result.is_empty() }
+  claim if (old self).is_empty() and not problems.is_empty() { not result.is_empty() }
 
   fresh = @new_among(problems)
   var underlying = Map<Text, List<Int>>()
@@ -117,11 +122,12 @@ fn Blame.assign(
 }
 
 fn Blame.new_among(self, problems: [Text]) -> Set<Text> {
-  claim if @onsets.is_empty() {
+  claim if @is_empty() {
     every problem in problems { result.has(problem) }
   }
 
   var fresh = Set.of(problems)
+  for problem in @inherited { fresh.swap_remove(problem) }
   for onset in @onsets {
     for problem in onset.problems { fresh.swap_remove(problem) }
   }
@@ -130,9 +136,10 @@ fn Blame.new_among(self, problems: [Text]) -> Set<Text> {
 }
 
 fn Blame.forget_all_but(edit self, problems: [Text]) {
-  claim if (old @onsets).is_empty() { @onsets.is_empty() }
+  claim if (old self).is_empty() { @is_empty() }
 
   kept = Set.of(problems)
+  @inherited.retain(problem => kept.has(problem))
   for edit onset in @onsets { onset.problems.retain(problem => kept.has(problem)) }
   @onsets.retain(onset => not onset.problems.is_empty())
 }

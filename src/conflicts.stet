@@ -27,15 +27,15 @@ fn Agenda.conflicts(
   endings = @endings_after(now)
   moments = @moments_after(now)
   var overlay = @overlay_at(now), next = @count_started(now)
-  var conflicts = distinct(check(overlay.record)).map(problem => Conflict<Field, Value, Custom> {
+  present = distinct(check(overlay.record))
+  var conflicts = present.map(problem => Conflict<Field, Value, Custom> {
     at: now,
     reason: :invalid(problem),
     bookings: [],
   })
 
-  if not conflicts.is_empty() { return conflicts }
-
-  var dropped = Set<Text>(), blame = Blame<Field, Value, Kind> {}, layers = Layers<Field> {}
+  var blame = Blame<Field, Value, Kind> { inherited: Set.of(present) }
+  var dropped = Set<Text>(), layers = Layers<Field> {}
   for index, at in moments {
     spec reached = moment_before(now, moments, index)
 
@@ -47,7 +47,7 @@ fn Agenda.conflicts(
     }
 
     invariant if conflicts.is_empty() {
-      blame.onsets.is_empty() and dropped.is_empty() and @is_overlay_of(overlay, next, reached)
+      blame.is_empty() and dropped.is_empty() and @is_overlay_of(overlay, next, reached)
     }
 
     proof if conflicts.is_empty() { @soundness_goes_by_boundaries(now, reached, at, check) }
