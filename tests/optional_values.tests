@@ -1,0 +1,36 @@
+// Wording a refusal when the values can't be printed as they are.
+import bookahead { Booking, Schedule }
+import ./shop { day }
+
+type Rota = Schedule<Text, Text?>
+type Edit = Booking<Text, Text?>
+
+fn problems(rota: Map<Text, Text?>) -> List<Text> {
+  if rota["lead"] is none and rota["deputy"] is none { ["nobody in charge"] } else { [] }
+}
+
+fn new_rota() -> Rota {
+  Rota.new(Map.of_pairs([("lead", some("Ann")), ("deputy", none)]), day(0), problems)
+}
+
+// The refusal and its one conflict have to be worded alike.
+fn words_for(booking: Edit) -> Text {
+  var rota = new_rota()
+  rota.book(booking) catch refusal {
+    words = refusal.text_with(person => person else "none")
+    conflicts = rota.conflicts([:book(booking)])
+    expect conflicts.map(conflict => conflict.text_with(person => person else "none")) == [words]
+    return words
+  }
+
+  "accepted"
+}
+
+expect words_for(Edit { name: "leave", start: day(5), sets: Map.of_pairs([("lead", none)]) })
+  == `"leave" would be spoiled at 1970-01-06T00:00:00.000Z: nobody in charge`
+
+expect words_for(Edit { name: "cover", start: day(5), only_if: [:equals("lead", none)] })
+  == `"cover" would be spoiled at 1970-01-06T00:00:00.000Z: it needs lead = none`
+
+expect words_for(Edit { name: "handover", start: day(5), only_if: [:equals("deputy", "Bo")] })
+  == `"handover" would be spoiled at 1970-01-06T00:00:00.000Z: it needs deputy = Bo`
