@@ -164,7 +164,26 @@ type a variant whose cases have names of their own.
   `is Predicate<Field, Value>`. Name that type third, as in `Schedule<Field, Int, StockOf>`.
   tests/preconditions.tests has one.
 - For fields of different types, make the value a variant. For a field that may be empty, make it
-  optional.
+  optional, and print refusals as shown below.
+
+## Printing a refusal when a field may be empty
+
+Stet can't print an optional value, so `"{refusal}"` doesn't compile for such a schedule. Call
+`text_with` and say how a value is shown, and you get the usual words. A `Conflict` has it too.
+
+```stet
+// In main, as above:
+people: Map<Text, Text?> = Map.of_pairs([("lead", some("Ann")), ("deputy", none)])
+var rota = Schedule<Text, Text?>.new(people, today, rota_problems)
+
+cover = Booking<Text, Text?> { name: "cover", start: today + 24h, only_if: [:equals("lead", none)] }
+rota.book(cover) catch refusal {
+  // "cover" would be spoiled at …: it needs lead = none
+  Console.print(refusal.text_with(person => person else "none"))
+}
+```
+
+Catch each refusal there, since one that `main` fails with is logged without those words.
 
 ## Which bookings a conflict names
 
@@ -259,6 +278,8 @@ bookings in force that it wouldn't be there without.
 
 Drawn custom preconditions, written as each kind of JSON value, test that a schedule with `NoCustom`
 loads a snapshot just when it has none.
+
+Drawn refusals test that `text_with` gives the words that they're printed with.
 
 Examples cover the messages, the order of a boundary's changes, the rarer cases of blame, and which
 damaged snapshots are refused, such as one with a booking that lacks `sets`.
