@@ -243,8 +243,7 @@ Dealing with the named bookings can therefore uncover others.
 
 ### Where the proofs stop
 
-- They start from the `Booking` or `Snapshot` that you pass in. Reading one from JSON is only
-  tested.
+- They start from the `Booking` or `Snapshot` that you pass in. Reading one from JSON is only tested.
 - They're checked for records of Text fields and Int values, with any check, any custom precondition
   and any kind of adjustment. That an ended booking has no effect is checked for example types that
   Stet picks.
@@ -320,4 +319,5 @@ Some things take more than their share as they grow:
   After 100,000 deliveries to one field, a refusal takes 4 s for each such moment.
 - While the record is invalid, a field is worked out from its last fixed value whenever an edit to it
   ends, and at each start too if something stays on top of it. A shortage that lasts through 20,000
-  deliveries and as many loans takes 6 s to refuse.
+  deliveries and as many loans takes 6 s to refuse. That goes for restoring a record that's invalid
+  at `now` too, which takes 3 s if it stays so through 20,000 adjustments that stay on top.

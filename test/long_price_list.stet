@@ -72,6 +72,27 @@ fn spoil_sales_in_turn(sale_count: Int) {
   if named != bookings.size or took > time_limit { panic("{report}") }
 }
 
+// One item is too cheap at the present, and stays so through all of another's sales.
+fn restore_past_a_lasting_problem(sale_count: Int) {
+  bookings = List.filled_by(sale_count, n => Booking<Int, Int> {
+    name: "sale {n}",
+    start: week(n + 1),
+    end: week(n + 1) + 24h,
+    sets: Map.of_pairs([(1, 50)]),
+  })
+
+  initial = Map<Int, Int>.of_pairs([(0, 60), (1, 90), (2, 50)])
+  snapshot = Snapshot<Int, Int> { initial, now: week(0), bookings }
+  began = Clock.monotonic()
+  var listed = 0
+  _ = Schedule.restore(snapshot, problems) catch :conflicts(conflicts) { listed = conflicts.size }
+
+  took = Clock.monotonic() - began
+  report = "{sale_count} sales past a lasting problem: {listed} conflicts listed in {took}"
+  Console.print(report)
+  if listed != sale_count + 1 or took > time_limit { panic("{report}") }
+}
+
 // The problems come all at once or over some weeks, from one booking or many, and the raise comes
 // before the sales, with the first of them or while they're all running.
 fn main() {
@@ -82,4 +103,5 @@ fn main() {
   }
 
   spoil_sales_in_turn(100_000)
+  restore_past_a_lasting_problem(100_000)
 }
