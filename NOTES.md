@@ -30,8 +30,8 @@ None.
 - Of two bookings for the very same span, the one booked first is listed first. Moving the end of one
   that hasn't started counts as booking it again.
 - For the very same span, setting a field clashes with adjusting it, unless the adjustment stays on
-  top. A booking that sets and adjusts one field, or adjusts it more than once, clashes with itself,
-  even if it stays on top or the adjustments are equal.
+  top. A booking that sets and adjusts one field, or adjusts it more than once, clashes with
+  itself, even if it stays on top or the adjustments are equal.
 - Staying on top can be switched on or off until the booking ends. It keeps its place in the list.
   Switching off can clash before it starts, but not afterward. A switch that alters nothing is
   accepted, also for a booking with no adjustments, unless the booking has ended.

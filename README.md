@@ -139,8 +139,8 @@ booking without `sets`.
 With `NoCustom`, either reading refuses a snapshot in which any booking has a custom precondition,
 even one that has ended. But a saved precondition doesn't say what type it had. So a program with a
 custom type of its own takes another program's for its own if the JSON fits, as it does when neither
-has any data. Plain `decode` also skips any fields that its type lacks. To tell them apart, make each
-type a variant whose cases have names of their own.
+has any data. Plain `decode` also skips any fields that its type lacks. To tell them apart, make
+each type a variant whose cases have names of their own.
 
 ## How bookings combine
 

@@ -27,7 +27,6 @@ fn first_repeated<Field: Key + Copy + Owned, Kind: Owned>(pairs: [(Field, Kind)]
 
   var seen = Set<Field>()
   for done, (field, _) in pairs {
-    invariant pairs[..done].all_distinct(pair => pair.0)
     invariant every other: Field {
       seen.has(other) == any i in 0..done { pairs[i].0 == other }
     }
