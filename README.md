@@ -197,14 +197,14 @@ worked out afresh without each booking, so a price list beneath a sale can be na
 are in the order of `bookings()`. They leave out any booking that the same call books or switches, or
 whose end it moves, and any whose precondition fails.
 
+Your check can't say which fields a problem is about, so this has a limit. A booking isn't added if
+the problem would be there without it too, or if it only deepens a problem that has already come on.
+Dealing with the named bookings can therefore uncover others.
+
 `restore` may find a problem that's there at `now`, such as under a stricter check. That conflict
 names nobody, and the later ones are listed too. For as long as the problem lasts, it's only listed
 again at a start or end without which it wouldn't be there, and names that booking. If it goes and
 comes back, it's new.
-
-Your check can't say which fields a problem is about, so this has a limit. A booking isn't added if
-the problem would be there without it too, or if it only deepens a problem that has already come on.
-Dealing with the named bookings can therefore uncover others.
 
 ## What's proved
 
