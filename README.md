@@ -83,7 +83,8 @@ Console.print("{coffee.preview(today + 24h * 10)[:price]}")  // 960
 If you only learn of the price list after the sale is booked, or has begun, switch the sale on with
 `coffee.set_stay_on_top("sale", true)`. Previews are then as if it had been booked that way. So do it
 before the price list starts, since a switch that would change the record now or at any earlier time
-is refused as retroactive.
+is refused as retroactive. To bring back a sale that a price list has already covered, cut it short
+and book the rest of it again.
 
 For a kind of your own, on any type of value, write a type that `is Adjustment`. One schedule has
 one such type, so make it a variant to have several kinds, or to keep the ready-made ones:
@@ -119,7 +120,7 @@ never has. A snapshot that was saved without adjustments can be read with any ki
 | `Schedule.new(record, now, check)` | Starts a schedule. The record is a Map, and keeps the fields that it begins with. |
 | `book(booking)` | Adds a booking, which has to start after the schedule's `now`. |
 | `cancel(name)` | Removes a booking that hasn't started. |
-| `move_end(name, end)` | Cuts a booking short, extends it or makes it permanent, even if it's in force. |
+| `move_end(name, end)` | Gives a booking another end, or none, even if it's permanent or in force. |
 | `set_stay_on_top(name, stay_on_top)` | Switches staying on top on or off for a booking that hasn't ended. It keeps its place in the list. |
 | `amend(amendments)` | Makes several of those changes, or none. Each has to be well formed in its turn, but the check and the preconditions only judge the outcome. |
 | `conflicts(amendments)` | Says when and why they would go wrong, and changes nothing. |
@@ -155,7 +156,11 @@ each type a variant whose cases have names of their own.
 - For the very same span, setting a field clashes with setting it, and with adjusting it unless that
   stays on top. So switching that off can clash. Once they've started, neither a switch nor moving an
   end is a clash, or changes their order in the list. A booking that sets and adjusts one field, or
-  adjusts it more than once, clashes with itself.
+  adjusts it more than once, clashes with itself, even if it stays on top or the adjustments are
+  equal.
+- Each amendment in an `amend` has to be well formed in its turn. So two bookings that start together
+  on one field can only swap their ends if one is canceled and booked again. And to put a running
+  sale and a voucher over it both on top, switch the voucher first.
 - A booking *shows* in a field if it's in force, sets or adjusts the field, and isn't covered. A
   change names the last applied of those that start then and show in its field, or else of those
   that end then and showed in it.
@@ -195,7 +200,7 @@ in force, if the record would be free of the problem without that one booking. S
 supplier starts in the middle of a sale, the supplier is named and then the sale. The fields are
 worked out afresh without each booking, so a price list beneath a sale can be named too. These names
 are in the order of `bookings()`. They leave out any booking that the same call books or switches, or
-whose end it moves, and any whose precondition fails.
+whose end it moves, even if that alters nothing. They also leave out any whose precondition fails.
 
 Your check can't say which fields a problem is about, so this has a limit. A booking isn't added if
 the problem would be there without it too, or if it only deepens a problem that has already come on.
