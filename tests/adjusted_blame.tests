@@ -1,7 +1,7 @@
 // Which bookings a conflict names when adjustments have a part in it.
 import bookahead { Amendment, Arithmetic, NoCustom }
-import ./adjustable_shop { Edit, adjust, on_top, sale, set, shop_with }
-import ./shop { Conflict, Field, day, loss }
+import ./adjustable_shop { Edit, Shop, adjust, on_top, sale, set, shop_with }
+import ./shop { Conflict, Field, day, loss, record }
 
 fn conflicts(kept: [Edit], added: [Edit]) -> List<Conflict> {
   shop_with(kept)
@@ -68,4 +68,20 @@ test "a price list is judged alone with what stays on top of it" {
 test "the end of a fixed value is judged with the adjustments that were over it" {
   kept = [set("count", :stock, 30, 1, 9), stock("order", -20, 2, 12)]
   expect conflicts([], kept + [set("giveaway", :price, 0, 9)]).has(oversold(9, ["count"]))
+}
+
+fn shortfall(record: Map<Field, Int>) -> List<Text> {
+  if record[:stock] < 0 { ["oversold by {-record[:stock]}"] } else { [] }
+}
+
+test "a delivery that eases a shortage is only named if that changes the problem's words" {
+  (delivery, order) = (stock("delivery", 1, 7), stock("order", -13, 5))
+  expect shop_with([delivery]).book(order) fails :conflicts([oversold(5, ["order"])])
+
+  var shop = Shop.new(record(), day(0), shortfall)
+  shop.book(delivery)
+  expect shop.book(order) fails :conflicts([
+    Conflict { at: day(5), reason: :invalid("oversold by 3"), bookings: ["order"] },
+    Conflict { at: day(7), reason: :invalid("oversold by 2"), bookings: ["delivery"] },
+  ])
 }

@@ -66,3 +66,21 @@ test "the clock doesn't go back, and the past can still be seen" {
   expect shop.book(set("late", :price, 1, 5)) fails :retroactive("late")
   expect shop.now == day(5) and shop.preview(day(3)) == record(price: 80)
 }
+
+test "a booking that edits nothing still makes boundaries, and its precondition needn't last" {
+  var shop = new_shop()
+  shop.book(Edit { name: "flyer", start: day(3), end: day(9), only_if: [:equals(:stock, 10)] })
+  shop.book(set("count", :stock, 5, 4))
+  counted = Change<Field, Int> { field: :stock, from: 10, to: 5, booking: "count" }
+  expect shop.upcoming() == [
+    Boundary { at: day(3), started: ["flyer"], ended: [], changes: [], record: record() },
+    Boundary {
+      at: day(4),
+      started: ["count"],
+      ended: [],
+      changes: [counted],
+      record: record(stock: 5),
+    },
+    Boundary { at: day(9), started: [], ended: ["flyer"], changes: [], record: record(stock: 5) },
+  ]
+}

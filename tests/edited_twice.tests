@@ -105,3 +105,33 @@ test "a booking makes every edit that's listed for it, or is refused for a field
   shop.book(booking)
   expect shop.preview(day(1)) == expected
 }
+
+test "a booking with several faults is refused for each in turn, as they're mended" {
+  var shop = new_shop()
+  shop.book(Edit {
+    name: "sale",
+    start: day(10),
+    end: day(20),
+    sets: Map.of_pairs([("price", 80)]),
+  })
+
+  var booking = Edit {
+    name: "sale",
+    start: day(0),
+    end: day(0),
+    sets: Map.of_pairs([("price", 70), ("colour", 1)]),
+    adjusts: Adjustments.of([("price", :add(1))]),
+  }
+
+  expect refusal_of(shop, booking) == :retroactive("sale")
+  booking.start = day(10)
+  expect refusal_of(shop, booking) == :name_taken("sale")
+  booking.name = "promo"
+  expect refusal_of(shop, booking) == :ends_too_soon("promo")
+  booking.end = day(20)
+  expect refusal_of(shop, booking) == :unknown_field("promo", "colour")
+  booking.sets.swap_remove("colour")
+  expect refusal_of(shop, booking) == :clash("promo", "promo", "price")
+  booking.adjusts = none
+  expect refusal_of(shop, booking) == :clash("promo", "sale", "price")
+}

@@ -67,3 +67,43 @@ test "values needn't be of a type that can be shown" {
 
   expect rota.preview(day(1))["on call"] is none and rota.preview(day(2))["on call"] == "Ann"
 }
+
+test "a conflict's words have each booking that it names" {
+  var shop = new_shop()
+  shop.book(set("sale", :price, 60, 10, 20))
+  shop.book(set("roaster", :cost, 70, 15)) catch refusal {
+    expect "{refusal}"
+      == `"roaster" and "sale" would be spoiled at 1970-01-16T00:00:00.000Z: sold at a loss`
+    return
+  }
+
+  panic("the booking was accepted")
+}
+
+test "each unmet precondition is worded as a conflict of its own" {
+  flyer = Edit {
+    name: "flyer",
+    start: day(5),
+    only_if: [:differs(:price, 100), :equals(:stock, 20)],
+  }
+
+  new_shop().book(flyer) catch refusal {
+    spoiled = `"flyer" would be spoiled at 1970-01-06T00:00:00.000Z`
+    expect "{refusal}" == "{spoiled}: it needs price != 100; {spoiled}: it needs stock = 20"
+    return
+  }
+
+  panic("the booking was accepted")
+}
+
+test "a clock that would go back is refused with both times" {
+  var shop = new_shop()
+  _ = shop.advance(day(5))
+  _ = shop.advance(day(3)) catch failure {
+    expect "{failure}"
+      == "the clock is at 1970-01-06T00:00:00.000Z, and can't go back to 1970-01-04T00:00:00.000Z"
+    return
+  }
+
+  panic("the clock went back")
+}

@@ -1,4 +1,4 @@
-import bookahead { Arithmetic, NoCustom, Snapshot }
+import bookahead { Adjustment, Adjustments, Arithmetic, Booking, NoCustom, Schedule, Snapshot }
 import json { Json }
 import ./adjustable_shop as adjustable
 import ./shop { Edit, Field, Shop, day, if_price, loss, new_shop, prices, problems, record, set }
@@ -170,4 +170,53 @@ test "a program can save a booking inside a type of its own" {
 test "a booking inside a program's own type has to have its fixed values too" {
   saved = json.encode(Draft { booking: set("list", :price, 120, 15) })
   expect json.decode<Draft>(without_sets(saved)) fails _
+}
+
+test "a strict reading refuses a misspelled only_if, stay_on_top or adjusts" {
+  shop = adjustable.shop_with([
+    adjustable.Edit { ..adjustable.on_top(adjustable.sale()), only_if: [:equals(:stock, 10)] },
+    adjustable.set("list", :price, 120, 15),
+  ])
+
+  saved = json.encode(shop.snapshot())
+  expect json.decode_strict<AdjustableSnapshot>(saved) == shop.snapshot()
+
+  (key, typo) = each(("only_if", "onlyif"), ("stay_on_top", "stayontop"), ("adjusts", "adjust"))
+  expect json.decode_strict<AdjustableSnapshot>(saved.replace(key, typo)) fails _
+}
+
+// This is the kind of adjustment that README.md shows.
+type Pricing = by(Arithmetic) | at_most(Int)
+
+Pricing is Adjustment<Int> {
+  fn apply(self, price: Int) -> Int {
+    match self {
+      :by(arithmetic) => arithmetic.apply(price)
+      :at_most(cap) => min(price, cap)
+    }
+  }
+}
+
+Pricing is Json
+
+test "a caller's own kind of adjustment is saved, and isn't read as another kind" {
+  var shop = Schedule<Field, Int, NoCustom, Pricing>.new(record(), day(0), problems)
+  shop.book(Booking {
+    name: "cap",
+    start: day(5),
+    end: day(25),
+    adjusts: Adjustments.of([(:price, :at_most(110))], stay_on_top: true),
+  })
+
+  shop.book(Booking {
+    name: "rise",
+    start: day(10),
+    adjusts: Adjustments.of([(:price, :by(:scale(125)))]),
+  })
+
+  saved = json.encode(shop.snapshot())
+  restored =
+    Schedule.restore(json.decode_strict<Snapshot<Field, Int, NoCustom, Pricing>>(saved), problems)
+  expect [5, 10, 25].map(on => restored.preview(day(on))[:price]) == [100, 110, 125]
+  expect json.decode<AdjustableSnapshot>(saved) fails _
 }
