@@ -6,14 +6,14 @@ part src/adjustment
 part src/agenda
 part src/asked
 part src/blame
+part src/blame/editors
+part src/blame/pile
 part src/boundaries
 part src/conflicts
-part src/layers
 part src/lemmas
 part src/meaning
 part src/messages
 part src/overlay
-part src/pile
 part src/precondition
 part src/snapshot
 part src/tops

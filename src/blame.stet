@@ -172,7 +172,7 @@ fn Blame.enough_for(
   var enough = Map<Text, List<Int>>()
   for onset in @onsets {
     for booking, effect in turn.effects {
-      for problem in check(onset.with_only(effect)) {
+      for problem in check(onset.record_after(effect)) {
         if onset.problems.has(problem) { enough.get_or_insert(problem, []).push(booking) }
       }
     }
@@ -182,12 +182,12 @@ fn Blame.enough_for(
 }
 
 // The last record that was free of the problems, with just this start or end made on it.
-fn Onset.with_only(self, effect: Effect<Field, Value, Kind>) -> Map<Field, Value> {
+fn Onset.record_after(self, effect: Effect<Field, Value, Kind>) -> Map<Field, Value> {
   var record = copy @clear
   for field, layer in effect.edits {
     record[field] = match @adjusted.get(field) {
-      some(pile) => pile.with_only(layer, @clear[field])
-      none => Pile<Value, Kind> { base: @clear[field] }.with_only(layer, @clear[field])
+      some(pile) => pile.value_after(layer, @clear[field])
+      none => Pile<Value, Kind> { base: @clear[field] }.value_after(layer, @clear[field])
     }
   }
 

@@ -35,7 +35,7 @@ fn Agenda.conflicts(
   })
 
   var blame = Blame<Field, Value, Kind> { inherited: Set.of(present) }
-  var dropped = Set<Text>(), layers = Layers<Field> {}
+  var dropped = Set<Text>(), editors = EditorIndex<Field> {}
   for index, at in moments {
     spec reached = moment_before(now, moments, index)
 
@@ -78,10 +78,10 @@ fn Agenda.conflicts(
     if not problems.is_empty() {
       var causes = (endings.get(at) else []) + positions_between(next, due_end)
       causes.retain(cause => not dropped.has(@bookings[cause].name))
-      @catch_up(edit layers, at, dropped)
-      turn = @turn(at, causes, @piles(at, causes, previous, edit layers), previous, overlay.record)
+      @catch_up(edit editors, at, dropped)
+      turn = @turn(at, causes, @piles(at, causes, previous, edit editors), previous, overlay.record)
       verdicts =
-        blame.assign(distinct(problems), turn, check, () => @standing(at, amendments, edit layers))
+        blame.assign(distinct(problems), turn, check, () => @standing(at, amendments, edit editors))
       for (problem, blamed) in verdicts {
         bookings = blamed.map(position => @bookings[position].name)
         conflicts.push(Conflict { at, reason: :invalid(problem), bookings })

@@ -55,11 +55,19 @@ fn Pile.alternatives(self, is_wanted: fn(Layer<Value, Kind>) -> Bool) -> List<(I
   others
 }
 
-// The position of the last fixed value to start or end, or -1. It hides the other starts and ends
-// beneath it.
-fn Pile.cover(self) -> Int {
+// The position of the last fixed value to start or end, if any does. It hides the other starts and
+// ends beneath it.
+fn Pile.cover(self) -> Int? {
   @layers.last_where(layer => layer.phase is not :stays and layer.action is :set(_))?.position
-    else -1
+}
+
+fn Layer.is_listed_before(self, cover: Int?) -> Bool {
+  cover is some(position) and @position < position
+}
+
+// The booking whose fixed value hides this start or end, if one does.
+fn Layer.hidden_by(self, cover: Int?) -> Int? {
+  if @is_listed_before(cover) and not @on_top { cover } else { none }
 }
 
 // The starts and ends that aren't hidden. The end of a fixed value is given as setting the value
@@ -69,12 +77,12 @@ fn Pile.decisive(self) -> List<Layer<Value, Kind>> {
   var uncovered = copy @base, decisive = List<Layer<Value, Kind>>()
   for layer in @layers {
     if layer.phase is :stays {
-      if layer.position < cover { uncovered = layer.over(uncovered) }
+      if layer.is_listed_before(cover) { uncovered = layer.over(uncovered) }
     } else if layer.phase is :ends and layer.action is :set(value) {
       if layer.position == cover and value != uncovered {
         decisive.push(Layer { ..layer, action: :set(uncovered) })
       }
-    } else if layer.on_top or layer.position >= cover {
+    } else if layer.hidden_by(cover) is none {
       decisive.push(layer)
     }
   }
@@ -87,7 +95,7 @@ fn Pile.mixed(self, is_made: fn(Int) -> Bool) -> Value {
   cover = @cover()
   var value = copy @base
   for layer in @layers {
-    owner = if layer.on_top { layer.position } else { max(layer.position, cover) }
+    owner = layer.hidden_by(cover) else layer.position
     if layer.phase is :stays or is_made(owner) == (layer.phase is :starts) {
       value = layer.over(value)
     }
@@ -109,7 +117,7 @@ fn Pile.before(self) -> Pile<Value, Kind> {
 
 // What a pile from `before` gives with one start or end made in its place. `shown` is what it gives
 // otherwise.
-fn Pile.with_only(self, turning: Layer<Value, Kind>, shown: Value) -> Value {
+fn Pile.value_after(self, turning: Layer<Value, Kind>, shown: Value) -> Value {
   count = @layers.partition_point(layer => layer.is_beneath(turning))
   var value = copy shown
   if count < @layers.size {

@@ -1,18 +1,18 @@
-// Finds the bookings that show in the record, and what lies under each. An Overlay can't say, since
-// it keeps no names and forgets what a permanent edit covers.
+// Keeps an index of the bookings that edit each field, and makes piles from it. An Overlay can't
+// serve for that, since it keeps no names and forgets what a permanent edit covers.
 
 part of bookahead
 
 // It's only filled in once there's a problem, so an accepted amendment doesn't pay for it. From
 // then on it's kept up, so that a long refusal doesn't search all the bookings for each problem.
-type Layers<Field: Key + Copy + Owned> {
-  count: Size = 0,  // How many of the agenda's bookings have been laid.
-  stacks: Map<Field, Stack> = Map(),
+type EditorIndex<Field: Key + Copy + Owned> {
+  count: Size = 0,  // How many of the agenda's bookings have been gone through.
+  fields: Map<Field, Editors> = Map(),
   amended: Set<Text>? = none,  // The bookings that the call books, moves or switches.
 }
 
 // The positions of the bookings that edit a field. One that has ended stays until it's come across.
-type Stack { beneath: List<Int> = [], on_top: List<Int> = [], is_ever_adjusted: Bool = false }
+type Editors { beneath: List<Int> = [], on_top: List<Int> = [], is_ever_adjusted: Bool = false }
 
 // What was in force already at a boundary.
 type Standing<Field: Key + Copy + Owned, Value: Equal + Copy + Owned, Kind: Adjustment<Value> + Copy + Owned> {
@@ -22,67 +22,71 @@ type Standing<Field: Key + Copy + Owned, Value: Equal + Copy + Owned, Kind: Adju
   adjusted: Map<Field, Pile<Value, Kind>>,  // The adjustments that showed until then.
 }
 
-// Lays the bookings that have started by this moment, which mustn't go back from call to call.
-fn Agenda.catch_up(self, edit layers: Layers<Field>, at: Moment, dropped: Set<Text>) {
-  for position in layers.count..@count_started(at) {
+// Adds the bookings that have started by this moment, which mustn't go back from call to call.
+fn Agenda.catch_up(self, edit index: EditorIndex<Field>, at: Moment, dropped: Set<Text>) {
+  for position in index.count..@count_started(at) {
     booking = @bookings[position]
     if dropped.has(booking.name) { continue }
     for field, _ in booking.sets {
-      layers.stacks.get_or_insert(field, Stack {}).beneath.push(position)
+      index.fields.get_or_insert(field, Editors {}).beneath.push(position)
     }
 
     adjusts = booking.adjusts else continue
     for field, _ in adjusts.fields {
-      edit stack = layers.stacks.get_or_insert(field, Stack {})
-      stack.is_ever_adjusted = true
-      if adjusts.stay_on_top { stack.on_top.push(position) } else { stack.beneath.push(position) }
+      edit editors = index.fields.get_or_insert(field, Editors {})
+      editors.is_ever_adjusted = true
+      if adjusts.stay_on_top {
+        editors.on_top.push(position)
+      } else {
+        editors.beneath.push(position)
+      }
     }
   }
 
-  layers.count = @count_started(at)
+  index.count = @count_started(at)
 }
 
-// The layers have to have caught up with `at`.
+// The index has to have caught up with `at`.
 fn Agenda.standing(
   self,
   at: Moment,
   amendments: [Amendment<Field, Value, Custom, Kind>],
-  edit layers: Layers<Field>,
+  edit index: EditorIndex<Field>,
 ) -> Standing<Field, Value, Kind> {
-  amended = layers.amended.take() else amended_names(amendments)
+  amended = index.amended.take() else amended_names(amendments)
   var otherwise = Map<Int, Map<Field, Value>>(), adjusted = Map<Field, Pile<Value, Kind>>()
-  for field, edit stack in layers.stacks {
+  for field, edit editors in index.fields {
     // Of fixed values only the top one shows, which usually saves making a pile.
-    if not stack.is_ever_adjusted {
-      top = @bookings[stack.beneath.last() else continue]
+    if not editors.is_ever_adjusted {
+      top = @bookings[editors.beneath.last() else continue]
       if not has_passed(top.end, at) and (top.start == at or amended.has(top.name)) { continue }
     }
 
-    pile = @pile(field, at, edit stack)
+    pile = @pile(field, at, edit editors)
     for (position, value) in pile.alternatives(
       layer => layer.phase is :stays and not amended.has(@bookings[layer.position].name)
     ) {
       otherwise.get_or_insert(position, Map())[field] = value
     }
 
-    if stack.is_ever_adjusted { adjusted[field] = pile.before() }
+    if editors.is_ever_adjusted { adjusted[field] = pile.before() }
   }
 
-  layers.amended = amended
+  index.amended = amended
   Standing {
     otherwise: Map.of(otherwise.keys().sorted(), position => (position, otherwise[position])),
     adjusted,
   }
 }
 
-// The pile of each field that these bookings edit, which all start or end at this moment. The
-// layers have to have caught up with it.
+// The pile of each field that these bookings edit. Those that end at this moment have to come
+// first, and then those that start at it. The index has to have caught up with it.
 fn Agenda.piles(
   self,
   at: Moment,
   causes: [Int],
   previous: Map<Field, Value>,
-  edit layers: Layers<Field>,
+  edit index: EditorIndex<Field>,
 ) -> Map<Field, Pile<Value, Kind>> {
   var piles = Map<Field, Pile<Value, Kind>>()
   for cause in causes {
@@ -94,21 +98,21 @@ fn Agenda.piles(
     }
   }
 
-  // Where bookings only start, with nothing on top, it doesn't matter what's beneath them.
+  // Where bookings only start, with nothing on top, it doesn't matter what's beneath them. The ends
+  // were pushed before the starts, so if any booking ends in this field, the first layer does.
   for field, edit pile in piles {
-    edit stack = layers.stacks[field]
-    if pile.layers[0].phase is :ends or not stack.on_top.is_empty() {
-      pile = @pile(field, at, edit stack)
-    }
+    edit editors = index.fields[field]
+    has_end = pile.layers[0].phase is :ends
+    if has_end or not editors.on_top.is_empty() { pile = @pile(field, at, edit editors) }
   }
 
   piles
 }
 
 // This goes down to the second fixed value that stays in force, since blame takes away at most one.
-fn Agenda.pile(self, field: Field, at: Moment, edit stack: Stack) -> Pile<Value, Kind> {
+fn Agenda.pile(self, field: Field, at: Moment, edit editors: Editors) -> Pile<Value, Kind> {
   var layers = List<Layer<Value, Kind>>(), fixed_count = 0
-  while fixed_count < 2 and stack.beneath.pop() is some(position) {
+  while fixed_count < 2 and editors.beneath.pop() is some(position) {
     if ends_sooner(@bookings[position].end, at) { continue }
     layer = @layer(position, field, at)
     if layer.phase is :ends and fixed_count > 0 { continue }
@@ -117,9 +121,9 @@ fn Agenda.pile(self, field: Field, at: Moment, edit stack: Stack) -> Pile<Value,
   }
 
   layers.reverse()
-  for layer in layers { stack.beneath.push(layer.position) }
-  stack.on_top.retain(position => not ends_sooner(@bookings[position].end, at))
-  for position in stack.on_top { layers.push(@layer(position, field, at)) }
+  for layer in layers { editors.beneath.push(layer.position) }
+  editors.on_top.retain(position => not ends_sooner(@bookings[position].end, at))
+  for position in editors.on_top { layers.push(@layer(position, field, at)) }
   Pile { base: @initial[field], layers }
 }
 
