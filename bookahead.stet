@@ -8,6 +8,7 @@ part src/asked
 part src/blame
 part src/blame/editors
 part src/blame/pile
+part src/blame/turn
 part src/boundaries
 part src/conflicts
 part src/lemmas

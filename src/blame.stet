@@ -1,36 +1,35 @@
 // Works out which bookings are to blame when the record is invalid. The check is a black box, so
 // this asks it about records that differ by one booking's edits.
+//
+// These are all the reasons for which a conflict names a booking, each with the function that
+// decides it. The last two only apply to a problem that's new at that boundary.
+//
+//   Agenda.unmet          Its precondition fails. This one is in src/conflicts.stet.
+//   Turn.necessary_for    It starts or ends, and the problem wouldn't be there without that.
+//   Blame.sufficient_for  It starts or ends, and that alone would have caused the problem.
+//   Turn.accomplices      It starts or ends, and only brings the problem on together with others.
+//   Standing.underlying   It was in force already, and the problem wouldn't be there without it.
+//
+// The files in src/blame/ work out the values that the check is asked about. Here and in those, a
+// booking goes by its position.
 
 part of bookahead
 
-// What the bookings do to the record at one boundary. Here a booking goes by its position.
-type Turn<Field: Key + Copy + Owned, Value: Equal + Copy + Owned, Kind: Adjustment<Value> + Copy + Owned> {
-  previous: Map<Field, Value>,
-  record: Map<Field, Value>,
-  piles: Map<Field, Pile<Value, Kind>>,  // For the fields that they edit.
-  effects: Map<Int, Effect<Field, Value, Kind>>,
-  // What the record would have without each start or end. That isn't the previous value if it takes
-  // over from another booking.
-  otherwise: Map<Int, Map<Field, Value>>,
-}
-
-// What one booking's start or end does. If another covers it, it may show in no field and still
-// matter.
-type Effect<Field: Key + Copy + Owned, Value: Equal + Copy + Owned, Kind: Adjustment<Value> + Copy + Owned> {
-  shows_in: List<Field> = [],  // The fields in which it's decisive.
-  // All that its start sets or adjusts, or what its end takes off those fields.
-  edits: Map<Field, Layer<Value, Kind>> = Map(),
-}
-
-// The problems that the record has, grouped by the turn that brought them on.
+// What has to be kept from one boundary to the next, to say who's to blame.
 type Blame<Field: Key + Copy + Owned, Value: Equal + Copy + Owned, Kind: Adjustment<Value> + Copy + Owned> {
+  // The problems that the record has, grouped by the turn that brought them on.
   onsets: List<Onset<Field, Value, Kind>> = [],
   // Those that it has had ever since the present. No record was free of them, so a booking is only
-  // blamed for one if it's needed for it.
+  // blamed for one if it's necessary for it.
   inherited: Set<Text>,
+  endings: Map<Moment, List<Int>>,  // The bookings that end at each moment to come.
+  editors: EditorIndex<Field> = EditorIndex {},
+  // The bookings that the call books, moves or switches. They're only collected once there's a
+  // problem, so an accepted amendment doesn't pay for it.
+  amended: Set<Text>? = none,
 }
 
-spec fn Blame.is_empty(self) -> Bool { @onsets.is_empty() and @inherited.is_empty() }
+spec fn Blame.has_no_problems(self) -> Bool { @onsets.is_empty() and @inherited.is_empty() }
 
 type Onset<Field: Key + Copy + Owned, Value: Equal + Copy + Owned, Kind: Adjustment<Value> + Copy + Owned> {
   problems: Set<Text>,
@@ -38,91 +37,60 @@ type Onset<Field: Key + Copy + Owned, Value: Equal + Copy + Owned, Kind: Adjustm
   adjusted: Map<Field, Pile<Value, Kind>>,  // The adjustments that showed in it.
 }
 
-// `causes` has the positions of the bookings that end at this moment and then of those that start.
-fn Agenda.turn(
+// Checks the record after a boundary, and lists its problems with the bookings to blame. It has to
+// be called for each boundary in turn. The bookings in `dropped` are taken not to happen.
+fn Agenda.blamed_problems(
   self,
+  edit blame: Blame<Field, Value, Kind>,
   at: Moment,
-  causes: [Int],
-  take piles: Map<Field, Pile<Value, Kind>>,
   take previous: Map<Field, Value>,
   record: Map<Field, Value>,
-) -> Turn<Field, Value, Kind> {
-  var effects = Map<Int, Effect<Field, Value, Kind>>(), otherwise = Map<Int, Map<Field, Value>>()
-  for field, value in record {
-    pile = piles.get(field) else continue
-    for layer in pile.decisive() {
-      edit effect = effects.get_or_insert(layer.position, Effect {})
-      effect.shows_in.push(field)
-      effect.edits[field] = layer
-    }
-
-    for (cause, other) in pile.alternatives(layer => layer.phase is not :stays) {
-      if @bookings[cause].start == at or other != value {
-        otherwise.get_or_insert(cause, Map())[field] = other
-      }
-    }
-  }
-
-  for cause in causes {
-    if @bookings[cause].start == at or otherwise.has(cause) {
-      _ = effects.get_or_insert(cause, Effect {})
-    }
-  }
-
-  for field, pile in piles {
-    for layer in pile.layers {
-      if layer.phase is :starts { effects[layer.position].edits[field] = layer }
-    }
-  }
-
-  Turn { previous, record, piles, effects, otherwise }
-}
-
-// Returns each problem that the record has after this turn, with the bookings to blame for it. One
-// that it had already is left out if they have nothing to do with it. `standing` gives the bookings
-// that were in force already, which only a new problem is blamed on.
-//
-// A long record can have a problem for each field, so each answer of the check is used for all the
-// problems that it bears on.
-fn Blame.assign(
-  edit self,
-  problems: [Text],
-  turn: Turn<Field, Value, Kind>,
+  dropped: Set<Text>,
   check: fn(Map<Field, Value>) -> List<Text>,
-  standing: fn() -> Standing<Field, Value, Kind>,
-) -> List<(Text, List<Int>)> {
-  claim if (old self).is_empty() and not problems.is_empty() { not result.is_empty() }
+  amendments: [Amendment<Field, Value, Custom, Kind>],
+) -> List<Conflict<Field, Value, Custom>> {
+  claim if (old blame).has_no_problems() {
+    if check(record).is_empty() {
+      result.is_empty() and blame.has_no_problems()
+    } else {
+      not result.is_empty()
+    }
+  }
 
-  fresh = @new_among(problems)
+  problems = check(record)
+  blame.forget_all_but(problems)
+  if problems.is_empty() { return [] }
+
+  started = positions_between(@count_started_before(at), @count_started(at))
+  var causes = (blame.endings.get(at) else []) + started
+  causes.retain(cause => not dropped.has(@bookings[cause].name))
+  @catch_up(edit blame.editors, at, dropped)
+  turn = @turn(at, causes, previous, record, edit blame.editors)
+
+  fresh = blame.new_among(problems)
   var underlying = Map<Text, List<Int>>()
   if not fresh.is_empty() {
-    Standing { otherwise, adjusted } = standing()
-    @onsets.push(Onset { problems: fresh, clear: turn.previous, adjusted })
-    underlying = needed_for(fresh.keys(), turn.record, otherwise, check)
+    amended = blame.amended.take() else amended_names(amendments)
+    standing = @standing(at, amended, edit blame.editors)
+    blame.amended = amended
+    underlying = standing.underlying(fresh.keys(), record, check)
+    blame.onsets.push(Onset {
+      problems: fresh,
+      clear: turn.previous,
+      adjusted: take standing.adjusted,
+    })
   }
 
-  needed = needed_for(problems, turn.record, turn.otherwise, check)
-  enough = @enough_for(turn, check)
-  var verdicts = List<(Text, List<Int>)>()
-  for problem in problems {
-    necessary = needed.get(problem) else []
-    var blamed = Set.of(necessary + (enough.get(problem) else []))
-    if fresh.has(problem) {
-      others = turn.effects.keys().filter(booking => not blamed.has(booking))
-      blamed.extend(turn.accomplices(problem, necessary, others, check))
-    } else if blamed.is_empty() {
-      continue
-    }
-
-    turning = turn.effects.keys().filter(booking => blamed.has(booking))
-    verdicts.push((problem, turning + (underlying.get(problem) else [])))
-  }
-
-  verdicts
+  blame.assign(distinct(problems), fresh, turn, underlying, check)
+    .map(((problem, blamed)) => Conflict<Field, Value, Custom> {
+      at,
+      reason: :invalid(problem),
+      bookings: blamed.map(position => @bookings[position].name),
+    })
 }
 
 fn Blame.new_among(self, problems: [Text]) -> Set<Text> {
-  claim if @is_empty() {
+  claim if @has_no_problems() {
     every problem in problems { result.has(problem) }
   }
 
@@ -136,7 +104,7 @@ fn Blame.new_among(self, problems: [Text]) -> Set<Text> {
 }
 
 fn Blame.forget_all_but(edit self, problems: [Text]) {
-  claim if (old self).is_empty() { @is_empty() }
+  claim if (old self).has_no_problems() { @has_no_problems() }
 
   kept = Set.of(problems)
   @inherited.retain(problem => kept.has(problem))
@@ -144,41 +112,83 @@ fn Blame.forget_all_but(edit self, problems: [Text]) {
   @onsets.retain(onset => not onset.problems.is_empty())
 }
 
-// For each problem, the bookings without which the record wouldn't have it. `otherwise` has the
-// ones to ask about, each with the values that the record would have without it.
-fn needed_for<Field: Key + Copy + Owned, Value: Equal + Copy + Owned>(
-  problems: [Text],
-  record: Map<Field, Value>,
-  otherwise: Map<Int, Map<Field, Value>>,
-  check: fn(Map<Field, Value>) -> List<Text>,
-) -> Map<Text, List<Int>> {
-  var needed = Map<Text, List<Int>>()
-  for booking, values in otherwise {
-    var cleared = Set.of(problems)
-    for problem in check(patched(copy record, values)) { cleared.swap_remove(problem) }
-    for problem in cleared { needed.get_or_insert(problem, []).push(booking) }
+fn amended_names<Field: Key + Copy + Owned, Value: Equal + Copy + Owned, Custom: Predicate<Field, Value> + Copy + Owned, Kind: Adjustment<Value> + Copy + Owned>(
+  amendments: [Amendment<Field, Value, Custom, Kind>],
+) -> Set<Text> {
+  var names = Set<Text>()
+  for amendment in amendments {
+    match amendment {
+      :book(booking) => names.add(booking.name)
+      :move_end(name, _) | :set_stay_on_top(name, _) => names.add(name)
+      :cancel(_) => {}
+    }
   }
 
-  needed
+  names
+}
+
+// Returns each problem that the record has after this turn, with the bookings to blame for it:
+// those that start or end, and then the underlying ones. A problem that isn't fresh is left out if
+// no start or end has anything to do with it.
+//
+// A long record can have a problem for each field, so each answer of the check is used for all the
+// problems that it bears on.
+fn Blame.assign(
+  self,
+  problems: [Text],
+  fresh: Set<Text>,
+  turn: Turn<Field, Value, Kind>,
+  underlying: Map<Text, List<Int>>,
+  check: fn(Map<Field, Value>) -> List<Text>,
+) -> List<(Text, List<Int>)> {
+  claim if any problem in problems { fresh.has(problem) } { not result.is_empty() }
+
+  necessary = turn.necessary_for(problems, check)
+  sufficient = @sufficient_for(turn, check)
+  var verdicts = List<(Text, List<Int>)>()
+  for problem in problems {
+    needed = necessary.get(problem) else []
+    var blamed = Set.of(needed + (sufficient.get(problem) else []))
+    if fresh.has(problem) {
+      others = turn.effects.keys().filter(booking => not blamed.has(booking))
+      blamed.extend(turn.accomplices(problem, needed, others, check))
+    } else if blamed.is_empty() {
+      continue
+    }
+
+    turning = turn.effects.keys().filter(booking => blamed.has(booking))
+    verdicts.push((problem, turning + (underlying.get(problem) else [])))
+  }
+
+  verdicts
+}
+
+// For each problem, the bookings without whose start or end the record wouldn't have it.
+fn Turn.necessary_for(
+  self,
+  problems: [Text],
+  check: fn(Map<Field, Value>) -> List<Text>,
+) -> Map<Text, List<Int>> {
+  cleared_without(problems, @record, @otherwise, check)
 }
 
 // For each problem, the bookings that would cause it alone. That's hidden in the record itself if
 // the problem was there already, or another booking brings it on too.
-fn Blame.enough_for(
+fn Blame.sufficient_for(
   self,
   turn: Turn<Field, Value, Kind>,
   check: fn(Map<Field, Value>) -> List<Text>,
 ) -> Map<Text, List<Int>> {
-  var enough = Map<Text, List<Int>>()
+  var sufficient = Map<Text, List<Int>>()
   for onset in @onsets {
     for booking, effect in turn.effects {
       for problem in check(onset.record_after(effect)) {
-        if onset.problems.has(problem) { enough.get_or_insert(problem, []).push(booking) }
+        if onset.problems.has(problem) { sufficient.get_or_insert(problem, []).push(booking) }
       }
     }
   }
 
-  enough
+  sufficient
 }
 
 // The last record that was free of the problems, with just this start or end made on it.
@@ -226,30 +236,38 @@ fn Turn.accomplices(
   panic("the record has the problem once all of the others' edits are made")
 }
 
+// For each problem, the bookings in force without which the record wouldn't have it.
+fn Standing.underlying(
+  self,
+  problems: [Text],
+  record: Map<Field, Value>,
+  check: fn(Map<Field, Value>) -> List<Text>,
+) -> Map<Text, List<Int>> {
+  cleared_without(problems, record, @otherwise, check)
+}
+
+// For each problem, the bookings without which the record wouldn't have it. `otherwise` has the
+// ones to ask about, each with the values that the record would have without it.
+fn cleared_without<Field: Key + Copy + Owned, Value: Equal + Copy + Owned>(
+  problems: [Text],
+  record: Map<Field, Value>,
+  otherwise: Map<Int, Map<Field, Value>>,
+  check: fn(Map<Field, Value>) -> List<Text>,
+) -> Map<Text, List<Int>> {
+  var needed = Map<Text, List<Int>>()
+  for booking, values in otherwise {
+    var cleared = Set.of(problems)
+    for problem in check(patched(copy record, values)) { cleared.swap_remove(problem) }
+    for problem in cleared { needed.get_or_insert(problem, []).push(booking) }
+  }
+
+  needed
+}
+
 fn patched<Field: Key + Copy + Owned, Value: Equal + Copy + Owned>(
   take record: Map<Field, Value>,
   values: Map<Field, Value>,
 ) -> Map<Field, Value> {
   for field, value in values { record[field] = value }
   record
-}
-
-// A record with these bookings' fields as they'd be if just some of the starts and ends were made.
-fn Turn.mixed(
-  self,
-  base: Map<Field, Value>,
-  bookings: [Int],
-  is_made: fn(Int) -> Bool,
-) -> Map<Field, Value> {
-  var record = copy base
-  for booking in bookings {
-    for field in @effects[booking].shows_in { record[field] = @piles[field].mixed(is_made) }
-  }
-
-  record
-}
-
-// `base` has the starts and ends in `made`. This makes one more, or undoes one of those.
-fn Turn.toggled(self, base: Map<Field, Value>, booking: Int, made: Set<Int>) -> Map<Field, Value> {
-  @mixed(base, [booking], other => made.has(other) != (other == booking))
 }

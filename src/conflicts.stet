@@ -24,7 +24,6 @@ fn Agenda.conflicts(
 ) -> List<Conflict<Field, Value, Custom>> {
   claim if result.is_empty() { @is_sound(now, check) } else { @is_spoiled(now, check) }
 
-  endings = @endings_after(now)
   moments = @moments_after(now)
   var overlay = @overlay_at(now), next = @count_started(now)
   present = distinct(check(overlay.record))
@@ -34,8 +33,8 @@ fn Agenda.conflicts(
     bookings: [],
   })
 
-  var blame = Blame<Field, Value, Kind> { inherited: Set.of(present) }
-  var dropped = Set<Text>(), editors = EditorIndex<Field> {}
+  var blame = Blame<Field, Value, Kind> { inherited: Set.of(present), endings: @endings_after(now) }
+  var dropped = Set<Text>()
   for index, at in moments {
     spec reached = moment_before(now, moments, index)
 
@@ -47,7 +46,7 @@ fn Agenda.conflicts(
     }
 
     invariant if conflicts.is_empty() {
-      blame.is_empty() and dropped.is_empty() and @is_overlay_of(overlay, next, reached)
+      blame.has_no_problems() and dropped.is_empty() and @is_overlay_of(overlay, next, reached)
     }
 
     proof if conflicts.is_empty() { @soundness_goes_by_boundaries(now, reached, at, check) }
@@ -73,21 +72,9 @@ fn Agenda.conflicts(
       @check_decides(overlay.record, at, now, check)
     }
 
-    problems = check(overlay.record)
-    blame.forget_all_but(problems)
-    if not problems.is_empty() {
-      var causes = (endings.get(at) else []) + positions_between(next, due_end)
-      causes.retain(cause => not dropped.has(@bookings[cause].name))
-      @catch_up(edit editors, at, dropped)
-      turn = @turn(at, causes, @piles(at, causes, previous, edit editors), previous, overlay.record)
-      verdicts =
-        blame.assign(distinct(problems), turn, check, () => @standing(at, amendments, edit editors))
-      for (problem, blamed) in verdicts {
-        bookings = blamed.map(position => @bookings[position].name)
-        conflicts.push(Conflict { at, reason: :invalid(problem), bookings })
-      }
-    }
-
+    conflicts.append(
+      @blamed_problems(edit blame, at, previous, overlay.record, dropped, check, amendments)
+    )
     next = due_end
   }
 

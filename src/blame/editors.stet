@@ -8,7 +8,6 @@ part of bookahead
 type EditorIndex<Field: Key + Copy + Owned> {
   count: Size = 0,  // How many of the agenda's bookings have been gone through.
   fields: Map<Field, Editors> = Map(),
-  amended: Set<Text>? = none,  // The bookings that the call books, moves or switches.
 }
 
 // The positions of the bookings that edit a field. One that has ended stays until it's come across.
@@ -50,10 +49,9 @@ fn Agenda.catch_up(self, edit index: EditorIndex<Field>, at: Moment, dropped: Se
 fn Agenda.standing(
   self,
   at: Moment,
-  amendments: [Amendment<Field, Value, Custom, Kind>],
+  amended: Set<Text>,
   edit index: EditorIndex<Field>,
 ) -> Standing<Field, Value, Kind> {
-  amended = index.amended.take() else amended_names(amendments)
   var otherwise = Map<Int, Map<Field, Value>>(), adjusted = Map<Field, Pile<Value, Kind>>()
   for field, edit editors in index.fields {
     // Of fixed values only the top one shows, which usually saves making a pile.
@@ -72,7 +70,6 @@ fn Agenda.standing(
     if editors.is_ever_adjusted { adjusted[field] = pile.before() }
   }
 
-  index.amended = amended
   Standing {
     otherwise: Map.of(otherwise.keys().sorted(), position => (position, otherwise[position])),
     adjusted,
@@ -143,19 +140,4 @@ fn Agenda.layer(self, position: Int, field: Field, at: Moment) -> Layer<Value, K
 
   adjusts = booking.adjusts else panic("the booking edits the field")
   Layer { position, phase, action: :adjust(adjusts.fields[field]), on_top: adjusts.stay_on_top }
-}
-
-fn amended_names<Field: Key + Copy + Owned, Value: Equal + Copy + Owned, Custom: Predicate<Field, Value> + Copy + Owned, Kind: Adjustment<Value> + Copy + Owned>(
-  amendments: [Amendment<Field, Value, Custom, Kind>],
-) -> Set<Text> {
-  var names = Set<Text>()
-  for amendment in amendments {
-    match amendment {
-      :book(booking) => names.add(booking.name)
-      :move_end(name, _) | :set_stay_on_top(name, _) => names.add(name)
-      :cancel(_) => {}
-    }
-  }
-
-  names
 }
