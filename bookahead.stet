@@ -16,7 +16,9 @@ part src/meaning
 part src/messages
 part src/overlay
 part src/precondition
+part src/projection
 part src/snapshot
+part src/switch
 part src/tops
 
 pub type Schedule<Field: Key + Copy + Owned, Value: Equal + Copy + Owned, Custom: Predicate<Field, Value> + Copy + Owned = NoCustom, Kind: Adjustment<Value> + Copy + Owned = NoAdjustment> {

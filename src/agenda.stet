@@ -1,4 +1,5 @@
-// The list of bookings, and the rules that can be decided without projecting the record.
+// The list of bookings, and the rules that can be decided without projecting the record. A switch
+// can't be, so it's in src/switch.stet.
 
 part of bookahead
 
@@ -149,36 +150,6 @@ fn Agenda.move_end(edit self, name: Str, end: Moment?, now: Moment)
   @bookings[position].end = end
 }
 
-fn Agenda.set_stay_on_top(edit self, name: Str, stay_on_top: Bool, now: Moment)
-    fails Refusal<Field, Value, Custom> {
-  proved require @plan(now).is_ranked()
-  claim if succeeds { @has_same_past(old self, now) and @plan(now).is_ranked() }
-  claim identical(
-    (old self).plan(now).switched(name, stay_on_top),
-    if succeeds { some(@plan(now)) } else { none },
-  )
-
-  position = @position(name) else fail :unknown_booking(name)
-  booking = @bookings[position]
-  if has_passed(booking.end, now) { fail :retroactive(name) }
-  adjusts = booking.adjusts else return
-  if adjusts.stay_on_top == stay_on_top { return }
-
-  switched = Booking { ..booking, adjusts: Box.of(Adjustments { ..adjusts, stay_on_top }) }
-
-  if booking.start > now {
-    @require_no_clash_at(position, switched)
-    @bookings[position] = switched
-    return
-  }
-
-  // The switch applies from the booking's start, so it mustn't have made any difference yet.
-  before = copy self
-  @bookings[position] = switched
-  proof @switch_is_local(before, position, adjusts.fields.keys(), now)
-  if not @agrees_with(before, adjusts.fields.keys(), booking.start, now) { fail :retroactive(name) }
-}
-
 // The booking is to replace the one at this position, so it can't clash with that.
 fn Agenda.require_no_clash_at(self, position: Size, booking: Booking<Field, Value, Custom, Kind>)
     fails Refusal<Field, Value, Custom> {
@@ -265,77 +236,4 @@ fn Agenda.count_started_before(self, time: Moment) -> Size {
   claim every i, booking in @bookings { (i < result) == (booking.start < time) }
 
   @bookings.partition_point(booking => booking.start < time)
-}
-
-fn Agenda.overlay_at(self, time: Moment) -> Overlay<Field, Value, Kind> {
-  claim @is_overlay_of(result, @count_started(time), time)
-  claim @is_record_at(result.record, time) by { @started_are_first(@count_started(time), time) }
-
-  var overlay = Overlay<Field, Value, Kind> { record: @initial }
-  for position in 0..@count_started(time) {
-    invariant @is_overlay_of(overlay, position, time) and overlay.is_current(time)
-
-    if not has_passed(@bookings[position].end, time) { @lay(edit overlay, position) }
-  }
-
-  @settle(edit overlay, @count_started(time), time)
-  overlay
-}
-
-// Finishes the record at this time, once the first `count` bookings have been laid.
-// Only the claims use `count`.
-fn Agenda.settle(self, edit overlay: Overlay<Field, Value, Kind>, count: Size, time: Moment) {
-  spec was_ready = @is_overlay_of(old overlay, count, time) and (old overlay).is_current(time)
-
-  claim overlay.record.keys() == (old overlay).record.keys()
-  claim if was_ready {
-    @is_overlay_of(overlay, count, time) and overlay.is_current(time)
-  }
-
-  claim if was_ready { @shows(overlay.record, count, time) }
-
-  overlay.settle(time)
-}
-
-// Lays the booking at this position over the ones before it.
-fn Agenda.lay(self, edit overlay: Overlay<Field, Value, Kind>, position: Size) {
-  proved require position < @bookings.size and overlay.record.keys() == @initial.keys()
-  claim overlay.record.keys() == @initial.keys()
-  claim every time: Moment {
-    if @is_overlay_of(old overlay, position, time) { @is_overlay_of(overlay, position + 1, time) }
-  }
-
-  claim every time: Moment {
-    if @bookings[position].outlasts(time) and (old overlay).is_current(time) {
-      overlay.is_current(time)
-    }
-  }
-
-  booking = @bookings[position]
-  if booking.adjusts is some(adjusts) { overlay.adjust_all(adjusts, booking.end) }
-  overlay.apply(booking.sets, booking.end)
-}
-
-// Lays the bookings in a range of positions, which all start at one moment, apart from any dropped.
-fn Agenda.start(
-  self,
-  edit overlay: Overlay<Field, Value, Kind>,
-  first: Size,
-  end: Size,
-  dropped: Set<Text>,
-) {
-  proved require first <= end <= @bookings.size and overlay.record.keys() == @initial.keys()
-  claim overlay.record.keys() == @initial.keys()
-  claim every at: Moment {
-    if dropped.is_empty()
-        and (every i in first..end { @bookings[i].start == at })
-        and @is_overlay_of(old overlay, first, at)
-        and (old overlay).is_current(at) {
-      @is_overlay_of(overlay, end, at) and overlay.is_current(at)
-    }
-  }
-
-  for position in first..end {
-    if not dropped.has(@bookings[position].name) { @lay(edit overlay, position) }
-  }
 }

@@ -4,7 +4,7 @@
 // These are all the reasons for which a conflict names a booking, each with the function that
 // decides it. The last two only apply to a problem that's new at that boundary.
 //
-//   Agenda.unmet          Its precondition fails. This one is in src/conflicts.stet.
+//   Agenda.unmet          Its precondition fails. This one is in src/projection.stet.
 //   Turn.necessary_for    It starts or ends, and the problem wouldn't be there without that.
 //   Blame.sufficient_for  It starts or ends, and that alone would have caused the problem.
 //   Turn.accomplices      It starts or ends, and only brings the problem on together with others.

@@ -1,58 +1,6 @@
-// Finds the moments at which bookings start or end, and says what changes at each.
+// Says what changes at each moment at which bookings start or end.
 
 part of bookahead
-
-// The moments after `since` at which a booking starts or ends, in order and each once.
-fn Agenda.moments_after(self, since: Moment) -> List<Moment> {
-  claim every i, at in result { since <= moment_before(since, result, i) < at }
-  claim every i in 0..=result.size { @is_quiet(moment_before(since, result, i), result.get(i)) }
-  claim every time: Moment {
-    result.has(time) == (time > since and @bookings.any(booking => booking.starts_or_ends_at(time)))
-  }
-
-  claim every j in 0..result.size {
-    every i in 0..j { result[i] < result[j] }
-  }
-
-  var moments = List<Moment>()
-  for booking in @bookings {
-    invariant every moment in moments {
-      moment > since and @bookings.any(other => other.starts_or_ends_at(moment))
-    }
-
-    if booking.start > since { moments.push(booking.start) }
-    if booking.end is some(end) and end > since { moments.push(end) }
-  }
-
-  moments.sort()
-  moments.dedup()
-  prove every booking in @bookings { booking.is_listed(moments, since) }
-  prove every i in 0..=moments.size {
-    @is_quiet(moment_before(since, moments, i), moments.get(i))
-  } by {
-    @gap_is_quiet(moments, since, i)
-  }
-
-  moments
-}
-
-// For each moment after `since`, the positions of the bookings that end at it.
-fn Agenda.endings_after(self, since: Moment) -> Map<Moment, List<Int>> {
-  claim every at: Moment {
-    if at > since { @are_endings(result.get(at) else [], @bookings.size, at) }
-  }
-
-  var endings = Map<Moment, List<Int>>()
-  for position, booking in @bookings {
-    invariant every at: Moment {
-      if at > since { @are_endings(endings.get(at) else [], position, at) }
-    }
-
-    if booking.end is some(end) and end > since { endings.get_or_insert(end, []).push(position) }
-  }
-
-  endings
-}
 
 // The boundaries after `since`, up to and including `until` if it's given.
 fn Agenda.boundaries(self, since: Moment, until: Moment?) -> List<Boundary<Field, Value>> {
@@ -90,69 +38,6 @@ fn Agenda.boundaries(self, since: Moment, until: Moment?) -> List<Boundary<Field
 
   proof @prefix_is_boundaries(boundaries, moments, since, until)
   boundaries
-}
-
-// Whether two agendas give these fields the same values from `since` up to and including `until`.
-// Their bookings have to start and end alike. Unlike `boundaries`, this keeps no records.
-fn Agenda.agrees_with(
-  self,
-  other: Agenda<Field, Value, Custom, Kind>,
-  fields: [Field],
-  since: Moment,
-  until: Moment,
-) -> Bool {
-  proved require since <= until and @is_timed_like(other)
-  claim result == @agrees_through(other, fields, since, until)
-
-  var ours = @overlay_at(since), theirs = other.overlay_at(since), next = @count_started(since)
-  if differ_in(fields, ours.record, theirs.record) { return false }
-  moments = @moments_after(since)
-  for index, at in moments {
-    spec reached = moment_before(since, moments, index)
-
-    invariant since <= reached <= until and @agrees_through(other, fields, since, reached)
-    invariant @splits_at(next, reached)
-    invariant @is_overlay_of(ours, next, reached) and other.is_overlay_of(theirs, next, reached)
-
-    proof @agreement_is_steady(other, fields, reached, at)
-    if at > until { return true }
-    due_end = @count_started(at)
-    prove next <= due_end and every i in next..due_end { @bookings[i].start == at }
-    @pass(edit ours, next, due_end, at)
-    other.pass(edit theirs, next, due_end, at)
-    if differ_in(fields, ours.record, theirs.record) { return false }
-    next = due_end
-  }
-
-  proof @agreement_is_steady(other, fields, moment_before(since, moments, moments.size), none)
-  true
-}
-
-fn differ_in<Field: Key + Copy + Owned, Value: Equal + Copy + Owned>(
-  fields: [Field],
-  record: Map<Field, Value>,
-  other: Map<Field, Value>,
-) -> Bool {
-  fields.any(field => record.get(field) != other.get(field))
-}
-
-// Takes the overlay past a boundary, at which the bookings in a range of positions start.
-fn Agenda.pass(
-  self,
-  edit overlay: Overlay<Field, Value, Kind>,
-  first: Size,
-  end: Size,
-  at: Moment,
-) {
-  proved require first <= end and @splits_at(end, at) and @is_overlay_of(overlay, first, at)
-  proved require every i in first..end { @bookings[i].start == at }
-  claim @is_overlay_of(overlay, end, at)
-  claim @is_record_at(overlay.record, at) by { @started_are_first(end, at) }
-
-  overlay.expire(at)
-  prove @is_overlay_of(overlay, first, at) and overlay.is_current(at)
-  @start(edit overlay, first, end, Set())
-  @settle(edit overlay, end, at)
 }
 
 // Describes the boundary at which the bookings at these positions start and end.

@@ -1,4 +1,4 @@
-// Projects the record through every future boundary, to find what would go wrong.
+// Finds what would go wrong, at the present and at every boundary to come.
 
 part of bookahead
 
@@ -53,25 +53,10 @@ fn Agenda.conflicts(
     spec was_sound = conflicts.is_empty()
     previous = copy overlay.record
     due_end = @count_started(at)
-    prove next <= due_end and every i, booking in @bookings {
-      (booking.start == at) == (next <= i < due_end) and (booking.start < at) == (i < next)
-    }
-
-    overlay.expire(at)
-    prove if was_sound { @is_overlay_of(overlay, next, at) and overlay.is_current(at) }
-    @settle(edit overlay, next, at)
-
-    // Bookings that start together don't see each other's edits, so their order can't matter.
-    unmet = @unmet(next, due_end, overlay.record, edit dropped)
-    proof if was_sound { @tests_decide(overlay.record, next, due_end, at, now, check) }
-    conflicts.extend(unmet)
-    @start(edit overlay, next, due_end, dropped)
-    @settle(edit overlay, due_end, at)
-    proof if conflicts.is_empty() {
-      @started_are_first(due_end, at)
-      @check_decides(overlay.record, at, now, check)
-    }
-
+    prove @start_together(next, due_end, at)
+    conflicts.append(@pass_if_met(edit overlay, next, due_end, at, edit dropped))
+    proof if was_sound and not conflicts.is_empty() { @unmet_start_spoils(at, now, check) }
+    proof if conflicts.is_empty() { @check_decides(overlay.record, at, now, check) }
     conflicts.append(
       @blamed_problems(edit blame, at, previous, overlay.record, dropped, check, amendments)
     )
@@ -90,35 +75,4 @@ fn distinct(problems: [Text]) -> List<Text> {
   claim result.is_empty() == problems.is_empty()
 
   Set.of(problems).keys()
-}
-
-// Tests the preconditions of the bookings in a range of positions, and drops each that fails one.
-fn Agenda.unmet(
-  self,
-  first: Size,
-  end: Size,
-  record: Map<Field, Value>,
-  edit dropped: Set<Text>,
-) -> List<Conflict<Field, Value, Custom>> {
-  proved require first <= end <= @bookings.size
-  claim result.is_empty() == every i in first..end { @bookings[i].is_met_by(record) }
-
-  claim if result.is_empty() { identical(dropped, old dropped) }
-
-  var conflicts = List<Conflict<Field, Value, Custom>>()
-  for position in first..end {
-    booking = @bookings[position]
-    for precondition in booking.only_if {
-      if precondition.holds(record) { continue }
-      conflicts.push(Conflict {
-        at: booking.start,
-        reason: :unmet(precondition),
-        bookings: [booking.name],
-      })
-
-      dropped.add(booking.name)
-    }
-  }
-
-  conflicts
 }

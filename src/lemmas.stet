@@ -275,28 +275,37 @@ spec fn moment_before(since: Moment, moments: [Moment], count: Int) -> Moment {
   moments.get(count - 1) else since
 }
 
-proof fn Agenda.tests_decide(
-  self,
-  record: Map<Field, Value>,
-  first: Size,
-  end: Size,
-  at: Moment,
-  now: Moment,
-  check: fn(Map<Field, Value>) -> List<Text>,
-) {
-  require now < at and @shows(record, first, at) and first <= end <= @bookings.size
-  require every i, booking in @bookings {
+spec fn Agenda.is_any_start_unmet(self, at: Moment) -> Bool {
+  any booking in @bookings { booking.start == at and @preconditions_say(false, booking) }
+}
+
+// The bookings in this range of positions are just those that start at this moment.
+spec fn Agenda.start_together(self, first: Int, end: Int, at: Moment) -> Bool {
+  0 <= first <= end <= @bookings.size and every i, booking in @bookings {
     (booking.start == at) == (first <= i < end) and (booking.start < at) == (i < first)
   }
+}
 
+proof fn Agenda.tests_decide(self, record: Map<Field, Value>, first: Size, end: Size, at: Moment) {
+  require @shows(record, first, at) and @start_together(first, end, at)
   claim if every i in first..end { @bookings[i].is_met_by(record) } {
     @may_all_start(at)
   } else {
-    @is_spoiled(now, check)
+    @is_any_start_unmet(at)
   }
 
   filter_all(@bookings[..first], booking => booking.start < at)
   prove @is_record_before_starts(record, at)
+}
+
+proof fn Agenda.unmet_start_spoils(
+  self,
+  at: Moment,
+  now: Moment,
+  check: fn(Map<Field, Value>) -> List<Text>,
+) {
+  require now < at and @is_any_start_unmet(at)
+  claim @is_spoiled(now, check)
 }
 
 // Whichever of the booking's start and end come after `since` are among the moments.

@@ -69,8 +69,8 @@ spec fn Overlay.is_current(self, time: Moment) -> Bool {
   every _, stack in @reverts { not is_due(stack, time) }
 }
 
-// Lays a booking's fixed values over those that are already there.
-fn Overlay.apply(edit self, sets: Map<Field, Value>, end: Moment?) {
+// Puts a booking's fixed values over the edits that are already there.
+fn Overlay.set_all(edit self, sets: Map<Field, Value>, end: Moment?) {
   proved require every field, _ in sets { @record.has(field) }
   claim @record.keys() == (old @record).keys() and @has_tops_of(old self)
   claim every time: Moment {
