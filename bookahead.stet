@@ -11,6 +11,7 @@ part src/blame/pile
 part src/blame/turn
 part src/boundaries
 part src/conflicts
+part src/edits
 part src/lemmas
 part src/meaning
 part src/messages

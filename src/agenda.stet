@@ -91,7 +91,9 @@ fn Agenda.place_for(self, booking: Booking<Field, Value, Custom, Kind>) -> Size
   for position in first..end {
     other = @bookings[position]
     if other.end == booking.end {
-      booking.require_no_clash(other)
+      if booking.clashing_field(other) is some(field) {
+        fail :clash(booking.name, other.name, field)
+      }
     } else if position < place and ends_sooner(other.end, booking.end) {
       place = position
     }
@@ -157,7 +159,11 @@ fn Agenda.require_no_clash_at(self, position: Size, booking: Booking<Field, Valu
 
   for place in @count_started_before(booking.start)..@count_started(booking.start) {
     other = @bookings[place]
-    if place != position and other.end == booking.end { booking.require_no_clash(other) }
+    if place != position
+        and other.end == booking.end
+        and booking.clashing_field(other) is some(field) {
+      fail :clash(booking.name, other.name, field)
+    }
   }
 }
 
@@ -177,51 +183,11 @@ fn Agenda.require_well_formed(self, booking: Booking<Field, Value, Custom, Kind>
 
   if @names.has(booking.name) { fail :name_taken(booking.name) }
   if booking.end is some(end) and end <= booking.start { fail :ends_too_soon(booking.name) }
-  for field, _ in booking.sets {
-    if not @initial.has(field) { fail :unknown_field(booking.name, field) }
+  if booking.first_edit((field, _) => not @initial.has(field)) is some(field) {
+    fail :unknown_field(booking.name, field)
   }
 
-  adjusts = booking.adjusts else return
-  for field, _ in adjusts.fields {
-    if not @initial.has(field) { fail :unknown_field(booking.name, field) }
-  }
-
-  for field, _ in adjusts.fields {
-    if booking.sets.has(field) { fail :clash(booking.name, booking.name, field) }
-  }
-
-  if adjusts.repeated is some(field) { fail :clash(booking.name, booking.name, field) }
-}
-
-// If a booking sets a field over just the span that another edits it, the other could silently be
-// lost, unless it stays on top.
-fn Booking.require_no_clash(self, other: Booking<Field, Value, Custom, Kind>)
-    fails Refusal<Field, Value, Custom> {
-  proved require other.start == @start and other.end == @end
-  claim fails == @clashes_with(other)
-
-  for field, _ in @sets {
-    if other.sets.has(field) { fail :clash(@name, other.name, field) }
-  }
-
-  if @adjusts is none and other.adjusts is none { return }
-  if (@covered_by(other) else other.covered_by(self)) is some(field) {
-    fail :clash(@name, other.name, field)
-  }
-}
-
-// A field that this booking adjusts, but not on top, and that the other sets.
-fn Booking.covered_by(self, other: Booking<Field, Value, Custom, Kind>) -> Field? {
-  claim (result is not none)
-    == any field, _ in other.sets { @adjustment(field, on_top: false) is not none }
-
-  adjusts = try @adjusts
-  if adjusts.stay_on_top { return none }
-  for field, _ in adjusts.fields {
-    if other.sets.has(field) { return field }
-  }
-
-  none
+  if booking.edited_twice() is some(field) { fail :clash(booking.name, booking.name, field) }
 }
 
 // The bookings that have started by this time are the first so many in the list.

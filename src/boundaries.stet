@@ -143,14 +143,12 @@ fn Agenda.note_last_applied(self, positions: [Int], edit editors: Map<Field, Int
   }
 
   for position in positions {
-    for field, _ in @bookings[position].sets { editors[field] = position }
-    adjusts = @bookings[position].adjusts else continue
-    for field, _ in adjusts.fields { editors[field] = position }
+    @bookings[position].each_edit((field, _) => editors[field] = position)
   }
 
   for position in positions {
-    adjusts = @bookings[position].adjusts else continue
-    if not adjusts.stay_on_top { continue }
-    for field, _ in adjusts.fields { editors[field] = position }
+    @bookings[position].each_edit((field, way) => {
+      if way is :adjusts_on_top { editors[field] = position }
+    })
   }
 }

@@ -26,20 +26,15 @@ fn Agenda.catch_up(self, edit index: EditorIndex<Field>, at: Moment, dropped: Se
   for position in index.count..@count_started(at) {
     booking = @bookings[position]
     if dropped.has(booking.name) { continue }
-    for field, _ in booking.sets {
-      index.fields.get_or_insert(field, Editors {}).beneath.push(position)
-    }
-
-    adjusts = booking.adjusts else continue
-    for field, _ in adjusts.fields {
+    booking.each_edit((field, way) => {
       edit editors = index.fields.get_or_insert(field, Editors {})
-      editors.is_ever_adjusted = true
-      if adjusts.stay_on_top {
+      if way is not :sets { editors.is_ever_adjusted = true }
+      if way is :adjusts_on_top {
         editors.on_top.push(position)
       } else {
         editors.beneath.push(position)
       }
-    }
+    })
   }
 
   index.count = @count_started(at)
@@ -87,12 +82,11 @@ fn Agenda.piles(
 ) -> Map<Field, Pile<Value, Kind>> {
   var piles = Map<Field, Pile<Value, Kind>>()
   for cause in causes {
-    booking = @bookings[cause]
-    for field in booking.sets.keys() + (booking.adjusts?.fields.keys() else []) {
+    @bookings[cause].each_edit((field, _) => {
       piles
         .get_or_insert_by(field, () => Pile { base: previous[field] }).layers
         .push(@layer(cause, field, at))
-    }
+    })
   }
 
   // Where bookings only start, with nothing on top, it doesn't matter what's beneath them. The ends
