@@ -62,8 +62,8 @@ fn Agenda.amended(
 
 fn Agenda.add(edit self, booking: Booking<Field, Value, Custom, Kind>, now: Moment)
     fails Refusal<Field, Value, Custom> {
-  claim if succeeds { @keeps_started(old self, now) }
-  claim if succeeds and (old self).plan(now).is_ranked() { @plan(now).is_ranked() }
+  proved require @plan(now).is_ranked()
+  claim if succeeds { @keeps_started(old self, now) and @plan(now).is_ranked() }
   claim identical(
     (old self).plan(now).booked(booking),
     if succeeds { some(@plan(now)) } else { none },
@@ -71,35 +71,39 @@ fn Agenda.add(edit self, booking: Booking<Field, Value, Custom, Kind>, now: Mome
 
   if booking.start <= now { fail :retroactive(booking.name) }
   @require_well_formed(booking)
+  @require_no_clash(booking, replacing: none)
   @insert(@place_for(booking), booking)
 }
 
-// Of two that start together, the shorter goes on top, since it would never be seen otherwise. Of
-// two with the same span, the newer does.
-fn Agenda.place_for(self, booking: Booking<Field, Value, Custom, Kind>) -> Size
-    fails Refusal<Field, Value, Custom> {
-  claim fails == any other in @bookings { booking.clashes_with(other) }
-  claim if succeeds {
-    result <= @bookings.size
-      and (every i in 0..result { not @bookings[i].outranks(booking) })
-      and (if result < @bookings.size { @bookings[result].outranks(booking) })
-  }
+// Of two that start together, the shorter goes on top, since it would never be seen otherwise.
+fn Booking.goes_after(self, other: Booking<Field, Value, Custom, Kind>) -> Bool {
+  @start > other.start or (@start == other.start and ends_sooner(@end, other.end))
+}
 
-  first = @count_started_before(booking.start)
-  end = @count_started(booking.start)
-  var place = end
-  for position in first..end {
+// A booking goes after any for the very same span. It mustn't have started, since those that have
+// may be out of rank.
+fn Agenda.place_for(self, booking: Booking<Field, Value, Custom, Kind>) -> Size {
+  proved require @is_ranked_from(booking.start)
+  claim result <= @bookings.size
+  claim every i, other in @bookings { other.outranks(booking) == (i >= result) }
+
+  @bookings.partition_point(other => not other.goes_after(booking))
+}
+
+// If the booking is to replace the one at some position, it can't clash with that.
+fn Agenda.require_no_clash(self, booking: Booking<Field, Value, Custom, Kind>, replacing: Size?)
+    fails Refusal<Field, Value, Custom> {
+  proved require @is_ranked_from(booking.start)
+  claim fails == any i, other in @bookings { replacing != i and booking.clashes_with(other) }
+
+  // Those for the very same span are next to each other.
+  for position in @bookings.partition_point(other => booking.goes_after(other))..@bookings.size {
     other = @bookings[position]
-    if other.end == booking.end {
-      if booking.clashing_field(other) is some(field) {
-        fail :clash(booking.name, other.name, field)
-      }
-    } else if position < place and ends_sooner(other.end, booking.end) {
-      place = position
+    if other.goes_after(booking) { return }
+    if replacing != position and booking.clashing_field(other) is some(field) {
+      fail :clash(booking.name, other.name, field)
     }
   }
-
-  place
 }
 
 fn Agenda.insert(edit self, position: Size, booking: Booking<Field, Value, Custom, Kind>) {
@@ -133,8 +137,8 @@ fn Agenda.remove(edit self, name: Str, now: Moment) -> Booking<Field, Value, Cus
 
 fn Agenda.move_end(edit self, name: Str, end: Moment?, now: Moment)
     fails Refusal<Field, Value, Custom> {
-  claim if succeeds { @keeps_started(old self, now) }
-  claim if succeeds and (old self).plan(now).is_ranked() { @plan(now).is_ranked() }
+  proved require @plan(now).is_ranked()
+  claim if succeeds { @keeps_started(old self, now) and @plan(now).is_ranked() }
   claim identical(
     (old self).plan(now).with_end(name, end),
     if succeeds { some(@plan(now)) } else { none },
@@ -150,21 +154,6 @@ fn Agenda.move_end(edit self, name: Str, end: Moment?, now: Moment)
   // Moving it past one that started with it would change the past.
   if has_passed(@bookings[position].end, now) or has_passed(end, now) { fail :retroactive(name) }
   @bookings[position].end = end
-}
-
-// The booking is to replace the one at this position, so it can't clash with that.
-fn Agenda.require_no_clash_at(self, position: Size, booking: Booking<Field, Value, Custom, Kind>)
-    fails Refusal<Field, Value, Custom> {
-  claim fails == any i, other in @bookings { i != position and booking.clashes_with(other) }
-
-  for place in @count_started_before(booking.start)..@count_started(booking.start) {
-    other = @bookings[place]
-    if place != position
-        and other.end == booking.end
-        and booking.clashing_field(other) is some(field) {
-      fail :clash(booking.name, other.name, field)
-    }
-  }
 }
 
 fn ends_sooner(end: Moment?, other: Moment?) -> Bool {

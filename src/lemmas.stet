@@ -612,3 +612,12 @@ proof fn Agenda.switch_is_local(
     layered_alike(@initial, @bookings[..count], other.bookings[..count], field, time)
   }
 }
+
+// The bookings that start at this time or later are in order of rank.
+spec fn Agenda.is_ranked_from(self, time: Moment) -> Bool {
+  every j in 0..@bookings.size {
+    every i in 0..j {
+      if @bookings[i].start >= time { not @bookings[i].outranks(@bookings[j]) }
+    }
+  }
+}

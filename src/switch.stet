@@ -21,7 +21,7 @@ fn Agenda.set_stay_on_top(edit self, name: Str, stay_on_top: Bool, now: Moment)
   switched = Booking { ..booking, adjusts: Box.of(Adjustments { ..adjusts, stay_on_top }) }
 
   if booking.start > now {
-    @require_no_clash_at(position, switched)
+    @require_no_clash(switched, replacing: position)
     @bookings[position] = switched
     return
   }
