@@ -12,7 +12,14 @@ part src/blame/turn
 part src/boundaries
 part src/conflicts
 part src/edits
-part src/lemmas
+part src/lemmas/moments
+part src/lemmas/order
+part src/lemmas/overlay
+part src/lemmas/past
+part src/lemmas/reports
+part src/lemmas/soundness
+part src/lemmas/switches
+part src/lemmas/values
 part src/meaning
 part src/messages
 part src/overlay

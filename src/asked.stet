@@ -76,7 +76,22 @@ spec fn Plan.is_intact(self) -> Bool {
     }
 }
 
-// This and the four below return the plan that's asked for, or none if the request is malformed.
+spec fn Plan.value_at(self, field: Field, time: Moment) -> Value? {
+  worked_out(@initial, @bookings.filter(booking => booking.start <= time), field, time)
+}
+
+spec fn Plan.has_same_past(self, other: Plan<Field, Value, Custom, Kind>) -> Bool {
+  every field: Field {
+    every time: Moment {
+      if time <= @now {
+        identical(@value_at(field, time), other.value_at(field, time))
+      }
+    }
+  }
+}
+
+// Each amendment has a function like this one, and `after` makes a list of them in turn. They
+// return the plan that's asked for, or none if the request is malformed.
 spec fn Plan.booked(
   self,
   booking: Booking<Field, Value, Custom, Kind>,
@@ -114,20 +129,6 @@ spec fn Plan.switched(self, name: Str, stay_on_top: Bool) -> Plan<Field, Value, 
   }
 
   if is_allowed { asked } else { none }
-}
-
-spec fn Plan.value_at(self, field: Field, time: Moment) -> Value? {
-  worked_out(@initial, @bookings.filter(booking => booking.start <= time), field, time)
-}
-
-spec fn Plan.has_same_past(self, other: Plan<Field, Value, Custom, Kind>) -> Bool {
-  every field: Field {
-    every time: Moment {
-      if time <= @now {
-        identical(@value_at(field, time), other.value_at(field, time))
-      }
-    }
-  }
 }
 
 spec fn Plan.after(
