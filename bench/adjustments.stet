@@ -1,5 +1,5 @@
 // Times what README.md calls slow about adjustments. The arguments are a shape and a size.
-import bookahead { Adjustments, Amendment, Arithmetic, Booking, NoCustom, Schedule }
+import bookahead { Adjustments, Amendment, Arithmetic, Booking, NoCustom, Schedule, Snapshot }
 
 type Depot = Schedule<Int, Int, NoCustom, Arithmetic>
 type Edit = Booking<Int, Int, NoCustom, Arithmetic>
@@ -7,6 +7,10 @@ type Request = Amendment<Int, Int, NoCustom, Arithmetic>
 
 fn problems(record: Map<Int, Int>) -> List<Text> {
   if record[0] < 0 { ["oversold"] } else { [] }
+}
+
+fn numbered_problems(record: Map<Int, Int>) -> List<Text> {
+  if record[0] < 0 { ["oversold by {-record[0]}"] } else { [] }
 }
 
 fn hour(n: Int) -> Moment { Moment.epoch() + 1h * n }
@@ -20,32 +24,63 @@ fn add(amount: Int, start: Int, end: Int? = none, on_top: Bool = false) -> Edit 
   }
 }
 
-fn depot_with(bookings: [Edit]) -> Depot {
-  var depot = Depot.new(Map.of_pairs([(0, 0)]), hour(0), problems)
+fn depot_with(bookings: [Edit], take check: fn(Map<Int, Int>) -> List<Text>) -> Depot {
+  var depot = Depot.new(Map.of_pairs([(0, 0)]), hour(0), check)
   depot.amend(bookings.map(booking => Request.book(booking)))
   depot
 }
 
-fn time_one_more(kept: [Edit], booking: Edit) {
-  depot = depot_with(kept)
+fn time_one_more(kept: [Edit], booking: Edit) { time_booking(depot_with(kept, problems), booking) }
+
+fn time_booking(depot: Depot, booking: Edit) {
   began = Clock.monotonic()
   spoiled = depot.would_spoil([:book(booking)])
   Console.print("{spoiled.size} bookings named in {Clock.monotonic() - began}")
 }
 
-// Switches all of these running deliveries in one call.
-fn time_switches(running: [Edit]) {
-  var depot = depot_with(running)
-  _ = depot.advance(hour(running.size + 9))
+// Switches all of these bookings in one call, once the last has started.
+fn time_switches(take depot: Depot, running: [Edit]) {
+  _ = depot.advance(running[running.size - 1].start + 1h)
   began = Clock.monotonic()
   depot.amend(running.map(booking => Request.set_stay_on_top(booking.name, true)))
   Console.print("{running.size} bookings switched in {Clock.monotonic() - began}")
+}
+
+// Each of these products has had ten prices, and has a sale that has just begun.
+fn time_sale_switches(count: Int) {
+  var depot =
+    Depot.new(Map.of_pairs(List.filled_by(count, product => (product, 0))), hour(0), problems)
+  prices = List.filled_by(10 * count, n => Edit {
+    name: "price {n}",
+    start: hour(n + 1),
+    sets: Map.of_pairs([(n % count, 100)]),
+  })
+
+  start = hour(prices.size + 1)
+  sales = List.filled_by(count, n => Edit {
+    name: "sale {n}",
+    start,
+    adjusts: Adjustments.of([(n, :scale(80))]),
+  })
+
+  depot.amend((prices + sales).map(booking => Request.book(booking)))
+  time_switches(depot, sales)
+}
+
+// The stock is short at the present, and stays so through all of these.
+fn time_restore(bookings: List<Edit>) {
+  snapshot = Snapshot { initial: Map.of_pairs([(0, -2 * bookings.size)]), now: hour(0), bookings }
+  began = Clock.monotonic()
+  _ = Depot.restore(snapshot, problems) catch :conflicts(conflicts) {
+    Console.print("{conflicts.size} conflicts listed in {Clock.monotonic() - began}")
+  }
 }
 
 fn main() {
   [shape, argument] = Env.args() else panic("give a shape and a size")
   size = argument.to_int() else panic("give a shape and a size")
   (delivery, shortage) = (add(1, size + 9), -(size * size))
+  deliveries = List.filled_by(size, n => add(1, n + 2))
   match shape {
     // They all overlap, and end in the order that they started.
     "overlapping" => time_one_more(List.filled_by(size, n => add(1, n + 2, size + n + 2)), delivery)
@@ -56,13 +91,17 @@ fn main() {
       time_one_more(List.filled_by(size, n => add(n % 100, n + 2)), add(shortage, size + 9))
     "different" => time_one_more(List.filled_by(size, n => add(n, n + 2)), add(shortage, size + 9))
     // It runs out before them, and stays short. Then every other one is a brief loan.
-    "lasting" => time_one_more(List.filled_by(size, n => add(1, n + 2)), add(shortage, 1))
+    "lasting" => time_one_more(deliveries, add(shortage, 1))
     "loans" => time_one_more(
       List.filled_by(size, n => if n % 2 == 0 { add(1, n + 2) } else { add(-1, n + 2, n + 3) }),
       add(shortage, 1),
     )
-    "switches" => time_switches(List.filled_by(size, n => add(1, n + 2)))
-    else =>
-      panic("the shapes are overlapping, mixed, alike, different, lasting, loans and switches")
+    // It stays short as in "lasting", but the check says by how much.
+    "numbered" => time_booking(depot_with(deliveries, numbered_problems), add(shortage, 1))
+    "restore" => time_restore(List.filled_by(size, n => add(1, n + 2, on_top: true)))
+    // Running adjustments are switched, on one field or each on its own.
+    "switches" => time_switches(depot_with(deliveries, problems), deliveries)
+    "sales" => time_sale_switches(size)
+    else => panic("the shapes are listed in bench/adjustments.stet")
   }
 }
