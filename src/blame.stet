@@ -61,10 +61,10 @@ fn Agenda.blamed_problems(
   blame.forget_all_but(problems)
   if problems.is_empty() { return [] }
 
-  started = positions_between(@count_started_before(at), @count_started(at))
-  var causes = (blame.endings.get(at) else []) + started
+  count = @count_started(at)
+  var causes = (blame.endings.get(at) else []) + positions_between(@count_started_before(at), count)
   causes.retain(cause => not dropped.has(@bookings[cause].name))
-  @catch_up(edit blame.editors, at, dropped)
+  @catch_up(edit blame.editors, count, dropped)
   turn = @turn(at, causes, previous, record, edit blame.editors)
 
   fresh = blame.new_among(problems)

@@ -21,9 +21,9 @@ type Standing<Field: Key + Copy + Owned, Value: Equal + Copy + Owned, Kind: Adju
   adjusted: Map<Field, Pile<Value, Kind>>,  // The adjustments that showed until then.
 }
 
-// Adds the bookings that have started by this moment, which mustn't go back from call to call.
-fn Agenda.catch_up(self, edit index: EditorIndex<Field>, at: Moment, dropped: Set<Text>) {
-  for position in index.count..@count_started(at) {
+// Brings the index up to the first `count` bookings, which mustn't go down from call to call.
+fn Agenda.catch_up(self, edit index: EditorIndex<Field>, count: Size, dropped: Set<Text>) {
+  for position in index.count..count {
     booking = @bookings[position]
     if dropped.has(booking.name) { continue }
     booking.each_edit((field, way) => {
@@ -37,7 +37,7 @@ fn Agenda.catch_up(self, edit index: EditorIndex<Field>, at: Moment, dropped: Se
     })
   }
 
-  index.count = @count_started(at)
+  index.count = count
 }
 
 // The index has to have caught up with `at`.
