@@ -132,7 +132,9 @@ test "a booking is named if it ends with a problem that wouldn't be there if it 
 fn frozen_on(unchecked: Rota, on: Int) -> Rota {
   var snapshot = unchecked.snapshot()
   snapshot.now = day(on)
-  snapshot.bookings.retain(booking => booking.start <= day(on) < (booking.end else day(99)))
+  snapshot.bookings.retain(
+    booking => booking.start <= day(on) and not (booking.end is some(end) and end <= day(on))
+  )
   for edit booking in snapshot.bookings { booking.end = none }
   Rota.restore(snapshot, accept_any)
 }

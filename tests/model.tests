@@ -23,6 +23,9 @@ fn new_shop() -> Shop { Shop.new(record(), day(0), problems) }
 // There are few days, names and values, so that bookings often meet.
 const last_day = 8
 
+// Stands for the end of a permanent booking, since it comes after every day.
+const no_end = last_day + 1
+
 type Day = Int where 0 <= it <= last_day
 type Name = a | b | c | d | e | f
 
@@ -37,18 +40,23 @@ type Condition = equals(Field, Level) | differs(Field, Level) | margin_of(Level)
 type Conditions = List<Condition> where it.size <= 3
 
 // None of these has an exact inverse, apart from adding.
-table Tweak | percent: Int | amount: Int {
-  less      | 100          | -7
-  much_less | 100          | -35
-  more      | 100          | 25
-  half      | 50           | 0
-  markup    | 135          | 0
+table ModelAdjustment | percent: Int | amount: Int {
+  less                | 100          | -7
+  much_less           | 100          | -35
+  more                | 100          | 25
+  half                | 50           | 0
+  markup              | 135          | 0
 }
 
 // A field that's in here is adjusted, and not set.
-data Tweaks { price: Tweak?, cost: Tweak?, stock: Tweak?, on_top: Bool }
+data ModelAdjustments {
+  price: ModelAdjustment?,
+  cost: ModelAdjustment?,
+  stock: ModelAdjustment?,
+  on_top: Bool,
+}
 
-data Plan {
+data ModelBooking {
   name: Name,
   start: Day,
   end: Day?,
@@ -56,14 +64,14 @@ data Plan {
   cost: Level?,
   stock: Level?,
   only_if: Conditions,
-  tweaks: Tweaks? = none,
+  adjusts: ModelAdjustments? = none,
 }
 
-type Request = book(Plan) | cancel(Name) | move_end(Name, Day?) | switch(Name, Bool)
+type Request = book(ModelBooking) | cancel(Name) | move_end(Name, Day?) | switch(Name, Bool)
 type Verdict = accepted | malformed | conflicting
 
 // `length` is the one that the booking had when it started, which settles ties for good.
-data Entry { plan: Plan, length: Int }
+data Entry { booking: ModelBooking, length: Int }
 data Model { entries: List<Entry> = [], today: Int = 0 }
 
 fn Level.value(self, field: Field) -> Int {
@@ -82,30 +90,30 @@ fn Condition.is_met(self, values: Map<Field, Int>) -> Bool {
   }
 }
 
-fn Tweak.applied(self, value: Int) -> Int {
+fn ModelAdjustment.applied(self, value: Int) -> Int {
   value.sign() * ((value.abs() * @percent + 50) / 100) + @amount
 }
 
-fn Plan.tweak(self, field: Field) -> Tweak? {
+fn ModelBooking.adjustment(self, field: Field) -> ModelAdjustment? {
   match field {
-    :price => @tweaks?.price
-    :cost => @tweaks?.cost
-    :stock => @tweaks?.stock
+    :price => @adjusts?.price
+    :cost => @adjusts?.cost
+    :stock => @adjusts?.stock
   }
 }
 
-fn Plan.sets(self, field: Field) -> Bool { @value(field) is not none }
+fn ModelBooking.sets(self, field: Field) -> Bool { @value(field) is not none }
 
-fn Plan.is_on_top(self, field: Field) -> Bool {
-  @tweak(field) is not none and @tweaks?.on_top == true
+fn ModelBooking.is_on_top(self, field: Field) -> Bool {
+  @adjustment(field) is not none and @adjusts?.on_top == true
 }
 
-fn Plan.adjusts_beneath(self, field: Field) -> Bool {
-  @tweak(field) is not none and not @is_on_top(field)
+fn ModelBooking.adjusts_beneath(self, field: Field) -> Bool {
+  @adjustment(field) is not none and not @is_on_top(field)
 }
 
-fn Plan.value(self, field: Field) -> Int? {
-  if @tweak(field) is not none { return none }
+fn ModelBooking.value(self, field: Field) -> Int? {
+  if @adjustment(field) is not none { return none }
   match field {
     :price => @price?.price
     :cost => @cost?.cost
@@ -113,24 +121,26 @@ fn Plan.value(self, field: Field) -> Int? {
   }
 }
 
-fn Plan.entry(self) -> Entry { Entry { plan: self, length: (@end else 99) - @start } }
+fn ModelBooking.end_day(self) -> Int { @end else no_end }
+
+fn ModelBooking.entry(self) -> Entry { Entry { booking: self, length: @end_day() - @start } }
 
 // The bookings in force on a day, of those that start no later than `started_by`.
-fn Model.in_force(self, on: Int, started_by: Int) -> List<Plan> {
-  @plans().filter(plan => plan.start <= started_by and on < (plan.end else 99))
+fn Model.in_force(self, on: Int, started_by: Int) -> List<ModelBooking> {
+  @bookings().filter(booking => booking.start <= started_by and on < booking.end_day())
 }
 
 // Those of these bookings that show in a field, in the order that they're applied.
-fn showing(field: Field, plans: [Plan]) -> List<Plan> {
-  cover = plans.find_last_where(plan => plan.sets(field)) else 0
-  plans[cover..].filter(plan => plan.sets(field) or plan.adjusts_beneath(field))
-    + plans.filter(plan => plan.is_on_top(field))
+fn showing(field: Field, bookings: [ModelBooking]) -> List<ModelBooking> {
+  cover = bookings.find_last_where(booking => booking.sets(field)) else 0
+  bookings[cover..].filter(booking => booking.sets(field) or booking.adjusts_beneath(field))
+    + bookings.filter(booking => booking.is_on_top(field))
 }
 
-fn value_after(field: Field, first: Int, plans: [Plan]) -> Int {
+fn value_after(field: Field, first: Int, bookings: [ModelBooking]) -> Int {
   var value = first
-  for plan in showing(field, plans) {
-    value = plan.tweak(field)?.applied(value) else plan.value(field) else value
+  for booking in showing(field, bookings) {
+    value = booking.adjustment(field)?.applied(value) else booking.value(field) else value
   }
 
   value
@@ -141,21 +151,26 @@ fn record_of(value: fn(Field) -> Int) -> Map<Field, Int> {
 }
 
 fn Model.record_on(self, on: Int, started_by: Int) -> Map<Field, Int> {
-  (initial, plans) = (record(), @in_force(on, started_by))
-  record_of(field => value_after(field, initial[field], plans))
+  (initial, bookings) = (record(), @in_force(on, started_by))
+  record_of(field => value_after(field, initial[field], bookings))
 }
 
-fn Model.showing(self, field: Field, on: Int) -> List<Plan> { showing(field, @in_force(on, on)) }
+fn Model.showing(self, field: Field, on: Int) -> List<ModelBooking> {
+  showing(field, @in_force(on, on))
+}
 
-fn Model.plans(self) -> List<Plan> {
-  @entries.sorted_by(entry => (entry.plan.start, -entry.length)).map(entry => entry.plan)
+fn Model.bookings(self) -> List<ModelBooking> {
+  @entries.sorted_by(entry => (entry.booking.start, -entry.length)).map(entry => entry.booking)
 }
 
 // The last applied of the bookings that start on a day and show in a field, or else of those that
 // end then and showed in it.
 fn Model.cause(self, field: Field, on: Int) -> Text {
-  if @showing(field, on).last_where(plan => plan.start == on) is some(plan) { return "{plan.name}" }
-  ended = @showing(field, on - 1).last_where(plan => plan.end == on)?.name
+  if @showing(field, on).last_where(booking => booking.start == on) is some(booking) {
+    return "{booking.name}"
+  }
+
+  ended = @showing(field, on - 1).last_where(booking => booking.end == on)?.name
     else panic("the field doesn't change")
   "{ended}"
 }
@@ -171,10 +186,14 @@ fn would_have(
 }
 
 // The record on a day, if a booking that ends then went on, or any other had never been made.
-fn Model.record_without(self, plan: Plan, on: Int) -> Map<Field, Int> {
+fn Model.record_without(self, booking: ModelBooking, on: Int) -> Map<Field, Int> {
   var without = copy self
-  at = @position(plan.name) else panic("no such booking")
-  if plan.end == on { without.entries[at].plan.end = none } else { _ = without.entries.remove(at) }
+  at = @position(booking.name) else panic("no such booking")
+  if booking.end == on {
+    without.entries[at].booking.end = none
+  } else {
+    _ = without.entries.remove(at)
+  }
 
   without.record_on(on, on)
 }
@@ -192,29 +211,31 @@ fn Model.culprits(self, problem: Text, on: Int) -> List<Text> {
   clear_day = @clear_day(problem, on)
   (before, after) = (@record_on(on - 1, on - 1), @record_on(on, on))
   edited = Field.all.filter(
-    field => before[field] != after[field] or @showing(field, on).any(plan => plan.start == on)
+    field => before[field] != after[field]
+      or @showing(field, on).any(booking => booking.start == on)
   )
 
-  turning = @plans().filter(plan => plan.end == on) + @plans().filter(plan => plan.start == on)
-  var blamed = List<Plan>(), joint = copy after
-  for plan in turning {
-    fields = edited.filter(field => @cause(field, on) == plan.name.name)
-    sets = plan.booking().sets
-    (own, source) = if plan.start == on { (sets.keys(), sets) } else { (fields, after) }
-    if not problems(@record_without(plan, on)).has(problem) {
-      blamed.push(plan)
+  turning = @bookings().filter(booking => booking.end == on)
+    + @bookings().filter(booking => booking.start == on)
+  var blamed = List<ModelBooking>(), joint = copy after
+  for booking in turning {
+    fields = edited.filter(field => @cause(field, on) == booking.name.name)
+    sets = booking.converted().sets
+    (own, source) = if booking.start == on { (sets.keys(), sets) } else { (fields, after) }
+    if not problems(@record_without(booking, on)).has(problem) {
+      blamed.push(booking)
     } else if would_have(problem, @record_on(clear_day, clear_day), own, source) {
-      blamed.push(plan)
+      blamed.push(booking)
       for field in fields { joint[field] = before[field] }
     }
   }
 
   may_be_joint = clear_day == on - 1 and problems(joint).has(problem)
   var names = List<Text>()
-  for plan in turning {
-    fields = edited.filter(field => @cause(field, on) == plan.name.name)
-    if blamed.has(plan) or (may_be_joint and not would_have(problem, joint, fields, before)) {
-      names.push(plan.name.name)
+  for booking in turning {
+    fields = edited.filter(field => @cause(field, on) == booking.name.name)
+    if blamed.has(booking) or (may_be_joint and not would_have(problem, joint, fields, before)) {
+      names.push(booking.name.name)
     }
   }
 
@@ -223,19 +244,19 @@ fn Model.culprits(self, problem: Text, on: Int) -> List<Text> {
 }
 
 // A field's value on the clear day, with just one booking's start or end on a later day made.
-fn Model.value_alone(self, field: Field, plan: Plan, on: Int, clear_day: Int) -> Int {
+fn Model.value_alone(self, field: Field, booking: ModelBooking, on: Int, clear_day: Int) -> Int {
   (initial, there) = (record()[field], @in_force(clear_day, clear_day))
-  if plan.start == on { return value_after(field, initial, there + [plan]) }
+  if booking.start == on { return value_after(field, initial, there + [booking]) }
 
   clear = value_after(field, initial, there)
-  is_replaced =
-    not plan.is_on_top(field) and @plans().any(other => other.start == on and other.sets(field))
-  if is_replaced or not @showing(field, on - 1).has(plan) { return clear }
-  value =
-    plan.value(field) else return value_after(field, initial, there.filter(other => other != plan))
+  is_replaced = not booking.is_on_top(field)
+    and @bookings().any(other => other.start == on and other.sets(field))
+  if is_replaced or not @showing(field, on - 1).has(booking) { return clear }
+  value = booking.value(field)
+    else return value_after(field, initial, there.filter(other => other != booking))
 
-  earlier = @plans()
-    .first_items(@plans().find(plan) else panic("no such booking"))
+  earlier = @bookings()
+    .first_items(@bookings().find(booking) else panic("no such booking"))
     .filter(other => not other.is_on_top(field))
   uncovered = value_after(field, initial, @in_force(on, on).filter(other => earlier.has(other)))
   if uncovered == value { return clear }
@@ -247,33 +268,35 @@ fn Model.value_alone(self, field: Field, plan: Plan, on: Int, clear_day: Int) ->
 }
 
 // The record on a day if only these bookings start or end, each with any that it covers.
-fn Model.record_with(self, made: [Plan], on: Int) -> Map<Field, Int> {
-  plans = @in_force(on - 1, on)
+fn Model.record_with(self, made: [ModelBooking], on: Int) -> Map<Field, Int> {
+  bookings = @in_force(on - 1, on)
   record_of(field => {
-    cover = plans.find_last_where(plan => plan.turns(on) and plan.sets(field)) else 0
-    var present = List<Plan>()
-    for at, plan in plans {
-      owner = if plan.is_on_top(field) { at } else { max(at, cover) }
-      if not plan.turns(on) or made.has(plans[owner]) == (plan.start == on) { present.push(plan) }
+    cover = bookings.find_last_where(booking => booking.turns(on) and booking.sets(field)) else 0
+    var present = List<ModelBooking>()
+    for at, booking in bookings {
+      owner = if booking.is_on_top(field) { at } else { max(at, cover) }
+      if not booking.turns(on) or made.has(bookings[owner]) == (booking.start == on) {
+        present.push(booking)
+      }
     }
 
     value_after(field, record()[field], present)
   })
 }
 
-fn Plan.turns(self, on: Int) -> Bool { @start == on or @end == on }
+fn ModelBooking.turns(self, on: Int) -> Bool { @start == on or @end == on }
 
 // Whether this start or end brings a problem on when it's added to some choice of the others.
-fn Model.tips(self, plan: Plan, problem: Text, on: Int) -> Bool {
-  others = @plans().filter(other => other.turns(on) and other != plan)
+fn Model.tips(self, booking: ModelBooking, problem: Text, on: Int) -> Bool {
+  others = @bookings().filter(other => other.turns(on) and other != booking)
   for choice in 0..1 << others.size {
-    var made = List<Plan>()
+    var made = List<ModelBooking>()
     for bit, other in others {
       if ((choice >> bit) & 1) == 1 { made.push(other) }
     }
 
     if not problems(@record_with(made, on)).has(problem)
-        and problems(@record_with(made + [plan], on)).has(problem) {
+        and problems(@record_with(made + [booking], on)).has(problem) {
       return true
     }
   }
@@ -287,12 +310,12 @@ fn Model.tips(self, plan: Plan, problem: Text, on: Int) -> Bool {
 fn Model.adjusted_culprits(self, problem: Text, on: Int, named: [Text]) -> List<Text> {
   clear_day = @clear_day(problem, on)
   var must = List<Text>(), may = List<Text>()
-  for plan in @plans().filter(plan => plan.turns(on)) {
-    if not problems(@record_without(plan, on)).has(problem)
-        or problems(record_of(field => @value_alone(field, plan, on, clear_day))).has(problem) {
-      must.push(plan.name.name)
-    } else if clear_day == on - 1 and @tips(plan, problem, on) {
-      may.push(plan.name.name)
+  for booking in @bookings().filter(booking => booking.turns(on)) {
+    if not problems(@record_without(booking, on)).has(problem)
+        or problems(record_of(field => @value_alone(field, booking, on, clear_day))).has(problem) {
+      must.push(booking.name.name)
+    } else if clear_day == on - 1 and @tips(booking, problem, on) {
+      may.push(booking.name.name)
     }
   }
 
@@ -312,24 +335,26 @@ fn Model.has_lasted(self, problem: Text, until: Int) -> Bool {
 
 // The bookings without whose start or end such a problem would be gone, in the order that's named.
 fn Model.lasting_culprits(self, problem: Text, on: Int, named: [Text]) -> List<Text> {
-  needed = @plans()
-    .filter(plan => plan.turns(on) and not problems(@record_without(plan, on)).has(problem))
-    .map(plan => "{plan.name}")
+  needed = @bookings()
+    .filter(
+      booking => booking.turns(on) and not problems(@record_without(booking, on)).has(problem)
+    )
+    .map(booking => "{booking.name}")
 
   Set.of(named.filter(name => needed.has(name)) + needed).keys()
 }
 
 // The bookings in force without which a problem that comes on that day wouldn't be there.
-fn Model.needed_in_force(self, problem: Text, on: Int) -> List<Plan> {
+fn Model.needed_in_force(self, problem: Text, on: Int) -> List<ModelBooking> {
   if problems(@record_on(on - 1, on - 1)).has(problem) { return [] }
-  @plans()
-    .filter(plan => plan.start < on < (plan.end else 99))
-    .filter(plan => not problems(@record_without(plan, on)).has(problem))
+  @bookings()
+    .filter(booking => booking.start < on < booking.end_day())
+    .filter(booking => not problems(@record_without(booking, on)).has(problem))
 }
 
 fn Request.amends(self, name: Name) -> Bool {
   match self {
-    :book(plan) => plan.name == name
+    :book(booking) => booking.name == name
     :cancel(_) => false
     :move_end(other, _) | :switch(other, _) => other == name
   }
@@ -348,21 +373,21 @@ fn Model.conflicts(
 
   for on in @today + 1..=last_day {
     before = happening.record_on(on, on - 1)
-    for plan in @plans().filter(plan => plan.start == on) {
-      for unmet in plan.only_if.filter(condition => not condition.is_met(before)) {
+    for booking in @bookings().filter(booking => booking.start == on) {
+      for unmet in booking.only_if.filter(condition => not condition.is_met(before)) {
         found.push(Conflict {
           at: day(on),
-          reason: :unmet(unmet.precondition()),
-          bookings: [plan.name.name],
+          reason: :unmet(unmet.converted()),
+          bookings: [booking.name.name],
         })
 
-        happening.entries.retain(entry => entry.plan.name != plan.name)
+        happening.entries.retain(entry => entry.booking.name != booking.name)
       }
     }
 
     for problem in problems(happening.record_on(on, on)) {
       others = happening.needed_in_force(problem, on)
-        .filter(plan => not requests.any(request => request.amends(plan.name)))
+        .filter(booking => not requests.any(request => request.amends(booking.name)))
 
       named = reported
         .filter(conflict => conflict.at == day(on) and conflict.reason == :invalid(problem))
@@ -370,13 +395,13 @@ fn Model.conflicts(
 
       culprits = if happening.has_lasted(problem, on) {
         happening.lasting_culprits(problem, on, named)
-      } else if happening.entries.all(entry => entry.plan.tweaks is none) {
+      } else if happening.entries.all(entry => entry.booking.adjusts is none) {
         happening.culprits(problem, on)
       } else {
         happening.adjusted_culprits(problem, on, named)
       }
 
-      bookings = culprits + others.map(plan => "{plan.name}")
+      bookings = culprits + others.map(booking => "{booking.name}")
       if bookings.is_empty() { continue }
       found.push(Conflict { at: day(on), reason: :invalid(problem), bookings })
     }
@@ -388,9 +413,11 @@ fn Model.conflicts(
 fn Model.first_bad_day(self) -> Int? {
   for on in @today + 1..=last_day {
     if not problems(@record_on(on, on)).is_empty() { return on }
-    for Entry { plan, .. } in @entries {
-      if plan.start != on { continue }
-      if not plan.only_if.all(condition => condition.is_met(@record_on(on, on - 1))) { return on }
+    for Entry { booking, .. } in @entries {
+      if booking.start != on { continue }
+      if not booking.only_if.all(condition => condition.is_met(@record_on(on, on - 1))) {
+        return on
+      }
     }
   }
 
@@ -400,35 +427,35 @@ fn Model.first_bad_day(self) -> Int? {
 // Returns the refusal if the request is malformed or retroactive.
 fn Model.apply(edit self, request: Request) -> Refusal<Field, Int, Margin>? {
   match request {
-    :book(plan) => {
-      name = plan.name.name
-      if plan.start <= @today { return :retroactive(name) }
-      if @entries.any(entry => entry.plan.name == plan.name) { return :name_taken(name) }
-      if (plan.end else 99) <= plan.start { return :ends_too_soon(name) }
-      if @clash(plan) is some(clash) { return clash }
-      @entries.push(plan.entry())
+    :book(booking) => {
+      name = booking.name.name
+      if booking.start <= @today { return :retroactive(name) }
+      if @entries.any(entry => entry.booking.name == booking.name) { return :name_taken(name) }
+      if booking.end_day() <= booking.start { return :ends_too_soon(name) }
+      if @clash(booking) is some(clash) { return clash }
+      @entries.push(booking.entry())
     }
     :cancel(name) => {
       at = @position(name) else return :unknown_booking(name.name)
-      if @entries.remove(at).plan.start <= @today { return :retroactive(name.name) }
+      if @entries.remove(at).booking.start <= @today { return :retroactive(name.name) }
     }
     :move_end(name, end) => {
       at = @position(name) else return :unknown_booking(name.name)
-      plan = copy @entries[at].plan
-      if plan.start > @today {
-        return @apply(:cancel(name)) else @apply(:book(Plan { ..plan, end }))
+      booking = copy @entries[at].booking
+      if booking.start > @today {
+        return @apply(:cancel(name)) else @apply(:book(ModelBooking { ..booking, end }))
       }
 
-      if min(plan.end else 99, end else 99) <= @today { return :retroactive(name.name) }
-      @entries[at].plan.end = end
+      if min(booking.end_day(), end else no_end) <= @today { return :retroactive(name.name) }
+      @entries[at].booking.end = end
     }
     :switch(name, on_top) => {
       at = @position(name) else return :unknown_booking(name.name)
       before = copy self
-      if edit @entries[at].plan.tweaks is some(tweaks) { tweaks.on_top = on_top }
-      plan = @entries[at].plan
-      if plan.start > @today { return @clash(plan) }
-      if (plan.end else 99) <= @today { return :retroactive(name.name) }
+      if edit @entries[at].booking.adjusts is some(adjusts) { adjusts.on_top = on_top }
+      booking = @entries[at].booking
+      if booking.start > @today { return @clash(booking) }
+      if booking.end_day() <= @today { return :retroactive(name.name) }
       for on in 0..=@today {
         if @record_on(on, on) != before.record_on(on, on) { return :retroactive(name.name) }
       }
@@ -438,15 +465,15 @@ fn Model.apply(edit self, request: Request) -> Refusal<Field, Int, Margin>? {
   none
 }
 
-fn Model.clash(self, plan: Plan) -> Refusal<Field, Int, Margin>? {
-  for Entry { plan: other, .. } in @entries {
-    if other.name == plan.name { continue }
-    common = Field.all.filter(f => plan.sets(f) and other.sets(f))
-      + Field.all.filter(f => plan.adjusts_beneath(f) and other.sets(f))
-      + Field.all.filter(f => plan.sets(f) and other.adjusts_beneath(f))
+fn Model.clash(self, booking: ModelBooking) -> Refusal<Field, Int, Margin>? {
+  for Entry { booking: other, .. } in @entries {
+    if other.name == booking.name { continue }
+    common = Field.all.filter(f => booking.sets(f) and other.sets(f))
+      + Field.all.filter(f => booking.adjusts_beneath(f) and other.sets(f))
+      + Field.all.filter(f => booking.sets(f) and other.adjusts_beneath(f))
 
-    if (other.start, other.end) == (plan.start, plan.end) and not common.is_empty() {
-      return :clash(plan.name.name, other.name.name, common[0])
+    if (other.start, other.end) == (booking.start, booking.end) and not common.is_empty() {
+      return :clash(booking.name.name, other.name.name, common[0])
     }
   }
 
@@ -454,10 +481,10 @@ fn Model.clash(self, plan: Plan) -> Refusal<Field, Int, Margin>? {
 }
 
 fn Model.position(self, name: Name) -> Int? {
-  @entries.find_where(entry => entry.plan.name == name)
+  @entries.find_where(entry => entry.booking.name == name)
 }
 
-fn Condition.precondition(self) -> Precondition<Field, Int, Margin> {
+fn Condition.converted(self) -> Precondition<Field, Int, Margin> {
   match self {
     :equals(field, level) => :equals(field, level.value(field))
     :differs(field, level) => :differs(field, level.value(field))
@@ -465,29 +492,31 @@ fn Condition.precondition(self) -> Precondition<Field, Int, Margin> {
   }
 }
 
-fn Tweak.arithmetic(self) -> Arithmetic {
+fn ModelAdjustment.converted(self) -> Arithmetic {
   if @amount == 0 { :scale(@percent) } else { :add(@amount) }
 }
 
-fn Plan.booking(self) -> Booking<Field, Int, Margin, Arithmetic> {
+fn ModelBooking.converted(self) -> Booking<Field, Int, Margin, Arithmetic> {
   Booking {
     name: @name.name,
     start: day(@start),
     end: @end.map(day),
     sets: Map.of_pairs(Field.all.filter_map(field => @value(field).map(value => (field, value)))),
-    only_if: @only_if.map(condition => condition.precondition()),
-    adjusts: @tweaks.map(
-      tweaks => Adjustments.of(
-        Field.all.filter_map(field => @tweak(field).map(tweak => (field, tweak.arithmetic()))),
-        tweaks.on_top,
+    only_if: @only_if.map(condition => condition.converted()),
+    adjusts: @adjusts.map(
+      adjusts => Adjustments.of(
+        Field.all.filter_map(
+          field => @adjustment(field).map(adjustment => (field, adjustment.converted()))
+        ),
+        adjusts.on_top,
       )
     ),
   }
 }
 
-fn Request.amendment(self) -> Amendment<Field, Int, Margin, Arithmetic> {
+fn Request.converted(self) -> Amendment<Field, Int, Margin, Arithmetic> {
   match self {
-    :book(plan) => :book(plan.booking())
+    :book(booking) => :book(booking.converted())
     :cancel(name) => :cancel(name.name)
     :move_end(name, end) => :move_end(name.name, end.map(day))
     :switch(name, on_top) => :set_stay_on_top(name.name, on_top)
@@ -525,7 +554,7 @@ fn lone_refusal_of(
 }
 
 fn amend_both(edit shop: Shop, edit model: Model, requests: [Request]) -> Verdict {
-  amendments = requests.map(request => request.amendment())
+  amendments = requests.map(request => request.converted())
   var draft = copy model
   faults = requests.filter_map(request => draft.apply(request))
   refusal = refusal_of(edit shop, amendments)
@@ -550,8 +579,8 @@ fn amend_both(edit shop: Shop, edit model: Model, requests: [Request]) -> Verdic
       for name in conflict.bookings {
         spoiled.push_unique(name)
         expect draft.entries.any(
-          Entry { plan, .. } => plan.name.name == name
-            and day(plan.start) <= conflict.at <= day(plan.end else 99)
+          Entry { booking, .. } => booking.name.name == name
+            and day(booking.start) <= conflict.at <= day(booking.end_day())
         )
       }
     }
@@ -564,7 +593,7 @@ fn amend_both(edit shop: Shop, edit model: Model, requests: [Request]) -> Verdic
   }
 
   for on in 0..=last_day { expect shop.preview(day(on)) == model.record_on(on, on) }
-  expect shop.bookings() == model.plans().map(plan => plan.booking())
+  expect shop.bookings() == model.bookings().map(booking => booking.converted())
   verdict
 }
 
@@ -575,9 +604,9 @@ fn advance_both(edit shop: Shop, edit model: Model, to: Int) {
 
   var count = 0
   for on in model.today + 1..=to {
-    plans = model.plans()
-    started = plans.filter(plan => plan.start == on).map(plan => "{plan.name}")
-    ended = plans.filter(plan => plan.end == on).map(plan => "{plan.name}")
+    bookings = model.bookings()
+    started = bookings.filter(booking => booking.start == on).map(booking => "{booking.name}")
+    ended = bookings.filter(booking => booking.end == on).map(booking => "{booking.name}")
     if started.is_empty() and ended.is_empty() { continue }
     boundary = passed[count]
     count += 1
@@ -591,9 +620,9 @@ fn advance_both(edit shop: Shop, edit model: Model, to: Int) {
       replayed[change.field] = change.to
       expect change.booking == model.cause(change.field, on)
       shown = model.showing(change.field, on - 1) + model.showing(change.field, on)
-      if shown.any(plan => not plan.sets(change.field)) { continue }
-      cause =
-        plans.first_where(plan => plan.name.name == change.booking) else panic("no such booking")
+      if shown.any(booking => not booking.sets(change.field)) { continue }
+      cause = bookings.first_where(booking => booking.name.name == change.booking)
+        else panic("no such booking")
       expect (cause.start == on and cause.value(change.field) == change.to)
         or (cause.end == on and cause.value(change.field) == change.from)
     }
@@ -654,22 +683,26 @@ fn random_request(edit rng: random.Rng) -> Request {
       cost = random_level(edit rng, 2)
       stock = random_level(edit rng, 4)
       only_if = List.filled_by(max(rng.below(6) - 2, 0), _ => random_condition(edit rng))
-      :book(Plan { name, start, end, price, cost, stock, only_if })
+      :book(ModelBooking { name, start, end, price, cost, stock, only_if })
     }
   }
 }
 
-fn random_tweak(edit rng: random.Rng, one_in: Int) -> Tweak? {
-  if rng.below(one_in) == 0 { Tweak.all[rng.below(Tweak.all.size)] } else { none }
+fn random_adjustment(edit rng: random.Rng, one_in: Int) -> ModelAdjustment? {
+  if rng.below(one_in) == 0 {
+    ModelAdjustment.all[rng.below(ModelAdjustment.all.size)]
+  } else {
+    none
+  }
 }
 
 // Gives two in three of the bookings some adjustments.
-fn tweaked(edit rng: random.Rng, take request: Request) -> Request {
-  if edit request is :book(plan) and rng.below(3) > 0 {
-    plan.tweaks = Tweaks {
-      price: random_tweak(edit rng, 2),
-      cost: random_tweak(edit rng, 1 + rng.below(2)),
-      stock: random_tweak(edit rng, 4),
+fn with_adjustments(edit rng: random.Rng, take request: Request) -> Request {
+  if edit request is :book(booking) and rng.below(3) > 0 {
+    booking.adjusts = ModelAdjustments {
+      price: random_adjustment(edit rng, 2),
+      cost: random_adjustment(edit rng, 1 + rng.below(2)),
+      stock: random_adjustment(edit rng, 4),
       on_top: rng.below(3) == 0,
     }
   }
@@ -679,15 +712,15 @@ fn tweaked(edit rng: random.Rng, take request: Request) -> Request {
 
 // Most generated bookings are malformed, so these runs draw ones that tend to fill the schedule.
 test "a busy schedule agrees with the model" {
-  adjusts = each(false, true)
+  is_adjusted = each(false, true)
   var verdicts = Map<Verdict, Int>()
   for seed in 0..100 {
     var rng = random.new(u64(seed)), shop = new_shop(), model = Model {}
     for today in 1..=last_day {
       for _ in 0..24 / today {
         var requests = List.filled_by(1 + rng.below(5) / 4, _ => random_request(edit rng))
-        if adjusts {
-          requests = requests.map(request => tweaked(edit rng, request))
+        if is_adjusted {
+          requests = requests.map(request => with_adjustments(edit rng, request))
         }
 
         verdicts.increment(amend_both(edit shop, edit model, requests))
@@ -702,9 +735,9 @@ test "a busy schedule agrees with the model" {
 }
 
 // A booking that's likely to start or end with others on the same field.
-fn crowded_plan(edit rng: random.Rng, name: Name) -> Plan {
+fn crowded_booking(edit rng: random.Rng, name: Name) -> ModelBooking {
   start = 1 + rng.below(4)
-  Plan {
+  ModelBooking {
     name,
     start,
     end: if rng.below(6) == 0 { none } else { Day.of(max(start + 1, 3 + min(rng.below(4), 1))) },
@@ -720,7 +753,7 @@ test "the model blames the same bookings when they cover each other at a boundar
   for _ in 0..3000 {
     var shop = new_shop(), model = Model {}, draft = Model {}, requests = List<Request>()
     for name in Name.all {
-      request = Request.book(crowded_plan(edit rng, name))
+      request = Request.book(crowded_booking(edit rng, name))
       if draft.apply(request) is none { requests.push(request) }
     }
 
@@ -731,15 +764,24 @@ test "the model blames the same bookings when they cover each other at a boundar
 }
 
 test "a booking isn't a joint cause with one that would have caused the problem alone" {
-  blank = Plan { name: :a, start: 1, end: 3, price: none, cost: none, stock: none, only_if: [] }
+  blank = ModelBooking {
+    name: :a,
+    start: 1,
+    end: 3,
+    price: none,
+    cost: none,
+    stock: none,
+    only_if: [],
+  }
+
   requests = [
-    Plan { ..blank, price: :luxury, cost: :high },
-    Plan { ..blank, name: :b, start: 3, end: none, price: :usual, cost: :luxury },
-    Plan { ..blank, name: :c, start: 3, end: 5, cost: :luxury },
-  ].map(plan => Request.book(plan))
+    ModelBooking { ..blank, price: :luxury, cost: :high },
+    ModelBooking { ..blank, name: :b, start: 3, end: none, price: :usual, cost: :luxury },
+    ModelBooking { ..blank, name: :c, start: 3, end: 5, cost: :luxury },
+  ].map(booking => Request.book(booking))
 
   var shop = new_shop(), model = Model {}
-  expect shop.would_spoil(requests.map(request => request.amendment())) == ["b"]
+  expect shop.would_spoil(requests.map(request => request.converted())) == ["b"]
   expect amend_both(edit shop, edit model, requests) == :conflicting
 }
 
@@ -748,8 +790,8 @@ test "the model names the same bookings in force when they cover each other or c
   for _ in 0..1500 {
     var shop = new_shop(), model = Model {}
     for name in Name.all {
-      plan = Plan { ..crowded_plan(edit rng, name), end: Day.of(5 + rng.below(5)) }
-      if amend_both(edit shop, edit model, [:book(plan)]) == :conflicting { refused += 1 }
+      booking = ModelBooking { ..crowded_booking(edit rng, name), end: Day.of(5 + rng.below(5)) }
+      if amend_both(edit shop, edit model, [:book(booking)]) == :conflicting { refused += 1 }
     }
   }
 
@@ -761,9 +803,9 @@ test "the model blames the same bookings when adjustments are piled on one field
   for _ in 0..1000 {
     var shop = new_shop(), model = Model {}, draft = Model {}, requests = List<Request>()
     for name in Name.all {
-      var plan = crowded_plan(edit rng, name)
-      if rng.below(2) == 0 { plan.end = Day.of(plan.start + 1 + rng.below(6)) }
-      request = tweaked(edit rng, :book(plan))
+      var booking = crowded_booking(edit rng, name)
+      if rng.below(2) == 0 { booking.end = Day.of(booking.start + 1 + rng.below(6)) }
+      request = with_adjustments(edit rng, :book(booking))
       if draft.apply(request) is not none { continue }
 
       // Those that are booked beforehand can be named for being in force.
@@ -781,7 +823,7 @@ fn restoring(model: Model) -> List<Conflict<Field, Int, Margin>> {
   snapshot = Snapshot<Field, Int, Margin, Arithmetic> {
     initial: record(),
     now: day(model.today),
-    bookings: model.plans().map(plan => plan.booking()),
+    bookings: model.bookings().map(booking => booking.converted()),
   }
 
   _ = Shop.restore(snapshot, problems) catch :conflicts(conflicts) { return conflicts }
@@ -789,14 +831,20 @@ fn restoring(model: Model) -> List<Conflict<Field, Int, Margin>> {
 }
 
 test "a refused snapshot has the model's conflicts, whether or not it's valid at the present" {
-  adjusts = each(false, true)
+  is_adjusted = each(false, true)
   var rng = random.new(0), now_and_later = 0
   for _ in 0..1000 {
     var model = Model {}
     for name in Name.all {
-      var plan = Plan { ..crowded_plan(edit rng, name), stock: random_level(edit rng, 2) }
-      if rng.below(2) == 0 { plan.end = Day.of(plan.start + 1 + rng.below(6)) }
-      _ = model.apply(if adjusts { tweaked(edit rng, :book(plan)) } else { :book(plan) })
+      var booking = ModelBooking {
+        ..crowded_booking(edit rng, name),
+        stock: random_level(edit rng, 2),
+      }
+
+      if rng.below(2) == 0 { booking.end = Day.of(booking.start + 1 + rng.below(6)) }
+      _ = model.apply(
+        if is_adjusted { with_adjustments(edit rng, :book(booking)) } else { :book(booking) }
+      )
     }
 
     for today in 0..=4 {
@@ -815,12 +863,13 @@ test "a refused snapshot has the model's conflicts, whether or not it's valid at
 type SwitchOutcome = ahead | in_force | clash | rewrites_past | conflicting | other
 
 // Switches a booking the other way, and says what came of that.
-fn flip_both(edit shop: Shop, edit model: Model, plan: Plan) -> SwitchOutcome {
-  verdict = amend_both(edit shop, edit model, [:switch(plan.name, plan.tweaks?.on_top != true)])
-  if plan.tweaks is none or (plan.end else 99) <= model.today { return :other }
+fn flip_both(edit shop: Shop, edit model: Model, booking: ModelBooking) -> SwitchOutcome {
+  verdict =
+    amend_both(edit shop, edit model, [:switch(booking.name, booking.adjusts?.on_top != true)])
+  if booking.adjusts is none or booking.end_day() <= model.today { return :other }
   match verdict {
-    :accepted => if plan.start > model.today { :ahead } else { :in_force }
-    :malformed => if plan.start > model.today { :clash } else { :rewrites_past }
+    :accepted => if booking.start > model.today { :ahead } else { :in_force }
+    :malformed => if booking.start > model.today { :clash } else { :rewrites_past }
     :conflicting => :conflicting
   }
 }
@@ -831,14 +880,17 @@ test "the model agrees on switches before, during and after piled adjustments" {
     var shop = new_shop(), model = Model {}
     for name in Name.all {
       _ = amend_both(edit shop, edit model, [
-        tweaked(edit rng, :book(crowded_plan(edit rng, name))),
+        with_adjustments(edit rng, :book(crowded_booking(edit rng, name))),
       ])
     }
 
     for today in 1..=5 {
-      for plan in model.plans() { outcomes.increment(flip_both(edit shop, edit model, plan)) }
+      for booking in model.bookings() {
+        outcomes.increment(flip_both(edit shop, edit model, booking))
+      }
+
       switch = Request.switch(Name.all[rng.below(Name.all.size)], rng.below(2) == 0)
-      other = tweaked(edit rng, random_request(edit rng))
+      other = with_adjustments(edit rng, random_request(edit rng))
       requests = if rng.below(2) == 0 { [switch, other] } else { [other, switch] }
       _ = amend_both(edit shop, edit model, requests)
       advance_both(edit shop, edit model, today)
