@@ -1,7 +1,9 @@
 // Bookings that adjust a value, and don't set it.
 import bookahead { Adjustment, Adjustments, Booking, NoCustom, Schedule }
-import ./adjustable_shop { Edit, Shop, adjust, changes, sale, set, shop_with, values }
-import ./shop { Conflict, Field, day, problems, record }
+import ./shop {
+  Conflict, Edit, Field, Shop, adjust, changes, day, problems, record, sale, set, shop_with, values,
+  voucher,
+}
 
 test "adjustments that overlap build on each other" {
   shop = shop_with([
@@ -48,8 +50,6 @@ test "an adjustment that ends leaves no trace of what it rounded or couldn't fit
 
   expect shop.upcoming()[2].record == record(stock: 17) and values(shop, :stock, [3]) == [17]
 }
-
-fn voucher() -> Edit { adjust("voucher", :price, :add(-10), 10, 20) }
 
 test "of two adjustments for the same span, the one booked first is applied first" {
   expect changes(shop_with([voucher(), sale()]))[0] == (10, 100, 72, "sale")

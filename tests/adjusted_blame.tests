@@ -1,11 +1,10 @@
 // Which bookings a conflict names when adjustments have a part in it.
-import bookahead { Amendment, Arithmetic, NoCustom }
-import ./adjustable_shop { Edit, Shop, adjust, on_top, sale, set, shop_with }
-import ./shop { Conflict, Field, day, loss, record }
+import ./shop {
+  Conflict, Edit, Field, Request, Shop, adjust, day, loss, on_top, record, sale, set, shop_with,
+}
 
 fn conflicts(kept: [Edit], added: [Edit]) -> List<Conflict> {
-  shop_with(kept)
-    .conflicts(added.map(booking => Amendment<Field, Int, NoCustom, Arithmetic>.book(booking)))
+  shop_with(kept).conflicts(added.map(booking => Request.book(booking)))
 }
 
 fn oversold(on: Int, bookings: List<Text>) -> Conflict {

@@ -7,7 +7,7 @@ import ./shop { day }
 // Each person's field is the number of shifts that they work.
 type Field = ann | bo | cy | di | needed | budget | menu
 type Rota = Schedule<Field, Int, NoCustom, Arithmetic>
-type Edit = Booking<Field, Int, NoCustom, Arithmetic>
+type RotaEdit = Booking<Field, Int, NoCustom, Arithmetic>
 
 const people: List<Field> = [:ann, :bo, :cy, :di]
 const last_day = 6
@@ -33,7 +33,7 @@ fn depends_on(problem: Str, field: Field) -> Bool {
   }
 }
 
-fn bears_on(problem: Str, booking: Edit) -> Bool {
+fn bears_on(problem: Str, booking: RotaEdit) -> Bool {
   (booking.sets.keys() + (booking.adjusts?.fields.keys() else [])).any(
     field => depends_on(problem, field)
   )
@@ -43,7 +43,7 @@ fn accept_any(_rota: Map<Field, Int>) -> List<Text> { [] }
 
 fn problems_on(unchecked: Rota, on: Int) -> List<Text> { problems(unchecked.preview(day(on))) }
 
-fn booked(bookings: [Edit]) -> List<Amendment<Field, Int, NoCustom, Arithmetic>> {
+fn booked(bookings: [RotaEdit]) -> List<Amendment<Field, Int, NoCustom, Arithmetic>> {
   bookings.map(booking => Amendment<Field, Int, NoCustom, Arithmetic>.book(booking))
 }
 
@@ -62,7 +62,7 @@ fn random_rota(edit rng: random.Rng) -> Rota {
     }
 
     end = if rng.below(3) == 0 { none } else { some(day(start + 1 + rng.below(3))) }
-    var booking = Edit { name: "{number}", start: day(start), end, sets }
+    var booking = RotaEdit { name: "{number}", start: day(start), end, sets }
     if is_adjusted and rng.below(3) > 0 {
       field = Field.all[rng.below(1 + rng.below(Field.all.size))]
       booking.sets.retain((other, _) => other != field and rng.below(3) == 0)
@@ -279,8 +279,8 @@ test "a refused snapshot names each booking in force that a new problem needs" (
   }
 }
 
-fn from_day_one(field: Field, value: Int) -> Edit {
-  Edit { name: field.name, start: day(1), sets: Map.of_pairs([(field, value)]) }
+fn from_day_one(field: Field, value: Int) -> RotaEdit {
+  RotaEdit { name: field.name, start: day(1), sets: Map.of_pairs([(field, value)]) }
 }
 
 test "holidays that start together are all named, however many of them it takes" {
@@ -299,7 +299,12 @@ test "holidays that start together are all named, however many of them it takes"
 }
 
 test "a swap of shifts isn't named beside the booking that leaves the rota short" {
-  swap = Edit { name: "swap", start: day(1), sets: Map.of_pairs([(Field.cy, 0), (Field.di, 2)]) }
+  swap = RotaEdit {
+    name: "swap",
+    start: day(1),
+    sets: Map.of_pairs([(Field.cy, 0), (Field.di, 2)]),
+  }
+
   rota = Rota.new(usual(4), day(0), problems)
   expect rota.would_spoil(booked([swap, from_day_one(:ann, 0)])) == ["ann"]
 }

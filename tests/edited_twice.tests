@@ -4,19 +4,19 @@ import json { Json }
 import ./shop { Field, day }
 
 // The fields are texts, so that one can be unknown.
-type Shop = Schedule<Text, Int, NoCustom, Arithmetic>
-type Edit = Booking<Text, Int, NoCustom, Arithmetic>
+type TextShop = Schedule<Text, Int, NoCustom, Arithmetic>
+type TextEdit = Booking<Text, Int, NoCustom, Arithmetic>
 
 fn problems(record: Map<Text, Int>) -> List<Text> {
   if record["stock"] < 0 { ["oversold"] } else { [] }
 }
 
-fn new_shop() -> Shop {
-  Shop.new(Map.of_pairs([("price", 100), ("cost", 50), ("stock", 10)]), day(0), problems)
+fn new_text_shop() -> TextShop {
+  TextShop.new(Map.of_pairs([("price", 100), ("cost", 50), ("stock", 10)]), day(0), problems)
 }
 
 // Tries a booking that has to be malformed, and returns why.
-fn refusal_of(take shop: Shop, booking: Edit) -> Refusal<Text, Int> {
+fn refusal_of(take shop: TextShop, booking: TextEdit) -> Refusal<Text, Int> {
   before = shop.snapshot()
   shop.book(booking) catch refusal {
     expect shop.snapshot() == before
@@ -27,50 +27,50 @@ fn refusal_of(take shop: Shop, booking: Edit) -> Refusal<Text, Int> {
   panic("the booking was accepted")
 }
 
-fn orders(pairs: List<(Text, Arithmetic)>) -> Edit {
-  Edit { name: "orders", start: day(10), adjusts: Adjustments.of(pairs) }
+fn orders(pairs: List<(Text, Arithmetic)>) -> TextEdit {
+  TextEdit { name: "orders", start: day(10), adjusts: Adjustments.of(pairs) }
 }
 
-fn promo(pairs: List<(Text, Arithmetic)>) -> Edit {
-  Edit { name: "promo", start: day(10), end: day(20), adjusts: Adjustments.of(pairs, true) }
+fn promo(pairs: List<(Text, Arithmetic)>) -> TextEdit {
+  TextEdit { name: "promo", start: day(10), end: day(20), adjusts: Adjustments.of(pairs, true) }
 }
 
 test "a booking that adjusts one field twice clashes with itself, even if the two are equal" {
   (first, second) = each((-8, -7), (-1, -1))
-  refusal = refusal_of(new_shop(), orders([("stock", :add(first)), ("stock", :add(second))]))
+  refusal = refusal_of(new_text_shop(), orders([("stock", :add(first)), ("stock", :add(second))]))
   expect refusal == :clash("orders", "orders", "stock")
   expect "{refusal}" == `"orders" edits stock more than once, so it clashes with itself`
 }
 
 test "an unknown field is refused before a clash with itself, and a clash with another after" {
   painted = orders([("stock", :add(-8)), ("stock", :add(-7)), ("colour", :add(1))])
-  expect refusal_of(new_shop(), painted) == :unknown_field("orders", "colour")
+  expect refusal_of(new_text_shop(), painted) == :unknown_field("orders", "colour")
 
-  var shop = new_shop()
-  shop.book(Edit { name: "count", start: day(10), sets: Map.of_pairs([("stock", 20)]) })
+  var shop = new_text_shop()
+  shop.book(TextEdit { name: "count", start: day(10), sets: Map.of_pairs([("stock", 20)]) })
   expect refusal_of(shop, orders([("stock", :add(-8)), ("stock", :add(-7))]))
     == :clash("orders", "orders", "stock")
 }
 
 test "a booking that stays on top can't edit one field twice either" {
-  twice = each(promo([("price", :scale(80)), ("stock", :add(-1)), ("price", :add(-5))]), Edit {
+  twice = each(promo([("price", :scale(80)), ("stock", :add(-1)), ("price", :add(-5))]), TextEdit {
     ..promo([("price", :scale(80))]),
     sets: Map.of_pairs([("price", 90)]),
   })
 
-  expect "{refusal_of(new_shop(), twice)}"
+  expect "{refusal_of(new_text_shop(), twice)}"
     == `"promo" edits price more than once, so it clashes with itself`
 }
 
 test "a booking may adjust several fields once each" {
-  var shop = new_shop()
+  var shop = new_text_shop()
   shop.book(promo([("price", :scale(80)), ("stock", :add(-1))]))
   expect shop.preview(day(10)) == Map.of_pairs([("price", 80), ("cost", 50), ("stock", 9)])
 }
 
 type Listed = List<(Field, Arithmetic)> where it.size <= 4
 
-data Draft is Json { booking: Edit }
+data Draft is Json { booking: TextEdit }
 
 fn accept_any(_record: Map<Text, Int>) -> List<Text> { [] }
 
@@ -80,8 +80,8 @@ test "a booking makes every edit that's listed for it, or is refused for a field
   stay_on_top: Bool,
   is_saved_first: Bool,
 ) {
-  var shop = Shop.new(new_shop().current(), day(0), accept_any), expected = shop.current()
-  var booking = Edit {
+  var shop = TextShop.new(new_text_shop().current(), day(0), accept_any), expected = shop.current()
+  var booking = TextEdit {
     name: "edits",
     start: day(1),
     sets: Map.of(sets.keys(), field => ("{field}", sets[field])),
@@ -107,15 +107,15 @@ test "a booking makes every edit that's listed for it, or is refused for a field
 }
 
 test "a booking with several faults is refused for each in turn, as they're mended" {
-  var shop = new_shop()
-  shop.book(Edit {
+  var shop = new_text_shop()
+  shop.book(TextEdit {
     name: "sale",
     start: day(10),
     end: day(20),
     sets: Map.of_pairs([("price", 80)]),
   })
 
-  var booking = Edit {
+  var booking = TextEdit {
     name: "sale",
     start: day(0),
     end: day(0),

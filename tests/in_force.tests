@@ -1,21 +1,15 @@
 // Which of the bookings that are already in force a conflict names, when its problem comes on.
-import bookahead { Amendment, Booking, Schedule }
-import ./shop { Conflict, Edit, Field, Shop, day, loss, new_shop, problems, record, set }
-
-fn shop_with(bookings: [Edit]) -> Shop {
-  var shop = new_shop()
-  shop.amend(bookings.map(booking => Amendment<Field, Int>.book(booking)))
-  shop
-}
+import bookahead { Booking, Schedule }
+import ./shop { Conflict, Edit, Request, Shop, day, loss, problems, record, set, shop_with }
 
 // Every way of asking has to give this one conflict.
-fn expect_loss(shop: Shop, amendments: [Amendment<Field, Int>], on: Int, names: List<Text>) {
+fn expect_loss(shop: Shop, amendments: [Request], on: Int, names: List<Text>) {
   expect shop.conflicts(amendments) == [loss(on, names)]
   expect shop.would_spoil(amendments) == names
   expect refusal_of(shop, amendments) == [loss(on, names)]
 }
 
-fn refusal_of(take shop: Shop, amendments: [Amendment<Field, Int>]) -> List<Conflict> {
+fn refusal_of(take shop: Shop, amendments: [Request]) -> List<Conflict> {
   match amendments {
     [:book(booking)] => shop.book(booking)
     [:cancel(name)] => shop.cancel(name)
@@ -28,18 +22,18 @@ fn refusal_of(take shop: Shop, amendments: [Amendment<Field, Int>]) -> List<Conf
   []
 }
 
-fn sale() -> Edit { set("sale", :price, 60, 10, 20) }
+fn fixed_sale() -> Edit { set("sale", :price, 60, 10, 20) }
 
 fn roaster(start: Int) -> Edit { set("roaster", :cost, 70, start) }
 
 test "a sale that a dearer supplier spoils midway is named, and no bystander" {
-  var shop = shop_with([sale(), set("delivery", :stock, 20, 12)])
+  var shop = shop_with([fixed_sale(), set("delivery", :stock, 20, 12)])
   _ = shop.advance(day(each(0, 10, 12)))
   expect_loss(shop, [:book(roaster(15))], 15, ["roaster", "sale"])
 }
 
 test "a new booking isn't named for being in force" {
-  expect_loss(shop_with([sale()]), [:book(roaster(5))], 10, ["sale"])
+  expect_loss(shop_with([fixed_sale()]), [:book(roaster(5))], 10, ["sale"])
 }
 
 test "a sale is named if a cancellation spoils it midway" {
@@ -63,13 +57,13 @@ test "a sale is named if it's below cost when it's uncovered" {
 }
 
 test "a permanent booking is named, and one whose end is being moved isn't" {
-  shop = shop_with([sale(), roaster(25)])
+  shop = shop_with([fixed_sale(), roaster(25)])
   expect_loss(shop, [:move_end("sale", day(30))], 25, ["roaster"])
   expect_loss(shop, [:book(set("summer", :price, 65, 40, 50))], 40, ["summer", "roaster"])
 }
 
 test "a sale isn't named if the loss would be there without it" {
-  expect_loss(shop_with([sale()]), [:book(set("roaster", :cost, 110, 15))], 15, ["roaster"])
+  expect_loss(shop_with([fixed_sale()]), [:book(set("roaster", :cost, 110, 15))], 15, ["roaster"])
 }
 
 fn staffing_problems(posts: Map<Text, Int>) -> List<Text> {
@@ -119,25 +113,25 @@ test "a booking that can't start isn't named for being in force, and hides no ot
   start = each(8, 12)
   offer = Edit { ..set("offer", :price, 55, start, 18), only_if: [:equals(:stock, 10)] }
   unmet = Conflict { at: day(start), reason: :unmet(:equals(:stock, 10)), bookings: ["offer"] }
-  shop = shop_with([sale(), offer])
+  shop = shop_with([fixed_sale(), offer])
   expect shop.conflicts([:book(set("delivery", :stock, 20, 5)), :book(roaster(15))])
     == [unmet, loss(15, ["roaster", "sale"])]
 }
 
 test "a booking that the call books again or gives an end isn't named for being in force" {
-  shop = shop_with([sale()])
-  expect_loss(shop, [:cancel("sale"), :book(sale()), :book(roaster(15))], 15, ["roaster"])
+  shop = shop_with([fixed_sale()])
+  expect_loss(shop, [:cancel("sale"), :book(fixed_sale()), :book(roaster(15))], 15, ["roaster"])
   expect_loss(shop, [:book(roaster(15)), :move_end("sale", day(each(18, 20)))], 15, ["roaster"])
 }
 
 fn restoring(now: Int, bookings: List<Edit>) -> List<Conflict> {
-  snapshot = bookahead.Snapshot<Field, Int> { initial: record(), now: day(now), bookings }
+  snapshot = bookahead.Snapshot { initial: record(), now: day(now), bookings }
   _ = Shop.restore(snapshot, problems) catch :conflicts(conflicts) { return conflicts }
   []
 }
 
 test "restoring names any booking in force, but nobody if the record is invalid already" {
-  expect restoring(each(0, 12), [sale(), roaster(15)]) == [loss(15, ["roaster", "sale"])]
-  expect restoring(each(0, 7), [roaster(5), sale()]) == [loss(10, ["sale", "roaster"])]
-  expect restoring(15, [sale(), roaster(15)]) == [loss(15, [])]
+  expect restoring(each(0, 12), [fixed_sale(), roaster(15)]) == [loss(15, ["roaster", "sale"])]
+  expect restoring(each(0, 7), [roaster(5), fixed_sale()]) == [loss(10, ["sale", "roaster"])]
+  expect restoring(15, [fixed_sale(), roaster(15)]) == [loss(15, [])]
 }

@@ -1,7 +1,7 @@
-import bookahead { Adjustments, Amendment, Arithmetic, Booking, NoCustom, Schedule }
-import ./shop { Edit, Field, Shop, day, if_price, new_shop, problems, record, set }
+import bookahead { Adjustments, Arithmetic, Booking, NoCustom, Schedule }
+import ./shop { Edit, Request, Shop, day, if_price, new_shop, problems, record, set }
 
-fn refusal_of(amendment: Amendment<Field, Int>) -> Text {
+fn refusal_of(amendment: Request) -> Text {
   var shop = new_shop()
   shop.book(if_price(100, set("sale", :price, 60, 2, 4)))
   shop.amend([amendment]) catch refusal { return "{refusal}" }

@@ -16,9 +16,9 @@ Margin is Predicate<Field, Int> {
   fn holds(self, record: Map<Field, Int>) -> Bool { record[:price] - record[:cost] >= @at_least }
 }
 
-type Shop = Schedule<Field, Int, Margin, Arithmetic>
+type MarginShop = Schedule<Field, Int, Margin, Arithmetic>
 
-fn new_shop() -> Shop { Shop.new(record(), day(0), problems) }
+fn new_margin_shop() -> MarginShop { MarginShop.new(record(), day(0), problems) }
 
 // There are few days, names and values, so that bookings often meet.
 const last_day = 8
@@ -525,7 +525,7 @@ fn Request.converted(self) -> Amendment<Field, Int, Margin, Arithmetic> {
 
 // A lone amendment is also made by its own call, which has to do just the same.
 fn refusal_of(
-  edit shop: Shop,
+  edit shop: MarginShop,
   amendments: [Amendment<Field, Int, Margin, Arithmetic>],
 ) -> Refusal<Field, Int, Margin>? {
   var twin = copy shop
@@ -540,7 +540,7 @@ fn refusal_of(
 }
 
 fn lone_refusal_of(
-  edit shop: Shop,
+  edit shop: MarginShop,
   amendment: Amendment<Field, Int, Margin, Arithmetic>,
 ) -> Refusal<Field, Int, Margin>? {
   match amendment {
@@ -553,7 +553,7 @@ fn lone_refusal_of(
   none
 }
 
-fn amend_both(edit shop: Shop, edit model: Model, requests: [Request]) -> Verdict {
+fn amend_both(edit shop: MarginShop, edit model: Model, requests: [Request]) -> Verdict {
   amendments = requests.map(request => request.converted())
   var draft = copy model
   faults = requests.filter_map(request => draft.apply(request))
@@ -597,7 +597,7 @@ fn amend_both(edit shop: Shop, edit model: Model, requests: [Request]) -> Verdic
   verdict
 }
 
-fn advance_both(edit shop: Shop, edit model: Model, to: Int) {
+fn advance_both(edit shop: MarginShop, edit model: Model, to: Int) {
   planned = shop.upcoming()
   passed = shop.advance(day(to))
   expect planned == passed + shop.upcoming()
@@ -635,9 +635,10 @@ fn advance_both(edit shop: Shop, edit model: Model, to: Int) {
 }
 
 // The model is never saved, so the calls that follow show whatever this loses.
-fn save_and_restore(edit shop: Shop) {
+fn save_and_restore(edit shop: MarginShop) {
   saved = json.encode(shop.snapshot())
-  restored = Shop.restore(json.decode<Snapshot<Field, Int, Margin, Arithmetic>>(saved), problems)
+  restored =
+    MarginShop.restore(json.decode<Snapshot<Field, Int, Margin, Arithmetic>>(saved), problems)
   expect restored.now == shop.now and restored.bookings() == shop.bookings()
   shop = restored
 }
@@ -645,7 +646,7 @@ fn save_and_restore(edit shop: Shop) {
 type Step = amend(Request) | amend_two(Request, Request) | wait_a_day | restart
 
 test "a schedule agrees with the model on generated calls" (steps: List<Step>) {
-  var shop = new_shop(), model = Model {}
+  var shop = new_margin_shop(), model = Model {}
   for step in steps {
     match step {
       :amend(request) => _ = amend_both(edit shop, edit model, [request])
@@ -715,7 +716,7 @@ test "a busy schedule agrees with the model" {
   is_adjusted = each(false, true)
   var verdicts = Map<Verdict, Int>()
   for seed in 0..100 {
-    var rng = random.new(u64(seed)), shop = new_shop(), model = Model {}
+    var rng = random.new(u64(seed)), shop = new_margin_shop(), model = Model {}
     for today in 1..=last_day {
       for _ in 0..24 / today {
         var requests = List.filled_by(1 + rng.below(5) / 4, _ => random_request(edit rng))
@@ -751,7 +752,7 @@ fn crowded_booking(edit rng: random.Rng, name: Name) -> ModelBooking {
 test "the model blames the same bookings when they cover each other at a boundary" {
   var rng = random.new(0), refused = 0
   for _ in 0..3000 {
-    var shop = new_shop(), model = Model {}, draft = Model {}, requests = List<Request>()
+    var shop = new_margin_shop(), model = Model {}, draft = Model {}, requests = List<Request>()
     for name in Name.all {
       request = Request.book(crowded_booking(edit rng, name))
       if draft.apply(request) is none { requests.push(request) }
@@ -780,7 +781,7 @@ test "a booking isn't a joint cause with one that would have caused the problem 
     ModelBooking { ..blank, name: :c, start: 3, end: 5, cost: :luxury },
   ].map(booking => Request.book(booking))
 
-  var shop = new_shop(), model = Model {}
+  var shop = new_margin_shop(), model = Model {}
   expect shop.would_spoil(requests.map(request => request.converted())) == ["b"]
   expect amend_both(edit shop, edit model, requests) == :conflicting
 }
@@ -788,7 +789,7 @@ test "a booking isn't a joint cause with one that would have caused the problem 
 test "the model names the same bookings in force when they cover each other or can't start" {
   var rng = random.new(0), refused = 0
   for _ in 0..1500 {
-    var shop = new_shop(), model = Model {}
+    var shop = new_margin_shop(), model = Model {}
     for name in Name.all {
       booking = ModelBooking { ..crowded_booking(edit rng, name), end: Day.of(5 + rng.below(5)) }
       if amend_both(edit shop, edit model, [:book(booking)]) == :conflicting { refused += 1 }
@@ -801,7 +802,7 @@ test "the model names the same bookings in force when they cover each other or c
 test "the model blames the same bookings when adjustments are piled on one field" {
   var rng = random.new(u64(each(0..3))), refused = 0
   for _ in 0..1000 {
-    var shop = new_shop(), model = Model {}, draft = Model {}, requests = List<Request>()
+    var shop = new_margin_shop(), model = Model {}, draft = Model {}, requests = List<Request>()
     for name in Name.all {
       var booking = crowded_booking(edit rng, name)
       if rng.below(2) == 0 { booking.end = Day.of(booking.start + 1 + rng.below(6)) }
@@ -826,7 +827,7 @@ fn restoring(model: Model) -> List<Conflict<Field, Int, Margin>> {
     bookings: model.bookings().map(booking => booking.converted()),
   }
 
-  _ = Shop.restore(snapshot, problems) catch :conflicts(conflicts) { return conflicts }
+  _ = MarginShop.restore(snapshot, problems) catch :conflicts(conflicts) { return conflicts }
   []
 }
 
@@ -863,7 +864,7 @@ test "a refused snapshot has the model's conflicts, whether or not it's valid at
 type SwitchOutcome = ahead | in_force | clash | rewrites_past | conflicting | other
 
 // Switches a booking the other way, and says what came of that.
-fn flip_both(edit shop: Shop, edit model: Model, booking: ModelBooking) -> SwitchOutcome {
+fn flip_both(edit shop: MarginShop, edit model: Model, booking: ModelBooking) -> SwitchOutcome {
   verdict =
     amend_both(edit shop, edit model, [:switch(booking.name, booking.adjusts?.on_top != true)])
   if booking.adjusts is none or booking.end_day() <= model.today { return :other }
@@ -877,7 +878,7 @@ fn flip_both(edit shop: Shop, edit model: Model, booking: ModelBooking) -> Switc
 test "the model agrees on switches before, during and after piled adjustments" {
   var rng = random.new(u64(each(0..3))), outcomes = Map<SwitchOutcome, Int>()
   for _ in 0..250 {
-    var shop = new_shop(), model = Model {}
+    var shop = new_margin_shop(), model = Model {}
     for name in Name.all {
       _ = amend_both(edit shop, edit model, [
         with_adjustments(edit rng, :book(crowded_booking(edit rng, name))),

@@ -1,6 +1,5 @@
 // Adjustments that stay on top of everything else.
-import ./adjustable_shop { Edit, adjust, changes, on_top, sale, set, shop_with, values }
-import ./shop { day, record }
+import ./shop { Edit, adjust, changes, day, on_top, record, sale, set, shop_with, values }
 
 test "a sale that stays on top carries on over a new price list" {
   expect changes(shop_with([on_top(sale()), set("list", :price, 120, 15)]))

@@ -3,7 +3,7 @@ import bookahead { Booking, Conflict, Precondition, Reason, Refusal, Schedule }
 import ./shop { day }
 
 type Rota = Schedule<Text, Text?>
-type Edit = Booking<Text, Text?>
+type RotaEdit = Booking<Text, Text?>
 
 fn problems(rota: Map<Text, Text?>) -> List<Text> {
   if rota["lead"] is none and rota["deputy"] is none { ["nobody in charge"] } else { [] }
@@ -14,7 +14,7 @@ fn new_rota() -> Rota {
 }
 
 // The refusal and its one conflict have to be worded alike.
-fn words_for(booking: Edit) -> Text {
+fn words_for(booking: RotaEdit) -> Text {
   var rota = new_rota()
   rota.book(booking) catch refusal {
     words = refusal.text_with(person => person else "none")
@@ -26,13 +26,13 @@ fn words_for(booking: Edit) -> Text {
   "accepted"
 }
 
-expect words_for(Edit { name: "leave", start: day(5), sets: Map.of_pairs([("lead", none)]) })
+expect words_for(RotaEdit { name: "leave", start: day(5), sets: Map.of_pairs([("lead", none)]) })
   == `"leave" would be spoiled at 1970-01-06T00:00:00.000Z: nobody in charge`
 
-expect words_for(Edit { name: "cover", start: day(5), only_if: [:equals("lead", none)] })
+expect words_for(RotaEdit { name: "cover", start: day(5), only_if: [:equals("lead", none)] })
   == `"cover" would be spoiled at 1970-01-06T00:00:00.000Z: it needs lead = none`
 
-expect words_for(Edit { name: "handover", start: day(5), only_if: [:equals("deputy", "Bo")] })
+expect words_for(RotaEdit { name: "handover", start: day(5), only_if: [:equals("deputy", "Bo")] })
   == `"handover" would be spoiled at 1970-01-06T00:00:00.000Z: it needs deputy = Bo`
 
 fn with_optional_value(precondition: Precondition<Text, Text>) -> Precondition<Text, Text?> {

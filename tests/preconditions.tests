@@ -1,6 +1,6 @@
-import bookahead { Booking, Precondition, Predicate, Schedule }
+import bookahead { Booking, Precondition, Schedule }
 import ./shop {
-  Edit, Field, conflicts_of, day, if_price, new_shop, price_unmet, problems, record, set,
+  Edit, Field, StockOf, conflicts_of, day, if_price, new_shop, price_unmet, problems, record, set,
 }
 
 test "a precondition is about the record at the booking's start, and not today's" {
@@ -40,12 +40,6 @@ test "no comparison holds of a missing field" {
   expect not Precondition<Text, Int>.differs("limit", 1).holds(settings)
   expect not Precondition<Text, Int>.differs("limt", 2).holds(settings)
   expect not Precondition<Text, Int>.equals("limt", 1).holds(settings)
-}
-
-data StockOf { at_least: Int }
-
-StockOf is Predicate<Field, Int> {
-  fn holds(self, record: Map<Field, Int>) -> Bool { record[:stock] >= @at_least }
 }
 
 test "a caller can have preconditions of its own" {

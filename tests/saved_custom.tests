@@ -1,13 +1,7 @@
 // Loading a snapshot in a program that has no custom preconditions.
 import bookahead { Booking, NoCustom, Precondition, Predicate, Schedule, Snapshot }
 import json { Json }
-import ./shop { Edit, Field, day, new_shop, problems, record }
-
-data StockOf is Json { at_least: Int }
-
-StockOf is Predicate<Field, Int> {
-  fn holds(self, record: Map<Field, Int>) -> Bool { record[:stock] >= @at_least }
-}
+import ./shop { Edit, Field, StockOf, day, new_shop, problems, record }
 
 data WellStocked is Json {}
 

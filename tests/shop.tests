@@ -1,9 +1,14 @@
-// The record that the tests book their changes on.
-import bookahead { Booking, Schedule }
+// The record that most of the tests book their changes on, and the bookings that they share.
+import bookahead {
+  Adjustments, Amendment, Arithmetic, Booking, Change, NoCustom, Predicate, Schedule, Snapshot,
+}
+import json { Json }
 
 pub type Field = price | cost | stock
-pub type Shop = Schedule<Field, Int>
-pub type Edit = Booking<Field, Int>
+pub type Shop = Schedule<Field, Int, NoCustom, Arithmetic>
+pub type Edit = Booking<Field, Int, NoCustom, Arithmetic>
+pub type Request = Amendment<Field, Int, NoCustom, Arithmetic>
+pub type Saved = Snapshot<Field, Int, NoCustom, Arithmetic>
 pub type Conflict = bookahead.Conflict<Field, Int>
 
 pub fn day(n: Int) -> Moment { Moment.epoch() + 24h * n }
@@ -21,9 +26,56 @@ pub fn problems(record: Map<Field, Int>) -> List<Text> {
 
 pub fn new_shop() -> Shop { Shop.new(record(), day(0), problems) }
 
+// Books each of these in turn.
+pub fn shop_with(bookings: [Edit]) -> Shop {
+  var shop = new_shop()
+  for booking in bookings { shop.book(booking) }
+  shop
+}
+
 // Sets one field from the day `start`, and until the day `end` if there is one.
 pub fn set(name: Str, field: Field, value: Int, start: Int, end: Int? = none) -> Edit {
   Edit { name, start: day(start), end: end.map(day), sets: Map.of_pairs([(field, value)]) }
+}
+
+pub fn adjust(name: Str, field: Field, how: Arithmetic, start: Int, end: Int? = none) -> Edit {
+  Edit { name, start: day(start), end: end.map(day), adjusts: Adjustments.of([(field, how)]) }
+}
+
+pub fn on_top(booking: Edit) -> Edit {
+  adjusts = booking.adjusts else panic("it has no adjustments")
+  Edit { ..booking, adjusts: Box.of(Adjustments { fields: adjusts.fields, stay_on_top: true }) }
+}
+
+// A booking that can only start if the price is as given.
+pub fn if_price(price: Int, booking: Edit) -> Edit {
+  Edit { ..booking, only_if: [:equals(:price, price)] }
+}
+
+pub fn sale() -> Edit { adjust("sale", :price, :scale(80), 10, 20) }
+
+pub fn voucher() -> Edit { adjust("voucher", :price, :add(-10), 10, 20) }
+
+// A custom precondition.
+pub data StockOf { at_least: Int }
+
+pub StockOf is Json
+
+pub StockOf is Predicate<Field, Int> {
+  fn holds(self, record: Map<Field, Int>) -> Bool { record[:stock] >= @at_least }
+}
+
+pub fn values(shop: Shop, field: Field, days: [Int]) -> List<Int> {
+  days.map(on => shop.preview(day(on))[field])
+}
+
+// Each change that's to come, as its day, its two values and the booking that it names.
+pub fn changes(shop: Shop) -> List<(Int, Int, Int, Text)> {
+  shop.upcoming().flat_map(
+    boundary => boundary.changes.map(
+      Change { from, to, booking, .. } => ((boundary.at - day(0)) / 24h, from, to, booking)
+    )
+  )
 }
 
 // The price on each of the days 0 to 6.
@@ -43,11 +95,6 @@ pub fn conflicts_of(shop: Shop, booking: Edit) -> List<Conflict> {
   }
 
   panic("the booking was accepted")
-}
-
-// A booking that can only start if the price is as given.
-pub fn if_price(price: Int, booking: Edit) -> Edit {
-  Edit { ..booking, only_if: [:equals(:price, price)] }
 }
 
 pub fn price_unmet(on: Int, price: Int, booking: Str) -> Conflict {

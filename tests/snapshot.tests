@@ -1,10 +1,12 @@
 import bookahead { Adjustment, Adjustments, Arithmetic, Booking, NoCustom, Schedule, Snapshot }
 import json { Json }
-import ./adjustable_shop as adjustable
-import ./shop { Edit, Field, Shop, day, if_price, loss, new_shop, prices, problems, record, set }
+import ./shop {
+  Edit, Field, Saved, Shop, day, if_price, new_shop, on_top, prices, problems, record, sale, set,
+  shop_with, values,
+}
 
 fn through_json(shop: Shop) -> Shop {
-  Shop.restore(json.decode<Snapshot<Field, Int>>(json.encode(shop.snapshot())), problems)
+  Shop.restore(json.decode<Saved>(json.encode(shop.snapshot())), problems)
 }
 
 test "a restored schedule carries on where it left off" {
@@ -80,7 +82,9 @@ test "a strict reading accepts a saved snapshot, and refuses a misspelled end" {
   var shop = new_shop()
   shop.book(if_price(100, set("sale", :price, 80, 1, 3)))
   saved = json.encode(shop.snapshot())
-  expect json.decode_strict<Snapshot<Field, Int>>(saved) == shop.snapshot()
+  expect json.decode_strict<Saved>(saved) == shop.snapshot()
+  expect json.decode_strict<Saved>(saved.replace(`"end"`, `"ends"`)) fails _
+  expect json.encode(json.decode_strict<Snapshot<Field, Int>>(saved)) == saved
   expect json.decode_strict<Snapshot<Field, Int>>(saved.replace(`"end"`, `"ends"`)) fails _
 }
 
@@ -97,31 +101,26 @@ test "a snapshot whose bookings are out of order is put back in order" {
   expect Shop.restore(snapshot, problems).snapshot() == shop.snapshot()
 }
 
-type AdjustableSnapshot = Snapshot<Field, Int, NoCustom, Arithmetic>
-
 test "a sale still stays on top after it has been saved" {
-  var shop = adjustable.shop_with([
-    adjustable.on_top(adjustable.sale()),
-    adjustable.set("list", :price, 120, 15),
-  ])
+  var shop = shop_with([on_top(sale()), set("list", :price, 120, 15)])
 
   _ = shop.advance(day(16))
   saved = json.encode(shop.snapshot())
-  var restored = adjustable.Shop.restore(json.decode_strict<AdjustableSnapshot>(saved), problems)
+  var restored = Shop.restore(json.decode_strict<Saved>(saved), problems)
   expect restored.snapshot() == shop.snapshot()
   restored.move_end("sale", day(18))
-  expect adjustable.values(restored, :price, [12, 16, 17, 18]) == [80, 96, 96, 120]
+  expect values(restored, :price, [12, 16, 17, 18]) == [80, 96, 96, 120]
 }
 
 test "a schedule that has no adjustments won't read a snapshot that has some" {
-  saved = json.encode(adjustable.shop_with([adjustable.sale()]).snapshot())
+  saved = json.encode(shop_with([sale()]).snapshot())
   expect json.decode<Snapshot<Field, Int>>(saved) fails _
 }
 
 test "a snapshot is refused if a booking in it sets and adjusts one field" {
-  both = adjustable.Edit { ..adjustable.sale(), sets: Map.of_pairs([(:price, 90)]) }
-  snapshot = AdjustableSnapshot { initial: record(), now: day(each(0, 15)), bookings: [both] }
-  expect adjustable.Shop.restore(snapshot, problems) fails :clash("sale", "sale", :price)
+  both = Edit { ..sale(), sets: Map.of_pairs([(:price, 90)]) }
+  snapshot = Saved { initial: record(), now: day(each(0, 15)), bookings: [both] }
+  expect Shop.restore(snapshot, problems) fails :clash("sale", "sale", :price)
 }
 
 // This was written by the package before it had adjustments.
@@ -129,9 +128,11 @@ const older_snapshot = `{"initial":[["price",100],["cost",50],["stock",10]],"now
 
 test "an older snapshot is read, and written again just as it was" {
   snapshot = json.decode_strict<Snapshot<Field, Int>>(older_snapshot)
-  expect prices(Shop.restore(snapshot, problems)) == [100, 80, 80, 100, 100, 100, 100]
+  restored = Schedule.restore(snapshot, problems)
+  expect List.filled_by(7, on => restored.preview(day(on))[:price])
+    == [100, 80, 80, 100, 100, 100, 100]
   expect json.encode(snapshot) == older_snapshot
-  expect json.encode(json.decode_strict<AdjustableSnapshot>(older_snapshot)) == older_snapshot
+  expect json.encode(json.decode_strict<Saved>(older_snapshot)) == older_snapshot
   expect json.decode_strict<Snapshot<Field, Int>>(older_snapshot.replace(`"sets"`, `"set"`)) fails _
 }
 
@@ -141,12 +142,12 @@ fn without_sets(saved: Str) -> Text {
 }
 
 test "any reading refuses a saved booking that lacks its fixed values" {
-  saved = json.encode(adjustable.shop_with([adjustable.set("list", :price, 120, 15)]).snapshot())
-  expect json.decode<AdjustableSnapshot>(saved) succeeds
+  saved = json.encode(shop_with([set("list", :price, 120, 15)]).snapshot())
+  expect json.decode<Saved>(saved) succeeds
 
   damaged = without_sets(saved)
-  expect json.decode<AdjustableSnapshot>(damaged) fails _
-  expect json.decode_strict<AdjustableSnapshot>(damaged) fails _
+  expect json.decode<Saved>(damaged) fails _
+  expect json.decode_strict<Saved>(damaged) fails _
   expect json.decode<Snapshot<Field, Int>>(damaged) fails _
   expect json.decode_strict<Snapshot<Field, Int>>(damaged) fails _
 }
@@ -155,8 +156,8 @@ test "any reading refuses a saved booking that lacks its fixed values" {
 const adjusted_snapshot = `{"initial":[["price",100],["cost",50],["stock",10]],"now":"1970-01-01T00:00:00.000Z","bookings":[{"name":"sale","start":"1970-01-11T00:00:00.000Z","end":"1970-01-21T00:00:00.000Z","sets":[],"only_if":[],"adjusts":{"fields":[["price",{"scale":80}]],"stay_on_top":true}}]}`
 
 test "a saved booking that only adjusts is read, and written again just as it was" {
-  snapshot = json.decode_strict<AdjustableSnapshot>(adjusted_snapshot)
-  expect snapshot == adjustable.shop_with([adjustable.on_top(adjustable.sale())]).snapshot()
+  snapshot = json.decode_strict<Saved>(adjusted_snapshot)
+  expect snapshot == shop_with([on_top(sale())]).snapshot()
   expect json.encode(snapshot) == adjusted_snapshot
 }
 
@@ -173,16 +174,16 @@ test "a booking inside a program's own type has to have its fixed values too" {
 }
 
 test "a strict reading refuses a misspelled only_if, stay_on_top or adjusts" {
-  shop = adjustable.shop_with([
-    adjustable.Edit { ..adjustable.on_top(adjustable.sale()), only_if: [:equals(:stock, 10)] },
-    adjustable.set("list", :price, 120, 15),
+  shop = shop_with([
+    Edit { ..on_top(sale()), only_if: [:equals(:stock, 10)] },
+    set("list", :price, 120, 15),
   ])
 
   saved = json.encode(shop.snapshot())
-  expect json.decode_strict<AdjustableSnapshot>(saved) == shop.snapshot()
+  expect json.decode_strict<Saved>(saved) == shop.snapshot()
 
   (key, typo) = each(("only_if", "onlyif"), ("stay_on_top", "stayontop"), ("adjusts", "adjust"))
-  expect json.decode_strict<AdjustableSnapshot>(saved.replace(key, typo)) fails _
+  expect json.decode_strict<Saved>(saved.replace(key, typo)) fails _
 }
 
 // This is the kind of adjustment that README.md shows.
@@ -218,5 +219,5 @@ test "a caller's own kind of adjustment is saved, and isn't read as another kind
   restored =
     Schedule.restore(json.decode_strict<Snapshot<Field, Int, NoCustom, Pricing>>(saved), problems)
   expect [5, 10, 25].map(on => restored.preview(day(on))[:price]) == [100, 110, 125]
-  expect json.decode<AdjustableSnapshot>(saved) fails _
+  expect json.decode<Saved>(saved) fails _
 }

@@ -1,6 +1,5 @@
 // Restoring a snapshot whose record is invalid at the present.
-import bookahead { Amendment, Snapshot }
-import ./shop { Conflict, Edit, Field, Shop, day, record, set }
+import ./shop { Conflict, Edit, Field, Request, Saved, Shop, day, record, set }
 
 fn usual(record: Map<Field, Int>) -> List<Text> {
   if record[:stock] < 0 { ["oversold"] } else { [] }
@@ -13,13 +12,13 @@ fn stricter(record: Map<Field, Int>) -> List<Text> {
   found
 }
 
-fn snapshot_of(bookings: [Edit]) -> Snapshot<Field, Int> {
+fn snapshot_of(bookings: [Edit]) -> Saved {
   var shop = Shop.new(record(), day(0), usual)
-  shop.amend(bookings.map(booking => Amendment<Field, Int>.book(booking)))
+  shop.amend(bookings.map(booking => Request.book(booking)))
   shop.snapshot()
 }
 
-fn conflicts_in(snapshot: Snapshot<Field, Int>) -> List<Conflict> {
+fn conflicts_in(snapshot: Saved) -> List<Conflict> {
   _ = Shop.restore(snapshot, stricter) catch :conflicts(conflicts) { return conflicts }
   []
 }

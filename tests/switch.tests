@@ -1,14 +1,14 @@
 // Switching a booking's adjustments to staying on top, and back.
-import bookahead { Adjustments, Arithmetic, NoCustom, Snapshot }
+import bookahead { Adjustments }
 import json
-import ./adjustable_shop { Edit, Shop, adjust, changes, on_top, sale, set, shop_with, values }
-import ./shop { Conflict, Field, day, loss, problems }
+import ./shop {
+  Conflict, Edit, Saved, Shop, adjust, changes, day, loss, on_top, problems, sale, set, shop_with,
+  values, voucher,
+}
 
 fn list(price: Int = 120) -> Edit { set("list", :price, price, 15) }
 
 fn special() -> Edit { set("special", :price, 75, 10, 20) }
-
-fn voucher() -> Edit { adjust("voucher", :price, :add(-10), 10, 20) }
 
 test "a sale that's switched on carries on over a price list, until it's switched off" {
   var shop = shop_with([sale(), list()])
@@ -90,7 +90,7 @@ fn shop_at(now: Moment, bookings: [Edit]) -> Shop {
 
 fn restarted(shop: Shop) -> Shop {
   saved = json.encode(shop.snapshot())
-  Shop.restore(json.decode_strict<Snapshot<Field, Int, NoCustom, Arithmetic>>(saved), problems)
+  Shop.restore(json.decode_strict<Saved>(saved), problems)
 }
 
 // Every way of asking has to say that switching the sale is retroactive.
