@@ -1,5 +1,6 @@
 // Bookings that adjust a value, and don't set it.
 import bookahead { Adjustment, Adjustments, Booking, NoCustom, Schedule }
+import ./calls { accept_any }
 import ./shop {
   Conflict, Edit, Field, Shop, adjust, changes, day, problems, record, sale, set, shop_with, values,
   voucher,
@@ -89,8 +90,6 @@ test "adjusting an unknown field is refused as setting one is" {
   typo = Edit { ..adjust("loan", :stock, :add(-1), 1), sets: Map.of_pairs([(:price, 90)]) }
   expect shop.book(typo) fails :unknown_field("loan", :stock)
 }
-
-fn accept_any<Value: Owned>(_record: Map<Field, Value>) -> List<Text> { [] }
 
 test "a precondition sees the adjusted value" {
   flyer = Edit { name: "flyer", start: day(12), only_if: [:equals(:price, 80)] }

@@ -1,10 +1,11 @@
 // Which bookings a conflict names when adjustments have a part in it.
+import ./calls { booked }
 import ./shop {
-  Conflict, Edit, Field, Request, Shop, adjust, day, loss, on_top, record, sale, set, shop_with,
+  Conflict, Edit, Field, Shop, adjust, day, loss, on_top, record, sale, set, shop_with,
 }
 
 fn conflicts(kept: [Edit], added: [Edit]) -> List<Conflict> {
-  shop_with(kept).conflicts(added.map(booking => Request.book(booking)))
+  shop_with(kept).conflicts(booked(added))
 }
 
 fn oversold(on: Int, bookings: List<Text>) -> Conflict {

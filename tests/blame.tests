@@ -2,6 +2,7 @@
 // records that it compares come from previews of schedules that accept anything.
 import bookahead { Adjustments, Amendment, Arithmetic, Booking, Conflict, NoCustom, Schedule }
 import random
+import ./calls { accept_any, booked }
 import ./shop { day }
 
 // Each person's field is the number of shifts that they work.
@@ -39,13 +40,7 @@ fn bears_on(problem: Str, booking: RotaEdit) -> Bool {
   )
 }
 
-fn accept_any(_rota: Map<Field, Int>) -> List<Text> { [] }
-
 fn problems_on(unchecked: Rota, on: Int) -> List<Text> { problems(unchecked.preview(day(on))) }
-
-fn booked(bookings: [RotaEdit]) -> List<Amendment<Field, Int, NoCustom, Arithmetic>> {
-  bookings.map(booking => Amendment<Field, Int, NoCustom, Arithmetic>.book(booking))
-}
 
 const adjustments: List<Arithmetic> = [:add(-1), :add(-1), :add(1), :scale(0), :scale(150)]
 

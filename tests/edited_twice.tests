@@ -1,6 +1,7 @@
 // A booking may only edit each field once.
-import bookahead { Adjustments, Arithmetic, Booking, NoCustom, Refusal, Schedule }
+import bookahead { Adjustments, Arithmetic, Booking, NoCustom, Schedule }
 import json { Json }
+import ./calls { accept_any, refusal_of }
 import ./shop { Field, day }
 
 // The fields are texts, so that one can be unknown.
@@ -15,18 +16,6 @@ fn new_text_shop() -> TextShop {
   TextShop.new(Map.of_pairs([("price", 100), ("cost", 50), ("stock", 10)]), day(0), problems)
 }
 
-// Tries a booking that has to be malformed, and returns why.
-fn refusal_of(take shop: TextShop, booking: TextEdit) -> Refusal<Text, Int> {
-  before = shop.snapshot()
-  shop.book(booking) catch refusal {
-    expect shop.snapshot() == before
-    expect shop.would_spoil([:book(booking)]) fails refusal
-    return refusal
-  }
-
-  panic("the booking was accepted")
-}
-
 fn orders(pairs: List<(Text, Arithmetic)>) -> TextEdit {
   TextEdit { name: "orders", start: day(10), adjusts: Adjustments.of(pairs) }
 }
@@ -37,18 +26,19 @@ fn promo(pairs: List<(Text, Arithmetic)>) -> TextEdit {
 
 test "a booking that adjusts one field twice clashes with itself, even if the two are equal" {
   (first, second) = each((-8, -7), (-1, -1))
-  refusal = refusal_of(new_text_shop(), orders([("stock", :add(first)), ("stock", :add(second))]))
+  refusal =
+    refusal_of(new_text_shop(), [:book(orders([("stock", :add(first)), ("stock", :add(second))]))])
   expect refusal == :clash("orders", "orders", "stock")
-  expect "{refusal}" == `"orders" edits stock more than once, so it clashes with itself`
+  expect refusal?.text() == `"orders" edits stock more than once, so it clashes with itself`
 }
 
 test "an unknown field is refused before a clash with itself, and a clash with another after" {
   painted = orders([("stock", :add(-8)), ("stock", :add(-7)), ("colour", :add(1))])
-  expect refusal_of(new_text_shop(), painted) == :unknown_field("orders", "colour")
+  expect refusal_of(new_text_shop(), [:book(painted)]) == :unknown_field("orders", "colour")
 
   var shop = new_text_shop()
   shop.book(TextEdit { name: "count", start: day(10), sets: Map.of_pairs([("stock", 20)]) })
-  expect refusal_of(shop, orders([("stock", :add(-8)), ("stock", :add(-7))]))
+  expect refusal_of(shop, [:book(orders([("stock", :add(-8)), ("stock", :add(-7))]))])
     == :clash("orders", "orders", "stock")
 }
 
@@ -58,7 +48,7 @@ test "a booking that stays on top can't edit one field twice either" {
     sets: Map.of_pairs([("price", 90)]),
   })
 
-  expect "{refusal_of(new_text_shop(), twice)}"
+  expect refusal_of(new_text_shop(), [:book(twice)])?.text()
     == `"promo" edits price more than once, so it clashes with itself`
 }
 
@@ -71,8 +61,6 @@ test "a booking may adjust several fields once each" {
 type Listed = List<(Field, Arithmetic)> where it.size <= 4
 
 data Draft is Json { booking: TextEdit }
-
-fn accept_any(_record: Map<Text, Int>) -> List<Text> { [] }
 
 test "a booking makes every edit that's listed for it, or is refused for a field that has two" (
   sets: Map<Field, Int>,
@@ -95,7 +83,7 @@ test "a booking makes every edit that's listed for it, or is refused for a field
   edited = sets.keys() + listed.map(((field, _)) => field)
   twice = Field.all.filter(field => edited.count(other => other == field) > 1)
   if not twice.is_empty() {
-    refusal = refusal_of(shop, booking)
+    refusal = refusal_of(shop, [:book(booking)])
     expect twice.any(field => refusal == :clash("edits", "edits", field.name))
     return
   }
@@ -123,15 +111,15 @@ test "a booking with several faults is refused for each in turn, as they're mend
     adjusts: Adjustments.of([("price", :add(1))]),
   }
 
-  expect refusal_of(shop, booking) == :retroactive("sale")
+  expect refusal_of(shop, [:book(booking)]) == :retroactive("sale")
   booking.start = day(10)
-  expect refusal_of(shop, booking) == :name_taken("sale")
+  expect refusal_of(shop, [:book(booking)]) == :name_taken("sale")
   booking.name = "promo"
-  expect refusal_of(shop, booking) == :ends_too_soon("promo")
+  expect refusal_of(shop, [:book(booking)]) == :ends_too_soon("promo")
   booking.end = day(20)
-  expect refusal_of(shop, booking) == :unknown_field("promo", "colour")
+  expect refusal_of(shop, [:book(booking)]) == :unknown_field("promo", "colour")
   booking.sets.swap_remove("colour")
-  expect refusal_of(shop, booking) == :clash("promo", "promo", "price")
+  expect refusal_of(shop, [:book(booking)]) == :clash("promo", "promo", "price")
   booking.adjusts = none
-  expect refusal_of(shop, booking) == :clash("promo", "sale", "price")
+  expect refusal_of(shop, [:book(booking)]) == :clash("promo", "sale", "price")
 }

@@ -1,25 +1,14 @@
 // Which of the bookings that are already in force a conflict names, when its problem comes on.
 import bookahead { Booking, Schedule }
-import ./shop { Conflict, Edit, Request, Shop, day, loss, problems, record, set, shop_with }
+import ./calls { refusal_of, restoring }
+import ./shop {
+  Conflict, Edit, Request, Shop, day, loss, problems, record, saved_on, set, shop_with,
+}
 
 // Every way of asking has to give this one conflict.
 fn expect_loss(shop: Shop, amendments: [Request], on: Int, names: List<Text>) {
-  expect shop.conflicts(amendments) == [loss(on, names)]
+  expect refusal_of(shop, amendments) == :conflicts([loss(on, names)])
   expect shop.would_spoil(amendments) == names
-  expect refusal_of(shop, amendments) == [loss(on, names)]
-}
-
-fn refusal_of(take shop: Shop, amendments: [Request]) -> List<Conflict> {
-  match amendments {
-    [:book(booking)] => shop.book(booking)
-    [:cancel(name)] => shop.cancel(name)
-    [:move_end(name, end)] => shop.move_end(name, end)
-    else => shop.amend(amendments)
-  } catch :conflicts(conflicts) {
-    return conflicts
-  }
-
-  []
 }
 
 fn fixed_sale() -> Edit { set("sale", :price, 60, 10, 20) }
@@ -106,7 +95,7 @@ test "without a booking, its field has the value from the one under it that's st
 test "a booking's edits are taken away together" {
   mistake = Edit { name: "mistake", start: day(10), sets: record(price: 40, cost: 110) }
   cover = Edit { name: "cover", start: day(10), end: day(15), sets: record() }
-  expect restoring(0, [mistake, cover]) == [loss(15, ["cover", "mistake"])]
+  expect restoring(saved_on(0, [mistake, cover]), problems) == [loss(15, ["cover", "mistake"])]
 }
 
 test "a booking that can't start isn't named for being in force, and hides no other" {
@@ -124,14 +113,10 @@ test "a booking that the call books again or gives an end isn't named for being 
   expect_loss(shop, [:book(roaster(15)), :move_end("sale", day(each(18, 20)))], 15, ["roaster"])
 }
 
-fn restoring(now: Int, bookings: List<Edit>) -> List<Conflict> {
-  snapshot = bookahead.Snapshot { initial: record(), now: day(now), bookings }
-  _ = Shop.restore(snapshot, problems) catch :conflicts(conflicts) { return conflicts }
-  []
-}
-
 test "restoring names any booking in force, but nobody if the record is invalid already" {
-  expect restoring(each(0, 12), [fixed_sale(), roaster(15)]) == [loss(15, ["roaster", "sale"])]
-  expect restoring(each(0, 7), [roaster(5), fixed_sale()]) == [loss(10, ["sale", "roaster"])]
-  expect restoring(15, [fixed_sale(), roaster(15)]) == [loss(15, [])]
+  expect restoring(saved_on(each(0, 12), [fixed_sale(), roaster(15)]), problems)
+    == [loss(15, ["roaster", "sale"])]
+  expect restoring(saved_on(each(0, 7), [roaster(5), fixed_sale()]), problems)
+    == [loss(10, ["sale", "roaster"])]
+  expect restoring(saved_on(15, [fixed_sale(), roaster(15)]), problems) == [loss(15, [])]
 }

@@ -1,14 +1,14 @@
 import bookahead { Adjustments, Arithmetic, Booking, NoCustom, Schedule }
+import ./calls { accept_any, refusal_of }
 import ./shop { Edit, Request, Shop, day, if_price, new_shop, problems, record, set }
 
-fn refusal_of(amendment: Request) -> Text {
+fn message_for(amendment: Request) -> Text {
   var shop = new_shop()
   shop.book(if_price(100, set("sale", :price, 60, 2, 4)))
-  shop.amend([amendment]) catch refusal { return "{refusal}" }
-  "accepted"
+  refusal_of(shop, [amendment])?.text() else "accepted"
 }
 
-test refusal_of {
+test message_for {
   :cancel("rise")                      => `there's no booking called "rise"`
   :book(set("sale", :stock, 1, 1))     => `there's already a booking called "sale"`
   :move_end("sale", day(2))            => `"sale" has to end after it starts`
@@ -16,10 +16,10 @@ test refusal_of {
   :book(set("late", :price, 70, 0))    => `that change to "late" would rewrite the past or the present`
 }
 
-expect refusal_of(:book(set("rise", :price, 120, 1)))
+expect message_for(:book(set("rise", :price, 120, 1)))
   == `"sale" would be spoiled at 1970-01-03T00:00:00.000Z: it needs price = 100`
 
-expect refusal_of(:book(set("new supplier", :cost, 70, 1)))
+expect message_for(:book(set("new supplier", :cost, 70, 1)))
   == `"sale" would be spoiled at 1970-01-03T00:00:00.000Z: sold at a loss`
 
 test "a record that's invalid from the start blames no booking" {
@@ -37,8 +37,6 @@ test "a conflict at any time can be shown" (start: Moment) {
     expect "{refusal}".contains("giveaway")
   }
 }
-
-fn accept_any<Value: Owned>(_record: Map<Text, Value>) -> List<Text> { [] }
 
 test "an unknown field is said to be edited, whether it's set or adjusted" {
   prices: Map<Text, Int> = Map.of_pairs([("price", 100)])

@@ -6,6 +6,7 @@ import bookahead {
 }
 import json { Json }
 import random
+import ./calls { refusal_of, restarted, restoring }
 import ./shop { Field, day, problems, record }
 
 data Margin { at_least: Int }
@@ -523,41 +524,20 @@ fn Request.converted(self) -> Amendment<Field, Int, Margin, Arithmetic> {
   }
 }
 
-// A lone amendment is also made by its own call, which has to do just the same.
-fn refusal_of(
-  edit shop: MarginShop,
-  amendments: [Amendment<Field, Int, Margin, Arithmetic>],
-) -> Refusal<Field, Int, Margin>? {
-  var twin = copy shop
-  var refusal: Refusal<Field, Int, Margin>? = none
-  shop.amend(amendments) catch reason { refusal = reason }
-  if amendments is [amendment] {
-    expect lone_refusal_of(edit twin, amendment) == refusal
-    expect twin.snapshot() == shop.snapshot()
+fn Model.converted(self) -> Snapshot<Field, Int, Margin, Arithmetic> {
+  Snapshot {
+    initial: record(),
+    now: day(@today),
+    bookings: @bookings().map(booking => booking.converted()),
   }
-
-  refusal
-}
-
-fn lone_refusal_of(
-  edit shop: MarginShop,
-  amendment: Amendment<Field, Int, Margin, Arithmetic>,
-) -> Refusal<Field, Int, Margin>? {
-  match amendment {
-    :book(booking) => shop.book(booking) catch refusal { return refusal }
-    :cancel(name) => shop.cancel(name) catch refusal { return refusal }
-    :move_end(name, end) => shop.move_end(name, end) catch refusal { return refusal }
-    :set_stay_on_top(name, on) => shop.set_stay_on_top(name, on) catch refusal { return refusal }
-  }
-
-  none
 }
 
 fn amend_both(edit shop: MarginShop, edit model: Model, requests: [Request]) -> Verdict {
   amendments = requests.map(request => request.converted())
   var draft = copy model
   faults = requests.filter_map(request => draft.apply(request))
-  refusal = refusal_of(edit shop, amendments)
+  refusal = refusal_of(shop, amendments)
+  shop.amend(amendments) catch reason { expect refusal == reason }
   verdict: Verdict = match refusal {
     none => :accepted
     some(:conflicts(_)) => :conflicting
@@ -566,26 +546,19 @@ fn amend_both(edit shop: MarginShop, edit model: Model, requests: [Request]) -> 
 
   if faults.first() is some(fault) {
     expect refusal == fault
-    expect shop.conflicts(amendments) fails fault
-    expect shop.would_spoil(amendments) fails fault
   } else if draft.first_bad_day() is some(on) {
-    conflicts = shop.conflicts(amendments)
+    some(:conflicts(conflicts)) = refusal else panic("they have to be refused for their conflicts")
     expect conflicts == draft.conflicts(requests, conflicts)
-    expect refusal == :conflicts(conflicts)
     expect conflicts[0].at == day(on)
     expect conflicts.all(conflict => not conflict.bookings.is_empty())
-    var spoiled = List<Text>()
     for conflict in conflicts {
       for name in conflict.bookings {
-        spoiled.push_unique(name)
         expect draft.entries.any(
           Entry { booking, .. } => booking.name.name == name
             and day(booking.start) <= conflict.at <= day(booking.end_day())
         )
       }
     }
-
-    expect shop.would_spoil(amendments) == spoiled
   } else {
     expect verdict == :accepted
     for on in 0..=model.today { expect draft.record_on(on, on) == model.record_on(on, on) }
@@ -634,15 +607,6 @@ fn advance_both(edit shop: MarginShop, edit model: Model, to: Int) {
   model.today = to
 }
 
-// The model is never saved, so the calls that follow show whatever this loses.
-fn save_and_restore(edit shop: MarginShop) {
-  saved = json.encode(shop.snapshot())
-  restored =
-    MarginShop.restore(json.decode<Snapshot<Field, Int, Margin, Arithmetic>>(saved), problems)
-  expect restored.now == shop.now and restored.bookings() == shop.bookings()
-  shop = restored
-}
-
 type Step = amend(Request) | amend_two(Request, Request) | wait_a_day | restart
 
 test "a schedule agrees with the model on generated calls" (steps: List<Step>) {
@@ -652,7 +616,8 @@ test "a schedule agrees with the model on generated calls" (steps: List<Step>) {
       :amend(request) => _ = amend_both(edit shop, edit model, [request])
       :amend_two(first, second) => _ = amend_both(edit shop, edit model, [first, second])
       :wait_a_day => advance_both(edit shop, edit model, min(model.today + 1, last_day))
-      :restart => save_and_restore(edit shop)
+      // The model is never saved, so the calls that follow show whatever a restart loses.
+      :restart => shop = restarted(shop, problems)
     }
   }
 
@@ -728,7 +693,7 @@ test "a busy schedule agrees with the model" {
       }
 
       advance_both(edit shop, edit model, today)
-      if rng.below(2) == 0 { save_and_restore(edit shop) }
+      if rng.below(2) == 0 { shop = restarted(shop, problems) }
     }
   }
 
@@ -820,17 +785,6 @@ test "the model blames the same bookings when adjustments are piled on one field
   expect refused > 300
 }
 
-fn restoring(model: Model) -> List<Conflict<Field, Int, Margin>> {
-  snapshot = Snapshot<Field, Int, Margin, Arithmetic> {
-    initial: record(),
-    now: day(model.today),
-    bookings: model.bookings().map(booking => booking.converted()),
-  }
-
-  _ = MarginShop.restore(snapshot, problems) catch :conflicts(conflicts) { return conflicts }
-  []
-}
-
 test "a refused snapshot has the model's conflicts, whether or not it's valid at the present" {
   is_adjusted = each(false, true)
   var rng = random.new(0), now_and_later = 0
@@ -850,7 +804,7 @@ test "a refused snapshot has the model's conflicts, whether or not it's valid at
 
     for today in 0..=4 {
       model.today = today
-      conflicts = restoring(model)
+      conflicts = restoring(model.converted(), problems)
       expect conflicts == model.conflicts([], conflicts)
       if conflicts.first()?.at == day(today) and conflicts.last()?.at != day(today) {
         now_and_later += 1
@@ -895,7 +849,7 @@ test "the model agrees on switches before, during and after piled adjustments" {
       requests = if rng.below(2) == 0 { [switch, other] } else { [other, switch] }
       _ = amend_both(edit shop, edit model, requests)
       advance_both(edit shop, edit model, today)
-      if rng.below(2) == 0 { save_and_restore(edit shop) }
+      if rng.below(2) == 0 { shop = restarted(shop, problems) }
     }
   }
 

@@ -1,6 +1,7 @@
 // Most tests use a schedule that could have adjustments. One that names no kind has to do the same.
-import bookahead { Booking, Refusal, Schedule, Snapshot }
+import bookahead { Booking, Schedule }
 import json
+import ./calls { refusal_of, restarted }
 import ./shop { Field, day, new_shop, problems, record, set }
 
 // There are few days and values, so that bookings often meet.
@@ -15,24 +16,16 @@ test "a schedule with no kind of adjustment gives the same answers, also after i
   var shop = new_shop(), plain = Schedule<Field, Int>.new(record(), day(0), problems)
   for number, Fixed { field, level, start, length } in drawn {
     booking = set("{number}", field, 30 * level - 10, start, length.map(days => start + days))
-    var refusal: Refusal<Field, Int>? = none, plain_refusal: Refusal<Field, Int>? = none
-    shop.book(booking) catch reason { refusal = reason }
-    plain.book(Booking {
-      name: booking.name,
-      start: booking.start,
-      end: booking.end,
-      sets: booking.sets,
-    }) catch reason {
-      plain_refusal = reason
-    }
-
-    expect plain_refusal == refusal
+    Booking { name, end, sets, .. } = booking
+    plain_booking = Booking<Field, Int> { name, start: day(start), end, sets }
+    refusal = refusal_of(shop, [:book(booking)])
+    expect refusal_of(plain, [:book(plain_booking)]) == refusal
+    if refusal is not none { continue }
+    shop.book(booking)
+    plain.book(plain_booking)
   }
 
   expect plain.advance(day(today)) == shop.advance(day(today))
-  saved = json.encode(plain.snapshot())
-  expect saved == json.encode(shop.snapshot())
-
-  restored = Schedule.restore(json.decode<Snapshot<Field, Int>>(saved), problems)
-  expect restored.snapshot() == plain.snapshot() and restored.upcoming() == shop.upcoming()
+  expect json.encode(plain.snapshot()) == json.encode(shop.snapshot())
+  expect restarted(plain, problems).upcoming() == shop.upcoming()
 }

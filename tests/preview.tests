@@ -1,4 +1,5 @@
 import bookahead { Booking, Schedule }
+import ./calls { accept_any }
 import ./shop { Edit, Field, day, new_shop, prices, record, set }
 
 // Books two edits in each order, since the order of booking mustn't matter.
@@ -62,8 +63,6 @@ test "a booking that makes no sense is refused" {
   expect shop.book(set("twin", :price, 70, 2, 4)) fails :clash("twin", "sale", :price)
   expect shop.bookings() == [set("sale", :price, 80, 2, 4)]
 }
-
-fn accept_any(_record: Map<Text, Int>) -> List<Text> { [] }
 
 test "a misspelled field is refused" {
   var settings = Schedule<Text, Int>.new(Map.of_pairs([("limit", 1)]), day(0), accept_any)

@@ -33,6 +33,11 @@ pub fn shop_with(bookings: [Edit]) -> Shop {
   shop
 }
 
+// A snapshot that needn't be valid.
+pub fn saved_on(today: Int, bookings: List<Edit>) -> Saved {
+  Saved { initial: record(), now: day(today), bookings }
+}
+
 // Sets one field from the day `start`, and until the day `end` if there is one.
 pub fn set(name: Str, field: Field, value: Int, start: Int, end: Int? = none) -> Edit {
   Edit { name, start: day(start), end: end.map(day), sets: Map.of_pairs([(field, value)]) }
@@ -83,18 +88,6 @@ pub fn prices(shop: Shop) -> List<Int> { List.filled_by(7, n => shop.preview(day
 
 pub fn loss(on: Int, bookings: List<Text>) -> Conflict {
   Conflict { at: day(on), reason: :invalid("sold at a loss"), bookings }
-}
-
-// Tries a booking that has to be refused, and returns why.
-pub fn conflicts_of(shop: Shop, booking: Edit) -> List<Conflict> {
-  var tried = copy shop
-  tried.book(booking) catch :conflicts(conflicts) {
-    expect tried.bookings() == shop.bookings()
-    expect shop.conflicts([:book(booking)]) == conflicts
-    return conflicts
-  }
-
-  panic("the booking was accepted")
 }
 
 pub fn price_unmet(on: Int, price: Int, booking: Str) -> Conflict {

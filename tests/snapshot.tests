@@ -1,12 +1,9 @@
 import bookahead { Adjustment, Adjustments, Arithmetic, Booking, NoCustom, Schedule, Snapshot }
 import json { Json }
+import ./calls { restarted }
 import ./shop {
   Edit, Field, Saved, Shop, day, if_price, new_shop, on_top, prices, problems, record, sale, set,
   shop_with, values,
-}
-
-fn through_json(shop: Shop) -> Shop {
-  Shop.restore(json.decode<Saved>(json.encode(shop.snapshot())), problems)
 }
 
 test "a restored schedule carries on where it left off" {
@@ -15,7 +12,7 @@ test "a restored schedule carries on where it left off" {
   shop.book(if_price(100, set("rise", :price, 120, 4)))
   _ = shop.advance(day(2))
 
-  var restored = through_json(shop)
+  var restored = restarted(shop, problems)
   expect restored.snapshot() == shop.snapshot()
   expect restored.cancel("sale") fails :retroactive("sale")
   expect restored.advance(day(9)) == shop.advance(day(9))
@@ -26,7 +23,7 @@ test "a restored schedule has the same past, and the names in it stay taken" {
   shop.book(set("sale", :price, 80, 1, 3))
   _ = shop.advance(day(each(3, 4)))
 
-  var restored = through_json(shop)
+  var restored = restarted(shop, problems)
   expect prices(restored) == [100, 80, 80, 100, 100, 100, 100]
   expect restored.book(set("sale", :price, 70, 5)) fails :name_taken("sale")
 }
@@ -36,7 +33,7 @@ test "a snapshot can be taken at the very moment that a booking starts or ends" 
   shop.book(if_price(100, set("sale", :price, 80, 1, 3)))
   _ = shop.advance(day(each(1, 3)) + 1us * each(-1, 0, 1))
 
-  restored = through_json(shop)
+  restored = restarted(shop, problems)
   expect restored.now == shop.now and restored.bookings() == shop.bookings()
   expect restored.current() == shop.current() and restored.upcoming() == shop.upcoming()
 }
@@ -47,14 +44,14 @@ test "edits that started together keep their order after an end was moved" {
   shop.book(set("flash", :price, 60, 1, 3))
   _ = shop.advance(day(2))
   shop.move_end("flash", day(each(4, 5)))
-  expect prices(through_json(shop)) == prices(shop)
+  expect prices(restarted(shop, problems)) == prices(shop)
 }
 
 test "every time is saved exactly" (start: Moment) {
   if start <= day(0) { return }
   var shop = new_shop()
   shop.book(Edit { ..set("rise", :price, 120, 1), start })
-  expect through_json(shop).bookings()[0].start == start
+  expect restarted(shop, problems).bookings()[0].start == start
 }
 
 fn needs_margin(record: Map<Field, Int>) -> List<Text> {
@@ -105,8 +102,7 @@ test "a sale still stays on top after it has been saved" {
   var shop = shop_with([on_top(sale()), set("list", :price, 120, 15)])
 
   _ = shop.advance(day(16))
-  saved = json.encode(shop.snapshot())
-  var restored = Shop.restore(json.decode_strict<Saved>(saved), problems)
+  var restored = restarted(shop, problems)
   expect restored.snapshot() == shop.snapshot()
   restored.move_end("sale", day(18))
   expect values(restored, :price, [12, 16, 17, 18]) == [80, 96, 96, 120]
@@ -215,9 +211,7 @@ test "a caller's own kind of adjustment is saved, and isn't read as another kind
     adjusts: Adjustments.of([(:price, :by(:scale(125)))]),
   })
 
-  saved = json.encode(shop.snapshot())
-  restored =
-    Schedule.restore(json.decode_strict<Snapshot<Field, Int, NoCustom, Pricing>>(saved), problems)
+  restored = restarted(shop, problems)
   expect [5, 10, 25].map(on => restored.preview(day(on))[:price]) == [100, 110, 125]
-  expect json.decode<Saved>(saved) fails _
+  expect json.decode<Saved>(json.encode(shop.snapshot())) fails _
 }

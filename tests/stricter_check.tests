@@ -1,5 +1,6 @@
 // Restoring a snapshot whose record is invalid at the present.
-import ./shop { Conflict, Edit, Field, Request, Saved, Shop, day, record, set }
+import ./calls { booked, restoring }
+import ./shop { Conflict, Edit, Field, Saved, Shop, day, record, set }
 
 fn usual(record: Map<Field, Int>) -> List<Text> {
   if record[:stock] < 0 { ["oversold"] } else { [] }
@@ -14,13 +15,8 @@ fn stricter(record: Map<Field, Int>) -> List<Text> {
 
 fn snapshot_of(bookings: [Edit]) -> Saved {
   var shop = Shop.new(record(), day(0), usual)
-  shop.amend(bookings.map(booking => Request.book(booking)))
+  shop.amend(booked(bookings))
   shop.snapshot()
-}
-
-fn conflicts_in(snapshot: Saved) -> List<Conflict> {
-  _ = Shop.restore(snapshot, stricter) catch :conflicts(conflicts) { return conflicts }
-  []
 }
 
 fn thin(on: Int, bookings: List<Text>) -> Conflict {
@@ -28,7 +24,7 @@ fn thin(on: Int, bookings: List<Text>) -> Conflict {
 }
 
 test "a later problem is listed along with one at the present" {
-  expect conflicts_in(snapshot_of([set("order", :stock, 2, 5)]))
+  expect restoring(snapshot_of([set("order", :stock, 2, 5)]), stricter)
     == [thin(0, []), Conflict { at: day(5), reason: :invalid("low stock"), bookings: ["order"] }]
 }
 
@@ -41,10 +37,10 @@ test "a problem at the present is new if it goes and comes back, and preconditio
 
   snapshot.initial[:stock] = 9
   unmet = Conflict { at: day(9), reason: :unmet(:equals(:stock, 10)), bookings: ["flyer"] }
-  expect conflicts_in(snapshot) == [thin(0, []), thin(8, ["list"]), unmet]
+  expect restoring(snapshot, stricter) == [thin(0, []), thin(8, ["list"]), unmet]
 }
 
 test "a problem at the present is listed again for a booking that keeps it there" {
   snapshot = snapshot_of([set("list", :price, 120, 4), set("supplier", :cost, 70, 4)])
-  expect conflicts_in(snapshot) == [thin(0, []), thin(4, ["supplier"])]
+  expect restoring(snapshot, stricter) == [thin(0, []), thin(4, ["supplier"])]
 }

@@ -1,9 +1,9 @@
 // Switching a booking's adjustments to staying on top, and back.
 import bookahead { Adjustments }
-import json
+import ./calls { refusal_of, restarted }
 import ./shop {
-  Conflict, Edit, Saved, Shop, adjust, changes, day, loss, on_top, problems, sale, set, shop_with,
-  values, voucher,
+  Conflict, Edit, Shop, adjust, changes, day, loss, on_top, problems, sale, set, shop_with, values,
+  voucher,
 }
 
 fn list(price: Int = 120) -> Edit { set("list", :price, price, 15) }
@@ -88,18 +88,8 @@ fn shop_at(now: Moment, bookings: [Edit]) -> Shop {
   shop
 }
 
-fn restarted(shop: Shop) -> Shop {
-  saved = json.encode(shop.snapshot())
-  Shop.restore(json.decode_strict<Saved>(saved), problems)
-}
-
-// Every way of asking has to say that switching the sale is retroactive.
 fn expect_retroactive(shop: Shop, stay_on_top: Bool) {
-  var tried = copy shop
-  expect tried.set_stay_on_top("sale", stay_on_top) fails :retroactive("sale")
-  expect tried.snapshot() == shop.snapshot()
-  expect shop.conflicts([:set_stay_on_top("sale", stay_on_top)]) fails :retroactive("sale")
-  expect shop.would_spoil([:set_stay_on_top("sale", stay_on_top)]) fails :retroactive("sale")
+  expect refusal_of(shop, [:set_stay_on_top("sale", stay_on_top)]) == :retroactive("sale")
 }
 
 test "a sale that has begun can be kept going over a new price list" {
@@ -107,7 +97,7 @@ test "a sale that has begun can be kept going over a new price list" {
   shop.book(list())
   shop.set_stay_on_top("sale", true)
 
-  var restored = restarted(shop)
+  var restored = restarted(shop, problems)
   expect changes(restored) == [(15, 80, 96, "list"), (20, 96, 120, "sale")]
   expect restored.advance(day(20)) == shop.upcoming()
 }
@@ -154,7 +144,8 @@ test "each switch in a call has to keep the past in its turn" {
 test "once a booking has started, switching it off is no clash" {
   var shop = shop_at(day(10), [special(), on_top(sale())])
   shop.set_stay_on_top("sale", false)
-  expect restarted(shop).bookings() == [special(), sale()] and values(shop, :price, [10]) == [60]
+  expect restarted(shop, problems).bookings() == [special(), sale()]
+    and values(shop, :price, [10]) == [60]
 
   // In this order the fixed value would have covered it.
   expect_retroactive(shop_at(day(10), [on_top(sale()), special()]), false)

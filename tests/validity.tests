@@ -1,6 +1,6 @@
+import ./calls { conflicts_of }
 import ./shop {
-  Conflict, Edit, Field, Shop, conflicts_of, day, if_price, loss, new_shop, price_unmet, problems,
-  record, set,
+  Conflict, Edit, Field, Shop, day, if_price, loss, new_shop, price_unmet, problems, record, set,
 }
 
 test "a schedule can't begin with an invalid record" {
