@@ -1,6 +1,6 @@
 import bookahead { Booking, Precondition, Schedule }
 import ./calls { conflicts_of }
-import ./shop { Edit, Field, StockOf, day, if_price, new_shop, price_unmet, problems, record, set }
+import ./shop { Field, StockOf, day, if_price, new_shop, price_unmet, problems, record, set }
 
 test "a precondition is about the record at the booking's start, and not today's" {
   var shop = new_shop()

@@ -1,6 +1,4 @@
-import bookahead { Booking, Schedule }
-import ./calls { accept_any }
-import ./shop { Edit, Field, day, new_shop, prices, record, set }
+import ./shop { Edit, day, new_shop, prices, record, set }
 
 // Books two edits in each order, since the order of booking mustn't matter.
 fn prices_with(a: Edit, b: Edit) -> List<Int> {
@@ -52,20 +50,4 @@ test "the first and last moments can be previewed" {
   var shop = new_shop()
   shop.book(Edit { ..set("rise", :price, 120, 1), start: last })
   expect shop.preview(first) == record() and shop.preview(last) == record(price: 120)
-}
-
-test "a booking that makes no sense is refused" {
-  var shop = new_shop()
-  shop.book(set("sale", :price, 80, 2, 4))
-  expect shop.book(set("sale", :stock, 1, 5)) fails :name_taken("sale")
-  expect shop.book(set("late", :stock, 1, each(-1, 0))) fails :retroactive("late")
-  expect shop.book(set("brief", :stock, 1, 3, each(2, 3))) fails :ends_too_soon("brief")
-  expect shop.book(set("twin", :price, 70, 2, 4)) fails :clash("twin", "sale", :price)
-  expect shop.bookings() == [set("sale", :price, 80, 2, 4)]
-}
-
-test "a misspelled field is refused" {
-  var settings = Schedule<Text, Int>.new(Map.of_pairs([("limit", 1)]), day(0), accept_any)
-  typo = Booking<Text, Int> { name: "raise", start: day(1), sets: Map.of_pairs([("limt", 2)]) }
-  expect settings.book(typo) fails :unknown_field("raise", "limt")
 }

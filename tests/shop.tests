@@ -59,6 +59,11 @@ pub fn if_price(price: Int, booking: Edit) -> Edit {
 
 pub fn sale() -> Edit { adjust("sale", :price, :scale(80), 10, 20) }
 
+pub fn fixed_sale() -> Edit { set("sale", :price, 60, 10, 20) }
+
+// A dearer supplier, with whom the fixed sale would make a loss.
+pub fn roaster(start: Int) -> Edit { set("roaster", :cost, 70, start) }
+
 pub fn voucher() -> Edit { adjust("voucher", :price, :add(-10), 10, 20) }
 
 // A custom precondition.

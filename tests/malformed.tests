@@ -1,8 +1,25 @@
-// A booking may only edit each field once.
+// The faults that a booking is refused for before the record is checked, such as editing a field
+// twice.
 import bookahead { Adjustments, Arithmetic, Booking, NoCustom, Schedule }
 import json { Json }
 import ./calls { accept_any, refusal_of }
-import ./shop { Field, day }
+import ./shop { Field, day, new_shop, set }
+
+test "a booking that makes no sense is refused" {
+  var shop = new_shop()
+  shop.book(set("sale", :price, 80, 2, 4))
+  expect shop.book(set("sale", :stock, 1, 5)) fails :name_taken("sale")
+  expect shop.book(set("late", :stock, 1, each(-1, 0))) fails :retroactive("late")
+  expect shop.book(set("brief", :stock, 1, 3, each(2, 3))) fails :ends_too_soon("brief")
+  expect shop.book(set("twin", :price, 70, 2, 4)) fails :clash("twin", "sale", :price)
+  expect shop.bookings() == [set("sale", :price, 80, 2, 4)]
+}
+
+test "a misspelled field is refused" {
+  var settings = Schedule<Text, Int>.new(Map.of_pairs([("limit", 1)]), day(0), accept_any)
+  typo = Booking<Text, Int> { name: "raise", start: day(1), sets: Map.of_pairs([("limt", 2)]) }
+  expect settings.book(typo) fails :unknown_field("raise", "limt")
+}
 
 // The fields are texts, so that one can be unknown.
 type TextShop = Schedule<Text, Int, NoCustom, Arithmetic>

@@ -1,8 +1,9 @@
 // Which of the bookings that are already in force a conflict names, when its problem comes on.
 import bookahead { Booking, Schedule }
-import ./calls { refusal_of, restoring }
-import ./shop {
-  Conflict, Edit, Request, Shop, day, loss, problems, record, saved_on, set, shop_with,
+import ../calls { conflicts_of, refusal_of, restoring }
+import ../shop {
+  Conflict, Edit, Request, Shop, day, fixed_sale, loss, new_shop, problems, record, roaster,
+  saved_on, set, shop_with,
 }
 
 // Every way of asking has to give this one conflict.
@@ -10,10 +11,6 @@ fn expect_loss(shop: Shop, amendments: [Request], on: Int, names: List<Text>) {
   expect refusal_of(shop, amendments) == :conflicts([loss(on, names)])
   expect shop.would_spoil(amendments) == names
 }
-
-fn fixed_sale() -> Edit { set("sale", :price, 60, 10, 20) }
-
-fn roaster(start: Int) -> Edit { set("roaster", :cost, 70, start) }
 
 test "a sale that a dearer supplier spoils midway is named, and no bystander" {
   var shop = shop_with([fixed_sale(), set("delivery", :stock, 20, 12)])
@@ -53,6 +50,13 @@ test "a permanent booking is named, and one whose end is being moved isn't" {
 
 test "a sale isn't named if the loss would be there without it" {
   expect_loss(shop_with([fixed_sale()]), [:book(set("roaster", :cost, 110, 15))], 15, ["roaster"])
+}
+
+test "a booking that's in force when a problem comes on is named, even if it started covered" {
+  var shop = new_shop()
+  shop.book(set("long sale", :price, 60, 1, 6))
+  shop.book(set("peak", :price, 120, 1, 3))
+  expect conflicts_of(shop, set("new supplier", :cost, 70, 1)) == [loss(3, ["peak", "long sale"])]
 }
 
 fn staffing_problems(posts: Map<Text, Int>) -> List<Text> {
@@ -111,12 +115,4 @@ test "a booking that the call books again or gives an end isn't named for being 
   shop = shop_with([fixed_sale()])
   expect_loss(shop, [:cancel("sale"), :book(fixed_sale()), :book(roaster(15))], 15, ["roaster"])
   expect_loss(shop, [:book(roaster(15)), :move_end("sale", day(each(18, 20)))], 15, ["roaster"])
-}
-
-test "restoring names any booking in force, but nobody if the record is invalid already" {
-  expect restoring(saved_on(each(0, 12), [fixed_sale(), roaster(15)]), problems)
-    == [loss(15, ["roaster", "sale"])]
-  expect restoring(saved_on(each(0, 7), [roaster(5), fixed_sale()]), problems)
-    == [loss(10, ["sale", "roaster"])]
-  expect restoring(saved_on(15, [fixed_sale(), roaster(15)]), problems) == [loss(15, [])]
 }

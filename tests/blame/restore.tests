@@ -1,6 +1,20 @@
-// Restoring a snapshot whose record is invalid at the present.
-import ./calls { booked, restoring }
-import ./shop { Conflict, Edit, Field, Saved, Shop, day, record, set }
+// Whom a refused snapshot names, and what's listed if its record is invalid at the present.
+import ../calls { booked, restoring }
+import ../shop {
+  Conflict, Edit, Field, Saved, Shop, day, fixed_sale, loss, problems, record, roaster, saved_on,
+  set,
+}
+
+test "restoring may name any booking in force" {
+  expect restoring(saved_on(each(0, 12), [fixed_sale(), roaster(15)]), problems)
+    == [loss(15, ["roaster", "sale"])]
+  expect restoring(saved_on(each(0, 7), [roaster(5), fixed_sale()]), problems)
+    == [loss(10, ["sale", "roaster"])]
+}
+
+test "the conflict for a problem at the present names nobody" {
+  expect restoring(saved_on(15, [fixed_sale(), roaster(15)]), problems) == [loss(15, [])]
+}
 
 fn usual(record: Map<Field, Int>) -> List<Text> {
   if record[:stock] < 0 { ["oversold"] } else { [] }

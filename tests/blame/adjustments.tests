@@ -1,6 +1,6 @@
 // Which bookings a conflict names when adjustments have a part in it.
-import ./calls { booked }
-import ./shop {
+import ../calls { booked }
+import ../shop {
   Conflict, Edit, Field, Shop, adjust, day, loss, on_top, record, sale, set, shop_with,
 }
 

@@ -2,8 +2,8 @@
 // records that it compares come from previews of schedules that accept anything.
 import bookahead { Adjustments, Amendment, Arithmetic, Booking, Conflict, NoCustom, Schedule }
 import random
-import ./calls { accept_any, booked }
-import ./shop { day }
+import ../calls { accept_any, booked }
+import ../shop { day }
 
 // Each person's field is the number of shifts that they work.
 type Field = ann | bo | cy | di | needed | budget | menu
