@@ -73,6 +73,7 @@ fn Agenda.conflicts(
 
 fn distinct(problems: [Text]) -> List<Text> {
   claim result.is_empty() == problems.is_empty()
+  claim every problem in problems { result.has(problem) }
 
   Set.of(problems).keys()
 }
