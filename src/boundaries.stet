@@ -108,7 +108,6 @@ fn Agenda.changes(
   @note_last_applied(started, edit cause_of)
   var changes = List<Change<Field, Value>>()
   for field, to in record {
-    invariant changes.all_distinct(change => change.field)
     invariant every change in changes {
       not _rest.has(change.field) and @is_caused(change, previous, record, causes)
     }

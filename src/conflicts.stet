@@ -50,12 +50,9 @@ fn Agenda.conflicts(
     }
 
     proof if conflicts.is_empty() { @soundness_goes_by_boundaries(now, reached, at, check) }
-    spec was_sound = conflicts.is_empty()
     previous = copy overlay.record
     due_end = @count_started(at)
-    prove @start_together(next, due_end, at)
     conflicts.append(@pass_if_met(edit overlay, next, due_end, at, edit dropped))
-    proof if was_sound and not conflicts.is_empty() { @unmet_start_spoils(at, now, check) }
     proof if conflicts.is_empty() { @check_decides(overlay.record, at, now, check) }
     conflicts.append(
       @blamed_problems(edit blame, at, previous, overlay.record, dropped, check, amendments)

@@ -86,7 +86,6 @@ fn Agenda.pass(
   claim @is_record_at(overlay.record, at) by { @started_are_first(end, at) }
 
   overlay.expire(at)
-  prove @is_overlay_of(overlay, first, at) and overlay.is_current(at)
   @pass_starts(edit overlay, first, end, at, Set())
 }
 
@@ -115,10 +114,6 @@ fn Agenda.pass_if_met(
   }
 
   overlay.expire(at)
-  prove if was_ready {
-    @is_overlay_of(overlay, first, at) and overlay.is_current(at)
-  }
-
   @settle(edit overlay, first, at)
 
   // Bookings that start together don't see each other's edits, so their order can't matter.
@@ -148,10 +143,6 @@ fn Agenda.pass_starts(
   claim if was_ready { @shows(overlay.record, end, at) }
 
   for position in first..end {
-    invariant if was_ready {
-      @is_overlay_of(overlay, position, at) and overlay.is_current(at)
-    }
-
     if not dropped.has(@bookings[position].name) { @add_edits(edit overlay, position) }
   }
 

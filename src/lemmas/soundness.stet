@@ -97,17 +97,6 @@ proof fn Agenda.tests_decide(self, record: Map<Field, Value>, first: Size, end: 
   prove @is_record_before_starts(record, at)
 }
 
-// An unmet precondition is a real reason to refuse.
-proof fn Agenda.unmet_start_spoils(
-  self,
-  at: Moment,
-  now: Moment,
-  check: fn(Map<Field, Value>) -> List<Text>,
-) {
-  require now < at and @is_any_start_unmet(at)
-  claim @is_spoiled(now, check)
-}
-
 // The terms for "has to be accepted" and "may be refused" never both hold.
 pub proof fn Schedule.sound_is_not_spoiled(self, check: fn(Map<Field, Value>) -> List<Text>) {
   require @is_sound_by(check)

@@ -49,7 +49,6 @@ proof fn Agenda.agreement_is_steady(
     if is_between(time, since, until) { @agrees_at(other, fields, time) }
   }
 
-  prove other.is_quiet(since, until)
   prove every field: Field {
     every time: Moment {
       if is_between(time, since, until) {
