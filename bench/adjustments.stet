@@ -38,18 +38,21 @@ fn time_booking(depot: Depot, booking: Edit) {
   Console.print("{spoiled.size} bookings named in {Clock.monotonic() - began}")
 }
 
-// Switches all of these bookings in one call, once the last has started.
-fn time_switches(take depot: Depot, running: [Edit]) {
-  _ = depot.advance(running[running.size - 1].start + 1h)
+// Switches each of these bookings that adjusts a field, in one call, once they've all started.
+fn time_switches(field_count: Int, bookings: List<Edit>) {
+  switches = bookings
+    .filter(booking => booking.adjusts is not none)
+    .map(booking => Request.set_stay_on_top(booking.name, true))
+  initial = Map.of_pairs(List.filled_by(field_count, field => (field, 0)))
+  now = bookings[bookings.size - 1].start + 1h
+  var depot = Depot.restore(Snapshot { initial, now, bookings }, problems)
   began = Clock.monotonic()
-  depot.amend(running.map(booking => Request.set_stay_on_top(booking.name, true)))
-  Console.print("{running.size} bookings switched in {Clock.monotonic() - began}")
+  depot.amend(switches)
+  Console.print("{switches.size} bookings switched in {Clock.monotonic() - began}")
 }
 
-// Each of these products has had ten prices, and has a sale that has just begun.
-fn time_sale_switches(count: Int) {
-  var depot =
-    Depot.new(Map.of_pairs(List.filled_by(count, product => (product, 0))), hour(0), problems)
+// Each of so many products has had ten prices, and then has a sale.
+fn prices_and_sales(count: Int) -> List<Edit> {
   prices = List.filled_by(10 * count, n => Edit {
     name: "price {n}",
     start: hour(n + 1),
@@ -57,14 +60,11 @@ fn time_sale_switches(count: Int) {
   })
 
   start = hour(prices.size + 1)
-  sales = List.filled_by(count, n => Edit {
+  prices + List.filled_by(count, n => Edit {
     name: "sale {n}",
     start,
     adjusts: Adjustments.of([(n, :scale(80))]),
   })
-
-  depot.amend((prices + sales).map(booking => Request.book(booking)))
-  time_switches(depot, sales)
 }
 
 // The stock is short at the present, and stays so through all of these.
@@ -100,8 +100,8 @@ fn main() {
     "numbered" => time_booking(depot_with(deliveries, numbered_problems), add(shortage, 1))
     "restore" => time_restore(List.filled_by(size, n => add(1, n + 2, on_top: true)))
     // Running adjustments are switched, on one field or each on its own.
-    "switches" => time_switches(depot_with(deliveries, problems), deliveries)
-    "sales" => time_sale_switches(size)
+    "switches" => time_switches(1, deliveries)
+    "sales" => time_switches(size, prices_and_sales(size))
     else => panic("the shapes are listed in bench/adjustments.stet")
   }
 }
