@@ -1,10 +1,24 @@
 # bookahead
 
-A Stet package for a record with changes booked on it for later, such as a price list, a staffing
-plan or some settings. It previews any date, and refuses a booking or a cancellation that would
-spoil a later one. It reads no clock and no files: you tell it the time.
+Prices, staffing plans and settings are often changed weeks before the change takes effect. This Stet
+package keeps a record with such changes booked on it. It shows you the record on any date, and it
+refuses a booking or a cancellation that would make the record invalid later, or spoil another
+booking. It reads no clock and no files, so you tell it the time.
 
-Add it to your program with `stet add PATH/TO/THIS/FOLDER you/bookahead`.
+## Booking a change
+
+Add the package to your program with `stet add PATH/TO/THIS/FOLDER you/bookahead`. Then:
+
+1. Make a `Schedule` from your record, the time and a *check*. The record is a Map from fields to
+   values, and the check is a function that lists what's wrong with one.
+2. Call `book` for each change. A `Booking` has a name, a start and the values that it sets. If it
+   has an end, its fields then go back to what they would have been without it. It may also have
+   *preconditions*, which have to hold when it starts.
+3. Call `preview` to see the record on any date, and `would_spoil` to try a change without making it.
+4. Call `advance` as time passes. It returns each *boundary* that has gone by, which is a moment at
+   which bookings start or end, with the changes that came into force there.
+
+This is a whole program:
 
 ```stet
 import you/bookahead { Booking, Schedule }
@@ -51,7 +65,46 @@ fn main() {
 }
 ```
 
+A call that's refused changes nothing. It fails with a `Refusal`, or for `advance` a `ClockWentBack`.
+The schedule only knows of its own clock, so in a real program call `advance(Clock.now())` before you
+change the bookings.
+
 demo/main.stet is a longer example, which `stet run demo/main.stet` builds and runs.
+
+## What you can rely on
+
+Stet's prover has proved these of any series of calls, with any check:
+
+- Your record passes your check now and at every later moment, and each booking's preconditions hold
+  when it starts.
+- A change to the bookings is made just as you asked. It's only refused if it's malformed, if it's
+  retroactive, or if the check or a precondition really would fail.
+- Once a temporary booking has ended, each field has the value that it would have had without it.
+- No call rewrites the record for the present or the past, and a call that fails changes nothing.
+- `advance` reports each change once and in order, with the record that a preview of it shows.
+
+Some things are only tested: the reason that a refusal gives, which bookings it names, how it's
+worded, saving a schedule as JSON and reading it back, and that no call panics. The package is
+generic, so the proofs are checked for example types, such as Text fields with Int values.
+[The proofs and tests in detail](#the-proofs-and-tests-in-detail) has the full lists.
+
+## The calls
+
+| Call | What it does |
+|-|-|
+| `Schedule.new(record, now, check)` | Starts a schedule. The record is a Map, and keeps the fields that it begins with. |
+| `book(booking)` | Adds a booking, which has to start after the schedule's `now`. |
+| `cancel(name)` | Removes a booking that hasn't started. |
+| `move_end(name, end)` | Gives a booking another end, or none, even if it's permanent or in force. |
+| `set_stay_on_top(name, stay_on_top)` | Switches staying on top on or off for a booking that hasn't ended. It keeps its place in the list. |
+| `amend(amendments)` | Makes several of those changes, or none. Each has to be well formed in its turn, but the check and the preconditions only judge the outcome. |
+| `conflicts(amendments)` | Says when and why they would go wrong, and changes nothing. |
+| `would_spoil(amendments)` | Names the bookings in those conflicts. |
+| `preview(at)`, `current()` | Returns the record at any moment, past or future, or at `now`. |
+| `upcoming()` | Lists each future boundary, with its changes and the record after it. |
+| `advance(to)` | Moves the clock on, and returns the boundaries that it passed. |
+| `bookings()` | Lists the bookings, past ones too. |
+| `snapshot()`, `Schedule.restore(snapshot, check)` | Converts to and from plain data, which can be written as JSON. |
 
 ## Adjustments
 
@@ -60,14 +113,19 @@ the schedule's fourth type. `Arithmetic` comes ready-made for `Int`, with `:add(
 `:scale(percent)`. Scaling rounds to the nearest, with halves away from zero, and a result that
 doesn't fit stops at the nearest number that does.
 
+To try it, replace the import in the program above with this one:
+
 ```stet
 import you/bookahead { Adjustment, Adjustments, Arithmetic, Booking, NoCustom, Schedule }
+```
 
-// In main, as above:
-var coffee = Schedule<Field, Int, NoCustom, Arithmetic>.new(bag, today, problems)
+Then add this at the end of `main`:
 
-// 20% off, whatever the price is by then.
-coffee.book(Booking {
+```stet
+var tea = Schedule<Field, Int, NoCustom, Arithmetic>.new(bag, today, problems)
+
+// This takes 20% off, whatever the price is by then.
+tea.book(Booking {
   name: "sale",
   start: today + 24h * 7,
   end: today + 24h * 14,
@@ -75,19 +133,20 @@ coffee.book(Booking {
 })
 
 // This would cover the sale if that didn't stay on top.
-coffee.book(Booking { name: "list", start: today + 24h * 9, sets: Map.of_pairs([(:price, 1200)]) })
+tea.book(Booking { name: "list", start: today + 24h * 9, sets: Map.of_pairs([(:price, 1200)]) })
 
-Console.print("{coffee.preview(today + 24h * 10)[:price]}")  // 960
+Console.print("{tea.preview(today + 24h * 10)[:price]}")  // 960
 ```
 
 If you only learn of the price list after the sale is booked, or has begun, switch the sale on with
-`coffee.set_stay_on_top("sale", true)`. Previews are then as if it had been booked that way. So do it
+`tea.set_stay_on_top("sale", true)`. Previews are then as if it had been booked that way. So do it
 before the price list starts, since a switch that would change the record now or at any earlier time
 is refused as retroactive. To bring back a sale that a price list has already covered, cut it short
 and book the rest of it again.
 
 For a kind of your own, on any type of value, write a type that `is Adjustment`. One schedule has
-one such type, so make it a variant to have several kinds, or to keep the ready-made ones:
+one such type, so make it a variant to have several kinds, or to keep the ready-made ones. This goes
+just below that import:
 
 ```stet
 import json { Json }
@@ -111,42 +170,12 @@ fn cap_prices(edit coffee: Schedule<Field, Int, NoCustom, Pricing>, start: Momen
 ```
 
 `apply` has to give an answer for any value, since it's also asked about values that the record
-never has. A snapshot that was saved without adjustments can be read with any kind.
-
-## The calls
-
-| Call | What it does |
-|-|-|
-| `Schedule.new(record, now, check)` | Starts a schedule. The record is a Map, and keeps the fields that it begins with. |
-| `book(booking)` | Adds a booking, which has to start after the schedule's `now`. |
-| `cancel(name)` | Removes a booking that hasn't started. |
-| `move_end(name, end)` | Gives a booking another end, or none, even if it's permanent or in force. |
-| `set_stay_on_top(name, stay_on_top)` | Switches staying on top on or off for a booking that hasn't ended. It keeps its place in the list. |
-| `amend(amendments)` | Makes several of those changes, or none. Each has to be well formed in its turn, but the check and the preconditions only judge the outcome. |
-| `conflicts(amendments)` | Says when and why they would go wrong, and changes nothing. |
-| `would_spoil(amendments)` | Names the bookings in those conflicts. |
-| `preview(at)`, `current()` | Returns the record at any moment, past or future, or at `now`. |
-| `upcoming()` | Lists each future boundary, with its changes and the record after it. |
-| `advance(to)` | Moves the clock on, and returns the boundaries that it passed. |
-| `bookings()` | Lists the bookings, past ones too. |
-| `snapshot()`, `Schedule.restore(snapshot, check)` | Converts to and from plain data, which can be written as JSON. |
-
-A call that's refused fails with a `Refusal`, or for `advance` a `ClockWentBack`. In a real program,
-call `advance(Clock.now())` before each amendment, since the schedule only knows of its own clock.
-Read a saved snapshot with `json.decode_strict`. Plain `decode` skips a misspelled `end`, which makes
-a temporary edit permanent, and a misspelled `adjusts`, which loses the edit. Either reading refuses a
-booking without `sets`.
-
-With `NoCustom`, either reading refuses a snapshot in which any booking has a custom precondition,
-even one that has ended. But a saved precondition doesn't say what type it had. So a program with a
-custom type of its own takes another program's for its own if the JSON fits, as it does when neither
-has any data. Plain `decode` also skips any fields that its type lacks. To tell them apart, make
-each type a variant whose cases have names of their own.
+never has.
 
 ## How bookings combine
 
-- A booking is in force from its start until just before its end. A *boundary* is a moment at which
-  any start or end, and all that happens at one is checked together.
+- A booking is in force from its start until just before its end. All that happens at one boundary
+  is checked together.
 - A field begins with its initial value, and each booking in force sets or adjusts the value so far,
   in order of start. So adjustments build on each other, and a later fixed value covers all that's
   beneath it. When a temporary edit ends, the field has the value that it would have had without it.
@@ -167,33 +196,15 @@ each type a variant whose cases have names of their own.
 - Preconditions are tested once, at the start, after the edits that end then and before any that
   start then. Besides `:equals` and `:differs`, there's `:custom(x)`, for a type of yours that
   `is Predicate<Field, Value>`. Name that type third, as in `Schedule<Field, Int, StockOf>`.
-  tests/preconditions.tests has one.
+  tests/shop.tests defines `StockOf`.
 - For fields of different types, make the value a variant. For a field that may be empty, make it
   optional, and print refusals as shown below.
 
-## Printing a refusal when a field may be empty
-
-Stet can't print an optional value, so `"{refusal}"` doesn't compile for such a schedule. Call
-`text_with` and say how a value is shown, and you get the usual words. A `Conflict` has it too.
-
-```stet
-// In main, as above:
-people: Map<Text, Text?> = Map.of_pairs([("lead", some("Ann")), ("deputy", none)])
-var rota = Schedule<Text, Text?>.new(people, today, rota_problems)
-
-cover = Booking<Text, Text?> { name: "cover", start: today + 24h, only_if: [:equals("lead", none)] }
-rota.book(cover) catch refusal {
-  // "cover" would be spoiled at …: it needs lead = none
-  Console.print(refusal.text_with(person => person else "none"))
-}
-```
-
-Catch each refusal there, since one that `main` fails with is logged without those words.
-
 ## Which bookings a conflict names
 
-A conflict names the booking whose precondition fails, or those whose start or end at that moment
-causes the problem. That may be the new booking itself.
+A `Conflict` is something that would go wrong at one moment, and a refusal lists them all. It names
+the booking whose precondition fails, or those whose start or end at that moment causes the problem.
+That may be the new booking itself.
 
 When a problem comes on, its conflict goes on to name each booking that started earlier and is still
 in force, if the record would be free of the problem without that one booking. So if a dearer
@@ -211,7 +222,102 @@ names nobody, and the later ones are listed too. For as long as the problem last
 again at a start or end without which it wouldn't be there, and names that booking. If it goes and
 comes back, it's new.
 
-## What's proved
+## Printing a refusal when a field may be empty
+
+Stet can't print an optional value, so `"{refusal}"` doesn't compile for such a schedule. Call
+`text_with` and say how a value is shown, and you get the usual words. A `Conflict` has it too.
+
+This is another whole program:
+
+```stet
+import you/bookahead { Booking, Schedule }
+
+fn rota_problems(rota: Map<Text, Text?>) -> List<Text> {
+  if rota["lead"] is none and rota["deputy"] is none { ["nobody in charge"] } else { [] }
+}
+
+fn main() {
+  today = Clock.now()
+  people: Map<Text, Text?> = Map.of_pairs([("lead", some("Ann")), ("deputy", none)])
+  var rota = Schedule<Text, Text?>.new(people, today, rota_problems)
+
+  cover = Booking<Text, Text?> { name: "cover", start: today + 1h, only_if: [:equals("lead", none)] }
+  rota.book(cover) catch refusal {
+    // "cover" would be spoiled at …: it needs lead = none
+    Console.print(refusal.text_with(person => person else "none"))
+  }
+}
+```
+
+Catch each refusal there, since one that `main` fails with is logged without those words.
+
+## Saving a schedule
+
+`snapshot()` returns all of a schedule but its check, and `Schedule.restore` takes that back. A
+snapshot can be written as JSON, but not in Stet's binary format. One that was saved without
+adjustments can be read with any kind.
+
+Read a saved snapshot with `json.decode_strict`. Plain `decode` skips a misspelled key. So a
+misspelled `end` makes a temporary edit permanent, `adjusts` loses the edit, `only_if` loses the
+preconditions, and `stay_on_top` turns that off. Either reading refuses a booking without `sets`.
+
+With `NoCustom`, either reading refuses a snapshot in which any booking has a custom precondition,
+even one that has ended. But a saved precondition doesn't say what type it had. So a program with a
+custom type of its own takes another program's for its own if the JSON fits, as it does when neither
+has any data. Plain `decode` also skips any fields that its type lacks. To tell them apart, make
+each type a variant whose cases have names of their own.
+
+## Speed
+
+Every amendment goes through all the bookings, and past ones are kept so that the past can be
+previewed. With ten fields, one takes about 0.5 ms among 1,000 bookings and 65 ms among 100,000. With
+100,000 permanent adjustments to one field, one more booking takes 20 to 80 ms, whether they all stay
+on top or none does, and so does a switch.
+
+To keep it that fast:
+
+- **Load many bookings in one `amend`, in order of start.** That takes 0.1 s for 200,000 prices.
+  Listed product by product, the same prices take over a minute.
+- **Keep numbers out of a problem's text.** Each new wording is a new problem. Through 4,000
+  deliveries, "oversold by 3" takes 9 s to refuse, where "oversold" takes 6 ms.
+- **Avoid canceling, moving or switching thousands of bookings at once.** In one `amend`, canceling
+  40,000 takes 6 s and moving their ends 20 s, even if their starts differ. Switching 5,000 running
+  sales takes 44 s even on separate fields, and 2,000 on one field take 4 s.
+- **Advance a long record a little at a time, and avoid `upcoming` on one.** Both return a copy of
+  the record for each boundary. Advancing past 5,000 products' sales, each on its own dates, takes
+  2.4 GB.
+- **Put edits for the very same span in one booking.** Such bookings are compared in pairs, so
+  loading 10,000 takes 0.4 s, and 40,000 take 7 s. Restoring them before they start does that again.
+- **Avoid piling thousands of temporary adjustments on one field.** When an edit ends, each
+  adjustment over it is applied again. If 10,000 overlap and end in the order that they started, each
+  amendment takes 0.2 s, and with 40,000 it takes 5 s.
+- **Keep all of a field's many adjustments on top, or none.** Those on top are applied again whenever
+  one of them ends, or the value beneath them changes. If every other one of 100,000 permanent
+  adjustments stays on top, each amendment takes 1.3 s.
+
+Expect a large refusal to be slow, since your check is run many times to say who's to blame. It's run
+for each booking that starts or ends while the record is invalid, and again for each moment at which
+a problem that's still there began. Whenever a problem comes on, it's also run for each earlier
+booking that shows in the record.
+
+| What's refused | How long it takes |
+|-|-|
+| Ten fields have 100,000 brief problems between them. | 0.3 s |
+| Each of 1,000 fields gets a lasting problem, on one of a dozen dates. | 0.3 s |
+| Each of 1,000 fields gets a lasting problem, on its own date. | 18 s, or 150 s for 2,000 |
+| Each of 1,000 fields has a booking in force, and a brief problem on its own date. | 2 s, or 21 s for 2,000 |
+| Of 1,000 people in teams of four, three of each team go on holiday at once, and any two leave it short. | 3 s, or 19 s for 2,000 |
+| The stock runs out after 100,000 deliveries. | 3 s each time that it runs out |
+| A shortage lasts through 20,000 deliveries and as many loans. | 6 s |
+| A restored record is invalid at `now`, and stays so through 20,000 adjustments that stay on top. | 5 s |
+
+These figures are from the programs in bench/ and from test/many_deliveries.stet, each built with
+`stet build`. Take them as rough. The refusal after 100,000 deliveries has also been measured at
+14 s, and it takes 22 s under `stet run`, which doesn't optimize.
+
+## The proofs and tests in detail
+
+### What's proved
 
 - The record, with its adjustments applied, passes your check now and at every later moment, and each
   booking's preconditions hold when it starts, after any series of calls.
@@ -261,7 +367,7 @@ comes back, it's new.
 Their terms are defined in src/meaning.stet and src/asked.stet. The only code that those call is
 `Precondition.holds`, which has its own claim, and your kind of adjustment.
 
-## What's only tested
+### What's only tested
 
 Generated calls are compared with a day-by-day model. They have every kind of precondition, up to
 three on a booking, adjustments on top and beneath, switches, and restarts through JSON. That covers:
@@ -283,46 +389,10 @@ bookings in force that it wouldn't be there without.
 Drawn custom preconditions, written as each kind of JSON value, test that a schedule with `NoCustom`
 loads a snapshot just when it has none.
 
+Drawn fixed values test that a schedule with no kind of adjustment gives the same answers as one that
+has a kind.
+
 Drawn refusals test that `text_with` gives the words that they're printed with.
 
 Examples cover the messages, the order of a boundary's changes, the rarer cases of blame, and which
 damaged snapshots are refused, such as one with a booking that lacks `sets`.
-
-## Speed
-
-Every amendment goes through all the bookings, and past ones are kept so that the past can be
-previewed. With ten fields, one takes about 0.6 ms among 1,000 bookings and 60 ms among 100,000. So
-to load many, pass them to one `amend`, in order of start. With 100,000 permanent adjustments to one
-field, one more booking takes about 50 ms, whether they all stay on top or none does, and so does a
-switch. bench/main.stet times the other calls, and bench/refusals.stet and bench/adjustments.stet the
-slow cases below.
-
-Some things take more than their share as they grow:
-
-- Bookings that start at the very same moment are compared in pairs. Loading or restoring 10,000 of
-  them takes 0.5 s, and 40,000 take 11 s. Canceling as many in one `amend` takes half as long.
-- The record is copied and checked at each boundary, and `upcoming` and `advance` return every copy.
-- To say whom a refusal spoils, the check is run a few times for each booking that starts or ends
-  while the record is invalid, and once more for each moment at which a problem that's still there
-  began. Whenever a problem comes on, it's also run for each earlier booking that shows in the
-  record. With 1,000 fields that each get a lasting problem, that's 0.3 s if they begin on a dozen
-  dates, and 13 s if each has its own. With 2,000 it's about two minutes.
-- So even brief problems are slow on a long record that has a booking in force on every field. If
-  each of 1,000 fields has a problem on its own date, the refusal takes 2 s, and for 2,000 it takes
-  15 s. With ten fields, 100,000 such problems take 0.3 s.
-- A problem that takes several bookings together, none of which is needed for it, has the check run
-  for each booking at its boundary. If three of each team of four go on holiday at once, and any two
-  leave it short, the refusal takes 2 s for 1,000 people and 16 s for 2,000.
-- When an edit ends, each adjustment over it is applied again. If 10,000 overlap on one field and end
-  in the order that they started, each amendment takes 0.3 s, and with 40,000 it takes 6 s.
-- All that stays on top of a field is applied again whenever one of those ends, or the value beneath
-  them changes. If every other one of 100,000 permanent adjustments stays on top, each amendment
-  takes about 2 s.
-- Each switch of a booking in force goes through the past since its start twice, even in one `amend`.
-  Switching on all of 1,000 running adjustments to one field takes 0.6 s, and 2,000 take 5 s.
-- When a problem comes on, a field is worked out again without each adjustment that shows in it.
-  After 100,000 deliveries to one field, a refusal takes 4 s for each such moment.
-- While the record is invalid, a field is worked out from its last fixed value whenever an edit to it
-  ends, and at each start too if something stays on top of it. A shortage that lasts through 20,000
-  deliveries and as many loans takes 6 s to refuse. That goes for restoring a record that's invalid
-  at `now` too, which takes 3 s if it stays so through 20,000 adjustments that stay on top.
